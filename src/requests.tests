@@ -1,0 +1,68 @@
+const first = `{"id":"a","file":"f","replace":"x","at_ms":10,"wait_ms":5}`
+
+// Parses the line that follows `first`.
+fn second(source: [u8], now: Duration = 0s) -> Request {
+  var parser = Parser.new()
+  _ = parser.parse(first, 0s)
+  parser.parse(source, now)
+}
+
+fn refusal(source: Str) -> Text {
+  _ = second(source) catch e { return e.reason }
+  "accepted"
+}
+
+const full =
+  `{"id":"b","file":"d/g","append":"AP8=","base64":true,"at_ms":20,"wait_ms":7,"after":["a"]}`
+
+test "every field is read" {
+  change = Change { kind: :append, bytes: [0, 255] }
+  expect second(full)
+    == Request { id: "b", file: "d/g", change, arrival: 20ms, wait: 7ms, after: ["a"] }
+  expect second(full).deadline() == 27ms
+}
+
+test "a request with no time arrives now, but never before the previous one" {
+  untimed = full.replace(`"at_ms":20,`, "")
+  expect second(untimed, 1s).arrival == 1s
+  expect second(untimed, 0s).arrival == 10ms
+}
+
+test "a request depends only on earlier ones" {
+  expect refusal(full.replace(`["a"]`, `["a","b"]`)) == `no earlier request has the id "b"`
+  expect refusal(first) == "an earlier request has this id"
+  expect refusal(full.replace("after", "afetr")).contains("afetr")
+}
+
+test "time never runs backward" {
+  expect refusal(full.replace(":20", ":10")) == "accepted"
+  expect refusal(full.replace(":20", ":9")) == "at_ms is before the previous request's arrival"
+  expect refusal(full.replace(":20", ":-1")) == "at_ms can't be negative"
+  expect refusal(full.replace(":7", ":-1")) == "wait_ms can't be negative"
+  expect refusal(full.replace(":7", ":9223372036854775807")).contains("wait_ms")
+}
+
+test "an id can't forge a line of output" {
+  id = each(`""`, `"b c"`, `"b\nack"`, `"\u001b"`)
+  expect refusal(full.replace(`"b"`, id)) == "an id has to be one word"
+}
+
+test "a path can't leave the folder, or spell a file in a second way" {
+  path = each("", "/g", "../g", "d/../g", "./g", "d//g", "g/", `g\u0000`)
+  expect refusal(full.replace("d/g", path)).starts_with("file has to be a plain relative path")
+}
+
+expect refusal(full.replace("d/g", ".g.af63da4c8601e926.saving~")).contains("reserved")
+
+test "a request has one change" {
+  expect refusal(full.replace(`"append":"AP8=",`, "")) == "give either replace or append"
+  expect refusal(full.replace(`"base64":true`, `"replace":""`)) == "give either replace or append"
+  expect refusal(full.replace("AP8=", "!")) == "the contents aren't base64"
+}
+
+test "a damaged line is read or refused, with no panic" (position: u8, byte: u8) {
+  var source = copy full.bytes
+  source[Int(position) % source.size] = byte
+  request = second(source) catch _ { return }
+  expect 10ms <= request.arrival <= request.deadline()
+}
