@@ -1,0 +1,22 @@
+// Requests for the tests of every module.
+import ./bursts { Burst }
+import ./changes { Change }
+import ./requests { Request }
+
+// "b1 a1" is the request b1, which comes after a1 and replaces the file b with "b1". "+b1" appends.
+pub fn request(shorthand: Str) -> Request {
+  words = shorthand.trim_prefix("+").words().map(word => "{word}")
+  id = words[0]
+  change = Change {
+    kind: if shorthand.starts_with("+") { :append } else { :replace },
+    bytes: id.bytes,
+  }
+
+  Request { id, file: id.first_bytes(1), change, after: words[1..] }
+}
+
+pub fn burst_of(shorthands: [Str]) -> Burst {
+  var burst = Burst.new()
+  for shorthand in shorthands { burst.add(request(shorthand)) }
+  burst
+}
