@@ -1,0 +1,79 @@
+// Generated workloads, and the spec's rules about files, written out in a slow and obvious way.
+import ./changes { Change, Kind }
+import ./requests { Request }
+
+pub table File | path: Str {
+  a            | "a"
+  b            | "b"
+  c            | "sub/c"
+  d            | "sub/deep/d"
+}
+
+pub type Small = Int where 0 <= it <= 7
+
+// `back` picks the requests that this one depends on, where 0 is the one just before it.
+pub data Step { file: File, kind: Kind, back: (Small?, Small?), gap: Small, wait: Small }
+
+// Each request's bytes are unique, so a file's contents show which version it is.
+pub fn requests_of(steps: [Step]) -> List<Request> {
+  var requests = List<Request>(), arrival = 0s
+  for index, step in steps {
+    arrival += step.gap * 1s
+    var after = List<Text>()
+    for back in [step.back.0, step.back.1] {
+      if back is some(distance) and distance < index { after.push("r{index - 1 - distance}") }
+    }
+
+    change = Change { kind: step.kind, bytes: "<{index}>".bytes }
+    requests.push(Request {
+      id: "r{index}",
+      file: step.file.path,
+      change,
+      arrival,
+      wait: step.wait * 5s,
+      after,
+    })
+  }
+
+  requests
+}
+
+pub type Files = Map<Text, List<u8>>
+
+pub fn save(edit files: Files, file: Str, change: Change) {
+  edit contents = files.get_or_insert(file, [])
+  if change.kind is :replace { contents.clear() }
+  contents.extend(change.bytes)
+}
+
+pub fn saved_immediately(requests: [Request]) -> Files {
+  var files: Files = Map()
+  for request in requests { save(edit files, request.file, request.change) }
+  files
+}
+
+// The ids of the requests whose version of their file, or a later one, is in `files`. It fails the
+// test if a file holds something that saving immediately would never have left in it.
+pub fn visible(requests: [Request], files: Files) -> Set<Text> {
+  var ids = Set<Text>()
+  for file, contents in files {
+    history = requests.filter(request => request.file == file)
+    var is_a_version = false
+    for count in 1..=history.size {
+      if saved_immediately(history[..count])[file] != contents { continue }
+      is_a_version = true
+      for request in history[..count] { ids.add(request.id) }
+    }
+
+    expect is_a_version
+  }
+
+  ids
+}
+
+pub fn expect_dependencies_visible(requests: [Request], files: Files) {
+  ids = visible(requests, files)
+  for request in requests {
+    if ids.has(request.id) { expect request.after.all(id => ids.has(id)) }
+  }
+}

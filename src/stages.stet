@@ -1,0 +1,39 @@
+// Puts a burst's writes in a safe order.
+//
+// A stage is a group of writes whose needs are all durable. They can reach the disk in any order,
+// so they can share their syncs, and a kill among them is harmless.
+import ./bursts { Burst, WriteId }
+
+pub type Stages {
+  pub readonly burst: Burst,
+  pub readonly current: List<WriteId>,  // empty once there's nothing more that can be written
+  landed: Set<WriteId>,
+  unmet_needs: List<Set<WriteId>>,  // for each write
+}
+
+pub fn Stages.new(take burst: Burst) -> Stages {
+  unmet_needs = burst.writes.map(write => write.needs)
+  var current = List<WriteId>()
+  for id, needs in unmet_needs {
+    if needs.is_empty() { current.push(id) }
+  }
+
+  Stages { burst, current, landed: Set(), unmet_needs }
+}
+
+// Moves to the next stage. `durable` are the current stage's writes that succeeded. Whatever needs
+// one of the others is never offered.
+pub fn Stages.advance(edit self, durable: [WriteId]) {
+  @current.clear()
+  for id in durable { @land(id) }
+}
+
+pub fn Stages.all_landed(self) -> Bool { @landed.size == @burst.writes.size }
+
+fn Stages.land(edit self, id: WriteId) {
+  @landed.add(id)
+  for follower in @burst.followers[id] {
+    edit unmet = @unmet_needs[follower]
+    if unmet.swap_remove(id) and unmet.is_empty() { @current.push(follower) }
+  }
+}

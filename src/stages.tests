@@ -1,0 +1,61 @@
+import ./model { Files, Step }
+import ./requests { Request }
+import ./samples { burst_of }
+
+fn stages_of(requests: [Request]) -> Stages {
+  var burst = Burst.new()
+  for request in requests { burst.add(request) }
+  Stages.new(burst)
+}
+
+test "independent writes share a stage" {
+  var stages = Stages.new(burst_of(["a1", "b1", "c1 a1 b1", "d1 a1"]))
+  expect stages.current == [0, 1]
+  stages.advance([0, 1])
+  expect stages.current.sorted() == [2, 3]
+  stages.advance([2, 3])
+  expect stages.current.is_empty() and stages.all_landed()
+}
+
+test "a failed write holds back what needs it, and nothing else" {
+  var stages = Stages.new(burst_of(["a1", "b1", "c1 a1 b1", "d1 a1"]))
+  stages.advance([0])
+  expect stages.current == [3]
+  stages.advance([3])
+  expect stages.current.is_empty() and not stages.all_landed()
+}
+
+test "a kill after any write is safe, and a whole burst matches saving immediately" (
+  steps: List<Step>,
+) {
+  requests = model.requests_of(steps)
+  var stages = stages_of(requests), files: Files = Map()
+  while not stages.current.is_empty() {
+    writes = stages.current.map(id => stages.burst.writes[id])
+
+    // Any write of a stage may be the only one that lands.
+    for write in writes {
+      var after_kill = copy files
+      model.save(edit after_kill, write.file, write.change)
+      model.expect_dependencies_visible(requests, after_kill)
+      shown = model.visible(requests, after_kill)
+      expect write.tickets.all(ticket => shown.has(ticket.id))
+    }
+
+    for write in writes { model.save(edit files, write.file, write.change) }
+    stages.advance(stages.current)
+  }
+
+  expect stages.all_landed()
+  expect files == model.saved_immediately(requests)
+}
+
+test "files that don't depend on each other in a cycle are written once each" (steps: List<Step>) {
+  var requests = model.requests_of(steps)
+  file_of = Map.of(requests, request => (request.id, request.file))
+  for edit request in requests {
+    request.after = request.after.filter(id => file_of[id] <= request.file)
+  }
+
+  expect stages_of(requests).burst.writes.size == model.saved_immediately(requests).size
+}
