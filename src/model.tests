@@ -1,4 +1,5 @@
 // Generated workloads, and the spec's rules about files, written out in a slow and obvious way.
+import json
 import ./changes { Change, Kind }
 import ./requests { Request }
 
@@ -76,4 +77,21 @@ pub fn expect_dependencies_visible(requests: [Request], files: Files) {
   for request in requests {
     if ids.has(request.id) { expect request.after.all(id => ids.has(id)) }
   }
+}
+
+// The input that asks for these requests.
+pub fn trace_of(requests: [Request]) -> Text {
+  var trace = ""
+  for request in requests {
+    line = json.object()
+      .put("id", request.id)
+      .put("file", request.file)
+      .put(request.change.kind.name, request.change.bytes.utf8_lossy())
+      .put("at_ms", request.arrival.ms())
+      .put("wait_ms", request.wait.ms())
+      .put("after", request.after)
+    trace.add("{line.finish()}\n")
+  }
+
+  trace
 }

@@ -1,0 +1,28 @@
+// The lines of standard output.
+import json
+import ./bursts { Burst, Ticket, Write }
+import ./scheduler { Cost }
+
+pub fn burst_line(time: Duration, burst: Burst) -> Text {
+  requests = burst.writes.sum(write => write.tickets.size).with_noun("request", "requests")
+  "burst at {time}: {requests} in {burst.writes.size.with_noun("write", "writes")}"
+}
+
+pub fn write_line(stage: Int, write: Write) -> Text {
+  size = write.change.bytes.size.with_noun("byte", "bytes")
+  ids = write.tickets.map(ticket => ticket.id).join(" ")
+  "  stage {stage}: {write.change.kind.name} {json.quote(write.file)}, {size}, for {ids}"
+}
+
+pub fn comparison(scheduled: Cost, immediate: Cost) -> Text {
+  [
+    row("", "scheduled", "immediate"),
+    row("wakeups", "{scheduled.wakeups}", "{immediate.wakeups}"),
+    row("writes", "{scheduled.writes}", "{immediate.writes}"),
+    row("bytes", "{scheduled.bytes}", "{immediate.bytes}"),
+  ].join("\n")
+}
+
+fn row(title: Str, left: Str, right: Str) -> Text {
+  "{title.pad_end(7)} {left.pad_start(11)} {right.pad_start(11)}"
+}
