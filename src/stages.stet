@@ -11,6 +11,9 @@ pub type Stages {
   unmet_needs: List<Set<WriteId>>,  // for each write
 }
 
+// How an attempt to write a stage went.
+pub data Outcome { durable: List<WriteId> = [], problems: List<Text> = [] }
+
 pub fn Stages.new(take burst: Burst) -> Stages {
   unmet_needs = burst.writes.map(write => write.needs)
   var current = List<WriteId>()
