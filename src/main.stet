@@ -1,4 +1,5 @@
 // lull plan [REQUESTS]
+// lull replay FOLDER [REQUESTS]
 //
 // Combines timed requests to save files into a few bursts. README.md describes the requests.
 import cli
@@ -7,6 +8,8 @@ import system
 import ./arrivals { Arrivals }
 import ./requests { Delay }
 import ./session
+import ./stages { Outcome }
+import ./storage { Storage }
 
 // Combines many small saves into a few bursts, within their deadlines and in a safe order.
 data Options {
@@ -15,7 +18,8 @@ data Options {
 }
 
 type Command =
-  | plan(requests: cli.File?)  // show the bursts, without waiting or writing
+  | plan(requests: cli.File?)                      // show the bursts, without waiting or writing
+  | replay(folder: cli.File, requests: cli.File?)  // write the plan's bursts, without waiting
 
 Options is cli.Cli { lead as "--lead DURATION", command as "COMMAND" }
 
@@ -23,7 +27,25 @@ fn plan(requests: cli.File?, lead: Delay) -> List<Text> {
   claim never uses files except [files.read]
 
   arrivals = Arrivals.new(io.reader_or_stdin(requests?.path()))
-  session.run(arrivals, lead, line => Console.print(line))
+  session.run(arrivals, lead, line => Console.print(line), (_, stage) => Outcome { durable: stage })
+}
+
+fn save(folder: cli.File, requests: cli.File?, lead: Delay) -> List<Text> {
+  arrivals = Arrivals.new(io.reader_or_stdin(requests?.path()))
+  var storage = Storage.open(folder.path())
+  session.run(
+    arrivals,
+    lead,
+    line => Console.print(line),
+    (writes, stage) => {
+      outcome = storage.write_stage(writes, stage)
+      for id in outcome.durable {
+        for ticket in writes[id].tickets { Console.print("ack {ticket.id}") }
+      }
+
+      outcome
+    },
+  )
 }
 
 fn complain(problem: Str) { Log.line("lull: {system.unquoted_line(problem)}") }
@@ -32,6 +54,7 @@ fn main() -> u8 {
   options = cli.read<Options>("lull") catch e { return cli.report(e) }
   problems = match options.command {
     :plan(requests) => plan(requests, options.lead)
+    :replay(folder, requests) => save(folder, requests, options.lead)
   } catch e {
     complain(e.unquoted())
     return 2

@@ -1,7 +1,10 @@
 // These tests run the real main on a simulated machine.
 import time
-import server/scenarios { CommandResult, run_command }
-import ./model { Step }
+import server/scenarios {
+  CommandResult, power_loss, read_file, read_file_bytes, run_command, write_file,
+}
+import ./model { Files, Step }
+import ./samples
 import ./requests { Request }
 
 const phone_trace: [u8] = embed "../traces/phone.jsonl"
@@ -85,5 +88,54 @@ test "a plan meets every deadline with the fewest wakeups" (steps: List<Step>) w
     }
 
     expect output.count("burst at") == unavoidable_wakeups(requests)
+  })
+}
+
+fn saved_files(requests: [Request]) -> Files {
+  var files: Files = Map()
+  for request in requests {
+    if read_file_bytes("data/{request.file}") is some(contents) { files[request.file] = contents }
+  }
+
+  files
+}
+
+fn acknowledged(output: Str) -> List<Text> {
+  output.lines().filter_map(line => "{(try line.strip_prefix("ack ")).cut(' ').0}")
+}
+
+fn trace_of(shorthands: [Str]) -> Text {
+  model.trace_of(shorthands.map(shorthand => samples.request(shorthand)))
+}
+
+test "a replay matches saving immediately, and acknowledges each request once" (steps: List<Step>)
+    with scenarios {
+  requests = model.requests_of(steps)
+  with_tool(() => {
+    replay = run_command("replay data", input: model.trace_of(requests))
+    power_loss()
+    expect replay.exit_code == 0 and replay.stderr == ""
+    expect saved_files(requests) == model.saved_immediately(requests)
+    expect acknowledged(replay.stdout).sorted() == requests.map(request => request.id).sorted()
+  })
+}
+
+test "a bad line ends the input, and what came before it is saved" with scenarios {
+  with_tool(() => {
+    replay = run_command("replay data", input: "\n" + trace_of(["+a1", "+a2 x", "+a3"]))
+    expect replay.exit_code == 1
+    expect replay.stderr == "lull: line 3: no earlier request has the id \"x\"\n"
+    expect acknowledged(replay.stdout) == ["a1"] and read_file("data/a") == "a1"
+  })
+}
+
+test "a failed write holds back its dependents, in its own burst and in later ones" with scenarios {
+  later = model.trace_of([Request { ..samples.request("e1 a1"), arrival: 1m }])
+  with_tool(() => {
+    write_file("data/a/in the way", "")
+    replay = run_command("replay data", input: trace_of(["a1", "b1 a1", "c1", "d1 c1"]) + later)
+    expect replay.exit_code == 1 and replay.stderr.contains("lull: data/a: ")
+    expect acknowledged(replay.stdout) == ["c1", "d1"]
+    expect read_file("data/b") is none and read_file("data/e") is none
   })
 }

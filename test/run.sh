@@ -11,3 +11,7 @@ END
 "$PROGRAM" plan requests > out
 grep -q '^wakeups  *1  *3$' out
 grep -q '^writes  *2  *3$' out
+
+"$PROGRAM" replay replayed requests > out
+test "$(cat replayed/state) $(cat replayed/logs/today)" = "new saved"
+test "$(grep -c '^ack' out)" = 3
