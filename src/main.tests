@@ -100,10 +100,6 @@ fn saved_files(requests: [Request]) -> Files {
   files
 }
 
-fn acknowledged(output: Str) -> List<Text> {
-  output.lines().filter_map(line => "{(try line.strip_prefix("ack ")).cut(' ').0}")
-}
-
 fn trace_of(shorthands: [Str]) -> Text {
   model.trace_of(shorthands.map(shorthand => samples.request(shorthand)))
 }
@@ -116,7 +112,8 @@ test "a replay matches saving immediately, and acknowledges each request once" (
     power_loss()
     expect replay.exit_code == 0 and replay.stderr == ""
     expect saved_files(requests) == model.saved_immediately(requests)
-    expect acknowledged(replay.stdout).sorted() == requests.map(request => request.id).sorted()
+    expect model.acknowledged(replay.stdout).sorted()
+      == requests.map(request => request.id).sorted()
   })
 }
 
@@ -125,7 +122,7 @@ test "a bad line ends the input, and what came before it is saved" with scenario
     replay = run_command("replay data", input: "\n" + trace_of(["+a1", "+a2 x", "+a3"]))
     expect replay.exit_code == 1
     expect replay.stderr == "lull: line 3: no earlier request has the id \"x\"\n"
-    expect acknowledged(replay.stdout) == ["a1"] and read_file("data/a") == "a1"
+    expect model.acknowledged(replay.stdout) == ["a1"] and read_file("data/a") == "a1"
   })
 }
 
@@ -135,7 +132,7 @@ test "a failed write holds back its dependents, in its own burst and in later on
     write_file("data/a/in the way", "")
     replay = run_command("replay data", input: trace_of(["a1", "b1 a1", "c1", "d1 c1"]) + later)
     expect replay.exit_code == 1 and replay.stderr.contains("lull: data/a: ")
-    expect acknowledged(replay.stdout) == ["c1", "d1"]
+    expect model.acknowledged(replay.stdout) == ["c1", "d1"]
     expect read_file("data/b") is none and read_file("data/e") is none
   })
 }
