@@ -1,15 +1,18 @@
 // lull plan [REQUESTS]
 // lull replay FOLDER [REQUESTS]
+// lull run FOLDER [REQUESTS]
 //
 // Combines timed requests to save files into a few bursts. README.md describes the requests.
 import cli
 import io
 import system
 import ./arrivals { Arrivals }
+import ./report
 import ./requests { Delay }
 import ./session
 import ./stages { Outcome }
 import ./storage { Storage }
+import ./timeline { Timeline }
 
 // Combines many small saves into a few bursts, within their deadlines and in a safe order.
 data Options {
@@ -20,18 +23,19 @@ data Options {
 type Command =
   | plan(requests: cli.File?)                      // show the bursts, without waiting or writing
   | replay(folder: cli.File, requests: cli.File?)  // write the plan's bursts, without waiting
+  | run(folder: cli.File, requests: cli.File?)     // take requests and write bursts in real time
 
 Options is cli.Cli { lead as "--lead DURATION", command as "COMMAND" }
 
 fn plan(requests: cli.File?, lead: Delay) -> List<Text> {
   claim never uses files except [files.read]
 
-  arrivals = Arrivals.new(io.reader_or_stdin(requests?.path()))
+  arrivals = Arrivals.new(io.reader_or_stdin(requests?.path()), :simulated(0s))
   session.run(arrivals, lead, line => Console.print(line), (_, stage) => Outcome { durable: stage })
 }
 
-fn save(folder: cli.File, requests: cli.File?, lead: Delay) -> List<Text> {
-  arrivals = Arrivals.new(io.reader_or_stdin(requests?.path()))
+fn save(folder: cli.File, requests: cli.File?, lead: Delay, timeline: Timeline) -> List<Text> {
+  arrivals = Arrivals.new(io.reader_or_stdin(requests?.path()), timeline)
   var storage = Storage.open(folder.path())
   session.run(
     arrivals,
@@ -40,7 +44,7 @@ fn save(folder: cli.File, requests: cli.File?, lead: Delay) -> List<Text> {
     (writes, stage) => {
       outcome = storage.write_stage(writes, stage)
       for id in outcome.durable {
-        for ticket in writes[id].tickets { Console.print("ack {ticket.id}") }
+        for ticket in writes[id].tickets { Console.print(report.ack_line(ticket, timeline.now())) }
       }
 
       outcome
@@ -54,7 +58,8 @@ fn main() -> u8 {
   options = cli.read<Options>("lull") catch e { return cli.report(e) }
   problems = match options.command {
     :plan(requests) => plan(requests, options.lead)
-    :replay(folder, requests) => save(folder, requests, options.lead)
+    :replay(folder, requests) => save(folder, requests, options.lead, :simulated(0s))
+    :run(folder, requests) => save(folder, requests, options.lead, :real(Clock.monotonic()))
   } catch e {
     complain(e.unquoted())
     return 2

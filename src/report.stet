@@ -14,6 +14,11 @@ pub fn write_line(stage: Int, write: Write) -> Text {
   "  stage {stage}: {write.change.kind.name} {json.quote(write.file)}, {size}, for {ids}"
 }
 
+pub fn ack_line(ticket: Ticket, now: Duration) -> Text {
+  if now <= ticket.deadline { return "ack {ticket.id}" }
+  "ack {ticket.id} late by {now - ticket.deadline}"
+}
+
 pub fn comparison(scheduled: Cost, immediate: Cost) -> Text {
   [
     row("", "scheduled", "immediate"),

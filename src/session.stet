@@ -32,7 +32,7 @@ pub fn run(
     }
 
     burst = scheduler.take_burst() else continue
-    print(report.burst_line(arrivals.now, burst))
+    print(report.burst_line(arrivals.timeline.now(), burst))
     failures = flush(burst, print, store)
 
     // The run can't go on, since each burst relies on all of the earlier ones having landed.

@@ -15,3 +15,12 @@ grep -q '^writes  *2  *3$' out
 "$PROGRAM" replay replayed requests > out
 test "$(cat replayed/state) $(cat replayed/logs/today)" = "new saved"
 test "$(grep -c '^ack' out)" = 3
+
+# A deadline is met while the client's pipe is open and silent, or flooded.
+first='{"id":"a","wait_ms":300,"file":"state","replace":"x"}'
+{ echo "$first"; timeout 20 sh -c 'until [ -e quiet/state ]; do sleep 0.05; done' && touch seen; } |
+  "$PROGRAM" run quiet > out
+test -e seen
+
+{ echo "$first"; timeout 2 yes '' || true; } | "$PROGRAM" run flooded > out
+grep -Eq '^burst at ([0-9]+ms|1[.0-9]*s):' out

@@ -1,0 +1,77 @@
+// Runs the real main on the clock, with a client that keeps its pipe open.
+import server/scenarios { HostProcess, read_file, set_disk_fault, start_command, wait }
+import ./main as program
+import ./model
+
+fn with_scheduler(scene: fn(HostProcess)) {
+  scenarios.run(program.main, autostart: false, () => scene(start_command("run data")))
+}
+
+// A line that appends its id to the log. `timing` is the rest of its fields.
+fn append(id: Str, timing: Str) -> Text {
+  `{"file":"log","id":"ID","append":"ID",`.replace("ID", id) + timing + "}\n"
+}
+
+test "a save waits as long as it can, and repeated changes don't postpone it" with scenarios {
+  with_scheduler(process => {
+    for id in 1..=4 {
+      process.type_text(append("{id}", `"wait_ms":5000`))
+      wait(1.2s)
+    }
+
+    expect read_file("data/log") is none and process.stdout() == ""
+    wait(200ms)
+    expect read_file("data/log") == "1234"
+    expect process.stdout().ends_with("ack 1\nack 2\nack 3\nack 4\n")
+  })
+}
+
+test "half a line neither delays a burst nor gets lost" with scenarios {
+  with_scheduler(process => {
+    second = append("b", `"wait_ms":0,"after":["a"]`)
+    process.type_text(append("a", `"wait_ms":1000`) + second[..20])
+    wait(1s)
+    expect read_file("data/log") == "a"
+    process.type_text(second[20..])
+    wait(50ms)
+    expect read_file("data/log") == "ab"
+  })
+}
+
+test "a request with a time is held until then" with scenarios {
+  with_scheduler(process => {
+    process.type_text(append("a", `"wait_ms":1000`) + append("b", `"at_ms":60000,"wait_ms":0`))
+    wait(59s)
+    expect read_file("data/log") == "a"
+    wait(1.05s)
+    expect read_file("data/log") == "ab"
+  })
+}
+
+test "requests that are already overdue share one burst" with scenarios {
+  with_scheduler(process => {
+    wait(1s)
+    process.type_text(append("a", `"at_ms":1,"wait_ms":0`) + append("b", `"at_ms":2,"wait_ms":0`))
+    wait(50ms)
+    expect read_file("data/log") == "ab" and process.stdout().count("burst") == 1
+  })
+}
+
+test "the end of the input flushes at once" with scenarios {
+  with_scheduler(process => {
+    process.type_text(append("a", `"wait_ms":3600000`))
+    process.close_input()
+    expect process.wait_for_exit(1s) == 0
+    expect read_file("data/log") == "a" and model.acknowledged(process.stdout()) == ["a"]
+  })
+}
+
+test "a save that a slow disk makes late is reported as late" with scenarios {
+  with_scheduler(process => {
+    process.type_text(append("a", `"wait_ms":1000`))
+    wait(500ms)
+    set_disk_fault(:slow(1s))
+    wait(10s)
+    expect process.stdout().contains("ack a late by ")
+  })
+}
