@@ -75,3 +75,28 @@ test "a save that a slow disk makes late is reported as late" with scenarios {
     expect process.stdout().contains("ack a late by ")
   })
 }
+
+test "a signal saves what's pending, but not a request whose time hasn't come" with scenarios {
+  with_scheduler(process => {
+    process.type_text(`{"id":"a","file":"state","replace":"x","wait_ms":3600000}` + "\n")
+    if each(false, true) { process.type_text(append("b", `"at_ms":60000,"wait_ms":0`)) }
+    wait(1s)
+    process.signal(:term)
+    expect process.wait_for_exit(1s) == 143
+    expect read_file("data/state") == "x" and read_file("data/log") is none
+    expect model.acknowledged(process.stdout()) == ["a"]
+  })
+}
+
+test "a signal during a burst lets the burst finish" with scenarios {
+  with_scheduler(process => {
+    process.type_text(`{"id":"a","file":"state","replace":"x","wait_ms":1000}` + "\n")
+    process.type_text(append("b", `"wait_ms":1000,"after":["a"]`))
+    wait(500ms)
+    set_disk_fault(:slow(4s))
+    wait(1s)
+    process.signal(:term)
+    expect process.wait_for_exit(1m) == 143
+    expect model.acknowledged(process.stdout()) == ["a", "b"]
+  })
+}

@@ -5,7 +5,9 @@
 // Combines timed requests to save files into a few bursts. README.md describes the requests.
 import cli
 import io
+import sockets
 import system
+import tasks
 import ./arrivals { Arrivals }
 import ./report
 import ./requests { Delay }
@@ -13,6 +15,9 @@ import ./session
 import ./stages { Outcome }
 import ./storage { Storage }
 import ./timeline { Timeline }
+
+// After a signal, the last burst gets this long before the program ends as if it had been killed.
+const shutdown_grace = 1m
 
 // Combines many small saves into a few bursts, within their deadlines and in a safe order.
 data Options {
@@ -42,7 +47,8 @@ fn save(folder: cli.File, requests: cli.File?, lead: Delay, timeline: Timeline) 
     lead,
     line => Console.print(line),
     (writes, stage) => {
-      outcome = storage.write_stage(writes, stage)
+      // A signal ends the input, but what's pending is still saved.
+      outcome = tasks.uncanceled(forever, () => storage.write_stage(writes, stage))
       for id in outcome.durable {
         for ticket in writes[id].tickets { Console.print(report.ack_line(ticket, timeline.now())) }
       }
@@ -54,8 +60,7 @@ fn save(folder: cli.File, requests: cli.File?, lead: Delay, timeline: Timeline) 
 
 fn complain(problem: Str) { Log.line("lull: {system.unquoted_line(problem)}") }
 
-fn main() -> u8 {
-  options = cli.read<Options>("lull") catch e { return cli.report(e) }
+fn run_command_line(options: Options) -> u8 {
   problems = match options.command {
     :plan(requests) => plan(requests, options.lead)
     :replay(folder, requests) => save(folder, requests, options.lead, :simulated(0s))
@@ -67,4 +72,12 @@ fn main() -> u8 {
 
   for problem in problems { complain(problem) }
   if problems.is_empty() { 0 } else { 1 }
+}
+
+fn main() -> u8 {
+  options = cli.read<Options>("lull") catch e { return cli.report(e) }
+  (exit_code, received) =
+    sockets.until_signal([:int, :term, :hup], shutdown_grace, () => run_command_line(options))
+  if received is some(signal) { Signals.exit_with_signal(signal) }
+  exit_code
 }

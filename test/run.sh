@@ -24,3 +24,17 @@ test -e seen
 
 { echo "$first"; timeout 2 yes '' || true; } | "$PROGRAM" run flooded > out
 grep -Eq '^burst at ([0-9]+ms|1[.0-9]*s):' out
+
+# SIGTERM saves what's pending. The first request only shows that the program is ready.
+mkfifo input
+"$PROGRAM" run stopped input > out &
+exec 3> input
+echo '{"id":"ready","wait_ms":0,"file":"started","replace":"x"}' >&3
+timeout 20 sh -c 'until grep -q "^ack ready" out; do sleep 0.05; done'
+echo '{"id":"b","wait_ms":3600000,"file":"state","replace":"kept"}' >&3
+sleep 1
+test ! -e stopped/state
+kill -TERM $!
+code=0
+wait $! || code=$?
+test "$code $(cat stopped/state)" = "143 kept"
