@@ -100,3 +100,17 @@ test "a signal during a burst lets the burst finish" with scenarios {
     expect model.acknowledged(process.stdout()) == ["a", "b"]
   })
 }
+
+test "saves go on after the client stops reading acknowledgments" with scenarios {
+  with_scheduler(process => {
+    process.close_output()
+    for id in ["a", "b", "c"] {
+      process.type_text(append(id, `"wait_ms":0`))
+      wait(1s)
+    }
+
+    process.close_input()
+    expect process.wait_for_exit(1s) == 1 and process.stderr().contains("output was lost")
+    expect read_file("data/log") == "abc"
+  })
+}

@@ -9,6 +9,8 @@ import sockets
 import system
 import tasks
 import ./arrivals { Arrivals }
+import ./bursts { Write, WriteId }
+import ./printer
 import ./report
 import ./requests { Delay }
 import ./session
@@ -35,27 +37,44 @@ Options is cli.Cli { lead as "--lead DURATION", command as "COMMAND" }
 fn plan(requests: cli.File?, lead: Delay) -> List<Text> {
   claim never uses files except [files.read]
 
-  arrivals = Arrivals.new(io.reader_or_stdin(requests?.path()), :simulated(0s))
-  session.run(arrivals, lead, line => Console.print(line), (_, stage) => Outcome { durable: stage })
+  var arrivals = Arrivals.new(io.reader_or_stdin(requests?.path()), :simulated(0s))
+  session.run(
+    edit arrivals,
+    lead,
+    line => Console.print(line),
+    (_, stage) => Outcome { durable: stage },
+  )
 }
 
 fn save(folder: cli.File, requests: cli.File?, lead: Delay, timeline: Timeline) -> List<Text> {
-  arrivals = Arrivals.new(io.reader_or_stdin(requests?.path()), timeline)
+  var arrivals = Arrivals.new(io.reader_or_stdin(requests?.path()), timeline)
   var storage = Storage.open(folder.path())
-  session.run(
-    arrivals,
-    lead,
-    line => Console.print(line),
-    (writes, stage) => {
-      // A signal ends the input, but what's pending is still saved.
-      outcome = tasks.uncanceled(forever, () => storage.write_stage(writes, stage))
-      for id in outcome.durable {
-        for ticket in writes[id].tickets { Console.print(report.ack_line(ticket, timeline.now())) }
-      }
+  var problems = List<Text>()
+  output_error = printer.with_printer(print => {
+    problems = session.run(edit arrivals, lead, print, (writes, stage) => {
+      store_and_acknowledge(edit storage, writes, stage, timeline, print)
+    })
+  })
 
-      outcome
-    },
-  )
+  if output_error is some(error) { problems.push("output was lost: {error.unquoted()}") }
+  problems
+}
+
+fn store_and_acknowledge(
+  edit storage: Storage,
+  writes: [Write],
+  stage: [WriteId],
+  timeline: Timeline,
+  print: fn(Str),
+) -> Outcome {
+  // A signal ends the input, but what's pending is still saved.
+  outcome = tasks.uncanceled(forever, () => storage.write_stage(writes, stage))
+  now = timeline.now()
+  for id in outcome.durable {
+    for ticket in writes[id].tickets { print(report.ack_line(ticket, now)) }
+  }
+
+  outcome
 }
 
 fn complain(problem: Str) { Log.line("lull: {system.unquoted_line(problem)}") }

@@ -9,7 +9,7 @@ import ./stages { Outcome, Stages }
 // Returns what went wrong, if anything did. However the input ends, the requests that were accepted
 // are flushed. `store` is given a burst's writes, and those of them that make up one stage.
 pub fn run(
-  take arrivals: Arrivals,
+  edit arrivals: Arrivals,
   lead: Delay,
   print: fn(Str),
   store: fn([Write], [WriteId]) -> Outcome,

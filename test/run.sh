@@ -38,3 +38,10 @@ kill -TERM $!
 code=0
 wait $! || code=$?
 test "$code $(cat stopped/state)" = "143 kept"
+
+# The second burst lands while the first one's acknowledgments fill a pipe that nobody reads.
+seq 50000 | sed 's/.*/{"id":"&","at_ms":0,"wait_ms":500,"file":"log","append":"x"}/' > requests
+echo '{"id":"z","at_ms":1000,"wait_ms":0,"file":"last","replace":"x"}' >> requests
+"$PROGRAM" run unread requests |
+  { timeout 20 sh -c 'until [ -e unread/last ]; do sleep 0.05; done' && cat > acks; }
+test "$(grep -c '^ack' acks)" = 50001
