@@ -71,13 +71,17 @@ fn Burst.order(edit self, first: WriteId, then: WriteId) {
 
 // Whether one of `needs` already waits for `write`, directly or through other writes.
 fn Burst.would_close_cycle(self, write: WriteId, needs: [WriteId]) -> Bool {
-  new_needs = Set.of(needs.filter(need => need != write and not @writes[write].needs.has(need)))
-  if new_needs.is_empty() { return false }
+  // There's no cycle yet, so only a new need that itself waits for something can close one.
+  suspects = Set.of(needs.filter(need => {
+    need != write and not @writes[write].needs.has(need) and not @writes[need].needs.is_empty()
+  }))
+
+  if suspects.is_empty() { return false }
 
   var seen = Set<WriteId>(), to_visit: List<WriteId> = [write]
   while to_visit.pop() is some(visited) {
     for follower in @followers[visited] {
-      if new_needs.has(follower) { return true }
+      if suspects.has(follower) { return true }
       if seen.add(follower) { to_visit.push(follower) }
     }
   }
