@@ -13,12 +13,26 @@ pub type Scheduler {
   pub readonly cost: Cost = Cost {},
   pub readonly immediate_cost: Cost = Cost {},  // of saving each request as it arrives
   pending: Burst,
-  latest_arrival: Duration? = none,  // of the pending requests
+  latest_arrival: Duration? = none,                       // of the pending requests
+  deadlines: ProofOnly<List<Duration>> = proof_only([]),  // of the pending requests
 }
+  // The next burst is set for no later than any pending request's deadline.
+  claim every deadline in @deadlines { @wake_at is some(time) and time <= deadline }
+
+  // Waiting never costs more than saving immediately, even once what's pending is saved.
+  claim @cost.wakeups + (if @wake_at is none { 0 } else { 1 }) <= @immediate_cost.wakeups
+  claim @cost.writes + @pending.writes.size <= @immediate_cost.writes
+  claim if @wake_at is none { @latest_arrival is none }
 
 pub fn Scheduler.new(lead: Delay) -> Scheduler { Scheduler { lead, pending: Burst.new() } }
 
 pub fn Scheduler.submit(edit self, take request: Request) {
+  // No request postpones the burst, and each is given one by its own deadline.
+  claim if old @wake_at is some(earlier) { @wake_at is some(time) and time <= earlier }
+  claim @wake_at is some(time) and time <= (old request).arrival + (old request).wait
+  claim @deadlines == old @deadlines + [(old request).arrival + (old request).wait]
+
+  @deadlines = proof_only(@deadlines + [request.deadline()])
   latest_start = max(request.arrival, request.deadline() - @lead)
   @wake_at = min(@wake_at else latest_start, latest_start)
 
@@ -32,9 +46,13 @@ pub fn Scheduler.submit(edit self, take request: Request) {
 
 // Hands over all that's pending, if anything is.
 pub fn Scheduler.take_burst(edit self) -> Burst? {
+  claim (result is none) == (old @wake_at is none)
+  claim if result is some(burst) { identical(burst, old @pending) }
+
   if @wake_at is none { return none }
 
   (@wake_at, @latest_arrival) = (none, none)
+  @deadlines = proof_only([])
   @cost.wakeups += 1
   @cost.writes += @pending.writes.size
   @cost.bytes += @pending.writes.sum(write => write.change.bytes.size)
