@@ -25,14 +25,68 @@ pub type Burst {
   write_of_file: Map<Text, WriteId> = Map(),         // its latest
   write_of_request: Map<Text, WriteId> = Map(),
 }
+  claim every file, id in @write_of_file { id < @writes.size and @writes[id].file == file }
+
+// Whether the write `then` can't be visible without `first`: it's the same write, or it needs it.
+spec fn follows(writes: [Write], then: WriteId, first: WriteId) -> Bool {
+  then == first or then < writes.size and writes[then].needs.has(first)
+}
+
+spec fn keeps_needs(earlier: [Write], later: [Write]) -> Bool {
+  earlier.size <= later.size and every id, write in earlier {
+    every need in write.needs { later[id].needs.has(need) }
+  }
+}
+
+spec fn is_combined(combined: Change, earlier: Change?, later: Change) -> Bool {
+  if later.kind is :append and earlier is some(held) {
+    combined.kind == held.kind and combined.bytes == held.bytes + later.bytes
+  } else {
+    combined == later
+  }
+}
 
 pub fn Burst.new() -> Burst { Burst {} }
 
 pub fn Burst.add(edit self, take request: Request) {
+  // The request becomes part of its file's latest write.
+  claim @write_of_request.get((old request).id) is some(id)
+    and @write_of_file.get((old request).file) == id
+
+  // That write follows the request's dependencies, and the file's previous version.
+  claim every dependency in (old request).after {
+    if (old @write_of_request).get(dependency) is some(first) {
+      follows(@writes, @write_of_request[(old request).id], first)
+    }
+  }
+
+  claim if (old @write_of_file).get((old request).file) is some(previous) {
+    follows(@writes, @write_of_request[(old request).id], previous)
+  }
+
+  // No earlier request moves to another write, and no write loses a need.
+  claim every id: Text {
+    id == (old request).id or @write_of_request.get(id) == (old @write_of_request).get(id)
+  }
+
+  claim keeps_needs(old @writes, @writes)
+
+  // Its change goes after whatever that write held, and no other write's contents change.
+  claim @write_of_request.get((old request).id) is some(id)
+    and is_combined(@writes[id].change, (old @writes).get(id)?.change, (old request).change)
+  claim every id, write in old @writes {
+    id == @write_of_request[(old request).id] or @writes[id].change == write.change
+  }
+
   // A request that isn't found here landed in an earlier burst.
   needs = request.after.filter_map(id => @write_of_request.get(id))
   target = @choose_write(request.file, needs)
-  for need in needs {
+  spec chosen = @writes
+  for done, need in needs {
+    invariant keeps_needs(chosen, @writes)
+    invariant every id, write in chosen { @writes[id].change == write.change }
+    invariant every first in needs[..done] { follows(@writes, target, first) }
+
     if need != target { @order(first: need, then: target) }
   }
 

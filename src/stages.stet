@@ -10,11 +10,22 @@ pub type Stages {
   landed: Set<WriteId>,
   unmet_needs: List<Set<WriteId>>,  // for each write
 }
+  // No write is offered until all that it needs has landed.
+  claim every id in @current {
+    id < @burst.writes.size and every need in @burst.writes[id].needs { @landed.has(need) }
+  }
+
+  claim @unmet_needs.size == @burst.writes.size
+  claim every id, write in @burst.writes {
+    every need in write.needs { @landed.has(need) or @unmet_needs[id].has(need) }
+  }
 
 // How an attempt to write a stage went.
 pub data Outcome { durable: List<WriteId> = [], problems: List<Text> = [] }
 
 pub fn Stages.new(take burst: Burst) -> Stages {
+  claim identical(result.burst, old burst) and result.landed.is_empty()
+
   unmet_needs = burst.writes.map(write => write.needs)
   var current = List<WriteId>()
   for id, needs in unmet_needs {
@@ -27,6 +38,11 @@ pub fn Stages.new(take burst: Burst) -> Stages {
 // Moves to the next stage. `durable` are the current stage's writes that succeeded. Whatever needs
 // one of the others is never offered.
 pub fn Stages.advance(edit self, durable: [WriteId]) {
+  claim identical(@burst, old @burst)
+  claim every id: WriteId {
+    @landed.has(id) == ((old @landed).has(id) or durable.has(id))
+  }
+
   @current.clear()
   for id in durable { @land(id) }
 }
