@@ -1,5 +1,5 @@
 // Runs the real main on the clock, with a client that keeps its pipe open.
-import server/scenarios { HostProcess, read_file, set_disk_fault, start_command, wait }
+import server/scenarios { HostProcess, read_file, run_command, set_disk_fault, start_command, wait }
 import ./main as program
 import ./model
 
@@ -112,5 +112,19 @@ test "saves go on after the client stops reading acknowledgments" with scenarios
     process.close_input()
     expect process.wait_for_exit(1s) == 1 and process.stderr().contains("output was lost")
     expect read_file("data/log") == "abc"
+  })
+}
+
+test "a second run in the same folder is refused until the first is gone" with scenarios {
+  with_scheduler(process => {
+    process.type_text(append("a", `"wait_ms":0`))
+    wait(1s)
+    second = append("b", `"wait_ms":0`)
+    refused = run_command("run data", input: second)
+    expect refused.exit_code == 2 and refused.stderr == "lull: data: it's busy\n"
+    process.signal(:kill)
+    expect process.wait_for_exit(1s) == 137
+    expect run_command("run data", input: second).exit_code == 0
+    expect read_file("data/log") == "ab"
   })
 }
