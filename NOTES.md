@@ -11,5 +11,19 @@
 2. Changing a file again never postpones a deadline that I was already given.
 3. My appended bytes are never dropped or reordered: the files end up as if each request had been saved immediately.
 4. A save that was acknowledged survives a kill or a power cut.
-5. Waiting never costs more writes or wakeups than saving immediately, and no schedule that meets the deadlines has fewer wakeups.
+5. Waiting never costs more writes or wakeups than saving immediately, and no schedule that leaves the same lead before each deadline has fewer wakeups.
 6. No request changes a file outside the folder that I named.
+
+## Other rules
+- A bad line ends the input, since skipping it could leave a hole in a log. What came before it is saved.
+- After a write fails, the rest of its burst is saved, apart from what depends on it. Then the run stops, and prints no comparison.
+- A request that wasn't acknowledged may or may not have landed. Ids last for one run, so an append that's sent again in the next run is added again.
+- A superseded request is acknowledged when the version that replaced it is durable. That version inherits its deadline and its dependencies.
+- A request can't be saved before it arrives, so in `run` one that can wait less than the disk takes is reported as late. Being late doesn't change the exit code.
+- No input is read during a burst. A request with no `at_ms` that's sent then arrives when the burst ends.
+- A write, in the counts, is one replacement of a file or one append to it, however many system calls that takes. The figures for saving immediately are worked out, and not measured.
+- After a signal, a request whose `at_ms` hasn't come is dropped. The last burst gets a minute, and then the program ends by that signal.
+- Saving goes on if nobody reads the acknowledgments. They wait in memory, as do the ids of all the run's requests.
+- A folder has one run at a time. No symbolic link in it is followed, and a replaced file keeps its permissions.
+- Two paths are taken to be two files, so don't name one file through hard links, or in two cases on a disk that ignores case.
+- A kill can leave a hidden file that ends in `.saving~`, which the next replacement of that file removes. Requests can't use such names.

@@ -1,4 +1,4 @@
-// Combines the requests that share a wakeup into as few writes as their dependencies allow.
+// Combines the requests that share a wakeup into a few writes, and records which need which.
 //
 // A request normally joins its file's latest write. But say that B1 comes after A1, and A2 after
 // B1. If A2 joined A1, neither file could go first. So a request that would close a cycle starts a
