@@ -1,4 +1,5 @@
 // These tests run the real main on a simulated machine.
+import sim
 import time
 import server/scenarios {
   CommandResult, power_loss, read_file, read_file_bytes, run_command, write_file,
@@ -61,13 +62,18 @@ fn planned_times(plan: Str) -> Map<Text, Duration> {
   times
 }
 
+// The last moment that leaves the lead before its deadline, or its arrival if none does.
+fn last_chance(request: Request, lead: Duration) -> Duration {
+  if request.wait <= lead { request.arrival } else { request.arrival + (request.wait - lead) }
+}
+
 // The most requests of which no two can be saved at the same moment. Each needs its own wakeup.
-fn unavoidable_wakeups(requests: [Request]) -> Int {
+fn unavoidable_wakeups(requests: [Request], lead: Duration) -> Int {
   var longest_ending_at = List<Int>()
   for index, request in requests {
     var longest = 1
     for earlier in 0..index {
-      if requests[earlier].arrival + requests[earlier].wait < request.arrival {
+      if last_chance(requests[earlier], lead) < request.arrival {
         longest = max(longest, longest_ending_at[earlier] + 1)
       }
     }
@@ -78,16 +84,71 @@ fn unavoidable_wakeups(requests: [Request]) -> Int {
   longest_ending_at.max() else 0
 }
 
+fn expect_best_schedule(requests: [Request], lead: Duration, output: Str) {
+  times = planned_times(output)
+  for request in requests {
+    expect request.arrival <= times[request.id] <= last_chance(request, lead)
+  }
+
+  expect output.count("burst at") == unavoidable_wakeups(requests, lead)
+
+  // A burst starts only when one of its requests can wait no longer, or when the input ends.
+  for _, start in times {
+    expect start == requests.last()?.arrival
+      or requests.any(request => times[request.id] == start == last_chance(request, lead))
+  }
+}
+
 test "a plan meets every deadline with the fewest wakeups" (steps: List<Step>) with scenarios {
   requests = model.requests_of(steps)
   with_tool(() => {
     output = run_command("plan --lead 0s", input: model.trace_of(requests)).stdout
-    times = planned_times(output)
-    for request in requests {
-      expect request.arrival <= times[request.id] <= request.arrival + request.wait
-    }
+    expect_best_schedule(requests, 0s, output)
+  })
+}
 
-    expect output.count("burst at") == unavoidable_wakeups(requests)
+test "a plan has the fewest wakeups for any lead, to the millisecond" (seed: u64, lead_ms: u16)
+    with scenarios {
+  max_gap = each(2ms, 70ms, 3s)
+  lead = (Int(lead_ms) % (10 * max_gap.ms())) * 1ms
+  requests = model.drawn_requests(seed, 40, max_gap)
+  with_tool(() => {
+    output = run_command("plan --lead {lead}", input: model.trace_of(requests)).stdout
+    expect_best_schedule(requests, lead, output)
+  })
+}
+
+test "a run on the clock keeps the plan's times, with the usual lead" (seed: u64) with scenarios {
+  sim.set_max_delay(0ms)  // The times are exact only on a machine that takes none itself.
+
+  // Requests arrive on whole seconds, so none comes while a burst is being written.
+  requests = model.drawn_requests(seed, 20, 3ms).map(request => {
+    Request { ..request, arrival: request.arrival * 1000, wait: request.wait * 1000 + 300ms }
+  })
+
+  with_tool(() => {
+    output = run_command("run data", input: model.trace_of(requests)).stdout
+    expect_best_schedule(requests, 100ms, output)
+    expect not output.contains("late")
+  })
+}
+
+// The scheduled and the immediate figure, in one row of the comparison.
+fn compared(output: Str, title: Str) -> List<Int> {
+  row = output.lines().first_where(line => line.starts_with(title)) else return []
+  row.words().filter_map(word => word.to_int())
+}
+
+test "the comparison counts what was planned, and what was asked for" (seed: u64) with scenarios {
+  requests = model.drawn_requests(seed, 40, 2ms)
+  with_tool(() => {
+    output = run_command("plan --lead 3ms", input: model.trace_of(requests)).stdout
+    moments = Set.of(requests.map(request => request.arrival))
+    sizes = output.lines().filter_map(line => (try line.cut_text(`", `).1).cut(' ').0.to_int())
+    expect compared(output, "wakeups") == [output.count("burst at"), moments.size]
+    expect compared(output, "writes") == [sizes.size, requests.size]
+    expect compared(output, "bytes")
+      == [sizes.sum(), requests.sum(request => request.change.bytes.size)]
   })
 }
 

@@ -1,5 +1,6 @@
 // Generated workloads, and the spec's rules about files, written out in a slow and obvious way.
 import json
+import random
 import ./changes { Change, Kind }
 import ./requests { Request }
 
@@ -32,6 +33,30 @@ pub fn requests_of(steps: [Step]) -> List<Request> {
       change,
       arrival,
       wait: step.wait * 5s,
+      after,
+    })
+  }
+
+  requests
+}
+
+const drawn_files: List<Text> = ["a", "b", "c", "d", "e", "sub/f", "sub/g", "sub/deep/h"]
+
+// A busier workload than steps usually give. Requests are up to `max_gap` apart, to the
+// millisecond, and can wait for many gaps, so that bursts are large. A small one makes many ties.
+pub fn drawn_requests(seed: u64, count: Size, max_gap: Duration) -> List<Request> {
+  var rng = random.new(seed), requests = List<Request>(), arrival = 0s
+  for index in 0..count {
+    arrival += rng.between(0, max_gap.ms()) * 1ms
+    dependencies = rng.below(3)
+    after = rng.sample(requests.last_items(6), dependencies).map(request => request.id)
+    kind: Kind = if rng.chance(0.5) { :append } else { :replace }
+    requests.push(Request {
+      id: "r{index}",
+      file: drawn_files[rng.below(drawn_files.size)],
+      change: Change { kind, bytes: "<{index}>".bytes },
+      arrival,
+      wait: rng.between(0, 20 * max_gap.ms()) * 1ms,
       after,
     })
   }
