@@ -1,4 +1,5 @@
 // Runs the real main on the clock, with a client that keeps its pipe open.
+import sim
 import server/scenarios { HostProcess, read_file, run_command, set_disk_fault, start_command, wait }
 import ./main as program
 import ./model
@@ -73,6 +74,35 @@ test "a save that a slow disk makes late is reported as late" with scenarios {
     set_disk_fault(:slow(1s))
     wait(10s)
     expect process.stdout().contains("ack a late by ")
+  })
+}
+
+// Waits until the output has this text, and returns how long that took, to the millisecond.
+fn time_until_printed(process: HostProcess, text: Str) -> Duration {
+  var waited = 0s
+  while not process.stdout().contains(text) {
+    expect waited < 5s
+    wait(1ms)
+    waited += 1ms
+  }
+
+  waited
+}
+
+test "each request is told exactly how late it was, by its own deadline" with scenarios {
+  sim.set_max_delay(0ms)
+  sync_time = each(10ms, 48ms, 49ms, 300ms)
+  with_scheduler(process => {
+    process.type_text(append("a", `"at_ms":0,"wait_ms":1000`))
+    process.type_text(append("b", `"at_ms":0,"wait_ms":1200`))
+    wait(800ms)
+    set_disk_fault(:slow(sync_time))
+    _ = time_until_printed(process, "burst at 900ms")
+    durable_at = 900ms + time_until_printed(process, "ack b")
+    for (id, deadline) in [("a", 1s), ("b", 1.2s)] {
+      lateness = if durable_at > deadline { " late by {durable_at - deadline}" } else { "" }
+      expect process.stdout().contains("ack {id}{lateness}\n")
+    }
   })
 }
 

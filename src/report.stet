@@ -15,6 +15,10 @@ pub fn write_line(stage: Int, write: Write) -> Text {
 }
 
 pub fn ack_line(ticket: Ticket, now: Duration) -> Text {
+  // A save is called on time only if it was, and otherwise it's called late.
+  claim (result == "ack {ticket.id}") == (now <= ticket.deadline)
+  claim if now > ticket.deadline { result.starts_with("ack {ticket.id} late by ") }
+
   if now <= ticket.deadline { return "ack {ticket.id}" }
   "ack {ticket.id} late by {now - ticket.deadline}"
 }
