@@ -1,6 +1,9 @@
 // Runs the real main on the clock, with a client that keeps its pipe open.
 import sim
-import server/scenarios { HostProcess, read_file, run_command, set_disk_fault, start_command, wait }
+import unix { SignalKind }
+import server/scenarios {
+  HostProcess, power_loss, read_file, run_command, set_disk_fault, start_command, wait,
+}
 import ./main as program
 import ./model
 
@@ -106,13 +109,26 @@ test "each request is told exactly how late it was, by its own deadline" with sc
   })
 }
 
+// Sends one of the signals that ask a run to stop, and returns the exit code that it should have.
+fn ask_to_stop(process: HostProcess) -> Int {
+  (signal, exit_code) = each((SignalKind.hup, 129), (SignalKind.int, 130), (SignalKind.term, 143))
+  process.signal(signal)
+  exit_code
+}
+
 test "a signal saves what's pending, but not a request whose time hasn't come" with scenarios {
   with_scheduler(process => {
     process.type_text(`{"id":"a","file":"state","replace":"x","wait_ms":3600000}` + "\n")
-    if each(false, true) { process.type_text(append("b", `"at_ms":60000,"wait_ms":0`)) }
+
+    // The run is waiting for input, for b's time, or for a burst that comes before b's time.
+    if each(none, some(60_000), some(7_200_000)) is some(at_ms) {
+      process.type_text(append("b", `"wait_ms":0,"at_ms":` + "{at_ms}"))
+    }
+
     wait(1s)
-    process.signal(:term)
-    expect process.wait_for_exit(1s) == 143
+    exit_code = ask_to_stop(process)
+    expect process.wait_for_exit(1s) == exit_code
+    power_loss()
     expect read_file("data/state") == "x" and read_file("data/log") is none
     expect model.acknowledged(process.stdout()) == ["a"]
   })
@@ -125,9 +141,22 @@ test "a signal during a burst lets the burst finish" with scenarios {
     wait(500ms)
     set_disk_fault(:slow(4s))
     wait(1s)
-    process.signal(:term)
-    expect process.wait_for_exit(1m) == 143
+    exit_code = ask_to_stop(process)
+    expect process.wait_for_exit(1m) == exit_code
     expect model.acknowledged(process.stdout()) == ["a", "b"]
+  })
+}
+
+test "after a signal, the last burst gets a minute" with scenarios {
+  // Appending to a new file takes two syncs.
+  (sync_time, saved) = each((29s, 1), (31s, 0))
+  with_scheduler(process => {
+    process.type_text(append("a", `"wait_ms":3600000`))
+    wait(1s)
+    set_disk_fault(:slow(sync_time))
+    exit_code = ask_to_stop(process)
+    expect process.wait_for_exit(61s) == exit_code
+    expect model.acknowledged(process.stdout()).size == saved
   })
 }
 

@@ -25,19 +25,23 @@ test -e seen
 { echo "$first"; timeout 2 yes '' || true; } | "$PROGRAM" run flooded > out
 grep -Eq '^burst at ([0-9]+ms|1[.0-9]*s):' out
 
-# SIGTERM saves what's pending. The first request only shows that the program is ready.
+# SIGHUP, SIGINT and SIGTERM save what's pending. A shell has its background jobs ignore SIGINT, so
+# env undoes that. The first request only shows that the program is ready.
 mkfifo input
-"$PROGRAM" run stopped input > out &
-exec 3> input
-echo '{"id":"ready","wait_ms":0,"file":"started","replace":"x"}' >&3
-timeout 20 sh -c 'until grep -q "^ack ready" out; do sleep 0.05; done'
-echo '{"id":"b","wait_ms":3600000,"file":"state","replace":"kept"}' >&3
-sleep 1
-test ! -e stopped/state
-kill -TERM $!
-code=0
-wait $! || code=$?
-test "$code $(cat stopped/state)" = "143 kept"
+for signal in 1 2 15; do
+  env --default-signal "$PROGRAM" run "stopped$signal" input > "out$signal" &
+  exec 3> input
+  echo '{"id":"ready","wait_ms":0,"file":"started","replace":"x"}' >&3
+  timeout 20 sh -c "until grep -q '^ack ready' out$signal; do sleep 0.05; done"
+  echo '{"id":"b","wait_ms":3600000,"file":"state","replace":"kept"}' >&3
+  sleep 1
+  test ! -e "stopped$signal/state"
+  kill "-$signal" $!
+  code=0
+  wait $! || code=$?
+  test "$code $(cat "stopped$signal/state")" = "$((128 + signal)) kept"
+  exec 3>&-
+done
 
 # The second burst lands while the first one's acknowledgments fill a pipe that nobody reads.
 seq 50000 | sed 's/.*/{"id":"&","at_ms":0,"wait_ms":500,"file":"log","append":"x"}/' > requests
