@@ -22,12 +22,20 @@ fn workload() -> List<Request> {
   requests
 }
 
+fn on_disk(requests: [Request]) -> Files {
+  var files: Files = Map()
+  for request in requests {
+    if read_file_bytes("data/{request.file}") is some(contents) { files[request.file] = contents }
+  }
+
+  files
+}
+
 // Each file's latest whole version. What follows it can only be part of an append whose
 // dependencies are visible. After a power cut that part may be garbled.
-fn whole_versions(requests: [Request], may_be_garbled: Bool) -> Files {
+fn whole_versions(requests: [Request], disk: Files, may_be_garbled: Bool) -> Files {
   var files: Files = Map(), begun = List<Request>()
-  for file in model.saved_immediately(requests).keys() {
-    contents = read_file_bytes("data/{file}") else continue
+  for file, contents in disk {
     history = requests.filter(request => request.file == file)
     var version = 0, size = 0
     for count in 1..=history.size {
@@ -49,31 +57,49 @@ fn whole_versions(requests: [Request], may_be_garbled: Bool) -> Files {
   files
 }
 
-fn expect_safe(requests: [Request], output: Str, may_be_garbled: Bool) {
-  files = whole_versions(requests, may_be_garbled)
+fn expect_safe(requests: [Request], disk: Files, acknowledged: [Text], may_be_garbled: Bool) {
+  files = whole_versions(requests, disk, may_be_garbled)
   model.expect_dependencies_visible(requests, files)
   shown = model.visible(requests, files)
-  expect model.acknowledged(output).all(id => shown.has(id))
+  expect acknowledged.all(id => shown.has(id))
+}
+
+// Returns the ids that were acknowledged.
+fn replay(requests: [Request]) -> List<Text> {
+  ended = run_command("replay data", input: model.trace_of(requests))
+  acknowledged = model.acknowledged(ended.stdout)
+  expect ended.exit_code != 0 or acknowledged.size == requests.size
+  acknowledged
+}
+
+fn expect_safe_after_kills(requests: [Request]) {
+  scenarios.run(program.main, autostart: false, () => {
+    acknowledged = simulate(except: [:power_loss], () => replay(requests))
+    expect_safe(requests, on_disk(requests), acknowledged, may_be_garbled: false)
+  })
+}
+
+fn expect_safe_after_power_cuts(requests: [Request]) {
+  scenarios.run(program.main, autostart: false, () => {
+    acknowledged = simulate(() => replay(requests))
+    power_loss()
+    expect_safe(requests, on_disk(requests), acknowledged, may_be_garbled: true)
+  })
 }
 
 test "after a kill or a disk error, dependencies and acknowledged saves are visible"
     with scenarios {
-  requests = workload()
-  scenarios.run(program.main, autostart: false, () => {
-    replay = simulate(
-      except: [:power_loss],
-      () => run_command("replay data", input: model.trace_of(requests)),
-    )
-    expect_safe(requests, replay.stdout, may_be_garbled: false)
-    expect replay.exit_code != 0 or model.acknowledged(replay.stdout).size == requests.size
-  })
+  expect_safe_after_kills(workload())
 }
 
 test "after a power cut, dependencies and acknowledged saves are visible" with scenarios {
-  requests = workload()
-  scenarios.run(program.main, autostart: false, () => {
-    replay = simulate(() => run_command("replay data", input: model.trace_of(requests)))
-    power_loss()
-    expect_safe(requests, replay.stdout, may_be_garbled: true)
-  })
+  expect_safe_after_power_cuts(workload())
+}
+
+test "a generated workload is safe from kills and disk errors" (seed: u64) with scenarios {
+  expect_safe_after_kills(model.drawn_requests(seed, 14, 1s))
+}
+
+test "a generated workload is safe from power cuts" (seed: u64) with scenarios {
+  expect_safe_after_power_cuts(model.drawn_requests(seed, 14, 1s))
 }
