@@ -10,7 +10,7 @@
 1. After any kill, no update is visible without the updates it depends on, or later versions of them.
 2. Changing a file again never postpones a deadline that I was already given.
 3. My appended bytes are never dropped or reordered: the files end up as if each request had been saved immediately.
-4. A save that was acknowledged survives a kill or a power cut.
+4. A save that was acknowledged survives a kill or a power cut, whatever an earlier run left in the folder.
 5. Waiting never costs more writes or wakeups than saving immediately, and no schedule that leaves the same lead before each deadline has fewer wakeups.
 6. No request changes a file outside the folder that I named.
 
@@ -27,3 +27,4 @@
 - A folder has one run at a time. No symbolic link in it is followed, and a replaced file keeps its permissions.
 - Two paths are taken to be two files, so don't name one file through hard links, or in two cases on a disk that ignores case.
 - A kill can leave a hidden file that ends in `.saving~`, which the next replacement of that file removes. Requests can't use such names.
+- A run puts an empty hidden file, `.appending.HASH.saving~`, beside each file that it appends to, and removes it at the end. One that's left by a kill, a power cut or a failed sync has the next run copy that file before it first appends to it. The copy takes time and room, and isn't in the counts.

@@ -2,7 +2,7 @@
 import sim
 import unix { SignalKind }
 import server/scenarios {
-  HostProcess, power_loss, read_file, run_command, set_disk_fault, start_command, wait,
+  HostProcess, main_host, power_loss, read_file, run_command, set_disk_fault, start_command, wait,
 }
 import ./main as program
 import ./model
@@ -157,6 +157,16 @@ test "after a signal, the last burst gets a minute" with scenarios {
     exit_code = ask_to_stop(process)
     expect process.wait_for_exit(61s) == exit_code
     expect model.acknowledged(process.stdout()).size == saved
+  })
+}
+
+test "a run that ends in order leaves only the files that were asked for" with scenarios {
+  with_scheduler(process => {
+    process.type_text(append("a", `"wait_ms":0`))
+    wait(1s)
+    if each(false, true) { process.close_input() } else { process.signal(:term) }
+    _ = process.wait_for_exit(1s)
+    expect main_host().edit_disk(disk => disk.files.keys()) == ["data/log"]
   })
 }
 

@@ -56,6 +56,7 @@ fn save(folder: cli.File, requests: cli.File?, lead: Delay, timeline: Timeline) 
     })
   })
 
+  tasks.uncanceled(forever, () => storage.close())
   if output_error is some(error) { problems.push("output was lost: {error.unquoted()}") }
   problems
 }

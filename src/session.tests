@@ -1,5 +1,7 @@
 // Kills the real main, cuts its power and fails its disk, at each of its file operations.
-import server/scenarios { power_loss, read_file_bytes, run_command }
+import sim
+import server/scenarios { main_host, power_loss, read_file_bytes, run_command }
+import ./changes { Change }
 import ./main as program
 import ./model { Files }
 import ./requests { Request }
@@ -102,4 +104,74 @@ test "a generated workload is safe from kills and disk errors" (seed: u64) with 
 
 test "a generated workload is safe from power cuts" (seed: u64) with scenarios {
   expect_safe_after_power_cuts(model.drawn_requests(seed, 14, 1s))
+}
+
+// What an earlier run left, as requests that have already been saved.
+fn as_requests(left: Files) -> List<Request> {
+  left.map((file, bytes) => {
+    Request { id: "left:{file}", file, change: Change { kind: :replace, bytes } }
+  })
+}
+
+// Requests for a run of their own, which can't name those of an earlier run.
+fn standing_alone(requests: [Request]) -> List<Request> {
+  ids = Set.of(requests.map(request => request.id))
+  requests.map(request => Request { ..request, after: request.after.filter(id => ids.has(id)) })
+}
+
+// Interrupts a first run, and then has a second one save what `choose_second` picks, given the ids
+// that were acknowledged. The power may stay on until after that, so that the second run builds on
+// names and bytes that the first never synced.
+fn expect_second_run_lasts(first: [Request], choose_second: fn([Text]) -> List<Request>) {
+  except: List<sim.FaultKind> = if each(true, false) { [:power_loss] } else { [] }
+  scenarios.run(program.main, autostart: false, () => {
+    acknowledged = simulate(except: except, () => replay(first))
+    left = on_disk(first)
+    second = choose_second(acknowledged)
+    expect simulate(only: [], () => replay(second)).size == second.size
+    power_loss()
+
+    expected = model.saved_immediately(as_requests(left) + second)
+    var disk = on_disk(first)
+    for request in second {
+      expect read_file_bytes("data/{request.file}") == expected[request.file]
+      _ = disk.swap_remove(request.file)
+      if left.get(request.file) is some(contents) { disk[request.file] = contents }
+    }
+
+    // With the second run's changes set aside, the first run's promises still hold.
+    expect_safe(first, disk, acknowledged, may_be_garbled: true)
+  })
+}
+
+test "a second run saves what an interrupted one didn't acknowledge" with scenarios {
+  first = workload()
+  expect_second_run_lasts(first, acknowledged => {
+    standing_alone(first.filter(request => not acknowledged.has(request.id)))
+  })
+}
+
+// With just one request, no other write's sync can make up for one that it leaves out.
+test "a second run's only save lasts, whatever the first run left" with scenarios {
+  file = each("a", "x/y/a")
+  (first, second) = (samples.request(each("a1", "+a1")), samples.request(each("a2", "+a2")))
+  expect_second_run_lasts([Request { ..first, file }], _ => [Request { ..second, file }])
+}
+
+test "a second run's saves last, on generated workloads" (seed: u64) with scenarios {
+  requests = model.drawn_requests(seed, 9, 1s)
+  expect_second_run_lasts(requests[..6], _ => standing_alone(requests[6..]))
+}
+
+test "an append lasts, though the last run could neither sync its own nor cut it off"
+    with scenarios {
+  faults = "error(Disk.sync_yielding, 2, failed(other)), error(Disk.size, 1, failed(other))"
+  scenarios.run(program.main, autostart: false, () => {
+    first = [samples.request("+a1")]
+    expect simulate(except: [:power_loss], replay: faults, () => replay(first)).is_empty()
+    main_host().edit_disk(disk => disk.lose_added_bytes())
+    expect replay([samples.request("+a2")]) == ["a2"]
+    power_loss()
+    expect read_file_bytes("data/a") == "a1a2"
+  })
 }

@@ -2,19 +2,24 @@
 import file_changes
 import io
 import ./bursts { Write, WriteId }
+import ./logs { Logs }
 import ./stages { Outcome }
 
 pub type Storage {
   root: io.Folder,
   lock: io.Lock,  // A second scheduler in the folder wouldn't keep to this one's order.
   durable_folders: Set<Text>,
+  logs: Logs,
 }
 
 pub fn Storage.open(path: Path) -> Storage {
   root = io.Folder.open_or_create(path)
   lock = root.lock(wait: 0s)
-  Storage { root, lock, durable_folders: Set() }
+  Storage { root, lock, durable_folders: Set(), logs: Logs.new() }
 }
+
+// Ends the run in good order. Leaving this out loses nothing, but makes the next run do more.
+pub fn Storage.close(edit self) { @logs.remove_marks(@root) }
 
 // A write that fails doesn't stop the others in its stage, since none of them needs it.
 pub fn Storage.write_stage(edit self, writes: [Write], stage: [WriteId]) -> Outcome {
@@ -58,7 +63,7 @@ fn Storage.attempt(edit self, writes: [Write], batch: [WriteId]) -> io.Error? {
     @make_folders(folder)
     match first.change.kind {
       :replace => @root.with_parent(first.file, (parent, _) => replace_files(parent, writes, batch))
-      :append => append(@root, first)
+      :append => @logs.append(@root, first.file, first.change.bytes)
     }
   } catch e {
     return e
@@ -76,13 +81,6 @@ fn replace_files(folder: io.Folder, writes: [Write], batch: [WriteId]) {
       saves.stage(folder, name, options, add => add(writes[id].change.bytes))
     }
   )
-}
-
-// This writes in place, since copying a long log for each burst would waste what was saved.
-fn append(root: io.Folder, write: Write) {
-  var log = root.open_appender(write.file)
-  log.add(write.change.bytes)
-  log.sync()
 }
 
 // Each level is synced once in a run, even if it exists, since a killed run may have just made it.

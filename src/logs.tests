@@ -1,0 +1,69 @@
+import file_details
+import file_trees
+import system { FakeDisk }
+
+with Fs, Disk, FileInfo, FileControl = FakeDisk.new()
+
+// A run that appends "1" to the log, and hasn't ended.
+fn first_run(root: io.Folder) -> Logs {
+  var logs = Logs.new()
+  logs.append(root, "log", "1")
+  logs
+}
+
+fn append_in_new_run(root: io.Folder, file: Str, bytes: [u8]) {
+  var logs = Logs.new()
+  logs.append(root, file, bytes)
+  logs.remove_marks(root)
+}
+
+// Where the log is stored, which changes if it's copied.
+fn inode() -> Int? { file_details.metadata("data/log", false)?.inode }
+
+test "an append lasts, though a killed run left bytes whose sync had failed" {
+  root = io.Folder.open_or_create("data")
+  _ = first_run(root)
+  lost = "2".repeat(5000)
+  file = root.open_to_write("log")
+  file.add(lost)
+  Fs.failing_syncs = 1
+  expect file.sync() fails io.Error { .. }
+
+  append_in_new_run(root, "log", "3")
+  Disk.restart(each(0..4))
+  expect Fs.files["data/log"] == "1{lost}3"
+}
+
+test "a mark stays after a failed sync, and until that file is appended to again" {
+  root = io.Folder.open_or_create("data")
+  var logs = first_run(root)
+  Fs.failing_syncs = 1
+  expect logs.append(root, "log", "2") fails io.Error { .. }
+  logs.remove_marks(root)
+  append_in_new_run(root, "other", "x")
+  expect root.exists(mark_of("log"))
+
+  append_in_new_run(root, "log", "3")
+  expect root.list_names() == ["log", "other"] and Fs.files["data/log"] == "13"
+}
+
+test "a log is copied only after a run that didn't end in order, and keeps its permissions" {
+  root = io.Folder.open_or_create("data")
+  io.save_private("data/log", "0")
+  original = inode()
+  var logs = first_run(root)
+  logs.append(root, "log", "2")
+  was_killed = each(false, true)
+  if not was_killed { logs.remove_marks(root) }
+
+  append_in_new_run(root, "log", "3")
+  expect (inode() != original) == was_killed
+  expect Fs.files["data/log"] == "0123" and root.list_names() == ["log"]
+  expect file_details.metadata("data/log", false)?.mode == 0o600
+}
+
+test "a mark is beside its file, and has a reserved name that fits" {
+  (folder, some(name)) = mark_of("a/" + "a".repeat(255)).cut('/') else panic("it has a folder")
+  expect folder == "a" and name.size <= 255 and file_trees.is_unfinished(name)
+  expect mark_of("a") != mark_of("b")
+}
