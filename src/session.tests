@@ -1,6 +1,6 @@
 // Kills the real main, cuts its power and fails its disk, at each of its file operations.
 import sim
-import server/scenarios { main_host, power_loss, read_file_bytes, run_command }
+import server/scenarios { main_host, power_loss, read_file_bytes, run_command, start_command, wait }
 import ./changes { Change }
 import ./main as program
 import ./model { Files }
@@ -173,5 +173,25 @@ test "an append lasts, though the last run could neither sync its own nor cut it
     expect replay([samples.request("+a2")]) == ["a2"]
     power_loss()
     expect read_file_bytes("data/a") == "a1a2"
+  })
+}
+
+// The first run is killed between bursts, so the second has to copy the log that it marked.
+test "a second run that's interrupted too loses nothing of the first's, or of its own"
+    with scenarios {
+  first = ["a1", "+l1 a1", "b1 l1"].map(shorthand => samples.request(shorthand))
+  second = ["b2", "+l2 b2", "a2 l2"].map(shorthand => samples.request(shorthand))
+  scenarios.run(program.main, autostart: false, () => {
+    process = start_command("run data")
+    process.type_text(model.trace_of(first))
+    wait(1s)
+    process.signal(:kill)
+    expect process.wait_for_exit(1s) == 137
+    earlier = model.acknowledged(process.stdout())
+    expect earlier.size == first.size
+
+    acknowledged = earlier + simulate(() => replay(second))
+    power_loss()
+    expect_safe(first + second, on_disk(second), acknowledged, may_be_garbled: true)
   })
 }

@@ -30,4 +30,10 @@ for attempt in $(seq 10 39); do
   test "$logged" -ge "$index"
   test "$index" -ge "$acknowledged"
   seq "$state" | head -c "$(wc -c < data/log)" | cmp - data/log
+
+  # A second run adds to what the first left, and clears away its mark.
+  { cat data/log; printf again; } > expected
+  echo '{"id":"a","wait_ms":0,"file":"log","append":"again"}' | "$PROGRAM" replay data > out
+  cmp expected data/log
+  test -z "$(ls -A data | grep appending)"
 done
