@@ -32,7 +32,7 @@ spec fn follows(writes: [Write], then: WriteId, first: WriteId) -> Bool {
   then == first or then < writes.size and writes[then].needs.has(first)
 }
 
-spec fn keeps_needs(earlier: [Write], later: [Write]) -> Bool {
+pub spec fn keeps_needs(earlier: [Write], later: [Write]) -> Bool {
   earlier.size <= later.size and every id, write in earlier {
     every need in write.needs { later[id].needs.has(need) }
   }
@@ -46,37 +46,54 @@ spec fn is_combined(combined: Change, earlier: Change?, later: Change) -> Bool {
   }
 }
 
+// Whether `later` is `earlier` with the request's change and its ticket, both in one write of its
+// file. They go after whatever that write held, and no other write's contents or tickets change.
+pub spec fn holds_too(earlier: Burst, later: Burst, request: Request) -> Bool {
+  id = later.write_of_request.get(request.id) else return false
+  write = later.writes.get(id) else return false
+  held = earlier.writes.get(id)
+  ticket = Ticket { id: request.id, deadline: request.arrival + request.wait }
+  write.file == request.file
+    and later.write_of_file.get(request.file) == id
+    and is_combined(write.change, held?.change, request.change)
+    and write.tickets == (held?.tickets else []) + [ticket]
+    and later.writes.size == max(earlier.writes.size, id + 1)
+    and id <= earlier.writes.size
+    and every other, was in earlier.writes {
+      now = later.writes[other]
+      now.file == was.file
+        and (other == id or now.change == was.change and now.tickets == was.tickets)
+    }
+}
+
+// Whether the request's write follows its dependencies and its file's previous version, in `later`.
+pub spec fn orders_too(earlier: Burst, later: Burst, request: Request) -> Bool {
+  id = later.write_of_request.get(request.id) else return false
+  every dependency in request.after {
+    if earlier.write_of_request.get(dependency) is some(first) { follows(later.writes, id, first) }
+  }
+    and if earlier.write_of_file.get(request.file) is some(previous) {
+      follows(later.writes, id, previous)
+    }
+}
+
 pub fn Burst.new() -> Burst { Burst {} }
 
 pub fn Burst.add(edit self, take request: Request) {
-  // The request becomes part of its file's latest write.
-  claim @write_of_request.get((old request).id) is some(id)
-    and @write_of_file.get((old request).file) == id
+  claim holds_too(old self, self, old request)
+  claim orders_too(old self, self, old request)
 
-  // That write follows the request's dependencies, and the file's previous version.
-  claim every dependency in (old request).after {
-    if (old @write_of_request).get(dependency) is some(first) {
-      follows(@writes, @write_of_request[(old request).id], first)
-    }
-  }
-
-  claim if (old @write_of_file).get((old request).file) is some(previous) {
-    follows(@writes, @write_of_request[(old request).id], previous)
-  }
-
-  // No earlier request moves to another write, and no write loses a need.
+  // No earlier request moves to another write, no other file's latest write changes, and no write
+  // loses a need.
   claim every id: Text {
     id == (old request).id or @write_of_request.get(id) == (old @write_of_request).get(id)
   }
 
-  claim keeps_needs(old @writes, @writes)
-
-  // Its change goes after whatever that write held, and no other write's contents change.
-  claim @write_of_request.get((old request).id) is some(id)
-    and is_combined(@writes[id].change, (old @writes).get(id)?.change, (old request).change)
-  claim every id, write in old @writes {
-    id == @write_of_request[(old request).id] or @writes[id].change == write.change
+  claim every file: Text {
+    file == (old request).file or @write_of_file.get(file) == (old @write_of_file).get(file)
   }
+
+  claim keeps_needs(old @writes, @writes)
 
   // A request that isn't found here landed in an earlier burst.
   needs = request.after.filter_map(id => @write_of_request.get(id))
@@ -84,7 +101,11 @@ pub fn Burst.add(edit self, take request: Request) {
   spec chosen = @writes
   for done, need in needs {
     invariant keeps_needs(chosen, @writes)
-    invariant every id, write in chosen { @writes[id].change == write.change }
+    invariant @writes.size == chosen.size and every id, write in chosen {
+      now = @writes[id]
+      now.file == write.file and now.change == write.change and now.tickets == write.tickets
+    }
+
     invariant every first in needs[..done] { follows(@writes, target, first) }
 
     if need != target { @order(first: need, then: target) }

@@ -24,9 +24,17 @@ pub type Scheduler {
   claim @cost.writes + @pending.writes.size <= @immediate_cost.writes
   claim if @wake_at is none { @latest_arrival is none }
 
+  // Nothing is left pending with no burst to come, and storage isn't woken for nothing.
+  claim (@wake_at is none) == @pending.writes.is_empty()
+
 pub fn Scheduler.new(lead: Delay) -> Scheduler { Scheduler { lead, pending: Burst.new() } }
 
 pub fn Scheduler.submit(edit self, take request: Request) {
+  // The request is in the pending burst, behind what it depends on.
+  claim bursts.holds_too(old @pending, @pending, old request)
+  claim bursts.orders_too(old @pending, @pending, old request)
+  claim bursts.keeps_needs(old @pending.writes, @pending.writes)
+
   // No request postpones the burst, and each is given one by its own deadline.
   claim if old @wake_at is some(earlier) { @wake_at is some(time) and time <= earlier }
   claim @wake_at is some(time) and time <= (old request).arrival + (old request).wait
@@ -48,6 +56,7 @@ pub fn Scheduler.submit(edit self, take request: Request) {
 pub fn Scheduler.take_burst(edit self) -> Burst? {
   claim (result is none) == (old @wake_at is none)
   claim if result is some(burst) { identical(burst, old @pending) }
+  claim @pending.writes.is_empty()  // Nothing is handed over twice.
 
   if @wake_at is none { return none }
 
