@@ -3,6 +3,8 @@
 // A request normally joins its file's latest write. But say that B1 comes after A1, and A2 after
 // B1. If A2 joined A1, neither file could go first. So a request that would close a cycle starts a
 // new write, and the older version goes to the disk as well.
+part proofs/cycles
+
 import ./changes { Change }
 import ./requests { Request }
 
@@ -26,6 +28,38 @@ pub type Burst {
   write_of_request: Map<Text, WriteId> = Map(),
 }
   claim every file, id in @write_of_file { id < @writes.size and @writes[id].file == file }
+  claim every _, id in @write_of_request { id < @writes.size }
+  claim is_linked(@writes, @followers)
+  claim has_no_cycle(@writes)
+
+// Whether `followers` lists just the writes that need each write.
+pub spec fn is_linked(writes: [Write], followers: [List<WriteId>]) -> Bool {
+  followers.size == writes.size
+    and every then, write in writes {
+      every first in write.needs { first < writes.size and followers[first].has(then) }
+    }
+    and every first, list in followers {
+      every then in list { then < writes.size and writes[then].needs.has(first) }
+    }
+}
+
+// Any writes of a burst.
+pub spec data Group { ids: SpecSet<WriteId> }
+
+// Whether each write of the group needs another of them, so that none could ever start. The writes
+// of a cycle would be such a group.
+pub spec fn is_stuck(writes: [Write], group: Group) -> Bool {
+  every id in group.ids.keys() {
+    id < writes.size and any need in writes[id].needs { group.ids.has(need) }
+  }
+}
+
+pub spec fn has_no_cycle(writes: [Write]) -> Bool {
+  opaque
+  every group: Group {
+    if is_stuck(writes, group) { group.ids.is_empty() }
+  }
+}
 
 // Whether the write `then` can't be visible without `first`: it's the same write, or it needs it.
 spec fn follows(writes: [Write], then: WriteId, first: WriteId) -> Bool {
@@ -106,9 +140,14 @@ pub fn Burst.add(edit self, take request: Request) {
       now.file == write.file and now.change == write.change and now.tickets == write.tickets
     }
 
+    invariant can_order_all(@writes, needs, target)
     invariant every first in needs[..done] { follows(@writes, target, first) }
 
-    if need != target { @order(first: need, then: target) }
+    if need != target {
+      spec earlier = @writes
+      @order(first: need, then: target)
+      proof others_can_still_be_ordered(earlier, @writes, need, target, needs)
+    }
   }
 
   @write_of_request[request.id] = target
@@ -117,16 +156,25 @@ pub fn Burst.add(edit self, take request: Request) {
 }
 
 fn Burst.choose_write(edit self, file: Str, needs: [WriteId]) -> WriteId {
-  latest = @write_of_file.get(file) else return @start_write(file)
-  if not @would_close_cycle(latest, needs) { return latest }
+  proved require every need in needs { need < @writes.size }
+  claim can_order_all(@writes, needs, result)
+
+  latest = @write_of_file.get(file)
+  if latest is some(joined) and not @would_close_cycle(joined, needs) { return joined }
 
   next = @start_write(file)
-  @order(first: latest, then: next)
+  if latest is some(previous) {
+    proof last_can_follow_any(@writes, next, [previous])
+    @order(first: previous, then: next)
+  }
+
+  proof last_can_follow_any(@writes, next, needs)
   next
 }
 
 // The write starts as an empty append, which changes nothing.
 fn Burst.start_write(edit self, file: Str) -> WriteId {
+  spec earlier = @writes
   id = @writes.size
   @writes.push(Write {
     file,
@@ -137,29 +185,60 @@ fn Burst.start_write(edit self, file: Str) -> WriteId {
 
   @followers.push([])
   @write_of_file[file] = id
+  proof new_write_makes_no_cycle(earlier, @writes)
   id
 }
 
 fn Burst.order(edit self, first: WriteId, then: WriteId) {
+  proved require first < @writes.size and then < @writes.size and can_order(@writes, first, then)
+  claim gains_need(old @writes, @writes, first, then)
+
+  spec earlier = @writes
   if @writes[then].needs.add(first) { @followers[first].push(then) }
+  proof new_need_makes_no_cycle(earlier, @writes, first, then)
 }
 
 // Whether one of `needs` already waits for `write`, directly or through other writes.
 fn Burst.would_close_cycle(self, write: WriteId, needs: [WriteId]) -> Bool {
+  proved require write < @writes.size and every need in needs { need < @writes.size }
+  claim result or can_order_all(@writes, needs, write)
+
   // There's no cycle yet, so only a new need that itself waits for something can close one.
   suspects = Set.of(needs.filter(need => {
     need != write and not @writes[write].needs.has(need) and not @writes[need].needs.is_empty()
   }))
 
+  prove every need in needs {
+    need == write or suspects.has(need) or can_order(@writes, need, write)
+  } by {
+    free_write_can_go_first(@writes, @writes.size, need, write)
+  }
+
   if suspects.is_empty() { return false }
 
   var seen = Set<WriteId>(), to_visit: List<WriteId> = [write]
   while to_visit.pop() is some(visited) {
-    for follower in @followers[visited] {
+    invariant every id in to_visit { id < @writes.size }
+    invariant every id in seen { not suspects.has(id) }
+    invariant every id: WriteId {
+      if id == write or seen.has(id) { to_visit.has(id) or is_visited(@followers, seen, id) }
+    }
+
+    for done, follower in @followers[visited] {
+      invariant every id in to_visit { id < @writes.size }
+      invariant every id in seen { not suspects.has(id) }
+      invariant every id in @followers[visited][..done] { seen.has(id) }
+      invariant every id: WriteId {
+        if id == write or seen.has(id) {
+          id == visited or to_visit.has(id) or is_visited(@followers, seen, id)
+        }
+      }
+
       if suspects.has(follower) { return true }
       if seen.add(follower) { to_visit.push(follower) }
     }
   }
 
+  proof unseen_can_go_first(@writes, @followers, seen, write)
   false
 }
