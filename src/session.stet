@@ -4,7 +4,7 @@ import ./bursts { Burst, Write, WriteId }
 import ./report
 import ./requests { Delay }
 import ./scheduler { Scheduler }
-import ./stages { Outcome, Stages }
+import ./stages { Outcome, Stages, finishes_burst }
 
 // Returns what went wrong, if anything did. However the input ends, the requests that were accepted
 // are flushed. `store` is given a burst's writes, and those of them that make up one stage.
@@ -49,18 +49,66 @@ fn flush(
   print: fn(Str),
   store: fn([Write], [WriteId]) -> Outcome,
 ) -> List<Text> {
+  // The writes that are offered are this burst's, and none is offered twice.
+  claim before offer(writes, stage, _) {
+    identical(writes, (old burst).writes) and every id in stage {
+      stage.count_of(id) == 1 and every offer(_, earlier, _) returned _ { not earlier.has(id) }
+    }
+  }
+
+  // None is offered until all that it needs has been reported durable.
+  claim before offer(writes, stage, _) {
+    every id in stage {
+      every need in writes[id].needs {
+        any offer(_, _, _) returned outcome { outcome.durable.has(need) }
+      }
+    }
+  }
+
+  // If each one that's offered lands, none is left out.
+  claim if every offer(_, stage, _) returned outcome {
+    every id in stage { outcome.durable.has(id) }
+  } {
+    every id in 0..(old burst).writes.size {
+      any offer(_, stage, _) returned _ { stage.has(id) }
+    }
+  }
+
   var stages = Stages.new(burst), number = 0, problems = List<Text>()
   while not stages.current.is_empty() {
+    invariant identical(stages.burst, old burst)
+    invariant every offer(_, stage, _) returned _ {
+      every id in stage { stages.earlier.has(id) }
+    }
+
+    invariant every id in stages.earlier {
+      any offer(_, stage, _) returned _ { stage.has(id) }
+    }
+
+    invariant every id in stages.landed {
+      any offer(_, _, _) returned outcome { outcome.durable.has(id) }
+    }
+
+    invariant every offer(_, _, _) returned outcome {
+      every id in outcome.durable { stages.landed.has(id) }
+    }
+
     number += 1
     for id in stages.current { print(report.write_line(number, stages.burst.writes[id])) }
-    outcome = store(stages.burst.writes, stages.current)
+    outcome = offer(stages.burst.writes, stages.current, store)
     stages.advance(outcome.durable)
     problems.extend(outcome.problems)
   }
 
+  proof finishes_burst(stages)
   if problems.is_empty() and not stages.all_landed() {
-    panic("a burst's writes never wait for each other in a cycle")
+    panic("a write that doesn't land is always reported as a problem")
   }
 
   problems
+}
+
+// The only call of `store`. It has a name so that claims can speak of it.
+fn offer(writes: [Write], stage: [WriteId], store: fn([Write], [WriteId]) -> Outcome) -> Outcome {
+  store(writes, stage)
 }
