@@ -16,6 +16,10 @@ pub fn Logs.new() -> Logs { Logs { sound: Set() } }
 
 // The bytes are durable if this returns.
 pub fn Logs.append(edit self, root: io.Folder, file: Str, bytes: [u8]) {
+  claim if succeeds { io.Appender.sync returned _ }
+  claim before io.Appender.sync(_) { last io.Appender.add(_, added) returned _ and added == bytes }
+  claim io.Appender.add.calls.size <= 1
+
   if not @sound.has(file) { mark_or_renew(root, file) }
   @sound.add(file)
 

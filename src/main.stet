@@ -68,6 +68,19 @@ fn store_and_acknowledge(
   timeline: Timeline,
   print: fn(Str),
 ) -> Outcome {
+  // The requests that are acknowledged are just those whose writes storage has reported durable.
+  claim before report.ack_line(ticket, _) {
+    any Storage.write_stage(_, _, _) returned outcome {
+      any id in outcome.durable { id < writes.size and writes[id].tickets.has(ticket) }
+    }
+  }
+
+  claim every id in result.durable {
+    every ticket in writes[id].tickets { report.ack_line(ticket, _) called }
+  }
+
+  claim last Storage.write_stage(_, _, _) returned outcome and outcome == result
+
   // A signal ends the input, but what's pending is still saved.
   outcome = tasks.uncanceled(forever, () => storage.write_stage(writes, stage))
   now = timeline.now()

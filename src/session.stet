@@ -14,6 +14,27 @@ pub fn run(
   print: fn(Str),
   store: fn([Write], [WriteId]) -> Outcome,
 ) -> List<Text> {
+  // Each request that arrives is submitted, as it came, and each burst that's taken is flushed.
+  claim after Arrivals.next(_, _) returned :arrived(request) {
+    any Scheduler.submit(_, submitted) returned _ { identical(submitted, request) }
+  }
+
+  claim after Scheduler.take_burst(_) returned some(burst) {
+    any flush(flushed, _, _) returned _ { identical(flushed, burst) }
+  }
+
+  // However the input ends, no request is left pending.
+  claim after Scheduler.submit(_, _) returned _ { Scheduler.take_burst called }
+
+  // No burst follows one that had a problem, and the problem is reported.
+  claim before flush(_, _, _) {
+    every flush(_, _, _) returned failures { failures.is_empty() }
+  }
+
+  claim if result.is_empty() {
+    every flush(_, _, _) returned failures { failures.is_empty() }
+  }
+
   var scheduler = Scheduler.new(lead), problems = List<Text>(), is_over = false
   while not is_over {
     match arrivals.next(scheduler.wake_at) {

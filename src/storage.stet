@@ -23,15 +23,56 @@ pub fn Storage.close(edit self) { @logs.remove_marks(@root) }
 
 // A write that fails doesn't stop the others in its stage, since none of them needs it.
 pub fn Storage.write_stage(edit self, writes: [Write], stage: [WriteId]) -> Outcome {
+  // A write is reported durable only if an attempt at it succeeded, and none is dropped silently.
+  claim every id in result.durable {
+    any Storage.attempt(_, _, batch) returned none { batch.has(id) }
+  }
+
+  claim if result.problems.is_empty() {
+    every id in stage { result.durable.has(id) }
+  }
+
+  // Only a replacement is ever tried again, since a second append would double its bytes.
+  claim before Storage.attempt(_, _, batch) {
+    every id in batch {
+      is_replacement(writes, id)
+        or stage.count_of(id) > 1
+        or every Storage.attempt(_, _, earlier) returned _ { not earlier.has(id) }
+    }
+  }
+
   var outcome = Outcome {}
-  for batch in batches(writes, stage) {
+  all_batches = batches(writes, stage)
+  for done, batch in all_batches {
+    invariant if outcome.problems.is_empty() {
+      every earlier in all_batches[..done] {
+        every id in earlier { outcome.durable.has(id) }
+      }
+    }
+
+    invariant every Storage.attempt(_, _, tried) returned _ {
+      every id in tried { is_replacement(writes, id) or all_batches[..done].has([id]) }
+    }
+
     // A failed batch doesn't say which files were saved. But it's harmless to replace one twice.
     if batch.size > 1 and @attempt(writes, batch) is none {
       outcome.durable.extend(batch)
       continue
     }
 
-    for id in batch {
+    for tried, id in batch {
+      invariant if outcome.problems.is_empty() {
+        every earlier in all_batches[..done] {
+          every id in earlier { outcome.durable.has(id) }
+        } and every id in batch[..tried] { outcome.durable.has(id) }
+      }
+
+      invariant every Storage.attempt(_, _, earlier) returned _ {
+        every id in earlier {
+          is_replacement(writes, id) or all_batches[..done].has([id]) or batch[..tried].has(id)
+        }
+      }
+
       match @attempt(writes, [id]) {
         none => outcome.durable.push(id)
         some(error) => outcome.problems.push(error.unquoted())
@@ -42,10 +83,34 @@ pub fn Storage.write_stage(edit self, writes: [Write], stage: [WriteId]) -> Outc
   outcome
 }
 
+spec fn is_replacement(writes: [Write], id: WriteId) -> Bool {
+  id < writes.size and writes[id].change.kind is :replace
+}
+
 // The replacements in one folder share their syncs. Each append is a batch by itself.
 fn batches(writes: [Write], stage: [WriteId]) -> List<List<WriteId>> {
+  claim every id in stage {
+    any batch in result { batch.has(id) }
+  }
+
+  claim every batch in result {
+    every id in batch {
+      is_replacement(writes, id) or batch == [id] and result.count_of(batch) <= stage.count_of(id)
+    }
+  }
+
   var replacements = Map<Text, List<WriteId>>(), appends = List<List<WriteId>>()
-  for id in stage {
+  for done, id in stage {
+    invariant every _, batch in replacements {
+      every member in batch { is_replacement(writes, member) }
+    }
+
+    invariant every batch in appends { batch.size == 1 }
+    invariant every other: WriteId { appends.count_of([other]) <= stage[..done].count_of(other) }
+    invariant every earlier in stage[..done] {
+      appends.has([earlier]) or any _, batch in replacements { batch.has(earlier) }
+    }
+
     match writes[id].change.kind {
       :replace => replacements.get_or_insert(split_path(writes[id].file).0, []).push(id)
       :append => appends.push([id])
@@ -57,6 +122,13 @@ fn batches(writes: [Write], stage: [WriteId]) -> List<List<WriteId>> {
 
 // Returns none if the whole batch is durable.
 fn Storage.attempt(edit self, writes: [Write], batch: [WriteId]) -> io.Error? {
+  claim if result is none {
+    match writes[batch[0]].change.kind {
+      :replace => replace_files(_, _, batch) returned _
+      :append => Logs.append(_, _, writes[batch[0]].file, writes[batch[0]].change.bytes) returned _
+    }
+  }
+
   first = writes[batch[0]]
   (folder, _) = split_path(first.file)
   {
