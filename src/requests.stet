@@ -42,6 +42,17 @@ pub fn Parser.new() -> Parser { Parser { ids: Set(), latest_arrival: 0s } }
 
 // A line that gives no time arrives `now`, or with the request before it if that's later.
 pub fn Parser.parse(edit self, source: [u8], now: Duration) -> Request {
+  // A burst relies on these. It takes a dependency that it doesn't hold to have landed already.
+  claim if succeeds {
+    not (old @ids).has(result.id) and every id in result.after { (old @ids).has(id) }
+  }
+
+  claim every id: Text {
+    @ids.has(id) == ((old @ids).has(id) or succeeds and id == result.id)
+  }
+
+  claim if succeeds { old @latest_arrival <= result.arrival == @latest_arrival }
+
   // Strict, since a misspelled "after" would otherwise drop a dependency.
   line = json.decode_strict<Line>(source) catch e { fail Invalid { reason: "{e}" } }
 

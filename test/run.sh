@@ -16,6 +16,20 @@ grep -q '^writes  *2  *3$' out
 test "$(cat replayed/state) $(cat replayed/logs/today)" = "new saved"
 test "$(grep -c '^ack' out)" = 3
 
+# No link in the folder leads a request out of it.
+mkdir outside linked
+printf kept > outside/secret
+ln -s ../outside linked/folder
+ln -s ../outside/secret linked/file
+for file in file folder/secret folder/new ../outside/secret; do
+  for kind in replace append; do
+    code=0
+    printf '{"id":"a","wait_ms":0,"file":"%s","%s":"lost"}\n' "$file" "$kind" |
+      "$PROGRAM" replay linked > out 2>&1 || code=$?
+    test "$code $(ls -A outside) $(cat outside/secret)" = "1 secret kept"
+  done
+done
+
 # A deadline is met while the client's pipe is open and silent, or flooded.
 first='{"id":"a","wait_ms":300,"file":"state","replace":"x"}'
 { echo "$first"; timeout 20 sh -c 'until [ -e quiet/state ]; do sleep 0.05; done' && touch seen; } |
