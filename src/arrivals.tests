@@ -77,6 +77,8 @@ test "a save that a slow disk makes late is reported as late" with scenarios {
     set_disk_fault(:slow(1s))
     wait(10s)
     expect process.stdout().contains("ack a late by ")
+    process.close_input()
+    expect process.wait_for_exit(1s) == 0
   })
 }
 

@@ -195,5 +195,6 @@ test "a failed write holds back its dependents, in its own burst and in later on
     expect replay.exit_code == 1 and replay.stderr.contains("lull: data/a: ")
     expect model.acknowledged(replay.stdout) == ["c1", "d1"]
     expect read_file("data/b") is none and read_file("data/e") is none
+    expect compared(replay.stdout, "wakeups").is_empty()
   })
 }

@@ -195,3 +195,11 @@ test "a second run that's interrupted too loses nothing of the first's, or of it
     expect_safe(first + second, on_disk(second), acknowledged, may_be_garbled: true)
   })
 }
+
+test "the next replacement of a file clears away what a kill left of the last" with scenarios {
+  scenarios.run(program.main, autostart: false, () => {
+    _ = simulate(() => replay([samples.request("a1")]))
+    expect replay([samples.request("a2")]) == ["a2"]
+    expect main_host().edit_disk(disk => disk.files.keys()) == ["data/a"]
+  })
+}
