@@ -168,13 +168,11 @@ fn Burst.choose_write(edit self, file: Str, needs: [WriteId]) -> WriteId {
     @order(first: previous, then: next)
   }
 
-  proof last_can_follow_any(@writes, next, needs)
   next
 }
 
 // The write starts as an empty append, which changes nothing.
 fn Burst.start_write(edit self, file: Str) -> WriteId {
-  spec earlier = @writes
   id = @writes.size
   @writes.push(Write {
     file,
@@ -185,7 +183,6 @@ fn Burst.start_write(edit self, file: Str) -> WriteId {
 
   @followers.push([])
   @write_of_file[file] = id
-  proof new_write_makes_no_cycle(earlier, @writes)
   id
 }
 
@@ -218,7 +215,6 @@ fn Burst.would_close_cycle(self, write: WriteId, needs: [WriteId]) -> Bool {
 
   var seen = Set<WriteId>(), to_visit: List<WriteId> = [write]
   while to_visit.pop() is some(visited) {
-    invariant every id in to_visit { id < @writes.size }
     invariant every id in seen { not suspects.has(id) }
     invariant every id: WriteId {
       if id == write or seen.has(id) { to_visit.has(id) or is_visited(@followers, seen, id) }

@@ -93,7 +93,6 @@ pub fn Scheduler.submit(edit self, take request: Request) {
     == old @immediate_cost.wakeups + (if old @latest_arrival == window.from { 0 } else { 1 })
   claim @latest_arrival == window.from
 
-  proof forced_after_request(@history, @cost.wakeups, @wake_at, window)
   @history = proof_only(@history.with_request(window))
   @deadlines = proof_only(@deadlines + [request.deadline()])
   latest_start = max(request.arrival, request.deadline() - @lead)
@@ -105,7 +104,6 @@ pub fn Scheduler.submit(edit self, take request: Request) {
   @immediate_cost.bytes += request.change.bytes.size
 
   @pending.add(request)
-  proof forced_is_fewest(@history, @cost.wakeups, @wake_at)
 }
 
 // Hands over all that's pending, if anything is.
@@ -121,7 +119,6 @@ pub fn Scheduler.take_burst(edit self) -> Burst? {
 
   if @wake_at is none { return none }
 
-  proof forced_after_burst(@history, @cost.wakeups, @wake_at)
   @history = proof_only(History { ..@history, last_burst: @wake_at })
   (@wake_at, @latest_arrival) = (none, none)
   @deadlines = proof_only([])

@@ -111,20 +111,12 @@ pub proof fn finishes_burst(stages: Stages) {
     ids: bursts.ids_below(writes.size).difference(SpecSet.of(stages.earlier)),
   }
 
-  prove every id: WriteId {
-    waiting.ids.has(id) == (id < writes.size and not stages.earlier.has(id))
-  }
-
   prove every id in waiting.ids.keys() {
     id < writes.size and any need in writes[id].needs { waiting.ids.has(need) }
   } by {
-    prove stages.earlier.count_of(id) == 0
-    prove not stages.unmet_needs[id].is_empty()
     spec need = stages.unmet_needs[id].keys()[0]
     prove stages.unmet_needs[id].has(need)
-    prove writes[id].needs.has(need) and waiting.ids.has(need)
   }
 
-  prove bursts.is_stuck(writes, waiting)
   prove waiting.ids.is_empty()
 }

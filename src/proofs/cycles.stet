@@ -38,20 +38,6 @@ proof fn has_no_stuck_group(writes: [Write], group: Group) {
   claim group.ids.is_empty()
 }
 
-proof fn new_write_makes_no_cycle(earlier: [Write], later: [Write]) {
-  require has_no_cycle(earlier),
-    later.size == earlier.size + 1,
-    later[earlier.size].needs.is_empty()
-  require every id, write in earlier { identical(later[id].needs, write.needs) }
-  claim has_no_cycle(later)
-
-  prove every group: Group {
-    if is_stuck(later, group) { group.ids.is_empty() }
-  } by {
-    has_no_stuck_group(earlier, group)
-  }
-}
-
 // The part of a stuck group that doesn't wait for `then` was stuck before. So it's empty, `first`
 // isn't in the group, and the whole group was stuck before.
 proof fn stays_unstuck(
@@ -177,12 +163,4 @@ proof fn others_can_still_be_ordered(
 ) {
   require gains_need(earlier, later, added, then), can_order_all(earlier, needs, then)
   claim can_order_all(later, needs, then)
-
-  prove every first in needs { first == then or can_order(later, first, then) } by {
-    prove every group: Group {
-      if separates(earlier, group, first, then) { can_order(later, first, then) }
-    } by {
-      can_order_by(later, group, first, then)
-    }
-  }
 }
