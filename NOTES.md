@@ -5,6 +5,7 @@
 - **Does "acknowledges durable requests" mean that only some requests ask to be durable?** We assume not. Every request is synced, and then acknowledged.
 - **May a kill leave half of an append?** We assume so, as it may when an app appends for itself. Ruling it out would cost a copy of the file, or a journal, in every burst.
 - **How long does storage stay awake?** The spec gives no figure, so saving immediately is charged a wakeup for each millisecond in which a request arrives.
+- **Is it acceptable to copy a log once after a kill?** We assume so. A run can't tell whether the one before it was killed just after a failed sync, and appending after that would break rule 4. Telling the two apart would cost another sync in every burst.
 
 ## Rules that must always hold
 1. After any kill, no update is visible without the updates it depends on, or later versions of them.
@@ -19,10 +20,10 @@
 - After a write fails, the rest of its burst is saved, apart from what depends on it. Then the run stops, and prints no comparison.
 - A request that wasn't acknowledged may or may not have landed. Ids last for one run, so an append that's sent again in the next run is added again.
 - A superseded request is acknowledged when the version that replaced it is durable. That version inherits its deadline and its dependencies.
-- A request can't be saved before it arrives, so in `run` one that can wait less than the disk takes is reported as late. Being late doesn't change the exit code.
+- A request can't be saved before it arrives, so in `run` one that can wait less than the disk takes is reported as late. Times are rounded down to the millisecond. Being late doesn't change the exit code.
 - No input is read during a burst. A request with no `at_ms` that's sent then arrives when the burst ends.
-- A write, in the counts, is one replacement of a file or one append to it, however many system calls that takes. The figures for saving immediately are worked out, and not measured.
-- After a signal, a request whose `at_ms` hasn't come is dropped. The last burst gets a minute, and then the program ends by that signal.
+- A write, in the counts, is one replacement of a file or one append to it, however many system calls that takes. The figures for saving immediately are worked out, and not measured. In `run`, a request that's read after a burst is charged a new wakeup, even if it has the same time as the one before it.
+- After a signal, a request whose `at_ms` hasn't come is dropped. The last burst gets a minute, and then the program ends by that signal. Another SIGINT, 200 ms or more after the first signal, ends it at once.
 - Saving goes on if nobody reads the acknowledgments. They wait in memory, as do the ids of all the run's requests.
 - A folder has one run at a time. No symbolic link in it is followed, and a replaced file keeps its permissions.
 - Two paths are taken to be two files, so don't name one file through hard links, or in two cases on a disk that ignores case.

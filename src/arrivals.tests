@@ -162,6 +162,20 @@ test "after a signal, the last burst gets a minute" with scenarios {
   })
 }
 
+test "a further SIGINT ends the run without waiting for the burst" with scenarios {
+  with_scheduler(process => {
+    process.type_text(append("a", `"wait_ms":3600000`))
+    wait(1s)
+    set_disk_fault(:slow(10s))
+    for _ in 0..2 {
+      process.signal(:int)
+      wait(200ms)
+    }
+
+    expect process.wait_for_exit(1s) == 130 and model.acknowledged(process.stdout()).is_empty()
+  })
+}
+
 test "a run that ends in order leaves only the files that were asked for" with scenarios {
   with_scheduler(process => {
     process.type_text(append("a", `"wait_ms":0`))
