@@ -39,6 +39,7 @@ pub type Scheduler {
   }
 
   claim is_forced(@history, @cost.wakeups, @wake_at)
+  claim every method { @lead == old @lead }
 
 // When a request may be saved.
 spec data Window { from: Duration, to: Duration }
@@ -69,7 +70,11 @@ spec fn History.with_request(self, window: Window) -> History {
   History { ..self, windows: @windows + [window], missed_a_burst: @missed_a_burst or missed }
 }
 
-pub fn Scheduler.new(lead: Delay) -> Scheduler { Scheduler { lead, pending: Burst.new() } }
+pub fn Scheduler.new(lead: Delay) -> Scheduler {
+  claim result.lead == lead and result.wake_at is none and result.history == no_history()
+
+  Scheduler { lead, pending: Burst.new() }
+}
 
 pub fn Scheduler.submit(edit self, take request: Request) {
   // The request is in the pending burst, behind what it depends on.

@@ -26,6 +26,9 @@ pub fn run(
   // However the input ends, no request is left pending.
   claim after Scheduler.submit(_, _) returned _ { Scheduler.take_burst called }
 
+  // Unless there's a problem, it reads to the end.
+  claim if result.is_empty() { last Arrivals.next(_, _) returned :ended }
+
   // No burst follows one that had a problem, and the problem is reported.
   claim before flush(_, _, _) {
     every flush(_, _, _) returned failures { failures.is_empty() }
@@ -93,6 +96,10 @@ fn flush(
     every id in 0..(old burst).writes.size {
       any offer(_, stage, _) returned _ { stage.has(id) }
     }
+  }
+
+  claim if result.is_empty() {
+    every offer(_, _, _) returned outcome { outcome.problems.is_empty() }
   }
 
   var stages = Stages.new(burst), number = 0, problems = List<Text>()

@@ -112,6 +112,7 @@ fn batches(writes: [Write], stage: [WriteId]) -> List<List<WriteId>> {
 
 // Returns none if the whole batch is durable.
 fn Storage.attempt(edit self, writes: [Write], batch: [WriteId]) -> io.Error? {
+  proved require batch.size == 1 or every id in batch { is_replacement(writes, id) }
   claim if result is none {
     match writes[batch[0]].change.kind {
       :replace => replace_files(_, _, batch) returned _
