@@ -49,15 +49,22 @@ The exit code is 1 after a bad request, a failed write or lost output, and 2 if 
 
 ## What's proved, and what isn't
 Proved, for every input:
-- Two combined changes leave a file just as they would have one after the other. Adding an append to a burst drops and reorders no bytes.
-- No request postpones the next burst, and the time set for it is never after a pending deadline.
-- Within a burst, a request's write includes or needs the writes of its dependencies and of its file's previous version. No write enters a stage until all that it needs has been reported durable.
-- The counts of wakeups and writes never exceed those for saving immediately.
+- **Requests.** An accepted request has a new id, depends only on earlier requests, and doesn't arrive before the previous one. Reading its fields from JSON is only tested.
+- **Combining.** Each request that reaches the loop is put in the pending burst. Its id and deadline go with the write that holds its bytes, or a version that supersedes them, and no other write's contents change. Two combined changes leave a file just as they would have one after the other.
+- **Order.** A request's write includes or needs the writes of its file's previous version and of its dependencies in the burst. A burst's writes never need each other in a cycle.
+- **Stages.** No write is handed to storage twice, or before all that it needs has been reported durable. If each one lands, none is left out. However the input ends, what's pending is flushed, and no burst follows one in which a write failed.
+- **Acknowledgments.** They're made for just the requests whose writes storage reported durable. Storage reports an append only after its bytes were added and synced, never tries one twice, and drops no write without reporting a problem. A save is called late just when the time that was read for it is after its deadline. Reading that time, and printing the line, are only tested.
+- **Deadlines.** No request postpones the next burst. It's set for the lead before the earliest pending deadline, or for that request's arrival if that's later. Waking at that time is only tested.
+- **Cost.** The counts of wakeups and writes never exceed those for saving immediately. For any lead, no schedule that leaves that lead has fewer wakeups, provided that each request that has arrived by a burst's time gets into that burst. That it does is only tested, and in `run`, one whose line comes after its `at_ms` may not.
 - `plan` changes no file.
 
-Checked at run time: every write of a burst is reached, unless one has failed, and nothing outside the folder is written.
+The proofs stop at the calls to the file library, and leave out the few lines that connect the loop to the options and to storage. They don't say that a call ends or never panics.
+
+Checked at run time: nothing outside the folder is written, and a burst that reports no problem has landed whole.
 
 Only tested:
-- That the loop starts each burst on time, finishes it before the next, and acknowledges only what's durable. A slow disk can still make a save late.
-- That the files on the disk keep to the order. A simulation tries kills, power cuts and disk errors throughout two bursts, and a script kills the real program.
-- That the files end up as saving immediately would leave them, and that with no lead, no schedule has fewer wakeups. Both are compared with plain models, on generated traces.
+- **What the disk holds,** and so that replacements are durable, and that the order and acknowledged saves survive. A simulation tries kills, power cuts and disk errors on one fixed workload and on generated ones. It follows them with a second run and a power cut, and interrupts a second run too. A script kills the real program, and runs it again.
+- **That the files end up as saving immediately would leave them,** against a plain model, on generated traces.
+- **Timing.** That `plan` and `run` start each burst on the millisecond and have the fewest wakeups, and that a late save is told how late it was. A slow disk can still make a save late.
+- **That SIGTERM, SIGINT and SIGHUP save what's pending,** in the simulation and in the real program.
+- That paths and links that lead out of the folder are refused, that files with no cycle among them are written once in a burst, and the figures that the comparison prints.
