@@ -99,10 +99,12 @@ test "after a power cut, dependencies and acknowledged saves are visible" with s
 }
 
 test "a generated workload is safe from kills and disk errors" (seed: u64) with scenarios {
+  set_time_limit(120s)
   expect_safe_after_kills(model.drawn_requests(seed, 14, 1s))
 }
 
 test "a generated workload is safe from power cuts" (seed: u64) with scenarios {
+  set_time_limit(120s)
   expect_safe_after_power_cuts(model.drawn_requests(seed, 14, 1s))
 }
 
@@ -159,6 +161,7 @@ test "a second run's only save lasts, whatever the first run left" with scenario
 }
 
 test "a second run's saves last, on generated workloads" (seed: u64) with scenarios {
+  set_time_limit(120s)
   requests = model.drawn_requests(seed, 9, 1s)
   expect_second_run_lasts(requests[..6], _ => standing_alone(requests[6..]))
 }
