@@ -44,6 +44,18 @@ pub fn Storage.write_stage(edit self, writes: [Write], stage: [WriteId]) -> Outc
   var outcome = Outcome {}
   all_batches = batches(writes, stage)
   for done, batch in all_batches {
+    // Each batch so far has landed, or has had a problem.
+    invariant if outcome.problems.is_empty() {
+      every earlier in all_batches[..done] {
+        every id in earlier { outcome.durable.has(id) }
+      }
+    }
+
+    // The only appends that have been tried are those batches'.
+    invariant every Storage.attempt(_, _, tried) returned _ {
+      every id in tried { is_replacement(writes, id) or all_batches[..done].has([id]) }
+    }
+
     // A failed batch doesn't say which files were saved. But it's harmless to replace one twice.
     if batch.size > 1 and @attempt(writes, batch) is none {
       outcome.durable.extend(batch)
