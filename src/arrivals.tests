@@ -82,6 +82,22 @@ test "a save that a slow disk makes late is reported as late" with scenarios {
   })
 }
 
+test "saves that can wait an hour don't make an urgent one late" with scenarios {
+  with_scheduler(process => {
+    for number in 0..30 {
+      process.type_text(append("{number}", `"wait_ms":3600000`).replace("log", "log{number}"))
+    }
+
+    process.type_text(append("urgent", `"wait_ms":1000`))
+    wait(500ms)
+    set_disk_fault(:slow(5ms))
+    wait(2s)
+    expect process.stdout().lines().first_where(line => line.starts_with("ack urgent"))
+      == "ack urgent"
+    expect model.acknowledged(process.stdout()).size == 31 and process.stdout().count("burst") == 1
+  })
+}
+
 // Waits until the output has this text, and returns how long that took, to the millisecond.
 fn time_until_printed(process: HostProcess, text: Str) -> Duration {
   var waited = 0s
