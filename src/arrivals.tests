@@ -6,6 +6,7 @@ import server/scenarios {
 }
 import ./main as program
 import ./model
+import ./requests { Request }
 
 fn with_scheduler(scene: fn(HostProcess)) {
   scenarios.run(program.main, autostart: false, () => scene(start_command("run data")))
@@ -95,6 +96,42 @@ test "saves that can wait an hour don't make an urgent one late" with scenarios 
     expect process.stdout().lines().first_where(line => line.starts_with("ack urgent"))
       == "ack urgent"
     expect model.acknowledged(process.stdout()).size == 31 and process.stdout().count("burst") == 1
+  })
+}
+
+// The lines that acknowledge these requests. With no lead, each says just when its save landed.
+fn acks_on_slow_disk(folder: Str, requests: [Request]) -> List<Text> {
+  process = start_command("run {folder} --lead 0s")
+  process.type_text(model.trace_of(requests))
+  wait(1m)
+  process.close_input()
+  expect process.wait_for_exit(1s) == 0
+  process.stdout().lines().filter(line => line.starts_with("ack ")).map(line => "{line}")
+}
+
+test "saves land at the same moments, whatever else is pending that can wait" (seed: u64)
+    with scenarios {
+  sim.set_max_delay(0ms)
+  urgent = model.drawn_requests(seed, 8, 2ms)
+    .map(request => { Request { ..request, arrival: 1s, wait: request.wait + 1s } })
+
+  patient = model.drawn_requests(~seed, 20, 2ms).map(request => {
+    Request {
+      ..request,
+      id: "other-{request.id}",
+      file: "{request.file}-other",
+      arrival: 1s,
+      wait: request.wait + 1h,
+      after: request.after.map(id => "other-{id}"),
+    }
+  })
+
+  scenarios.run(program.main, autostart: false, () => {
+    set_disk_fault(:slow(50ms))
+    alone = acks_on_slow_disk("alone", urgent)
+    mixed = acks_on_slow_disk("mixed", patient[..10] + urgent + patient[10..])
+    expect alone.size == urgent.size and mixed.size == urgent.size + patient.size
+    expect mixed[..alone.size] == alone
   })
 }
 
