@@ -20,6 +20,7 @@
 - After a write fails, the rest of its burst is saved, apart from what depends on it. Then the run stops, and prints no comparison.
 - A request that wasn't acknowledged may or may not have landed. Ids last for one run, so an append that's sent again in the next run is added again.
 - A superseded request is acknowledged when the version that replaced it is durable. That version inherits its deadline and its dependencies.
+- In a burst, the most urgent write shares its stages with those that have up to twice as long left, and the rest follow in the same way. A stage's requests are acknowledged together at its end, and lateness is measured then.
 - A request can't be saved before it arrives, so in `run` one that can wait less than the disk takes is reported as late. Times are rounded down to the millisecond. Being late doesn't change the exit code.
 - No input is read during a burst. A request with no `at_ms` that's sent then arrives when the burst ends.
 - A write, in the counts, is one replacement of a file or one append to it, however many system calls that takes. The figures for saving immediately are worked out, and not measured. In `run`, a request that's read after a burst is charged a new wakeup, even if it has the same time as the one before it.

@@ -11,9 +11,9 @@ The plan is:
 
     burst at 4.9s: 6 requests in 4 writes
       stage 1: replace "draft.txt", 6 bytes, for draft1 draft2
-      stage 1: append "steps.log", 8 bytes, for steps1 steps2
-      stage 1: replace "photos/1.jpg", 4 bytes, for photo
-      stage 2: append "album.txt", 6 bytes, for album
+      stage 2: replace "photos/1.jpg", 4 bytes, for photo
+      stage 3: append "album.txt", 6 bytes, for album
+      stage 4: append "steps.log", 8 bytes, for steps1 steps2
     burst at 9.01s: 3 requests in 3 writes
       stage 1: replace "draft.txt", 14 bytes, for draft3
       stage 2: append "outbox.txt", 15 bytes, for send
@@ -41,7 +41,7 @@ Each request is a line of JSON. With no file they come from standard input, so a
 | `base64` | Optional. `true` if the contents are in base64 |
 
 ## How it works
-Storage is left alone until 100 ms before the earliest deadline, and then all that's pending is saved. For a slower disk or larger bursts, start earlier, as with `--lead 1s`. The end of the input, SIGTERM, SIGINT or SIGHUP saves what's pending at once.
+Storage is left alone until 100 ms before the earliest deadline, and then all that's pending is saved. The most urgent writes go first, with those that they need. For a slower disk, or if many saves are due together, start earlier, as with `--lead 1s`. The end of the input, SIGTERM, SIGINT or SIGHUP saves what's pending at once.
 
 A file's requests become one write, unless files depend on each other in a cycle. Above, the outbox has to follow `draft3`, and clearing the draft has to follow the outbox, so the draft is written twice. Each stage is synced before the next begins, so there's no journal. A replacement is renamed into place, whole. An append is made in place, so a kill can leave the first part of an unacknowledged one, and a power cut can garble that part. After a kill or a failed sync, the next run copies each of that run's logs before it appends to it, since Linux may still be showing bytes that never reached the disk.
 

@@ -18,9 +18,9 @@ test "the README's plan" with scenarios {
   expected = """
     burst at 4.9s: 6 requests in 4 writes
       stage 1: replace "draft.txt", 6 bytes, for draft1 draft2
-      stage 1: append "steps.log", 8 bytes, for steps1 steps2
-      stage 1: replace "photos/1.jpg", 4 bytes, for photo
-      stage 2: append "album.txt", 6 bytes, for album
+      stage 2: replace "photos/1.jpg", 4 bytes, for photo
+      stage 3: append "album.txt", 6 bytes, for album
+      stage 4: append "steps.log", 8 bytes, for steps1 steps2
     burst at 9.01s: 3 requests in 3 writes
       stage 1: replace "draft.txt", 14 bytes, for draft3
       stage 2: append "outbox.txt", 15 bytes, for send

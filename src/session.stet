@@ -20,7 +20,7 @@ pub fn run(
   }
 
   claim after Scheduler.take_burst(_) returned some(burst) {
-    any flush(flushed, _, _) returned _ { identical(flushed, burst) }
+    any flush(flushed, _, _, _) returned _ { identical(flushed, burst) }
   }
 
   // However the input ends, no request is left pending.
@@ -30,12 +30,12 @@ pub fn run(
   claim if result.is_empty() { last Arrivals.next(_, _) returned :ended }
 
   // No burst follows one that had a problem, and the problem is reported.
-  claim before flush(_, _, _) {
-    every flush(_, _, _) returned failures { failures.is_empty() }
+  claim before flush(_, _, _, _) {
+    every flush(_, _, _, _) returned failures { failures.is_empty() }
   }
 
   claim if result.is_empty() {
-    every flush(_, _, _) returned failures { failures.is_empty() }
+    every flush(_, _, _, _) returned failures { failures.is_empty() }
   }
 
   var scheduler = Scheduler.new(lead), problems = List<Text>(), is_over = false
@@ -56,8 +56,9 @@ pub fn run(
     }
 
     burst = scheduler.take_burst() else continue
-    print(report.burst_line(arrivals.timeline.now(), burst))
-    failures = flush(burst, print, store)
+    start = arrivals.timeline.now()
+    print(report.burst_line(start, burst))
+    failures = flush(burst, start, print, store)
 
     // The run can't go on, since each burst relies on all of the earlier ones having landed.
     if not failures.is_empty() { return problems + failures }
@@ -70,6 +71,7 @@ pub fn run(
 // Stores all of a burst that can be stored safely, and returns what stopped the rest.
 fn flush(
   take burst: Burst,
+  start: Duration,
   print: fn(Str),
   store: fn([Write], [WriteId]) -> Outcome,
 ) -> List<Text> {
@@ -102,9 +104,10 @@ fn flush(
     every offer(_, _, _) returned outcome { outcome.problems.is_empty() }
   }
 
-  var stages = Stages.new(burst), number = 0, problems = List<Text>()
+  var stages = Stages.new(burst, start), number = 0, problems = List<Text>()
   while not stages.current.is_empty() {
     invariant identical(stages.burst, old burst)
+    invariant if stages.current.is_empty() { stages.put_off.is_empty() }
     invariant every offer(_, stage, _) returned _ {
       every id in stage { stages.earlier.has(id) }
     }

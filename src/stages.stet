@@ -1,14 +1,20 @@
 // Puts a burst's writes in a safe order.
 //
 // A stage is a group of writes whose needs are all durable. They can reach the disk in any order,
-// so they can share their syncs, and a kill among them is harmless.
+// so they can share their syncs, and a kill among them is harmless. A write that can wait much
+// longer than another is put off until that one is done.
 import ./bursts { Burst, WriteId }
+import ./urgency
 
 pub type Stages {
   pub readonly burst: Burst,
   pub readonly current: List<WriteId>,  // empty once there's nothing more that can be written
   pub readonly landed: Set<WriteId>,
-  unmet_needs: List<Set<WriteId>>,  // for each write
+  pub readonly put_off: List<WriteId> = [],  // ready, but less urgent than the current ones
+  unmet_needs: List<Set<WriteId>>,           // for each write
+  due: List<Duration>,                       // for each write
+  start: Duration,
+  cutoff: Duration,  // Writes that are due after this are put off.
   // the writes of the stages before this one
   pub readonly earlier: ProofOnly<List<WriteId>> = proof_only([]),
 }
@@ -17,7 +23,7 @@ pub type Stages {
     id < @burst.writes.size and every need in @burst.writes[id].needs { @landed.has(need) }
   }
 
-  claim @unmet_needs.size == @burst.writes.size
+  claim @unmet_needs.size == @burst.writes.size == @due.size
   claim every id, write in @burst.writes {
     every need in write.needs { @landed.has(need) or @unmet_needs[id].has(need) }
   }
@@ -28,27 +34,46 @@ pub type Stages {
 
   // A write is offered once its needs have landed, and only once.
   claim every id: WriteId {
-    @earlier.count_of(id) + @current.count_of(id) == times_due(@unmet_needs, id)
+    @earlier.count_of(id) + @current.count_of(id) + @put_off.count_of(id)
+      == times_ready(@unmet_needs, id)
   }
 
-spec fn times_due(unmet_needs: [Set<WriteId>], id: WriteId) -> Int {
+  // No write is put off for one that's less urgent.
+  claim every id in @current { @due[id] <= @cutoff }
+  claim every id in @put_off { id < @due.size and @due[id] > @cutoff }
+
+spec fn times_ready(unmet_needs: [Set<WriteId>], id: WriteId) -> Int {
   if id < unmet_needs.size and unmet_needs[id].is_empty() { 1 } else { 0 }
 }
 
 // How an attempt to write a stage went.
 pub data Outcome { durable: List<WriteId> = [], problems: List<Text> = [] }
 
-pub fn Stages.new(take burst: Burst) -> Stages {
+// `start` is the time at which the burst begins.
+pub fn Stages.new(take burst: Burst, start: Duration) -> Stages {
   claim identical(result.burst, old burst) and result.landed.is_empty()
   claim result.earlier.is_empty()
+  claim if result.current.is_empty() { result.put_off.is_empty() }
 
   unmet_needs = burst.writes.map(write => write.needs)
-  var current = List<WriteId>()
+  var ready = List<WriteId>()
   for id, needs in unmet_needs {
-    if needs.is_empty() { current.push(id) }
+    if needs.is_empty() { ready.push(id) }
   }
 
-  Stages { burst, current, landed: Set(), unmet_needs }
+  due = urgency.due_times(burst.writes)
+  (cutoff, current, put_off) = split_by_urgency(ready, due, start)
+  Stages { burst, current, landed: Set(), put_off, unmet_needs, due, start, cutoff }
+}
+
+// Returns a cutoff, the writes that are due by then, and the rest.
+fn split_by_urgency(
+  ready: [WriteId],
+  due: [Duration],
+  start: Duration,
+) -> (Duration, List<WriteId>, List<WriteId>) {
+  cutoff = urgency.cutoff(start, ready.map(id => due[id]).min() else start)
+  (cutoff, ready.filter(id => due[id] <= cutoff), ready.filter(id => due[id] > cutoff))
 }
 
 // Moves to the next stage. `durable` are the current stage's writes that succeeded. Whatever needs
@@ -60,10 +85,14 @@ pub fn Stages.advance(edit self, durable: [WriteId]) {
   }
 
   claim @earlier == old @earlier + old @current
+  claim if @current.is_empty() { @put_off.is_empty() }
 
   @earlier = proof_only(@earlier + @current)
   @current.clear()
   for id in durable { @land(id) }
+  if @current.is_empty() {
+    (@cutoff, @current, @put_off) = split_by_urgency(@put_off, @due, @start)
+  }
 }
 
 pub fn Stages.all_landed(self) -> Bool { @landed.size == @burst.writes.size }
@@ -86,17 +115,21 @@ fn Stages.land(edit self, id: WriteId) {
     }
 
     invariant every other: WriteId {
-      @earlier.count_of(other) + @current.count_of(other) == times_due(@unmet_needs, other)
+      @earlier.count_of(other) + @current.count_of(other) + @put_off.count_of(other)
+        == times_ready(@unmet_needs, other)
     }
 
     edit unmet = @unmet_needs[follower]
-    if unmet.swap_remove(id) and unmet.is_empty() { @current.push(follower) }
+    if unmet.swap_remove(id) and unmet.is_empty() {
+      if @due[follower] <= @cutoff { @current.push(follower) } else { @put_off.push(follower) }
+    }
   }
 }
 
 // Once there's nothing left to offer, and all that was offered has landed, every write has been
 // offered exactly once.
 pub proof fn finishes_burst(stages: Stages) {
+  require stages.put_off.is_empty()
   claim if stages.current.is_empty() and every id in stages.earlier { stages.landed.has(id) } {
     every id in 0..stages.burst.writes.size { stages.earlier.count_of(id) == 1 }
   }

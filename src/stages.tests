@@ -5,11 +5,11 @@ import ./samples { burst_of }
 fn stages_of(requests: [Request]) -> Stages {
   var burst = Burst.new()
   for request in requests { burst.add(request) }
-  Stages.new(burst)
+  Stages.new(burst, 0s)
 }
 
 test "independent writes share a stage" {
-  var stages = Stages.new(burst_of(["a1", "b1", "c1 a1 b1", "d1 a1"]))
+  var stages = Stages.new(burst_of(["a1", "b1", "c1 a1 b1", "d1 a1"]), 0s)
   expect stages.current == [0, 1]
   stages.advance([0, 1])
   expect stages.current.sorted() == [2, 3]
@@ -18,11 +18,25 @@ test "independent writes share a stage" {
 }
 
 test "a failed write holds back what needs it, and nothing else" {
-  var stages = Stages.new(burst_of(["a1", "b1", "c1 a1 b1", "d1 a1"]))
+  var stages = Stages.new(burst_of(["a1", "b1", "c1 a1 b1", "d1 a1"]), 0s)
   stages.advance([0])
   expect stages.current == [3]
   stages.advance([3])
   expect stages.current.is_empty() and not stages.all_landed()
+}
+
+test "a write goes with those that have up to twice as long left, and takes its needs along" {
+  waits = [("a1", 1h), ("b1", 201ms), ("c1", 200ms), ("d1", 1h), ("e1 d1", 100ms), ("f1 d1", 1h)]
+  var stages =
+    stages_of(waits.map(((shorthand, wait)) => { Request { ..samples.request(shorthand), wait } }))
+
+  var offered = List<List<WriteId>>()
+  while not stages.current.is_empty() {
+    offered.push(stages.current)
+    stages.advance(stages.current)
+  }
+
+  expect offered == [[2, 3], [4], [1], [0, 5]]
 }
 
 test "a kill after any write is safe, and a whole burst matches saving immediately" (
