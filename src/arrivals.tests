@@ -202,6 +202,33 @@ test "a signal during a burst lets the burst finish" with scenarios {
   })
 }
 
+test "a signal saves what was sent just before it, even during a burst" with scenarios {
+  with_scheduler(process => {
+    process.type_text(append("a", `"wait_ms":1000`))
+    wait(500ms)
+    set_disk_fault(:slow(1s))
+    wait(each(100ms, 1s))
+    for id in 0..200 { process.type_text(append("{id}", `"wait_ms":3600000`)) }
+    exit_code = ask_to_stop(process)
+    expect process.wait_for_exit(1m) == exit_code
+    expect model.acknowledged(process.stdout()).size == 201
+  })
+}
+
+test "a request that's sent during a burst keeps its deadline" with scenarios {
+  with_scheduler(process => {
+    process.type_text(append("a", `"wait_ms":1000`))
+    wait(500ms)
+    set_disk_fault(:slow(2s))
+    wait(500ms)
+    process.type_text(append("b", `"wait_ms":5000`))
+    wait(1s)
+    set_disk_fault(:ok)
+    wait(4s)
+    expect read_file("data/log") == "ab"
+  })
+}
+
 test "after a signal, the last burst gets a minute" with scenarios {
   // Appending to a new file takes two syncs.
   (sync_time, saved) = each((29s, 1), (31s, 0))
