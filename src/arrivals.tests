@@ -1,5 +1,7 @@
 // Runs the real main on the clock, with a client that keeps its pipe open.
+import random
 import sim
+import time
 import unix { SignalKind }
 import server/scenarios {
   HostProcess, main_host, power_loss, read_file, run_command, set_disk_fault, start_command, wait,
@@ -226,6 +228,39 @@ test "a request that's sent during a burst keeps its deadline" with scenarios {
     set_disk_fault(:ok)
     wait(4s)
     expect read_file("data/log") == "ab"
+  })
+}
+
+// Waits, and notes the deadline that each new acknowledgment implies, by the test's own clock.
+fn watch_acks(process: HostProcess, length: Duration, edit deadlines: List<MonotonicTime>) {
+  for _ in 0..length.ms() {
+    wait(1ms)
+    acks = process.stdout().lines().filter(line => line.starts_with("ack "))
+    for ack in acks[deadlines.size..] {
+      lateness = time.parse_duration(ack.cut_last(' ').1 else "") else panic("each save is late")
+      deadlines.push(Clock.monotonic() - lateness)
+    }
+  }
+}
+
+test "whenever a request is sent, it's saved, and its wait is counted from then" (seed: u64)
+    with scenarios {
+  sim.set_max_delay(0ms)
+  with_scheduler(process => {
+    wait(1s)
+    set_disk_fault(:slow(20ms))
+    var rng = random.new(seed), asked = List<MonotonicTime>(), told = List<MonotonicTime>()
+    for id in 0..8 {
+      watch_acks(process, rng.below(3) * 10ms, edit told)
+      wait_ms = rng.below(10)
+      process.type_text(append("{id}", `"wait_ms":` + "{wait_ms}"))
+      asked.push(Clock.monotonic() + wait_ms * 1ms)
+    }
+
+    if each(false, true) { process.close_input() } else { process.signal(:term) }
+    watch_acks(process, 200ms, edit told)
+    expect read_file("data/log") == "01234567" and process.exit_code() is not none
+    expect told == asked
   })
 }
 
