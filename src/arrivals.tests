@@ -191,6 +191,21 @@ test "a signal saves what's pending, but not a request whose time hasn't come" w
   })
 }
 
+test "a signal stops a replay at the time that it has reached" with scenarios {
+  scenarios.run(program.main, autostart: false, () => {
+    process = start_command("replay data")
+    wait(1s)
+    set_disk_fault(:slow(1s))
+    for id in 0..9 {
+      process.type_text(append("{id}", `"wait_ms":0,"at_ms":` + "{id}"))
+    }
+
+    wait(1s)
+    exit_code = ask_to_stop(process)
+    expect process.wait_for_exit(1m) == exit_code and read_file("data/log") == "0"
+  })
+}
+
 test "a signal during a burst lets the burst finish" with scenarios {
   with_scheduler(process => {
     process.type_text(`{"id":"a","file":"state","replace":"x","wait_ms":1000}` + "\n")
@@ -238,7 +253,8 @@ fn watch_acks(process: HostProcess, length: Duration, edit deadlines: List<Monot
     acks = process.stdout().lines().filter(line => line.starts_with("ack "))
     for ack in acks[deadlines.size..] {
       lateness = time.parse_duration(ack.cut_last(' ').1 else "") else panic("each save is late")
-      deadlines.push(Clock.monotonic() - lateness)
+      durable_at = Clock.monotonic() - 1ms  // The simulation takes that long to wake the printer.
+      deadlines.push(durable_at - lateness)
     }
   }
 }

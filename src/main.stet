@@ -10,6 +10,7 @@ import system
 import tasks
 import ./arrivals { Arrivals }
 import ./bursts { Write, WriteId }
+import ./inbox { Inbox }
 import ./printer
 import ./report
 import ./requests { Delay }
@@ -37,17 +38,25 @@ Options is cli.Cli { lead as "--lead DURATION", command as "COMMAND" }
 fn plan(requests: cli.File?, lead: Delay) -> List<Text> {
   claim never uses files except [files.read]
 
-  var arrivals = Arrivals.new(io.reader_or_stdin(requests?.path()), :simulated(0s))
-  session.run(
-    edit arrivals,
-    lead,
-    line => Console.print(line),
-    (_, stage) => Outcome { durable: stage },
-  )
+  timeline: Timeline = :simulated(0s)
+  inbox.read_during(io.reader_or_stdin(requests?.path()), timeline, () => {
+    var arrivals = Arrivals.new(timeline)
+    session.run(
+      edit arrivals,
+      lead,
+      line => Console.print(line),
+      (_, stage) => Outcome { durable: stage },
+    )
+  })
 }
 
 fn save(folder: cli.File, requests: cli.File?, lead: Delay, timeline: Timeline) -> List<Text> {
-  var arrivals = Arrivals.new(io.reader_or_stdin(requests?.path()), timeline)
+  reader = io.reader_or_stdin(requests?.path())
+  inbox.read_during(reader, timeline, () => save_arrivals(folder, lead, timeline))
+}
+
+fn save_arrivals(folder: cli.File, lead: Delay, timeline: Timeline) -> List<Text> {
+  var arrivals = Arrivals.new(timeline)
   var storage = Storage.open(folder.path())
   var problems = List<Text>()
   output_error = printer.with_printer(print => {
@@ -109,8 +118,10 @@ fn run_command_line(options: Options) -> u8 {
 
 fn main() -> u8 {
   options = cli.read<Options>("lull") catch e { return cli.report(e) }
-  (exit_code, received) =
-    sockets.until_signal([:int, :term, :hup], shutdown_grace, () => run_command_line(options))
+  (exit_code, received) = sockets.until_signal([:int, :term, :hup], shutdown_grace, () => {
+    with Inbox = inbox.Waiting.new() { run_command_line(options) }
+  })
+
   if received is some(signal) { Signals.exit_with_signal(signal) }
   exit_code
 }

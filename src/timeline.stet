@@ -13,7 +13,11 @@ pub fn Timeline.now(self) -> Duration {
 
 // Returns false if the wait was canceled.
 pub fn Timeline.wait_until(edit self, time: Duration) -> Bool {
-  if self is :simulated(_) { self = :simulated(max(@now(), time)) }
+  if self is :simulated(_) and @now() < time {
+    if tasks.is_canceled() { return false }
+    self = :simulated(time)
+  }
+
   while @now() < time {
     if tasks.sleep(@timeout_for(time)) is not :woke { return false }
   }

@@ -39,9 +39,11 @@ test -e seen
 { echo "$first"; timeout 2 yes '' || true; } | "$PROGRAM" run flooded > out
 grep -Eq '^burst at ([0-9]+ms|1[.0-9]*s):' out
 
-# SIGHUP, SIGINT and SIGTERM save what's pending. A shell has its background jobs ignore SIGINT, so
-# env undoes that. The first request only shows that the program is ready.
+# SIGHUP, SIGINT and SIGTERM save what's pending, and what's still in the pipe. A shell has its
+# background jobs ignore SIGINT, so env undoes that. The first request only shows that the program is
+# ready.
 mkfifo input
+seq 5000 | sed 's/.*/{"id":"&","wait_ms":3600000,"file":"log","append":"x"}/' > last
 for signal in 1 2 15; do
   env --default-signal "$PROGRAM" run "stopped$signal" input > "out$signal" &
   exec 3> input
@@ -50,10 +52,12 @@ for signal in 1 2 15; do
   echo '{"id":"b","wait_ms":3600000,"file":"state","replace":"kept"}' >&3
   sleep 1
   test ! -e "stopped$signal/state"
+  cat last >&3
   kill "-$signal" $!
   code=0
   wait $! || code=$?
   test "$code $(cat "stopped$signal/state")" = "$((128 + signal)) kept"
+  test "$(wc -c < "stopped$signal/log")" = 5000
   exec 3>&-
 done
 
