@@ -4,6 +4,7 @@ import time
 import server/scenarios {
   CommandResult, power_loss, read_file, read_file_bytes, run_command, write_file,
 }
+import ./changes { Change }
 import ./model { Files, Step }
 import ./samples
 import ./requests { Request }
@@ -130,6 +131,39 @@ test "a run on the clock keeps the plan's times, with the usual lead" (seed: u64
     output = run_command("run data", input: model.trace_of(requests)).stdout
     expect_best_schedule(requests, 100ms, output)
     expect not output.contains("late")
+  })
+}
+
+test "requests that arrive together share a burst, though they take several reads" with scenarios {
+  requests = List.filled_by(200, number => Request { ..samples.request("+a{number}"), wait: 50ms })
+  with_tool(() => {
+    write_file("requests", model.trace_of(requests))
+    output = run_command("run data requests").stdout
+    expect compared(output, "wakeups") == [1, 1] and compared(output, "writes") == [1, 200]
+  })
+}
+
+test "a run costs what its plan says, however its input is cut into reads" (seed: u64)
+    with scenarios {
+  sim.set_max_delay(0ms)
+
+  // Many requests arrive together, and just as a burst is due.
+  size = each(1, 5000)
+  requests = model.drawn_requests(seed, 20, 1ms).map(request => {
+    Request {
+      ..request,
+      change: Change { kind: request.change.kind, bytes: "x".repeat(size).bytes },
+      arrival: request.arrival * 1000,
+      wait: request.wait.ms() % 3 * 1s + 100ms,
+    }
+  })
+
+  with_tool(() => {
+    trace = model.trace_of(requests)
+    write_file("requests", trace)
+    plan = run_command("plan requests").stdout
+    output = run_command(each("run data requests", "run data"), input: trace).stdout
+    expect output.lines().last_items(4) == plan.lines().last_items(4)
   })
 }
 
