@@ -22,6 +22,7 @@
 - A superseded request is acknowledged when the version that replaced it is durable. That version inherits its deadline and its dependencies.
 - In a burst, the most urgent write shares its stages with those that have up to twice as long left, and the rest follow in the same way. A stage's requests are acknowledged together at its end, and lateness is measured then.
 - A request can't be saved before it arrives, so in `run` one that can wait less than the disk takes is reported as late. Times are rounded down to the millisecond. Being late doesn't change the exit code.
+- The time that the machine sleeps counts toward every wait. A burst that came due during a sleep starts within a second of waking.
 - Input is read during a burst too, until about 1 MiB of it is waiting. A request with no `at_ms` that's behind more than that arrives when there's room for it.
 - A write, in the counts, is one replacement of a file or one append to it, however many system calls that takes. The figures for saving immediately are worked out, and not measured. In `run`, a burst that's due doesn't wait for input that hasn't been read yet, such as what's beyond that 1 MiB. A request that's read after a burst is charged a new wakeup in both columns, even if it has the same time as the one before it.
 - After a signal, input is read for 50 ms more, so that what was sent before it is saved. A request whose `at_ms` hasn't come is dropped, and so is all that follows it. The last burst gets a minute, and then the program ends by that signal. Another SIGINT, 200 ms or more after the first signal, ends it at once.

@@ -106,7 +106,7 @@ fn run_command_line(options: Options) -> u8 {
   problems = match options.command {
     :plan(requests) => plan(requests, options.lead)
     :replay(folder, requests) => save(folder, requests, options.lead, :simulated(0s))
-    :run(folder, requests) => save(folder, requests, options.lead, :real(Clock.monotonic()))
+    :run(folder, requests) => save(folder, requests, options.lead, Timeline.start())
   } catch e {
     complain(e.unquoted())
     return 2

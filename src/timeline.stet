@@ -1,12 +1,21 @@
 // The time since a run began, either on the real clock or on one that skips each wait.
-import clock
 import tasks
+import unix { Process }
 
-pub type Timeline = real(start: MonotonicTime) | simulated(elapsed: Duration)
+// A wait doesn't count the time that the machine sleeps, so the clock is read again this often.
+const longest_wait = 1s
+
+pub type Timeline = real(start: Duration) | simulated(elapsed: Duration)
+
+// A real timeline that begins now.
+pub fn Timeline.start() -> Timeline { :real(since_boot()) }
+
+// Unlike the monotonic clock, this one goes on while a phone sleeps.
+fn since_boot() -> Duration { Process.read_clock(:since_boot) / 1000 * 1us }
 
 pub fn Timeline.now(self) -> Duration {
   match self {
-    :real(start) => clock.since(start).round_down(1ms)
+    :real(start) => (since_boot() - start).round_down(1ms)
     :simulated(elapsed) => elapsed
   }
 }
@@ -30,5 +39,5 @@ pub fn Timeline.wait_until(edit self, time: Duration) -> Bool {
 pub fn Timeline.timeout_for(self, time: Duration?) -> Duration {
   (:real(_), some(end)) = (self, time) else return forever
   left = max(end - @now(), 0s)
-  left - (left / 200).round_down(5ms)
+  min(left - (left / 200).round_down(5ms), longest_wait)
 }

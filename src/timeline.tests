@@ -7,7 +7,7 @@ import ./inbox { Inbox }
 with Process = FakeProcess.new(), Inbox = inbox.Waiting.new()
 
 test "the time that the machine sleeps counts toward a deadline" {
-  timeline: Timeline = :real(Clock.monotonic())
+  timeline = Timeline.start()
   Process.time_asleep += 1h
   expect timeline.now() == 1h
 }
@@ -23,7 +23,7 @@ test "however the machine sleeps, a burst is on time or within a second of its w
 
   // The run is waiting for input, or holds a request whose time hasn't come.
   if each(false, true) { Inbox.push(:line(next_day.bytes, 0s)) }
-  var arrivals = Arrivals.new(:real(Clock.monotonic()))
+  var arrivals = Arrivals.new(Timeline.start())
   start = Clock.monotonic()
   (event, _) = tasks.all(
     () => arrivals.next(wake_at),
