@@ -24,3 +24,14 @@ awk 'BEGIN {
   }
 }' | timeout 60 "$PROGRAM" plan > out
 grep -q '^writes  *200001  *300000$' out
+
+# The same, where each photo also follows the one before it, so that any of them might be in a cycle.
+awk 'BEGIN {
+  line = "{\"id\":\"%s\",\"wait_ms\":1,\"file\":\"%s\",\"replace\":\"x\",\"after\":[%s]}\n"
+  for (n = 0; n < 100000; n++) {
+    printf line, "p" n, "photo" n, n ? "\"p" (n - 1) "\"" : ""
+    printf line, "a" n, "album", "\"p" n "\""
+    printf line, "t" n, "thumbnail" n, "\"a" n "\""
+  }
+}' | timeout 30 "$PROGRAM" plan > out
+grep -q '^wakeups  *1  *1$' out
