@@ -25,13 +25,20 @@ awk 'BEGIN {
 }' | timeout 60 "$PROGRAM" plan > out
 grep -q '^writes  *200001  *300000$' out
 
-# The same, where each photo also follows the one before it, so that any of them might be in a cycle.
-awk 'BEGIN {
-  line = "{\"id\":\"%s\",\"wait_ms\":1,\"file\":\"%s\",\"replace\":\"x\",\"after\":[%s]}\n"
-  for (n = 0; n < 100000; n++) {
-    printf line, "p" n, "photo" n, n ? "\"p" (n - 1) "\"" : ""
-    printf line, "a" n, "album", "\"p" n "\""
-    printf line, "t" n, "thumbnail" n, "\"a" n "\""
-  }
-}' | timeout 30 "$PROGRAM" plan > out
-grep -q '^wakeups  *1  *1$' out
+# The same, with each way for a photo to have needs of its own, so that it might be in a cycle, and
+# for the thumbnails to follow each other. None of them may cost more than a write in a thousand.
+for photo_follows in source photo; do
+  for is_chain in 0 1; do
+    awk -v follows="$photo_follows" -v is_chain="$is_chain" 'BEGIN {
+      line = "{\"id\":\"%s\",\"wait_ms\":1,\"file\":\"%s\",\"replace\":\"x\",\"after\":[%s]}\n"
+      for (n = 0; n < 100000; n++) {
+        printf line, "source" n, "source" n, ""
+        printf line, "photo" n, "photo" n, n ? "\"" follows (n - 1) "\"" : ""
+        printf line, "a" n, "album", "\"photo" n "\""
+        printf line, "t" n, "thumbnail" n, n && is_chain ? "\"t" (n - 1) "\"" : "\"a" n "\""
+      }
+    }' | timeout 30 "$PROGRAM" plan > out
+    test "$(awk '/^writes/ { print $2 }' out)" -le 300301
+    grep -q '^wakeups  *1  *1$' out
+  done
+done
