@@ -20,6 +20,7 @@
 - After a write fails, the rest of its burst is saved, apart from what depends on it. Then the run stops, and prints no comparison.
 - A request that wasn't acknowledged may or may not have landed. Ids last for one run, so an append that's sent again in the next run is added again.
 - A superseded request is acknowledged when the version that replaced it is durable. That version inherits its deadline and its dependencies.
+- A file with more than 1,000 dependencies on it in one burst, direct or not, may be written again as if it were in a cycle.
 - In a burst, the most urgent write shares its stages with those that have up to twice as long left, and the rest follow in the same way. A stage's requests are acknowledged together at its end, and lateness is measured then.
 - A request can't be saved before it arrives, so in `run` one that can wait less than the disk takes is reported as late. Times are rounded down to the millisecond. Being late doesn't change the exit code.
 - The time that the machine sleeps counts toward every wait. A burst that came due during a sleep starts within a second of waking.

@@ -8,6 +8,11 @@ part proofs/cycles
 import ./changes { Change }
 import ./requests { Request }
 
+// The search for a cycle gives up after this many links, or a large burst would take quadratic
+// time. That costs one more write, which nothing follows yet, so the file's next searches are
+// short.
+const max_search = 1000
+
 // A write's position in its burst.
 pub type WriteId = Size
 
@@ -160,7 +165,7 @@ fn Burst.choose_write(edit self, file: Str, needs: [WriteId]) -> WriteId {
   claim can_order_all(@writes, needs, result)
 
   latest = @write_of_file.get(file)
-  if latest is some(joined) and not @would_close_cycle(joined, needs) { return joined }
+  if latest is some(joined) and not @may_close_cycle(joined, needs) { return joined }
 
   next = @start_write(file)
   if latest is some(previous) {
@@ -195,8 +200,9 @@ fn Burst.order(edit self, first: WriteId, then: WriteId) {
   proof new_need_makes_no_cycle(earlier, @writes, first, then)
 }
 
-// Whether one of `needs` already waits for `write`, directly or through other writes.
-fn Burst.would_close_cycle(self, write: WriteId, needs: [WriteId]) -> Bool {
+// Whether one of `needs` already waits for `write`, directly or through other writes. It's also
+// true if the search gives up.
+fn Burst.may_close_cycle(self, write: WriteId, needs: [WriteId]) -> Bool {
   proved require write < @writes.size and every need in needs { need < @writes.size }
   claim result or can_order_all(@writes, needs, write)
 
@@ -213,7 +219,7 @@ fn Burst.would_close_cycle(self, write: WriteId, needs: [WriteId]) -> Bool {
 
   if suspects.is_empty() { return false }
 
-  var seen = Set<WriteId>(), to_visit: List<WriteId> = [write]
+  var seen = Set<WriteId>(), to_visit: List<WriteId> = [write], searched = 0
   while to_visit.pop() is some(visited) {
     invariant every id in seen { not suspects.has(id) }
     invariant every id: WriteId {
@@ -230,7 +236,8 @@ fn Burst.would_close_cycle(self, write: WriteId, needs: [WriteId]) -> Bool {
         }
       }
 
-      if suspects.has(follower) { return true }
+      searched += 1
+      if suspects.has(follower) or searched > max_search { return true }
       if seen.add(follower) { to_visit.push(follower) }
     }
   }
