@@ -19,6 +19,7 @@ pub fn Logs.append(edit self, root: io.Folder, file: Str, bytes: [u8]) {
   claim if succeeds { io.Appender.sync returned _ }
   claim before io.Appender.sync(_) { last io.Appender.add(_, added) returned _ and added == bytes }
   claim io.Appender.add.calls.size <= 1
+  claim before io.Appender.add(_, _) { last io.Folder.open_appender(path: file) returned _ }
 
   if not @sound.has(file) { mark_or_renew(root, file) }
   @sound.add(file)

@@ -26,6 +26,9 @@ pub fn run(
   // However the input ends, no request is left pending.
   claim after Scheduler.submit(_, _) returned _ { Scheduler.take_burst called }
 
+  // The schedule has the lead that was asked for.
+  claim before Scheduler.new(given) { given == lead }
+
   // Unless there's a problem, it reads to the end.
   claim if result.is_empty() { last Arrivals.next(_, _) returned :ended }
 
