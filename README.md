@@ -37,7 +37,7 @@ Each request is a line of JSON. With no file they come from standard input, so a
 | `replace` or `append` | The new contents, or what to add |
 | `wait_ms` | How long after its arrival it has to be durable |
 | `after` | Optional. The ids of earlier requests that must land first |
-| `at_ms` | Optional. When it arrives, counted from the start of the run, and not before the previous request. Without it, it arrives when `run` reads it, or in `plan` and `replay`, with the previous request |
+| `at_ms` | Optional. When it arrives, counted from the start of the run, and not before the previous request. Without it, it arrives when `run` reads it, which it does during a burst too, or in `plan` and `replay`, with the previous request |
 | `base64` | Optional. `true` if the contents are in base64 |
 
 ## How it works
@@ -53,18 +53,18 @@ Proved, for every input:
 - **Combining.** Each request that reaches the loop is put in the pending burst. Its id and deadline go with the write that holds its bytes, or a version that supersedes them, and no other write's contents change. Two combined changes leave a file just as they would have one after the other.
 - **Order.** A request's write includes or needs the writes of its file's previous version and of its dependencies in the burst. A burst's writes never need each other in a cycle.
 - **Stages.** No write is handed to storage twice, or before all that it needs has been reported durable. If each one lands, none is left out. However the input ends, what's pending is flushed, and no burst follows one in which a write failed.
-- **Acknowledgments.** They're made for just the requests whose writes storage reported durable. Storage reports an append only after its bytes were added and synced, never tries one twice, and drops no write without reporting a problem. A save is called late just when the time that was read for it is after its deadline. Reading that time, and printing the line, are only tested.
-- **Deadlines.** No request postpones the next burst. It's set for the lead before the earliest pending deadline, or for that request's arrival if that's later. Waking at that time is only tested.
-- **Cost.** The counts of wakeups and writes never exceed those for saving immediately. For any lead, no schedule that leaves that lead has fewer wakeups, provided that each request that has arrived by a burst's time gets into that burst. That it does is only tested, and in `run`, one whose line comes after its `at_ms` may not.
+- **Acknowledgments.** They're made for just the requests whose writes storage reported durable. Storage reports an append only after its bytes were added to its file and synced, never tries one twice, and drops no write without reporting a problem. A save is called late just when the time that was read for it is after its deadline. Reading that time, and printing the line, are only tested.
+- **Deadlines.** No request postpones the next burst. It's set for the lead before the earliest pending deadline, or for that request's arrival if that's later. Waking at that time is only tested, and no claim says when a save lands.
+- **Cost.** The counts of wakeups and writes never exceed those for saving immediately, where the first request after each burst is always charged a new wakeup. For any lead, no schedule that leaves that lead has fewer wakeups, provided that each request that has arrived by a burst's time gets into that burst. That it does is only tested, and in `run`, one whose line hasn't been read by then doesn't.
 - `plan` changes no file.
 
 The proofs stop at the calls to the file library, and leave out the few lines that connect the loop to the options and to storage. They don't say that a call ends or never panics.
 
-Checked at run time: nothing outside the folder is written, and a burst that reports no problem has landed whole.
+Checked at run time: no path outside the folder is written, and a burst that reports no problem has landed whole.
 
 Only tested:
 - **What the disk holds,** and so that replacements are durable, and that the order and acknowledged saves survive. A simulation tries kills, power cuts and disk errors on one fixed workload and on generated ones. It follows them with a second run and a power cut, and interrupts a second run too. A script kills the real program, and runs it again.
 - **That the files end up as saving immediately would leave them,** against a plain model, on generated traces.
-- **Timing.** That `plan` and `run` start each burst on the millisecond and have the fewest wakeups, and that a late save is told how late it was. A slow disk can still make a save late.
-- **That SIGTERM, SIGINT and SIGHUP save what's pending,** in the simulation and in the real program.
-- That paths and links that lead out of the folder are refused, that files with no cycle among them are written once in a burst, and the figures that the comparison prints.
+- **Timing.** That `plan` and `run` start each burst on the millisecond and have the fewest wakeups, and that a late save is told how late it was. That urgent saves go first, and that a wait counts from when the request was sent, through a burst or the machine's sleep. A slow disk can still make a save late, and NOTES.md has the other causes.
+- **That SIGTERM, SIGINT and SIGHUP save what's pending, and what was sent just before,** in the simulation and in the real program.
+- That paths and links that lead out of the folder are refused, that files with no cycle among them are written once in a small burst, and the figures that the comparison prints.
