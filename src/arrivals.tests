@@ -232,6 +232,19 @@ test "a signal saves what was sent just before it, even during a burst" with sce
   })
 }
 
+test "what was sent before a signal is saved, whenever a busy machine stalls the run"
+    with scenarios {
+  with_scheduler(process => {
+    wait(1s)
+    for id in 0..1000 { process.type_text(append("{id}", `"wait_ms":3600000`)) }
+    process.signal(:term)
+    wait(each(0..12) * 1ms)
+    main_host().pause(1s)
+    expect process.wait_for_exit(1m) == 143
+    expect model.acknowledged(process.stdout()).size == 1000
+  })
+}
+
 test "a request that's sent during a burst keeps its deadline" with scenarios {
   with_scheduler(process => {
     process.type_text(append("a", `"wait_ms":1000`))
