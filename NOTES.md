@@ -30,7 +30,7 @@
 - The time that the machine sleeps counts toward every wait. A burst that came due during a sleep starts within a second of waking.
 - Input is read during a burst too, until about 1 MiB of it is waiting. A request with no `at_ms` that's behind more than that arrives when there's room for it.
 - A write, in the counts, is one replacement of a file or one append to it, however many system calls that takes. The figures for saving immediately are worked out, and not measured. In `run`, a burst that's due doesn't wait for input that hasn't been read yet, such as what's beyond that 1 MiB. A request that's read after a burst is charged a new wakeup in both columns, even if it has the same time as the one before it.
-- After a signal, input is read for 50 ms more, so that what was sent before it is saved. A request whose `at_ms` hasn't come is dropped, and so is all that follows it. The last burst gets a minute, and then the program ends by that signal. Another SIGINT, 200 ms or more after the first signal, ends it at once.
+- After a signal, input is read for about 100 ms more, so that what was sent before it is saved. A request whose `at_ms` hasn't come is dropped, and so is all that follows it. The last burst gets a minute, and then the program ends by that signal. Another SIGINT, 200 ms or more after the first signal, ends it at once.
 - Saving goes on if nobody reads the acknowledgments. They wait in memory, as do the ids of all the run's requests.
 - A folder has one run at a time. No symbolic link in it is followed, and a replaced file keeps its permissions.
 - Two paths are taken to be two files, so don't name one file through hard links, or in two cases on a disk that ignores case. If a burst uses one name for both a file and a folder, either write may be the one that fails.

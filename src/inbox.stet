@@ -8,8 +8,10 @@ import ./timeline { Timeline }
 // Reading pauses while this much is waiting, so that a flood stays in its pipe or its file.
 const max_waiting_bytes = 1 << 20
 
-// After a signal, reading goes on for this long, to get what had been sent before it.
-const last_reading = 50ms
+// After a signal, reading goes on for a moment, to get what had been sent before it. That's counted
+// in turns, since a stall on a busy machine could use up a single time limit.
+const last_turns = 20
+const turn_time = 5ms
 
 const changed = tasks.Notify.new()
 
@@ -67,8 +69,12 @@ pub fn next(timeout: Duration) -> Delivery? {
 }
 
 fn deliver_all(edit reader: io.Reader, timeline: Timeline) {
-  end = deliver_lines(edit reader, timeline, max_waiting_bytes)
-    else tasks.uncanceled(last_reading, () => deliver_lines(edit reader, timeline, system.no_limit))
+  var end = deliver_lines(edit reader, timeline, max_waiting_bytes)
+  for _ in 0..last_turns {
+    if end is not none { break }
+    end = tasks.uncanceled(turn_time, () => deliver_lines(edit reader, timeline, system.no_limit))
+  }
+
   Inbox.push(end else :ended)
 }
 
