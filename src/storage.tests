@@ -1,5 +1,6 @@
 import file_details
 import system { FakeDisk }
+import tasks
 import ./changes { Change, Kind }
 
 with Fs, Disk, FileInfo, FileControl = FakeDisk.new()
@@ -64,4 +65,13 @@ test "a replaced file keeps its permissions" {
 test "a folder has one scheduler at a time" {
   _first = Storage.open("data")
   expect Storage.open("data") fails io.Error { reason: :busy, .. }
+}
+
+test "a reader's lock on a log holds up no save" {
+  Fs.files["data/log"] = copy "1".bytes
+  reader = io.open("data/log")
+  reader.lock(shared: true)
+  outcome = tasks.uncanceled(1s, () => store([write(:append, "log", "2")]))
+  expect outcome == Outcome { durable: [0] } and Fs.files["data/log"] == "12"
+  reader.unlock()
 }
