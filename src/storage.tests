@@ -75,3 +75,25 @@ test "a reader's lock on a log holds up no save" {
   expect outcome == Outcome { durable: [0] } and Fs.files["data/log"] == "12"
   reader.unlock()
 }
+
+test "no kind of lock on a file delays or fails any kind of write to it" {
+  Fs.files["data/a"] = copy "1".bytes
+
+  // A run that isn't closed leaves a mark, so the next one copies the file.
+  if each(false, true) { _ = store([write(:append, "a", "")]) }
+
+  other = io.open_to_write("data/a")
+  mode: system.Lock = each(:shared, :exclusive)
+  if each(false, true) {
+    other.lock(shared: mode is :shared)
+  } else {
+    expect Disk.lock(other.handle, 0, 100, mode) is :done
+  }
+
+  (kind, contents) = each((Kind.append, "12"), (Kind.replace, "2"))
+  outcome = tasks.uncanceled(1s, () => store([write(kind, "a", "2"), write(:append, "b", "3")]))
+  expect outcome == Outcome { durable: [0, 1] }
+  other.close()
+  Disk.restart(0)
+  expect Fs.files["data/a"] == contents and Fs.files["data/b"] == "3"
+}
