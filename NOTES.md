@@ -2,7 +2,6 @@
 
 ## Open questions about the spec
 - **May a later change's dependencies make an earlier save of the same file late?** They can now, since the two become one write, which waits for the dependencies of both. The earlier deadline is kept, and the lateness is reported: a save was 350 ms late behind later changes that needed 1,000 other files. If one of those fails, the earlier change isn't saved either. The alternative is to write the earlier version first, which for an index that follows each new file drops few superseded contents or none.
-- **Should an append wait for another program's lock on its file?** It waits for any `flock`, even a reader's, with no limit, and every other save waits behind it. The alternatives are to ignore such locks, or to fail the write after a time, which stops the run.
 - **Should a deadline wake a sleeping phone?** It doesn't, and nothing is saved just before a sleep. So a battery that dies then loses what's pending. Waking would take an alarm, the privilege to set one, and power.
 - **Should a file with several hard links be refused?** It isn't. An append to one shows under its other names, even outside the folder, and appends through two of its names can be reordered. Refusing would also stop appends in a folder that's backed up by hard links.
 - **Is a deadline when a save starts, or when it's durable?** We took the stricter reading. A burst starts a little early, and a save that's durable after its deadline is counted as late.

@@ -47,6 +47,9 @@ A file's requests become one write, unless files depend on each other in a cycle
 
 The exit code is 1 after a bad request, a failed write or lost output, and 2 if the run couldn't start.
 
+## Limits
+- **Locks.** Appends and replacements ignore other programs' locks on a file, so a reader that holds one can still see part of an append. A folder has one run at a time.
+
 ## What's proved, and what isn't
 Proved, for every input:
 - **Requests.** An accepted request has a new id, depends only on earlier requests, and doesn't arrive before the previous one. Reading its fields from JSON is only tested.

@@ -1,10 +1,12 @@
-// Appends in place, since copying a long log for each burst would waste what was saved.
+// Appends in place, since copying a long log for each burst would waste what was saved. It
+// doesn't use an io.Appender, which would wait for other programs' locks.
 //
 // When a sync fails, Linux goes on showing the bytes that it lost, and a later sync that succeeds
-// saves neither them nor what's added to their block. An Appender cuts them off, unless that fails
-// too or the run is killed first. So a run marks each file before it first appends to it, and a run
-// that finds an earlier one's mark copies the file. A mark isn't synced, since after a power cut a
-// file shows only what's on the disk.
+// saves neither them nor what's added to their block. A failed append cuts them off, unless that
+// fails too or the run is killed first. So a run marks each file before it first appends to it, and
+// a run that finds an earlier one's mark copies the file. A mark isn't synced, since after a power
+// cut a file shows only what's on the disk.
+import file_details
 import fnv
 import io
 
@@ -16,20 +18,47 @@ pub fn Logs.new() -> Logs { Logs { sound: Set() } }
 
 // The bytes are durable if this returns.
 pub fn Logs.append(edit self, root: io.Folder, file: Str, bytes: [u8]) {
-  claim if succeeds { io.Appender.sync returned _ }
-  claim before io.Appender.sync(_) { last io.Appender.add(_, added) returned _ and added == bytes }
-  claim io.Appender.add.calls.size <= 1
-  claim before io.Appender.add(_, _) { last io.Folder.open_appender(path: file) returned _ }
+  claim if succeeds { io.File.sync returned _ and io.Folder.sync returned _ }
+  claim before io.File.sync(synced) {
+    any io.Folder.open_to_write(path: path) returned opened {
+      path == file and opened.name == synced.name
+    }
+      and last file_details.append_in(_, file, added, _) returned _
+      and added == bytes
+  }
+
+  claim file_details.append_in.calls.size <= 1
 
   if not @sound.has(file) { mark_or_renew(root, file) }
   @sound.add(file)
 
-  var log = root.open_appender(file)
-  log.add(bytes)
-  log.sync() catch e {
-    _ = @sound.swap_remove(file)
+  log = root.open_to_write(file, durable: false)
+  start = log.size()
+
+  // Unlike `log.add`, this can't overwrite what another program appends at the same moment.
+  file_details.append_in(root, file, bytes) catch e {
+    cut_off(log, start, bytes.size)
     fail e
   }
+
+  {
+    log.sync()
+    root.with_parent(file, (parent, _) => parent.sync())
+  } catch e {
+    _ = @sound.swap_remove(file)
+    cut_off(log, start, bytes.size)
+    fail e
+  }
+
+  // If another program moved the file meanwhile, the bytes may be in one that wasn't synced.
+  is_unmoved = root.stat(file) is some(named) and named.is_same_file(log.stat())
+  if not is_unmoved { fail root.error(file, :changed) }
+}
+
+// Tries to remove what a failed append left, unless the file has grown by more than that.
+fn cut_off(log: io.File, start: Size, added: Size) {
+  size = log.size() catch _ { return }
+  if start < size <= start + added { _ = Disk.truncate_and_reopen(log.handle, start) }
 }
 
 // This waits for the end of the run, since removing a mark after each burst would wake storage

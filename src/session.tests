@@ -1,6 +1,10 @@
 // Kills the real main, cuts its power and fails its disk, at each of its file operations.
+import file_details
+import io
 import sim
-import server/scenarios { main_host, power_loss, read_file_bytes, run_command, start_command, wait }
+import server/scenarios {
+  main_host, power_loss, read_file, read_file_bytes, run_command, start_command, wait,
+}
 import ./changes { Change }
 import ./main as program
 import ./model { Files }
@@ -168,7 +172,7 @@ test "a second run's saves last, on generated workloads" (seed: u64) with scenar
 
 test "an append lasts, though the last run could neither sync its own nor cut it off"
     with scenarios {
-  faults = "error(Disk.sync_yielding, 2, failed(other)), error(Disk.size, 1, failed(other))"
+  faults = "error(Disk.sync_yielding, 2, failed(other)), error(Disk.size, 2, failed(other))"
   scenarios.run(program.main, autostart: false, () => {
     first = [samples.request("+a1")]
     expect simulate(except: [:power_loss], replay: faults, () => replay(first)).is_empty()
@@ -205,4 +209,48 @@ test "the next replacement of a file clears away what a kill left of the last" w
     expect replay([samples.request("a2")]) == ["a2"]
     expect main_host().edit_disk(disk => disk.files.keys()) == ["data/a"]
   })
+}
+
+// Other programs that use the folder.
+fn neighbor(name: Str) -> u8 {
+  match name {
+    "append" => {
+      file_details.append("data/l", "+", 0o644)
+      io.sync("data/l")
+    }
+    "rotate" => io.rename("data/l", "data/old")
+    else => panic("there's no such program")
+  } catch _ {
+    return 1
+  }
+
+  0
+}
+
+test "an acknowledged append lasts, whenever another program adds to its log or moves it"
+    with scenarios {
+  (name, operation) = (each("append", "rotate"), each(1..=50))
+  scenarios.run(
+    program.main,
+    autostart: false,
+    files: [("data/l", "0")],
+    other_programs: neighbor,
+    () => {
+      (acknowledged, other) = sim.pause_at_file_operation(
+        operation,
+        1m,
+        () => replay([samples.request("+l1")]),
+        _ => run_command("", program: name).exit_code,
+      )
+
+      power_loss()
+      if operation == 50 { expect other is none }  // So no operation was left out.
+      contents = (read_file("data/old") else "") + (read_file("data/l") else "")
+      if name == "append" and other is not none {
+        expect acknowledged == ["l1"] and contents is "0+l1" | "0l1+"
+      } else {
+        expect acknowledged.is_empty() or contents == "0l1"
+      }
+    },
+  )
 }

@@ -30,6 +30,10 @@ for file in file folder/secret folder/new ../outside/secret; do
   done
 done
 
+# A reader's lock doesn't hold up an append.
+flock -s replayed/logs/today timeout 20 "$PROGRAM" replay replayed requests > out
+test "$(cat replayed/logs/today)" = savedsaved
+
 # A deadline is met while the client's pipe is open and silent, or flooded.
 first='{"id":"a","wait_ms":300,"file":"state","replace":"x"}'
 { echo "$first"; timeout 20 sh -c 'until [ -e quiet/state ]; do sleep 0.05; done' && touch seen; } |
