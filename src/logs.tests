@@ -67,3 +67,23 @@ test "a mark is beside its file, and has a reserved name that fits" {
   expect folder == "a" and name.size <= 255 and file_trees.is_unfinished(name)
   expect mark_of("a") != mark_of("b")
 }
+
+test "an append doesn't show in a backup that was made by a hard link" {
+  root = io.Folder.open_or_create("data")
+  io.save("data/log", "0")
+  file_details.make_hard_link("data/log", "backup")
+  append_in_new_run(root, "log", "1")
+  expect io.read("data/log") == "01" and io.read("backup") == "0"
+}
+
+test "two linked names each get just their own appends" {
+  root = io.Folder.open_or_create("data")
+  io.save("data/log", "")
+  file_details.make_hard_link("data/log", "data/other")
+  var logs = Logs.new()
+  for (file, bytes) in [("log", "1"), ("other", "2"), ("log", "3")] {
+    logs.append(root, file, bytes)
+  }
+
+  expect io.read("data/log") == "13" and io.read("data/other") == "2"
+}
