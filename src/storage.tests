@@ -1,6 +1,7 @@
 import file_details
 import system { FakeDisk }
 import tasks
+import unix
 import ./changes { Change, Kind }
 
 with Fs, Disk, FileInfo, FileControl = FakeDisk.new()
@@ -96,4 +97,48 @@ test "no kind of lock on a file delays or fails any kind of write to it" {
   other.close()
   Disk.restart(0)
   expect Fs.files["data/a"] == contents and Fs.files["data/b"] == "3"
+}
+
+type Name = a | b | c
+type Action = save(Name, Kind) | back_up(Name) | link(from: Name, to: Name) | start_new_run
+
+fn metadata_of(name: Name) -> unix.Metadata {
+  file_details.metadata("data/{name.name}", false) else panic("each file exists")
+}
+
+test "a write changes only its own path, whatever is linked to it and whenever" (
+  actions: List<Action>,
+) {
+  var storage = Storage.open("data"), expected = Map<Name, Text>(), backups = List<Text>()
+  for name in Name.all {
+    io.save("data/{name.name}", name.name)
+    file_details.chmod("data/{name.name}", 0o762)
+    expected[name] = name.name
+  }
+
+  for number, action in actions {
+    match action {
+      :save(name, kind) => {
+        earlier = metadata_of(name)
+        expect storage.write_stage([write(kind, name.name, "<{number}>")], [0]).durable == [0]
+        expected[name] = (if kind is :append { expected[name] } else { "" }) + "<{number}>"
+        is_in_place = metadata_of(name).inode == earlier.inode
+        expect is_in_place == (kind is :append and earlier.links == 1)
+        expect metadata_of(name).mode == 0o762
+      }
+      :back_up(name) => {
+        file_details.make_hard_link("data/{name.name}", "./backup{backups.size}")
+        backups.push(expected[name])
+      }
+      :link(from, to) => if from != to {
+        io.remove("data/{to.name}")
+        file_details.make_hard_link("data/{from.name}", "data/{to.name}")
+        expected[to] = expected[from]
+      }
+      :start_new_run => storage.close()
+    }
+
+    for name, contents in expected { expect io.read_text("data/{name.name}") == contents }
+    for at, contents in backups { expect io.read_text("./backup{at}") == contents }
+  }
 }
