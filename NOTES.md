@@ -3,7 +3,6 @@
 ## Open questions about the spec
 - **May a later change's dependencies make an earlier save of the same file late?** They can now, since the two become one write, which waits for the dependencies of both. The earlier deadline is kept, and the lateness is reported: a save was 350 ms late behind later changes that needed 1,000 other files. If one of those fails, the earlier change isn't saved either. The alternative is to write the earlier version first, which for an index that follows each new file drops few superseded contents or none.
 - **Should a deadline wake a sleeping phone?** It doesn't, and nothing is saved just before a sleep. So a battery that dies then loses what's pending. Waking would take an alarm, the privilege to set one, and power.
-- **Should a file with several hard links be refused?** It isn't. An append to one shows under its other names, even outside the folder, and appends through two of its names can be reordered. Refusing would also stop appends in a folder that's backed up by hard links.
 - **Is a deadline when a save starts, or when it's durable?** We took the stricter reading. A burst starts a little early, and a save that's durable after its deadline is counted as late.
 - **Does "acknowledges durable requests" mean that only some requests ask to be durable?** We assume not. Every request is synced, and then acknowledged.
 - **May a kill leave half of an append?** We assume so, as it may when an app appends for itself. Ruling it out would cost a copy of the file, or a journal, in every burst.
@@ -16,7 +15,7 @@
 3. My appended bytes are never dropped or reordered: the files end up as if each request had been saved immediately.
 4. A save that was acknowledged survives a kill or a power cut, whatever an earlier run left in the folder.
 5. Waiting never costs more writes or wakeups than saving immediately, and no schedule that leaves the same lead before each deadline has fewer wakeups. In `run`, that's for requests that have been read by their burst's time.
-6. No request changes a file outside the folder that I named, unless it has a hard link inside.
+6. No request changes a file outside the folder that I named.
 
 ## Other rules
 - A bad line ends the input, since skipping it could leave a hole in a log. What came before it is saved.
@@ -32,6 +31,6 @@
 - After a signal, input is read for about 100 ms more, so that what was sent before it is saved. A request whose `at_ms` hasn't come is dropped, and so is all that follows it. The last burst gets a minute, and then the program ends by that signal. Another SIGINT, 200 ms or more after the first signal, ends it at once.
 - Saving goes on if nobody reads the acknowledgments. They wait in memory, as do the ids of all the run's requests.
 - A folder has one run at a time. No symbolic link in it is followed, and a replaced file keeps its permissions.
-- Two paths are taken to be two files, so don't name one file through hard links, or in two cases on a disk that ignores case. If a burst uses one name for both a file and a folder, either write may be the one that fails.
+- Two paths are taken to be two files, so don't name one file in two cases on a disk that ignores case. If a burst uses one name for both a file and a folder, either write may be the one that fails.
 - A kill can leave a hidden file that ends in `.saving~`, which the next replacement of that file removes. Requests can't use such names.
 - A run puts an empty hidden file, `.appending.HASH.saving~`, beside each file that it appends to, and removes it at the end. One that's left by a kill, a power cut or a failed sync has the next run copy that file before it first appends to it. The copy takes time and room, and isn't in the counts.

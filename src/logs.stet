@@ -29,8 +29,16 @@ pub fn Logs.append(edit self, root: io.Folder, file: Str, bytes: [u8]) {
 
   claim file_details.append_in.calls.size <= 1
 
+  // No append goes to a file that was found to have other names, until it has been copied.
+  claim before file_details.append_in(_, path, _, _) {
+    path == file and (last has_other_names(_, file) returned false or renew(_, file) returned _)
+  }
+
   if not @sound.has(file) { mark_or_renew(root, file) }
   @sound.add(file)
+
+  // A link can be made at any time, so this looks before every append.
+  if has_other_names(root, file) { renew(root, file) }
 
   log = root.open_to_write(file, durable: false)
   start = log.size()
@@ -76,6 +84,10 @@ fn mark_or_renew(root: io.Folder, file: Str) {
     if e.reason is not :exists { fail root.error(file, e.reason) }
     return renew(root, file)
   }
+}
+
+fn has_other_names(root: io.Folder, file: Str) -> Bool {
+  file_details.metadata_in(root, file) is some(found) and found.kind is :file and found.links > 1
 }
 
 // Replaces the file with a copy of what it shows. A clone wouldn't do, as it shares the lost

@@ -218,6 +218,15 @@ fn neighbor(name: Str) -> u8 {
       file_details.append("data/l", "+", 0o644)
       io.sync("data/l")
     }
+    "link" => {
+      io.make_folders("data/sub")
+      file_details.make_hard_link("data/l", "data/sub/m")
+      file_details.make_hard_link("data/n", "backup")
+      io.sync_tree(".")
+    }
+
+    // A test's `read_file` finds a linked file under only one of its names.
+    "unlink" => for file in ["l", "n"] { io.save("data/{file}", io.read("data/{file}")) }
     "rotate" => io.rename("data/l", "data/old")
     else => panic("there's no such program")
   } catch _ {
@@ -251,6 +260,32 @@ test "an acknowledged append lasts, whenever another program adds to its log or 
       } else {
         expect acknowledged.is_empty() or contents == "0l1"
       }
+    },
+  )
+}
+
+test "after any fault, a linked file's other names have none of its appends" with scenarios {
+  left = as_requests(Map.of(["l", "sub/m", "n"], file => ("{file}", copy "0".bytes)))
+  requests = [
+    samples.request("+l1"),
+    Request { ..samples.request("+m1"), file: "sub/m" },
+    samples.request("+n1 l1"),
+  ]
+
+  scenarios.run(
+    program.main,
+    autostart: false,
+    files: [("data/l", "0"), ("data/n", "0")],
+    other_programs: neighbor,
+    () => {
+      expect run_command("", program: "link").exit_code == 0
+      acknowledged = simulate(() => replay(requests))
+      power_loss()
+      expect run_command("", program: "unlink").exit_code == 0
+      expect read_file("backup") == "0"
+      expect read_file("data/l") != "0m1" and read_file("data/sub/m") != "0l1"
+      kept = left.map(request => request.id) + acknowledged
+      expect_safe(left + requests, on_disk(requests), kept, may_be_garbled: true)
     },
   )
 }

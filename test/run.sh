@@ -34,6 +34,13 @@ done
 flock -s replayed/logs/today timeout 20 "$PROGRAM" replay replayed requests > out
 test "$(cat replayed/logs/today)" = savedsaved
 
+# An append doesn't change a backup that was made by hard links.
+chmod 664 replayed/logs/today
+cp -al replayed backup
+(umask 077 && "$PROGRAM" replay replayed requests > out)
+test "$(cat backup/logs/today) $(cat replayed/logs/today)" = "savedsaved savedsavedsaved"
+test "$(stat -c '%a %h' replayed/logs/today)" = "664 1"
+
 # A deadline is met while the client's pipe is open and silent, or flooded.
 first='{"id":"a","wait_ms":300,"file":"state","replace":"x"}'
 { echo "$first"; timeout 20 sh -c 'until [ -e quiet/state ]; do sleep 0.05; done' && touch seen; } |
