@@ -167,6 +167,21 @@ test "a run costs what its plan says, however its input is cut into reads" (seed
   })
 }
 
+fn with_size(request: Request, size: Size) -> Request {
+  Request { ..request, change: Change { kind: request.change.kind, bytes: "x".repeat(size).bytes } }
+}
+
+test "a file's requests share a burst, though they're more than is read ahead" with scenarios {
+  requests = List.filled_by(20, number => {
+    with_size(Request { ..samples.request("a{number}"), arrival: 500ms, wait: 100ms }, 500_000)
+  })
+
+  with_tool(() => {
+    write_file("requests", model.trace_of(requests))
+    expect compared(run_command("run data requests").stdout, "wakeups") == [1, 1]
+  })
+}
+
 // The scheduled and the immediate figure, in one row of the comparison.
 fn compared(output: Str, title: Str) -> List<Int> {
   row = output.lines().first_where(line => line.starts_with(title)) else return []
