@@ -1,4 +1,5 @@
 // These tests run the real main on a simulated machine.
+import random
 import sim
 import time
 import server/scenarios {
@@ -179,6 +180,28 @@ test "a file's requests share a burst, though they're more than is read ahead" w
   with_tool(() => {
     write_file("requests", model.trace_of(requests))
     expect compared(run_command("run data requests").stdout, "wakeups") == [1, 1]
+  })
+}
+
+test "no request in a file misses a burst, however long it takes to read" (seed: u64)
+    with scenarios {
+  set_time_limit(120s)
+  var rng = random.new(seed)
+  requests = model.drawn_requests(seed, 8, each(1ms, 20ms)).map(request => {
+    with_size(Request { ..request, arrival: request.arrival + 5ms }, 1 << rng.below(21))
+  })
+
+  with_tool(() => {
+    write_file("requests", model.trace_of(requests))
+    output = run_command("run data requests").stdout
+    times = planned_times(output)
+    for request in requests {
+      expect times[request.id] == times.values().first_where(start => start >= request.arrival)
+    }
+
+    [scheduled, immediate] = compared(output, "wakeups") else panic("it has two columns")
+    expect scheduled <= unavoidable_wakeups(requests, 100ms)
+    expect immediate == Set.of(requests.map(request => request.arrival)).size
   })
 }
 
