@@ -14,7 +14,7 @@
 2. Changing a file again never postpones a deadline that I was already given.
 3. My appended bytes are never dropped or reordered: the files end up as if each request had been saved immediately.
 4. A save that was acknowledged survives a kill or a power cut, whatever an earlier run left in the folder.
-5. Waiting never costs more writes or wakeups than saving immediately, and no schedule that leaves the same lead before each deadline has fewer wakeups. In `run`, that's for requests that have been read by their burst's time.
+5. Waiting never costs more writes or wakeups than saving immediately, and no schedule that leaves the same lead before each deadline has fewer wakeups. If `run` reads standard input or a pipe, that's for requests that have been read by their burst's time.
 6. No request changes a file outside the folder that I named.
 
 ## Other rules
@@ -27,7 +27,8 @@
 - A request can't be saved before it arrives, so in `run` one that can wait less than the disk takes is reported as late. Times are rounded down to the millisecond. Being late doesn't change the exit code.
 - The time that the machine sleeps counts toward every wait. A burst that came due during a sleep starts within a second of waking.
 - Input is read during a burst too, until about 1 MiB of it is waiting. A request with no `at_ms` that's behind more than that arrives when there's room for it.
-- A write, in the counts, is one replacement of a file or one append to it, however many system calls that takes. The figures for saving immediately are worked out, and not measured. In `run`, a burst that's due doesn't wait for input that hasn't been read yet, such as what's beyond that 1 MiB. A request that's read after a burst is charged a new wakeup in both columns, even if it has the same time as the one before it.
+- When `run` reads a named, ordinary file, a burst's time is the moment at which it's found to be due. It takes just the requests that have arrived by then. Reading them can delay its writes, which shows as lateness, and not in its time.
+- A write, in the counts, is one replacement of a file or one append to it, however many system calls that takes. The figures for saving immediately are worked out, and not measured. A request that's read after a burst is charged a new wakeup in both columns, even if it has the same time as the one before it.
 - After a signal, input is read for about 100 ms more, so that what was sent before it is saved. A request whose `at_ms` hasn't come is dropped, and so is all that follows it. The last burst gets a minute, and then the program ends by that signal. Another SIGINT, 200 ms or more after the first signal, ends it at once.
 - Saving goes on if nobody reads the acknowledgments. They wait in memory, as do the ids of all the run's requests.
 - A folder has one run at a time. No symbolic link in it is followed, and a replaced file keeps its permissions.

@@ -49,6 +49,7 @@ The exit code is 1 after a bad request, a failed write or lost output, and 2 if 
 
 ## Limits
 - **Locks.** Appends and replacements ignore other programs' locks on a file, so a reader that holds one can still see part of an append. A folder has one run at a time.
+- **Pipes.** If the trace is an ordinary file that's named on the command line, every request whose `at_ms` has come by a burst's time gets into that burst, whatever its size. From a pipe or standard input, a burst that's due doesn't wait for unread input, so `run` can wake more often than its plan.
 
 ## What's proved, and what isn't
 Proved, for every input:

@@ -12,30 +12,38 @@ pub type Event =
 pub type Arrivals {
   parser: Parser,
   pub readonly timeline: Timeline,
+  is_file: Bool,  // If so, a burst can wait for the next line, since no client has to send it.
   line_number: Int = 0,
-  upcoming: Request? = none,  // one that was read before its time
+  upcoming: Request? = none,    // one that was read before its time
+  due_since: Duration? = none,  // when a burst was found to be due, if it's waiting for the file
 }
 
-pub fn Arrivals.new(timeline: Timeline) -> Arrivals { Arrivals { parser: Parser.new(), timeline } }
+pub fn Arrivals.new(timeline: Timeline, is_file: Bool = false) -> Arrivals {
+  Arrivals { parser: Parser.new(), timeline, is_file }
+}
 
 // Waits for the next request, or returns :due if `wake_at` comes first. A request that's here by
-// then goes first, so that it shares the burst. A flood can't hold the burst up, since nothing more
-// is waited for once it's due.
+// the burst's time goes first, so that it shares the burst. A flood can't hold the burst up: once
+// it's due, a pipe isn't waited for, and a file is only read as far as that time.
 pub fn Arrivals.next(edit self, wake_at: Duration?) -> Event {
   event: Event = if @upcoming.take() is some(held) { :arrived(held) } else { @read(wake_at) }
   :arrived(request) = event else return event
+  if not @timeline.wait_until(min(request.arrival, wake_at else request.arrival)) { return :ended }
 
-  if wake_at is some(time) and max(time, @timeline.now()) < request.arrival {
-    @upcoming = request
-    return if @timeline.wait_until(time) { :due } else { :ended }
-  }
+  now = @due_since else @timeline.now()
+  if @is_file and wake_at is some(time) and time <= now { @due_since = now }
+  if request.arrival <= now { return event }
 
-  if @timeline.wait_until(request.arrival) { event } else { :ended }
+  @upcoming = request
+  :due
 }
+
+// Returns the time of the burst that's about to be written.
+pub fn Arrivals.start_burst(edit self) -> Duration { @due_since.take() else @timeline.now() }
 
 fn Arrivals.read(edit self, wake_at: Duration?) -> Event {
   loop {
-    match inbox.next(@timeline.timeout_for(wake_at)) {
+    match inbox.next(if @is_file { forever } else { @timeline.timeout_for(wake_at) }) {
       some(:line(line, read_at)) => {
         @line_number += 1
         if not line.trim().is_empty() { return @parse(line, read_at) }

@@ -52,11 +52,12 @@ fn plan(requests: cli.File?, lead: Delay) -> List<Text> {
 
 fn save(folder: cli.File, requests: cli.File?, lead: Delay, timeline: Timeline) -> List<Text> {
   reader = io.reader_or_stdin(requests?.path())
-  inbox.read_during(reader, timeline, () => save_arrivals(folder, lead, timeline))
+  is_file = requests is not none and reader.size() is not none
+  inbox.read_during(reader, timeline, () => save_arrivals(folder, lead, timeline, is_file))
 }
 
-fn save_arrivals(folder: cli.File, lead: Delay, timeline: Timeline) -> List<Text> {
-  var arrivals = Arrivals.new(timeline)
+fn save_arrivals(folder: cli.File, lead: Delay, timeline: Timeline, is_file: Bool) -> List<Text> {
+  var arrivals = Arrivals.new(timeline, is_file)
   var storage = Storage.open(folder.path())
   var problems = List<Text>()
   output_error = printer.with_printer(print => {

@@ -205,6 +205,22 @@ test "no request in a file misses a burst, however long it takes to read" (seed:
   })
 }
 
+test "a burst doesn't wait for the part of a file that arrives after it" with scenarios {
+  // Each line takes longer to read than the gap before the next, if they have times at all.
+  has_times = each(false, true)
+  lines = List.filled_by(60, number => {
+    request = Request { ..samples.request("a{number}"), arrival: number * 1ms, wait: 101ms }
+    line = model.trace_of([with_size(request, 200_000)])
+    if has_times { line } else { line.replace(`"at_ms":` + "{number},", "") }
+  })
+
+  with_tool(() => {
+    write_file("requests", lines.join(""))
+    times = planned_times(run_command("run data requests").stdout)
+    expect times["a0"] < times["a30"]
+  })
+}
+
 // The scheduled and the immediate figure, in one row of the comparison.
 fn compared(output: Str, title: Str) -> List<Int> {
   row = output.lines().first_where(line => line.starts_with(title)) else return []

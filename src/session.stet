@@ -59,7 +59,7 @@ pub fn run(
     }
 
     burst = scheduler.take_burst() else continue
-    start = arrivals.timeline.now()
+    start = arrivals.start_burst()
     print(report.burst_line(start, burst))
     failures = flush(burst, start, print, store)
 

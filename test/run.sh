@@ -50,6 +50,14 @@ test -e seen
 { echo "$first"; timeout 2 yes '' || true; } | "$PROGRAM" run flooded > out
 grep -Eq '^burst at ([0-9]+ms|1[.0-9]*s):' out
 
+# Requests in a file share their burst, though they take a while to read.
+contents=$(head -c 500000 /dev/zero | tr '\0' x)
+for id in $(seq 20); do
+  printf '{"id":"%s","at_ms":500,"wait_ms":100,"file":"state","replace":"%s"}\n' "$id" "$contents"
+done > large
+"$PROGRAM" run together large > out
+grep -q '^wakeups  *1  *1$' out
+
 # SIGHUP, SIGINT and SIGTERM save what's pending, and what's still in the pipe. A shell has its
 # background jobs ignore SIGINT, so env undoes that. The first request only shows that the program is
 # ready.
