@@ -286,3 +286,51 @@ test "a failed write holds back its dependents, in its own burst and in later on
     expect compared(replay.stdout, "wakeups").is_empty()
   })
 }
+
+// A folder is in the photo's way.
+fn expect_photo_fails(trace: [Str], expected: Str) {
+  with_tool(() => {
+    write_file("data/photo/keep", "x")
+    replay = run_command("replay data", input: trace.join("\n"))
+    expect replay.exit_code == 1 and replay.stderr.contains("folder")
+    expect replay.stdout == "{expected}\n"
+  })
+}
+
+test "an append is saved, though the next one needs a write that fails" with scenarios {
+  trace = [
+    `{"id":"a","file":"log","append":"one\n","wait_ms":5000}`,
+    `{"id":"p","file":"photo","replace":"jpeg","wait_ms":5000}`,
+    `{"id":"b","file":"log","append":"two\n","wait_ms":5000,"after":["p"]}`,
+  ]
+
+  expected = """
+    burst at 0s: 3 requests in 2 writes
+      stage 1: replace "photo", 4 bytes, for p
+      stage 2: append "log", 4 bytes, for a
+    ack a
+    """
+  expect_photo_fails(trace, expected)
+}
+
+test "a superseded version is saved if the later one can't be, and so is what needs it"
+    with scenarios {
+  trace = [
+    `{"id":"a","file":"draft","replace":"Hi","wait_ms":5000}`,
+    `{"id":"s","file":"outbox","append":"Hi\n","wait_ms":5000,"after":["a"]}`,
+    `{"id":"p","file":"photo","replace":"jpeg","wait_ms":5000}`,
+    `{"id":"b","file":"draft","replace":"Look","wait_ms":5000,"after":["p"]}`,
+    `{"id":"c","file":"draft","append":"!","wait_ms":5000}`,
+    `{"id":"t","file":"outbox","append":"Look!\n","wait_ms":5000,"after":["c"]}`,
+  ]
+
+  expected = """
+    burst at 0s: 6 requests in 3 writes
+      stage 1: replace "photo", 4 bytes, for p
+      stage 2: replace "draft", 2 bytes, for a
+    ack a
+      stage 3: append "outbox", 3 bytes, for s
+    ack s
+    """
+  expect_photo_fails(trace, expected)
+}
