@@ -64,6 +64,12 @@ pub fn drawn_requests(seed: u64, count: Size, max_gap: Duration) -> List<Request
   requests
 }
 
+// The ids of a request's dependencies, and of its file's earlier requests.
+pub fn needs_of(requests: [Request], at: Size) -> List<Text> {
+  earlier = requests[..at].filter(request => request.file == requests[at].file)
+  requests[at].after + earlier.map(request => request.id)
+}
+
 pub type Files = Map<Text, List<u8>>
 
 pub fn save(edit files: Files, file: Str, change: Change) {

@@ -70,11 +70,34 @@ fn expect_safe(requests: [Request], disk: Files, acknowledged: [Text], may_be_ga
   expect acknowledged.all(id => shown.has(id))
 }
 
+// After a write fails, the run has to acknowledge every request so far, apart from that write's and
+// those that need one of them. It mustn't even try those.
+fn expect_rest_saved(requests: [Request], output: Str) {
+  acknowledged = model.acknowledged(output)
+  var tried = List<List<Text>>(), count = 0
+  for line in output.lines() {
+    if line.starts_with("burst at") { count += line.words().get(3)?.to_int() else panic("a count") }
+    if line.cut_text(", for ").1 is some(ids) { tried.push(ids.words().map(id => "{id}")) }
+  }
+
+  for at, request in requests {
+    writes = tried.filter(ids => ids.has(request.id))
+    has_needs =
+      model.needs_of(requests, at).all(id => acknowledged.has(id) or writes.any(ids => ids.has(id)))
+    expect writes.size == if at < count and has_needs { 1 } else { 0 }
+    expect writes.size == 1 or not acknowledged.has(request.id)
+  }
+}
+
 // Returns the ids that were acknowledged.
 fn replay(requests: [Request]) -> List<Text> {
   ended = run_command("replay data", input: model.trace_of(requests))
   acknowledged = model.acknowledged(ended.stdout)
   expect ended.exit_code != 0 or acknowledged.size == requests.size
+  if ended.exit_code == 1 and not ended.stderr.contains("output was lost") {
+    expect_rest_saved(requests, ended.stdout)
+  }
+
   acknowledged
 }
 
@@ -110,6 +133,35 @@ test "a generated workload is safe from kills and disk errors" (seed: u64) with 
 test "a generated workload is safe from power cuts" (seed: u64) with scenarios {
   set_time_limit(120s)
   expect_safe_after_power_cuts(model.drawn_requests(seed, 14, 1s))
+}
+
+test "files that can't be written cost only the requests that need them" (seed: u64)
+    with scenarios {
+  requests = model.drawn_requests(seed, 30, 1s).map(request => Request { ..request, arrival: 0s })
+  last_blocked = each("a", "b")
+  var savable = List<Request>()
+  for at, request in requests {
+    has_needs = model.needs_of(requests, at).all(id => savable.any(saved => saved.id == id))
+    if has_needs and request.file > last_blocked { savable.push(request) }
+  }
+
+  scenarios.run(program.main, autostart: false, () => {
+    for file in ["a", last_blocked] { scenarios.write_file("data/{file}/in the way", "") }
+    expect replay(requests).sorted() == savable.map(request => request.id).sorted()
+    power_loss()
+    expect on_disk(requests) == model.saved_immediately(savable)
+  })
+}
+
+test "what's saved after a failed write is safe from kills and power cuts" with scenarios {
+  requests = ["d1", "+o1 d1", "i1 o1", "p1", "d2 p1", "+d3", "+o2 d3", "i2 o2"].map(
+    shorthand => samples.request(shorthand)
+  )
+  scenarios.run(program.main, autostart: false, files: [("data/p/in the way", "")], () => {
+    acknowledged = simulate(() => replay(requests))
+    power_loss()
+    expect_safe(requests, on_disk(requests), acknowledged, may_be_garbled: true)
+  })
 }
 
 // What an earlier run left, as requests that have already been saved.
