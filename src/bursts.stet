@@ -1,12 +1,12 @@
-// Combines the requests that share a wakeup into a few writes, and records which need which.
+// Combines the parts that share a wakeup into a few writes, and records which need which.
 //
-// A request normally joins its file's latest write. But say that B1 comes after A1, and A2 after
-// B1. If A2 joined A1, neither file could go first. So a request that would close a cycle starts a
-// new write, and the older version goes to the disk as well.
+// A part normally joins its file's latest write. But say that B1 comes after A1, and A2 after B1.
+// If A2 joined A1, neither file could go first. So a part that would close a cycle starts a new
+// write, and the older version goes to the disk as well.
 part proofs/cycles
 
-import ./changes { Change }
-import ./requests { Request }
+import ./changes { Change, applied }
+import ./pending { Part, PartId, Ticket, need_only_earlier }
 
 // The search for a cycle gives up after this many links, or a large burst would take quadratic
 // time. That costs one more write, which nothing follows yet, so the file's next searches are
@@ -16,26 +16,55 @@ const max_search = 1000
 // A write's position in its burst.
 pub type WriteId = Size
 
-// What's kept of a request once its change is part of a write.
-pub data Ticket { id: Text, deadline: Duration }
-
 pub data Write {
-  file: Text,
-  change: Change,
-  tickets: List<Ticket>,
-  needs: Set<WriteId>,  // the writes that have to be durable before this one starts
+  parts: List<PartId>,  // all of one file, in the order of their changes
+  needs: Set<WriteId>,  // the writes that have to go before this one
 }
 
+// Where a part is: in which write, and at which position among that write's parts.
+pub data Place { write: WriteId, at: Size }
+
+// What storage is given for a write.
+pub data Update { file: Text, change: Frozen<Change>, tickets: List<Ticket> }
+
 pub type Burst {
+  pub readonly parts: List<Part>,
+  pub readonly places: Map<PartId, Place> = Map(),
   pub readonly writes: List<Write> = [],
   pub readonly followers: List<List<WriteId>> = [],  // for each write, those that need it
   write_of_file: Map<Text, WriteId> = Map(),         // its latest
-  write_of_request: Map<Text, WriteId> = Map(),
 }
-  claim every file, id in @write_of_file { id < @writes.size and @writes[id].file == file }
-  claim every _, id in @write_of_request { id < @writes.size }
+  claim every _, id in @write_of_file { id < @writes.size }
+  claim is_placed(@parts, @places, @writes)
+  claim is_ordered(@parts, @places, @writes)
   claim is_linked(@writes, @followers)
   claim has_no_cycle(@writes)
+
+// Whether the writes hold just the parts that have a place, each once, and in that place.
+pub spec fn is_placed(parts: [Part], places: Map<PartId, Place>, writes: [Write]) -> Bool {
+  every id, place in places {
+    id < parts.size and place.write < writes.size and writes[place.write].parts.get(place.at) == id
+  }
+    and every id, write in writes {
+      every at, part in write.parts {
+        places.get(part) is some(place) and place.write == id and place.at == at
+      }
+    }
+}
+
+// Whether all that each part needs is earlier in its write, or in a write that its own needs.
+pub spec fn is_ordered(parts: [Part], places: Map<PartId, Place>, writes: [Write]) -> Bool {
+  every id, then in places {
+    id < parts.size and then.write < writes.size and every need in parts[id].needs {
+      places.get(need) is some(first)
+        and if first.write == then.write {
+          first.at < then.at
+        } else {
+          writes[then.write].needs.has(first.write)
+        }
+    }
+  }
+}
 
 // Whether `followers` lists just the writes that need each write.
 pub spec fn is_linked(writes: [Write], followers: [List<WriteId>]) -> Bool {
@@ -71,79 +100,98 @@ spec fn follows(writes: [Write], then: WriteId, first: WriteId) -> Bool {
   then == first or then < writes.size and writes[then].needs.has(first)
 }
 
-pub spec fn keeps_needs(earlier: [Write], later: [Write]) -> Bool {
+spec fn keeps_needs(earlier: [Write], later: [Write]) -> Bool {
   earlier.size <= later.size and every id, write in earlier {
     every need in write.needs { later[id].needs.has(need) }
   }
 }
 
-spec fn is_combined(combined: Change, earlier: Change?, later: Change) -> Bool {
-  if later.kind is :append and earlier is some(held) {
-    combined.kind == held.kind and combined.bytes == held.bytes + later.bytes
-  } else {
-    combined == later
+pub fn Burst.new(take parts: List<Part>) -> Burst {
+  proved require need_only_earlier(parts)
+  claim identical(result.parts, old parts) and result.writes.size <= result.parts.size
+  claim every id in 0..result.parts.size { result.places.has(id) }
+
+  var burst = Burst { parts }
+  for id in 0..burst.parts.size {
+    if not burst.try_to_join(id) { burst.start_write(id) }
   }
+
+  burst
 }
 
-// Whether `later` is `earlier` with the request's change and its ticket, both in one write of its
-// file. They go after whatever that write held, and no other write's contents or tickets change.
-pub spec fn holds_too(earlier: Burst, later: Burst, request: Request) -> Bool {
-  id = later.write_of_request.get(request.id) else return false
-  write = later.writes.get(id) else return false
-  held = earlier.writes.get(id)
-  ticket = Ticket { id: request.id, deadline: request.arrival + request.wait }
-  write.file == request.file
-    and later.write_of_file.get(request.file) == id
-    and is_combined(write.change, held?.change, request.change)
-    and write.tickets == (held?.tickets else []) + [ticket]
-    and later.writes.size == max(earlier.writes.size, id + 1)
-    and id <= earlier.writes.size
-    and every other, was in earlier.writes {
-      now = later.writes[other]
-      now.file == was.file
-        and (other == id or now.change == was.change and now.tickets == was.tickets)
+// What a file holds after these parts' changes in turn, if it held `contents` before.
+pub spec fn applied_all(parts: [Part], ids: [PartId], contents: [u8]) -> [u8] {
+  last = ids.last() else return contents
+  part = parts.get(last) else return contents
+  applied(part.change.value, applied_all(parts, ids[..ids.size - 1], contents))
+}
+
+// Whether the update does the work of these parts, and has just their requests.
+pub spec fn is_update_of(update: Update, parts: [Part], ids: [PartId]) -> Bool {
+  every id in ids { id < parts.size and parts[id].file == update.file }
+    and update.tickets == ids.flat_map(id => parts.get(id)?.tickets else [])
+    and every contents: List<u8> {
+      applied(update.change.value, contents) == applied_all(parts, ids, contents)
     }
 }
 
-// Whether the request's write follows its dependencies and its file's previous version, in `later`.
-pub spec fn orders_too(earlier: Burst, later: Burst, request: Request) -> Bool {
-  id = later.write_of_request.get(request.id) else return false
-  every dependency in request.after {
-    if earlier.write_of_request.get(dependency) is some(first) { follows(later.writes, id, first) }
-  }
-    and if earlier.write_of_file.get(request.file) is some(previous) {
-      follows(later.writes, id, previous)
+// Combines a write's parts.
+pub fn Burst.update(self, id: WriteId) -> Update {
+  claim is_update_of(result, @parts, @writes[id].parts)
+
+  ids = @writes[id].parts
+  first = @parts[ids[0]]
+  var update = Update { file: first.file, change: first.change, tickets: first.tickets }
+  for at in 1..ids.size {
+    part = @parts[ids[at]]
+    update.tickets.extend(part.tickets)
+    match part.change.kind {
+      :replace => update.change = part.change
+      :append => update.change.edit_value(held => held.absorb(part.change.value))
     }
+  }
+
+  update
 }
 
-pub fn Burst.new() -> Burst { Burst {} }
+// How many bytes the writes hold.
+pub fn Burst.bytes(self) -> Int {
+  @writes.sum(write => {
+    first_kept = write.parts.find_last_where(id => @parts[id].change.kind is :replace) else 0
+    write.parts[first_kept..].sum(id => @parts[id].change.bytes.size)
+  })
+}
 
-pub fn Burst.add(edit self, take request: Request) {
-  claim holds_too(old self, self, old request)
-  claim orders_too(old self, self, old request)
+// The writes that hold what a part needs.
+fn Burst.needed_writes(self, id: PartId) -> List<WriteId> {
+  @parts[id].needs.map(need => @places[need].write)
+}
 
-  // No earlier request moves to another write, no other file's latest write changes, and no write
-  // loses a need.
-  claim every id: Text {
-    id == (old request).id or @write_of_request.get(id) == (old @write_of_request).get(id)
-  }
+// Adds the part to its file's latest write, if it can.
+fn Burst.try_to_join(edit self, id: PartId) -> Bool {
+  latest = @write_of_file.get(@parts[id].file) else return false
+  needs = @needed_writes(id)
+  if @may_close_cycle(latest, needs) { return false }
 
-  claim every file: Text {
-    file == (old request).file or @write_of_file.get(file) == (old @write_of_file).get(file)
-  }
+  @place(id, latest, needs)
+  true
+}
 
-  claim keeps_needs(old @writes, @writes)
+fn Burst.start_write(edit self, id: PartId) {
+  (next, needs) = (@writes.size, @needed_writes(id))
+  @writes.push(Write { parts: [], needs: Set() })
+  @followers.push([])
+  @write_of_file[@parts[id].file] = next
+  proof last_can_follow_any(@writes, next, needs)
+  @place(id, next, needs)
+}
 
-  // A request that isn't found here landed in an earlier burst.
-  needs = request.after.filter_map(id => @write_of_request.get(id))
-  target = @choose_write(request.file, needs)
+fn Burst.place(edit self, id: PartId, target: WriteId, needs: [WriteId]) {
   spec chosen = @writes
   for done, need in needs {
     invariant keeps_needs(chosen, @writes)
-    invariant @writes.size == chosen.size and every id, write in chosen {
-      now = @writes[id]
-      now.file == write.file and now.change == write.change and now.tickets == write.tickets
-    }
+    invariant @writes.size == chosen.size
+      and every other, write in chosen { @writes[other].parts == write.parts }
 
     invariant can_order_all(@writes, needs, target)
     invariant every first in needs[..done] { follows(@writes, target, first) }
@@ -155,40 +203,8 @@ pub fn Burst.add(edit self, take request: Request) {
     }
   }
 
-  @write_of_request[request.id] = target
-  @writes[target].tickets.push(Ticket { id: request.id, deadline: request.deadline() })
-  @writes[target].change.absorb(request.change)
-}
-
-fn Burst.choose_write(edit self, file: Str, needs: [WriteId]) -> WriteId {
-  proved require every need in needs { need < @writes.size }
-  claim can_order_all(@writes, needs, result)
-
-  latest = @write_of_file.get(file)
-  if latest is some(joined) and not @may_close_cycle(joined, needs) { return joined }
-
-  next = @start_write(file)
-  if latest is some(previous) {
-    proof last_can_follow_any(@writes, next, [previous])
-    @order(first: previous, then: next)
-  }
-
-  next
-}
-
-// The write starts as an empty append, which changes nothing.
-fn Burst.start_write(edit self, file: Str) -> WriteId {
-  id = @writes.size
-  @writes.push(Write {
-    file,
-    change: Change { kind: :append, bytes: [] },
-    tickets: [],
-    needs: Set(),
-  })
-
-  @followers.push([])
-  @write_of_file[file] = id
-  id
+  @places[id] = Place { write: target, at: @writes[target].parts.size }
+  @writes[target].parts.push(id)
 }
 
 fn Burst.order(edit self, first: WriteId, then: WriteId) {

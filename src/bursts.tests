@@ -2,14 +2,16 @@ import ./samples { burst_of }
 
 // Each write's contents, and the positions of the writes that it needs.
 fn combined(shorthands: [Str]) -> List<Text> {
-  burst_of(shorthands).writes.map(write => {
-    "{write.change.kind.name} {write.change.bytes.utf8_lossy()} {write.needs.keys().sorted()}"
+  burst = burst_of(shorthands)
+  List.filled_by(burst.writes.size, id => {
+    change = burst.update(id).change
+    "{change.kind.name} {change.bytes.utf8_lossy()} {burst.writes[id].needs.keys().sorted()}"
   })
 }
 
 test "superseded contents are dropped, and their requests are kept" {
   expect combined(["a1", "+a2", "a3", "+a4"]) == ["replace a3a4 []"]
-  expect burst_of(["a1", "a2"]).writes[0].tickets.map(ticket => ticket.id) == ["a1", "a2"]
+  expect burst_of(["a1", "a2"]).update(0).tickets.map(ticket => ticket.id) == ["a1", "a2"]
 }
 
 test "appends are joined in order" {

@@ -9,13 +9,12 @@ import sockets
 import system
 import tasks
 import ./arrivals { Arrivals }
-import ./bursts { Write, WriteId }
 import ./inbox { Inbox }
 import ./printer
 import ./report
 import ./requests { Delay }
 import ./session
-import ./stages { Outcome }
+import ./stages { Outcome, Stage }
 import ./storage { Storage }
 import ./timeline { Timeline }
 
@@ -45,7 +44,7 @@ fn plan(requests: cli.File?, lead: Delay) -> List<Text> {
       edit arrivals,
       lead,
       line => Console.print(line),
-      (_, stage) => Outcome { durable: stage },
+      stage => Outcome { durable: stage.keys() },
     )
   })
 }
@@ -61,8 +60,8 @@ fn save_arrivals(folder: cli.File, lead: Delay, timeline: Timeline, is_file: Boo
   var storage = Storage.open(folder.path())
   var problems = List<Text>()
   output_error = printer.with_printer(print => {
-    problems = session.run(edit arrivals, lead, print, (writes, stage) => {
-      store_and_acknowledge(edit storage, writes, stage, timeline, print)
+    problems = session.run(edit arrivals, lead, print, stage => {
+      store_and_acknowledge(edit storage, stage, timeline, print)
     })
   })
 
@@ -73,29 +72,28 @@ fn save_arrivals(folder: cli.File, lead: Delay, timeline: Timeline, is_file: Boo
 
 fn store_and_acknowledge(
   edit storage: Storage,
-  writes: [Write],
-  stage: [WriteId],
+  stage: Stage,
   timeline: Timeline,
   print: fn(Str),
 ) -> Outcome {
   // The requests that are acknowledged are just those whose writes storage has reported durable.
   claim before report.ack_line(ticket, _) {
-    any Storage.write_stage(_, _, _) returned outcome {
-      any id in outcome.durable { id < writes.size and writes[id].tickets.has(ticket) }
+    any Storage.write_stage(_, _) returned outcome {
+      any id in outcome.durable { stage.has(id) and stage[id].tickets.has(ticket) }
     }
   }
 
   claim every id in result.durable {
-    every ticket in writes[id].tickets { report.ack_line(ticket, _) called }
+    every ticket in stage[id].tickets { report.ack_line(ticket, _) called }
   }
 
-  claim last Storage.write_stage(_, _, _) returned outcome and outcome == result
+  claim last Storage.write_stage(_, _) returned outcome and outcome == result
 
   // A signal ends the input, but what's pending is still saved.
-  outcome = tasks.uncanceled(forever, () => storage.write_stage(writes, stage))
+  outcome = tasks.uncanceled(forever, () => storage.write_stage(stage))
   now = timeline.now()
   for id in outcome.durable {
-    for ticket in writes[id].tickets { print(report.ack_line(ticket, now)) }
+    for ticket in stage[id].tickets { print(report.ack_line(ticket, now)) }
   }
 
   outcome

@@ -1,17 +1,18 @@
 // The lines of standard output.
 import json
-import ./bursts { Burst, Ticket, Write }
+import ./bursts { Burst, Update }
+import ./pending { Ticket }
 import ./scheduler { Cost }
 
 pub fn burst_line(time: Duration, burst: Burst) -> Text {
-  requests = burst.writes.sum(write => write.tickets.size).with_noun("request", "requests")
+  requests = burst.parts.sum(part => part.tickets.size).with_noun("request", "requests")
   "burst at {time}: {requests} in {burst.writes.size.with_noun("write", "writes")}"
 }
 
-pub fn write_line(stage: Int, write: Write) -> Text {
-  size = write.change.bytes.size.with_noun("byte", "bytes")
-  ids = write.tickets.map(ticket => ticket.id).join(" ")
-  "  stage {stage}: {write.change.kind.name} {json.quote(write.file)}, {size}, for {ids}"
+pub fn write_line(stage: Int, update: Update) -> Text {
+  size = update.change.bytes.size.with_noun("byte", "bytes")
+  ids = update.tickets.map(ticket => ticket.id).join(" ")
+  "  stage {stage}: {update.change.kind.name} {json.quote(update.file)}, {size}, for {ids}"
 }
 
 pub fn ack_line(ticket: Ticket, now: Duration) -> Text {

@@ -1,6 +1,7 @@
 // Requests for the tests of every module.
 import ./bursts { Burst }
 import ./changes { Change }
+import ./pending { Part, Pending }
 import ./requests { Request }
 
 // "b1 a1" is the request b1, which comes after a1 and replaces the file b with "b1". "+b1" appends.
@@ -15,8 +16,12 @@ pub fn request(shorthand: Str) -> Request {
   Request { id, file: id.first_bytes(1), change, after: words[1..] }
 }
 
+pub fn parts_of(requests: [Request]) -> List<Part> {
+  var waiting = Pending.new()
+  for request in requests { waiting.add(request) }
+  waiting.into_parts()
+}
+
 pub fn burst_of(shorthands: [Str]) -> Burst {
-  var burst = Burst.new()
-  for shorthand in shorthands { burst.add(request(shorthand)) }
-  burst
+  Burst.new(parts_of(shorthands.map(shorthand => request(shorthand))))
 }

@@ -5,6 +5,7 @@
 part proofs/wakeups
 
 import ./bursts { Burst }
+import ./pending { Pending }
 import ./requests { Delay, Request }
 
 pub data Cost { wakeups: Int = 0, writes: Int = 0, bytes: Int = 0 }
@@ -14,7 +15,7 @@ pub type Scheduler {
   pub readonly wake_at: Duration? = none,  // none while nothing is pending
   pub readonly cost: Cost = Cost {},
   pub readonly immediate_cost: Cost = Cost {},  // of saving each request as it arrives
-  pending: Burst,
+  pending: Pending,
   latest_arrival: Duration? = none,                       // of the pending requests
   deadlines: ProofOnly<List<Duration>> = proof_only([]),  // of the pending requests
   history: ProofOnly<History> = proof_only(no_history()),
@@ -24,11 +25,11 @@ pub type Scheduler {
 
   // Waiting never costs more than saving immediately, even once what's pending is saved.
   claim @cost.wakeups + (if @wake_at is none { 0 } else { 1 }) <= @immediate_cost.wakeups
-  claim @cost.writes + @pending.writes.size <= @immediate_cost.writes
+  claim @cost.writes + @pending.parts.size <= @immediate_cost.writes
   claim if @wake_at is none { @latest_arrival is none }
 
   // Nothing is left pending with no burst to come, and storage isn't woken for nothing.
-  claim (@wake_at is none) == @pending.writes.is_empty()
+  claim (@wake_at is none) == @pending.parts.is_empty()
 
   // If each request is submitted before any burst that it could have shared, no schedule that gives
   // every request a wakeup in its window has fewer wakeups.
@@ -73,14 +74,14 @@ spec fn History.with_request(self, window: Window) -> History {
 pub fn Scheduler.new(lead: Delay) -> Scheduler {
   claim result.lead == lead and result.wake_at is none and result.history == no_history()
 
-  Scheduler { lead, pending: Burst.new() }
+  Scheduler { lead, pending: Pending.new() }
 }
 
 pub fn Scheduler.submit(edit self, take request: Request) {
   // The request is in the pending burst, behind what it depends on.
-  claim bursts.holds_too(old @pending, @pending, old request)
-  claim bursts.orders_too(old @pending, @pending, old request)
-  claim bursts.keeps_needs(old @pending.writes, @pending.writes)
+  claim pending.holds_too(old @pending, @pending, old request)
+  claim pending.orders_too(old @pending, @pending, old request)
+  claim pending.keeps_needs(old @pending.parts, @pending.parts)
 
   // No request postpones the burst, and each is given one by its own deadline.
   claim if old @wake_at is some(earlier) { @wake_at is some(time) and time <= earlier }
@@ -114,8 +115,12 @@ pub fn Scheduler.submit(edit self, take request: Request) {
 // Hands over all that's pending, if anything is.
 pub fn Scheduler.take_burst(edit self) -> Burst? {
   claim (result is none) == (old @wake_at is none)
-  claim if result is some(burst) { identical(burst, old @pending) }
-  claim @pending.writes.is_empty()  // Nothing is handed over twice.
+  claim if result is some(burst) {
+    identical(burst.parts, old @pending.parts)
+      and every id in 0..burst.parts.size { burst.places.has(id) }
+  }
+
+  claim @pending.parts.is_empty()  // Nothing is handed over twice.
   claim @history
     == History { ..old @history, last_burst: old @wake_at else old @history.last_burst }
   claim if result is some(burst) {
@@ -128,7 +133,8 @@ pub fn Scheduler.take_burst(edit self) -> Burst? {
   (@wake_at, @latest_arrival) = (none, none)
   @deadlines = proof_only([])
   @cost.wakeups += 1
-  @cost.writes += @pending.writes.size
-  @cost.bytes += @pending.writes.sum(write => write.change.bytes.size)
-  replace(edit @pending, Burst.new())
+  burst = Burst.new(replace(edit @pending, Pending.new()).into_parts())
+  @cost.writes += burst.writes.size
+  @cost.bytes += burst.bytes()
+  burst
 }

@@ -1,18 +1,18 @@
 // The event loop: gathers requests, and flushes a burst whenever one is due.
 import ./arrivals { Arrivals }
-import ./bursts { Burst, Write, WriteId }
+import ./bursts { Burst, WriteId }
 import ./report
 import ./requests { Delay }
 import ./scheduler { Scheduler }
-import ./stages { Outcome, Stages, finishes_burst }
+import ./stages { Outcome, Stage, Stages, finishes_burst }
 
 // Returns what went wrong, if anything did. However the input ends, the requests that were accepted
-// are flushed. `store` is given a burst's writes, and those of them that make up one stage.
+// are flushed.
 pub fn run(
   edit arrivals: Arrivals,
   lead: Delay,
   print: fn(Str),
-  store: fn([Write], [WriteId]) -> Outcome,
+  store: fn(Stage) -> Outcome,
 ) -> List<Text> {
   // Each request that arrives is submitted, as it came, and each burst that's taken is flushed.
   claim after Arrivals.next(_, _) returned :arrived(request) {
@@ -76,60 +76,60 @@ fn flush(
   take burst: Burst,
   start: Duration,
   print: fn(Str),
-  store: fn([Write], [WriteId]) -> Outcome,
+  store: fn(Stage) -> Outcome,
 ) -> List<Text> {
   // The writes that are offered are this burst's, and none is offered twice.
-  claim before offer(writes, stage, _) {
-    identical(writes, (old burst).writes) and every id in stage {
-      stage.count_of(id) == 1 and every offer(_, earlier, _) returned _ { not earlier.has(id) }
+  claim before offer(given, stage, _, _, _) {
+    identical(given, old burst) and every id in stage {
+      stage.count_of(id) == 1
+        and every offer(_, earlier, _, _, _) returned _ { not earlier.has(id) }
     }
   }
 
   // None is offered until all that it needs has been reported durable.
-  claim before offer(writes, stage, _) {
+  claim before offer(given, stage, _, _, _) {
     every id in stage {
-      every need in writes[id].needs {
-        any offer(_, _, _) returned outcome { outcome.durable.has(need) }
+      every need in given.writes[id].needs {
+        any offer(_, _, _, _, _) returned outcome { outcome.durable.has(need) }
       }
     }
   }
 
   // If each one that's offered lands, none is left out.
-  claim if every offer(_, stage, _) returned outcome {
+  claim if every offer(_, stage, _, _, _) returned outcome {
     every id in stage { outcome.durable.has(id) }
   } {
     every id in 0..(old burst).writes.size {
-      any offer(_, stage, _) returned _ { stage.has(id) }
+      any offer(_, stage, _, _, _) returned _ { stage.has(id) }
     }
   }
 
   claim if result.is_empty() {
-    every offer(_, _, _) returned outcome { outcome.problems.is_empty() }
+    every offer(_, _, _, _, _) returned outcome { outcome.problems.is_empty() }
   }
 
   var stages = Stages.new(burst, start), number = 0, problems = List<Text>()
   while not stages.current.is_empty() {
     invariant identical(stages.burst, old burst)
     invariant if stages.current.is_empty() { stages.put_off.is_empty() }
-    invariant every offer(_, stage, _) returned _ {
+    invariant every offer(_, stage, _, _, _) returned _ {
       every id in stage { stages.earlier.has(id) }
     }
 
     invariant every id in stages.earlier {
-      any offer(_, stage, _) returned _ { stage.has(id) }
+      any offer(_, stage, _, _, _) returned _ { stage.has(id) }
     }
 
     invariant every id in stages.landed {
-      any offer(_, _, _) returned outcome { outcome.durable.has(id) }
+      any offer(_, _, _, _, _) returned outcome { outcome.durable.has(id) }
     }
 
-    invariant every offer(_, _, _) returned outcome {
+    invariant every offer(_, _, _, _, _) returned outcome {
       every id in outcome.durable { stages.landed.has(id) }
     }
 
     number += 1
-    for id in stages.current { print(report.write_line(number, stages.burst.writes[id])) }
-    outcome = offer(stages.burst.writes, stages.current, store)
+    outcome = offer(stages.burst, stages.current, number, print, store)
     stages.advance(outcome.durable)
     problems.extend(outcome.problems)
   }
@@ -142,7 +142,15 @@ fn flush(
   problems
 }
 
-// The only call of `store`. It has a name so that claims can speak of it.
-fn offer(writes: [Write], stage: [WriteId], store: fn([Write], [WriteId]) -> Outcome) -> Outcome {
-  store(writes, stage)
+// Prints a stage, and stores it.
+fn offer(
+  burst: Burst,
+  ids: [WriteId],
+  number: Int,
+  print: fn(Str),
+  store: fn(Stage) -> Outcome,
+) -> Outcome {
+  stage = Map.of(ids, id => (id, burst.update(id)))
+  for _, update in stage { print(report.write_line(number, update)) }
+  store(stage)
 }

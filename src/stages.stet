@@ -3,7 +3,7 @@
 // A stage is a group of writes whose needs are all durable. They can reach the disk in any order,
 // so they can share their syncs, and a kill among them is harmless. A write that can wait much
 // longer than another is put off until that one is done.
-import ./bursts { Burst, WriteId }
+import ./bursts { Burst, Update, WriteId }
 import ./urgency
 
 pub type Stages {
@@ -46,6 +46,9 @@ spec fn times_ready(unmet_needs: [Set<WriteId>], id: WriteId) -> Int {
   if id < unmet_needs.size and unmet_needs[id].is_empty() { 1 } else { 0 }
 }
 
+// What storage is given for a stage.
+pub type Stage = Map<WriteId, Update>
+
 // How an attempt to write a stage went.
 pub data Outcome { durable: List<WriteId> = [], problems: List<Text> = [] }
 
@@ -61,7 +64,7 @@ pub fn Stages.new(take burst: Burst, start: Duration) -> Stages {
     if needs.is_empty() { ready.push(id) }
   }
 
-  due = urgency.due_times(burst.writes)
+  due = urgency.due_times(burst)
   (cutoff, current, put_off) = split_by_urgency(ready, due, start)
   Stages { burst, current, landed: Set(), put_off, unmet_needs, due, start, cutoff }
 }

@@ -3,9 +3,7 @@ import ./requests { Request }
 import ./samples { burst_of }
 
 fn stages_of(requests: [Request]) -> Stages {
-  var burst = Burst.new()
-  for request in requests { burst.add(request) }
-  Stages.new(burst, 0s)
+  Stages.new(Burst.new(samples.parts_of(requests)), 0s)
 }
 
 test "independent writes share a stage" {
@@ -45,7 +43,7 @@ test "a kill after any write is safe, and a whole burst matches saving immediate
   requests = model.requests_of(steps)
   var stages = stages_of(requests), files: Files = Map()
   while not stages.current.is_empty() {
-    writes = stages.current.map(id => stages.burst.writes[id])
+    writes = stages.current.map(id => stages.burst.update(id))
 
     // Any write of a stage may be the only one that lands.
     for write in writes {

@@ -1,9 +1,9 @@
 // Makes a stage's writes durable, in one folder that no path or link can lead out of.
 import file_changes
 import io
-import ./bursts { Write, WriteId }
+import ./bursts { WriteId }
 import ./logs { Logs }
-import ./stages { Outcome }
+import ./stages { Outcome, Stage }
 
 pub type Storage {
   root: io.Folder,
@@ -22,27 +22,26 @@ pub fn Storage.open(path: Path) -> Storage {
 pub fn Storage.close(edit self) { @logs.remove_marks(@root) }
 
 // A write that fails doesn't stop the others in its stage, since none of them needs it.
-pub fn Storage.write_stage(edit self, writes: [Write], stage: [WriteId]) -> Outcome {
+pub fn Storage.write_stage(edit self, stage: Stage) -> Outcome {
   // A write is reported durable only if an attempt at it succeeded, and none is dropped silently.
   claim every id in result.durable {
     any Storage.attempt(_, _, batch) returned none { batch.has(id) }
   }
 
   claim if result.problems.is_empty() {
-    every id in stage { result.durable.has(id) }
+    every id, _ in stage { result.durable.has(id) }
   }
 
   // Only a replacement is ever tried again, since a second append would double its bytes.
   claim before Storage.attempt(_, _, batch) {
     every id in batch {
-      is_replacement(writes, id)
-        or stage.count_of(id) > 1
+      is_replacement(stage, id)
         or every Storage.attempt(_, _, earlier) returned _ { not earlier.has(id) }
     }
   }
 
   var outcome = Outcome {}
-  all_batches = batches(writes, stage)
+  all_batches = batches(stage)
   for done, batch in all_batches {
     // Each batch so far has landed, or has had a problem.
     invariant if outcome.problems.is_empty() {
@@ -53,11 +52,11 @@ pub fn Storage.write_stage(edit self, writes: [Write], stage: [WriteId]) -> Outc
 
     // The only appends that have been tried are those batches'.
     invariant every Storage.attempt(_, _, tried) returned _ {
-      every id in tried { is_replacement(writes, id) or all_batches[..done].has([id]) }
+      every id in tried { is_replacement(stage, id) or all_batches[..done].has([id]) }
     }
 
     // A failed batch doesn't say which files were saved. But it's harmless to replace one twice.
-    if batch.size > 1 and @attempt(writes, batch) is none {
+    if batch.size > 1 and @attempt(stage, batch) is none {
       outcome.durable.extend(batch)
       continue
     }
@@ -71,11 +70,11 @@ pub fn Storage.write_stage(edit self, writes: [Write], stage: [WriteId]) -> Outc
 
       invariant every Storage.attempt(_, _, earlier) returned _ {
         every id in earlier {
-          is_replacement(writes, id) or all_batches[..done].has([id]) or batch[..tried].has(id)
+          is_replacement(stage, id) or all_batches[..done].has([id]) or batch[..tried].has(id)
         }
       }
 
-      match @attempt(writes, [id]) {
+      match @attempt(stage, [id]) {
         none => outcome.durable.push(id)
         some(error) => outcome.problems.push(error.unquoted())
       }
@@ -85,36 +84,37 @@ pub fn Storage.write_stage(edit self, writes: [Write], stage: [WriteId]) -> Outc
   outcome
 }
 
-spec fn is_replacement(writes: [Write], id: WriteId) -> Bool {
-  id < writes.size and writes[id].change.kind is :replace
+spec fn is_replacement(stage: Stage, id: WriteId) -> Bool {
+  stage.has(id) and stage[id].change.kind is :replace
 }
 
 // The replacements in one folder share their syncs. Each append is a batch by itself.
-fn batches(writes: [Write], stage: [WriteId]) -> List<List<WriteId>> {
-  claim every id in stage {
+fn batches(stage: Stage) -> List<List<WriteId>> {
+  claim every id, _ in stage {
     any batch in result { batch.has(id) }
   }
 
   claim every batch in result {
     every id in batch {
-      is_replacement(writes, id) or batch == [id] and result.count_of(batch) <= stage.count_of(id)
+      is_replacement(stage, id) or batch == [id] and result.count_of(batch) <= 1
     }
   }
 
   var replacements = Map<Text, List<WriteId>>(), appends = List<List<WriteId>>()
-  for done, id in stage {
+  ids = stage.keys()
+  for done, id in ids {
     invariant every _, batch in replacements {
-      every member in batch { is_replacement(writes, member) }
+      every member in batch { is_replacement(stage, member) }
     }
 
     invariant every batch in appends { batch.size == 1 }
-    invariant every other: WriteId { appends.count_of([other]) <= stage[..done].count_of(other) }
-    invariant every earlier in stage[..done] {
+    invariant every other: WriteId { appends.count_of([other]) <= ids[..done].count_of(other) }
+    invariant every earlier in ids[..done] {
       appends.has([earlier]) or any _, batch in replacements { batch.has(earlier) }
     }
 
-    match writes[id].change.kind {
-      :replace => replacements.get_or_insert(split_path(writes[id].file).0, []).push(id)
+    match stage[id].change.kind {
+      :replace => replacements.get_or_insert(split_path(stage[id].file).0, []).push(id)
       :append => appends.push([id])
     }
   }
@@ -123,21 +123,21 @@ fn batches(writes: [Write], stage: [WriteId]) -> List<List<WriteId>> {
 }
 
 // Returns none if the whole batch is durable.
-fn Storage.attempt(edit self, writes: [Write], batch: [WriteId]) -> io.Error? {
-  proved require batch.size == 1 or every id in batch { is_replacement(writes, id) }
+fn Storage.attempt(edit self, stage: Stage, batch: [WriteId]) -> io.Error? {
+  proved require batch.size == 1 or every id in batch { is_replacement(stage, id) }
   claim if result is none {
-    match writes[batch[0]].change.kind {
+    match stage[batch[0]].change.kind {
       :replace => replace_files(_, _, batch) returned _
-      :append => Logs.append(_, _, writes[batch[0]].file, writes[batch[0]].change.bytes) returned _
+      :append => Logs.append(_, _, stage[batch[0]].file, stage[batch[0]].change.bytes) returned _
     }
   }
 
-  first = writes[batch[0]]
+  first = stage[batch[0]]
   (folder, _) = split_path(first.file)
   {
     @make_folders(folder)
     match first.change.kind {
-      :replace => @root.with_parent(first.file, (parent, _) => replace_files(parent, writes, batch))
+      :replace => @root.with_parent(first.file, (parent, _) => replace_files(parent, stage, batch))
       :append => @logs.append(@root, first.file, first.change.bytes)
     }
   } catch e {
@@ -148,12 +148,12 @@ fn Storage.attempt(edit self, writes: [Write], batch: [WriteId]) -> io.Error? {
 }
 
 // Each file is written under a hidden name, synced and renamed, and then the folder is synced.
-fn replace_files(folder: io.Folder, writes: [Write], batch: [WriteId]) {
+fn replace_files(folder: io.Folder, stage: Stage, batch: [WriteId]) {
   options = file_changes.SaveOptions { mode: 0o666 }
   file_changes.save_many(
     (edit saves) => for id in batch {
-      (_, name) = split_path(writes[id].file)
-      saves.stage(folder, name, options, add => add(writes[id].change.bytes))
+      (_, name) = split_path(stage[id].file)
+      saves.stage(folder, name, options, add => add(stage[id].change.bytes))
     }
   )
 }

@@ -2,17 +2,22 @@ import file_details
 import system { FakeDisk }
 import tasks
 import unix
+import ./bursts { Update }
 import ./changes { Change, Kind }
 
 with Fs, Disk, FileInfo, FileControl = FakeDisk.new()
 
-fn write(kind: Kind, file: Str, text: Str) -> Write {
-  Write { file, change: Change { kind, bytes: text.bytes }, tickets: [], needs: Set() }
+fn write(kind: Kind, file: Str, text: Str) -> Update {
+  Update { file, change: Frozen.of(Change { kind, bytes: text.bytes }), tickets: [] }
 }
 
-fn store(writes: [Write]) -> Outcome {
+fn stage_of(updates: [Update]) -> Stage {
+  Map.of_pairs(List.filled_by(updates.size, id => (WriteId(id), updates[id])))
+}
+
+fn store(updates: [Update]) -> Outcome {
   var storage = Storage.open("data")
-  storage.write_stage(writes, List.filled_by(writes.size, id => WriteId(id)))
+  storage.write_stage(stage_of(updates))
 }
 
 test "a finished stage survives a power cut" {
@@ -120,7 +125,7 @@ test "a write changes only its own path, whatever is linked to it and whenever" 
     match action {
       :save(name, kind) => {
         earlier = metadata_of(name)
-        expect storage.write_stage([write(kind, name.name, "<{number}>")], [0]).durable == [0]
+        expect storage.write_stage(stage_of([write(kind, name.name, "<{number}>")])).durable == [0]
         expected[name] = (if kind is :append { expected[name] } else { "" }) + "<{number}>"
         is_in_place = metadata_of(name).inode == earlier.inode
         expect is_in_place == (kind is :append and earlier.links == 1)

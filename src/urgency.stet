@@ -1,12 +1,14 @@
 // Which of a burst's writes go first, so that those that can wait don't make the others late.
-import ./bursts { Write, WriteId }
+import ./bursts { Burst, WriteId }
 
 // When each write is due: the earliest deadline of its own requests, and of any that wait for it.
-pub fn due_times(writes: [Write]) -> List<Duration> {
-  claim result.size == writes.size
+pub fn due_times(burst: Burst) -> List<Duration> {
+  claim result.size == burst.writes.size
 
+  writes = burst.writes
   var due = writes.map(write => {
-    write.tickets.map(ticket => ticket.deadline).min() else panic("each write has a request")
+    write.parts.flat_map(id => burst.parts[id].tickets.map(ticket => ticket.deadline)).min()
+      else panic("each write has a request")
   })
 
   // The most urgent are visited first, so no write's time is lowered twice.
