@@ -10,7 +10,7 @@
 - **Is it acceptable to copy a log once after a kill?** We assume so. A run can't tell whether the one before it was killed just after a failed sync, and appending after that would break rule 4. Telling the two apart would cost another sync in every burst.
 
 ## Rules that must always hold
-1. After any kill, no update is visible without the updates it depends on, or later versions of them.
+1. After any kill or failed write, no update is visible without the updates it depends on, or later versions of them.
 2. Changing a file again never postpones a deadline that I was already given.
 3. My appended bytes are never dropped or reordered: the files end up as if each request had been saved immediately.
 4. A save that was acknowledged survives a kill or a power cut, whatever an earlier run left in the folder.
@@ -19,7 +19,7 @@
 
 ## Other rules
 - A bad line ends the input, since skipping it could leave a hole in a log. What came before it is saved.
-- After a write fails, the rest of its burst is saved, apart from what depends on it, or shares a write with a request that does. Then the run stops, and prints no comparison.
+- When a write fails, its own requests are unsaved. So is each request that depends on an unsaved one, or follows one in its file. The burst's other writes keep their planned order, and leave those requests out, so a superseded version may be written after all. The burst's first line stays as planned, and the stage lines show what's really written, numbered without gaps. Then the run stops, and prints no comparison.
 - A request that wasn't acknowledged may or may not have landed. Ids last for one run, so an append that's sent again in the next run is added again.
 - A superseded request is acknowledged when the version that replaced it is durable. That version inherits its deadline and its dependencies.
 - A file with more than 1,000 dependencies on it in one burst, direct or not, may be written again as if it were in a cycle.

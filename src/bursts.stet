@@ -135,11 +135,11 @@ pub spec fn is_update_of(update: Update, parts: [Part], ids: [PartId]) -> Bool {
     }
 }
 
-// Combines a write's parts.
-pub fn Burst.update(self, id: WriteId) -> Update {
-  claim is_update_of(result, @parts, @writes[id].parts)
+// Combines the first `count` of a write's parts.
+pub fn Burst.update(self, id: WriteId, count: Size) -> Update {
+  claim is_update_of(result, @parts, @writes[id].parts[..count])
 
-  ids = @writes[id].parts
+  ids = @writes[id].parts[..count]
   first = @parts[ids[0]]
   var update = Update { file: first.file, change: first.change, tickets: first.tickets }
   for at in 1..ids.size {
@@ -152,6 +152,28 @@ pub fn Burst.update(self, id: WriteId) -> Update {
   }
 
   update
+}
+
+// Whether one of a write's first `count` parts needs the part in this place of another write.
+pub spec fn relies_on(burst: Burst, id: WriteId, count: Int, place: Place) -> Bool {
+  place.write != id and any part, own in burst.places {
+    own.write == id
+      and own.at < count
+      and part < burst.parts.size
+      and any need in burst.parts[part].needs { burst.places.get(need) == place }
+  }
+}
+
+// How many of a write's parts can be saved, given how many of each write's have been. That's those
+// before the first that needs an unsaved part of another write.
+pub fn Burst.savable_count(self, id: WriteId, saved: [Size]) -> Size {
+  parts = @writes[id].parts
+  first_lost = parts.find_where(part => @parts[part].needs.any(need => {
+    place = @places[need]
+    place.write != id and place.at >= saved[place.write]
+  }))
+
+  first_lost else parts.size
 }
 
 // How many bytes the writes hold.

@@ -1,17 +1,17 @@
-import ./samples { burst_of }
+import ./samples { burst_of, whole_update }
 
 // Each write's contents, and the positions of the writes that it needs.
 fn combined(shorthands: [Str]) -> List<Text> {
   burst = burst_of(shorthands)
   List.filled_by(burst.writes.size, id => {
-    change = burst.update(id).change
+    change = whole_update(burst, id).change
     "{change.kind.name} {change.bytes.utf8_lossy()} {burst.writes[id].needs.keys().sorted()}"
   })
 }
 
 test "superseded contents are dropped, and their requests are kept" {
   expect combined(["a1", "+a2", "a3", "+a4"]) == ["replace a3a4 []"]
-  expect burst_of(["a1", "a2"]).update(0).tickets.map(ticket => ticket.id) == ["a1", "a2"]
+  expect whole_update(burst_of(["a1", "a2"]), 0).tickets.map(ticket => ticket.id) == ["a1", "a2"]
 }
 
 test "appends are joined in order" {
@@ -40,4 +40,10 @@ test "an old version is kept if dropping it would close a cycle" {
 
 test "a dependency from an earlier burst needs no write" {
   expect combined(["b1 a1"]) == ["replace b1 []"]
+}
+
+test "a failed write holds back what needs it, and nothing else" {
+  burst = burst_of(["a1", "b1", "c1 a1 b1", "d1 a1", "e1 a1", "e2 b1", "e3 d1"])
+  saved: List<Size> = [1, 0, 0, 1, 0]
+  expect [2, 3, 4].map(id => burst.savable_count(id, saved)) == [0, 1, 1]
 }

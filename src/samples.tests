@@ -1,5 +1,5 @@
 // Requests for the tests of every module.
-import ./bursts { Burst }
+import ./bursts { Burst, Update, WriteId }
 import ./changes { Change }
 import ./pending { Part, Pending }
 import ./requests { Request }
@@ -20,6 +20,10 @@ pub fn parts_of(requests: [Request]) -> List<Part> {
   var waiting = Pending.new()
   for request in requests { waiting.add(request) }
   waiting.into_parts()
+}
+
+pub fn whole_update(burst: Burst, id: WriteId) -> Update {
+  burst.update(id, burst.writes[id].parts.size)
 }
 
 pub fn burst_of(shorthands: [Str]) -> Burst {

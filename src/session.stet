@@ -1,6 +1,6 @@
 // The event loop: gathers requests, and flushes a burst whenever one is due.
 import ./arrivals { Arrivals }
-import ./bursts { Burst, WriteId }
+import ./bursts { Burst, Place, WriteId, relies_on }
 import ./report
 import ./requests { Delay }
 import ./scheduler { Scheduler }
@@ -71,6 +71,14 @@ pub fn run(
   problems
 }
 
+spec fn includes(counts: Map<WriteId, Size>, place: Place) -> Bool {
+  counts.get(place.write) is some(count) and place.at < count
+}
+
+spec fn saves(counts: Map<WriteId, Size>, outcome: Outcome, place: Place) -> Bool {
+  includes(counts, place) and outcome.durable.has(place.write)
+}
+
 // Stores all of a burst that can be stored safely, and returns what stopped the rest.
 fn flush(
   take burst: Burst,
@@ -79,28 +87,29 @@ fn flush(
   store: fn(Stage) -> Outcome,
 ) -> List<Text> {
   // The writes that are offered are this burst's, and none is offered twice.
-  claim before offer(given, stage, _, _, _) {
-    identical(given, old burst) and every id in stage {
-      stage.count_of(id) == 1
-        and every offer(_, earlier, _, _, _) returned _ { not earlier.has(id) }
+  claim before offer(given, counts, _, _, _) {
+    identical(given, old burst) and every id, _ in counts {
+      every offer(_, earlier, _, _, _) returned _ { not earlier.has(id) }
     }
   }
 
-  // None is offered until all that it needs has been reported durable.
-  claim before offer(given, stage, _, _, _) {
-    every id in stage {
-      every need in given.writes[id].needs {
-        any offer(_, _, _, _, _) returned outcome { outcome.durable.has(need) }
+  // No part is offered until all that it needs from other writes has been reported durable.
+  claim before offer(given, counts, _, _, _) {
+    every id, count in counts {
+      every place: Place {
+        if relies_on(given, id, count, place) {
+          any offer(_, earlier, _, _, _) returned outcome { saves(earlier, outcome, place) }
+        }
       }
     }
   }
 
-  // If each one that's offered lands, none is left out.
-  claim if every offer(_, stage, _, _, _) returned outcome {
-    every id in stage { outcome.durable.has(id) }
-  } {
-    every id in 0..(old burst).writes.size {
-      any offer(_, stage, _, _, _) returned _ { stage.has(id) }
+  // Whatever fails, a part is left out only if it, or one before it in its write, needs a part that
+  // was never reported durable.
+  claim every _, own in (old burst).places {
+    any offer(_, counts, _, _, _) returned _ { includes(counts, own) } or any place: Place {
+      relies_on(old burst, own.write, own.at + 1, place)
+        and every offer(_, counts, _, _, _) returned outcome { not saves(counts, outcome, place) }
     }
   }
 
@@ -108,49 +117,46 @@ fn flush(
     every offer(_, _, _, _, _) returned outcome { outcome.problems.is_empty() }
   }
 
+  // For each write, how many of its parts are durable.
+  var saved = List.filled(burst.writes.size, Size(0))
   var stages = Stages.new(burst, start), number = 0, problems = List<Text>()
   while not stages.current.is_empty() {
-    invariant identical(stages.burst, old burst)
-    invariant if stages.current.is_empty() { stages.put_off.is_empty() }
-    invariant every offer(_, stage, _, _, _) returned _ {
-      every id in stage { stages.earlier.has(id) }
+    var counts = Map<WriteId, Size>()
+    for id in stages.current {
+      count = stages.burst.savable_count(id, saved)
+      if count > 0 { counts[id] = count }
     }
 
-    invariant every id in stages.earlier {
-      any offer(_, stage, _, _, _) returned _ { stage.has(id) }
-    }
-
-    invariant every id in stages.landed {
-      any offer(_, _, _, _, _) returned outcome { outcome.durable.has(id) }
-    }
-
-    invariant every offer(_, _, _, _, _) returned outcome {
-      every id in outcome.durable { stages.landed.has(id) }
-    }
+    stages.advance()
+    if counts.is_empty() { continue }
 
     number += 1
-    outcome = offer(stages.burst, stages.current, number, print, store)
-    stages.advance(outcome.durable)
+    outcome = offer(stages.burst, counts, number, print, store)
+    for id in outcome.durable { saved[id] = counts[id] }
     problems.extend(outcome.problems)
   }
 
   proof finishes_burst(stages)
-  if problems.is_empty() and not stages.all_landed() {
+  if problems.is_empty() and saved.sum() != stages.burst.parts.size {
     panic("a write that doesn't land is always reported as a problem")
   }
 
   problems
 }
 
-// Prints a stage, and stores it.
+// Prints a stage, and stores it. `counts` has its writes, and how many parts of each to save.
 fn offer(
   burst: Burst,
-  ids: [WriteId],
+  counts: Map<WriteId, Size>,
   number: Int,
   print: fn(Str),
   store: fn(Stage) -> Outcome,
 ) -> Outcome {
-  stage = Map.of(ids, id => (id, burst.update(id)))
-  for _, update in stage { print(report.write_line(number, update)) }
+  var stage: Stage = Map()
+  for id, count in counts {
+    stage[id] = burst.update(id, count)
+    print(report.write_line(number, stage[id]))
+  }
+
   store(stage)
 }

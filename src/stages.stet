@@ -1,15 +1,15 @@
 // Puts a burst's writes in a safe order.
 //
-// A stage is a group of writes whose needs are all durable. They can reach the disk in any order,
-// so they can share their syncs, and a kill among them is harmless. A write that can wait much
-// longer than another is put off until that one is done.
+// A stage is a group of writes whose needs have all had their turn. They can reach the disk in any
+// order, so they can share their syncs, and a kill among them is harmless. A write that can wait
+// much longer than another is put off until that one is done.
 import ./bursts { Burst, Update, WriteId }
 import ./urgency
 
 pub type Stages {
   pub readonly burst: Burst,
   pub readonly current: List<WriteId>,  // empty once there's nothing more that can be written
-  pub readonly landed: Set<WriteId>,
+  pub readonly finished: Set<WriteId>,
   pub readonly put_off: List<WriteId> = [],  // ready, but less urgent than the current ones
   unmet_needs: List<Set<WriteId>>,           // for each write
   due: List<Duration>,                       // for each write
@@ -18,21 +18,23 @@ pub type Stages {
   // the writes of the stages before this one
   pub readonly earlier: ProofOnly<List<WriteId>> = proof_only([]),
 }
-  // No write is offered until all that it needs has landed.
+  // No write is offered until all that it needs has finished.
   claim every id in @current {
-    id < @burst.writes.size and every need in @burst.writes[id].needs { @landed.has(need) }
+    id < @burst.writes.size and every need in @burst.writes[id].needs { @finished.has(need) }
   }
 
   claim @unmet_needs.size == @burst.writes.size == @due.size
   claim every id, write in @burst.writes {
-    every need in write.needs { @landed.has(need) or @unmet_needs[id].has(need) }
+    every need in write.needs { @finished.has(need) or @unmet_needs[id].has(need) }
   }
 
   claim every id, unmet in @unmet_needs {
-    every need in unmet { @burst.writes[id].needs.has(need) and not @landed.has(need) }
+    every need in unmet {
+      @burst.writes[id].needs.has(need) and not @finished.has(need)
+    }
   }
 
-  // A write is offered once its needs have landed, and only once.
+  // A write is offered once its needs have finished, and only once.
   claim every id: WriteId {
     @earlier.count_of(id) + @current.count_of(id) + @put_off.count_of(id)
       == times_ready(@unmet_needs, id)
@@ -54,7 +56,7 @@ pub data Outcome { durable: List<WriteId> = [], problems: List<Text> = [] }
 
 // `start` is the time at which the burst begins.
 pub fn Stages.new(take burst: Burst, start: Duration) -> Stages {
-  claim identical(result.burst, old burst) and result.landed.is_empty()
+  claim identical(result.burst, old burst) and result.finished.is_empty()
   claim result.earlier.is_empty()
   claim if result.current.is_empty() { result.put_off.is_empty() }
 
@@ -66,7 +68,7 @@ pub fn Stages.new(take burst: Burst, start: Duration) -> Stages {
 
   due = urgency.due_times(burst)
   (cutoff, current, put_off) = split_by_urgency(ready, due, start)
-  Stages { burst, current, landed: Set(), put_off, unmet_needs, due, start, cutoff }
+  Stages { burst, current, finished: Set(), put_off, unmet_needs, due, start, cutoff }
 }
 
 // Returns a cutoff, the writes that are due by then, and the rest.
@@ -79,34 +81,30 @@ fn split_by_urgency(
   (cutoff, ready.filter(id => due[id] <= cutoff), ready.filter(id => due[id] > cutoff))
 }
 
-// Moves to the next stage. `durable` are the current stage's writes that succeeded. Whatever needs
-// one of the others is never offered.
-pub fn Stages.advance(edit self, durable: [WriteId]) {
+// Moves to the next stage, whether or not the current one's writes succeeded.
+pub fn Stages.advance(edit self) {
   claim identical(@burst, old @burst)
   claim every id: WriteId {
-    @landed.has(id) == ((old @landed).has(id) or durable.has(id))
+    @finished.has(id) == ((old @finished).has(id) or (old @current).has(id))
   }
 
   claim @earlier == old @earlier + old @current
   claim if @current.is_empty() { @put_off.is_empty() }
 
   @earlier = proof_only(@earlier + @current)
-  @current.clear()
-  for id in durable { @land(id) }
+  for id in replace(edit @current, []) { @finish(id) }
   if @current.is_empty() {
     (@cutoff, @current, @put_off) = split_by_urgency(@put_off, @due, @start)
   }
 }
 
-pub fn Stages.all_landed(self) -> Bool { @landed.size == @burst.writes.size }
-
-fn Stages.land(edit self, id: WriteId) {
+fn Stages.finish(edit self, id: WriteId) {
   claim identical(@burst, old @burst) and @earlier == old @earlier
   claim every other: WriteId {
-    @landed.has(other) == (other == id or (old @landed).has(other))
+    @finished.has(other) == (other == id or (old @finished).has(other))
   }
 
-  @landed.add(id)
+  @finished.add(id)
   for done, follower in @burst.followers[id] {
     invariant @unmet_needs.size == @burst.writes.size
     invariant every other, unmet in @unmet_needs {
@@ -129,15 +127,15 @@ fn Stages.land(edit self, id: WriteId) {
   }
 }
 
-// Once there's nothing left to offer, and all that was offered has landed, every write has been
+// Once there's nothing left to offer, and all that was offered has finished, every write has been
 // offered exactly once.
 pub proof fn finishes_burst(stages: Stages) {
   require stages.put_off.is_empty()
-  claim if stages.current.is_empty() and every id in stages.earlier { stages.landed.has(id) } {
+  claim if stages.current.is_empty() and every id in stages.earlier { stages.finished.has(id) } {
     every id in 0..stages.burst.writes.size { stages.earlier.count_of(id) == 1 }
   }
 
-  if not stages.current.is_empty() or any id in stages.earlier { not stages.landed.has(id) } {
+  if not stages.current.is_empty() or any id in stages.earlier { not stages.finished.has(id) } {
     return
   }
 

@@ -9,18 +9,10 @@ fn stages_of(requests: [Request]) -> Stages {
 test "independent writes share a stage" {
   var stages = Stages.new(burst_of(["a1", "b1", "c1 a1 b1", "d1 a1"]), 0s)
   expect stages.current == [0, 1]
-  stages.advance([0, 1])
+  stages.advance()
   expect stages.current.sorted() == [2, 3]
-  stages.advance([2, 3])
-  expect stages.current.is_empty() and stages.all_landed()
-}
-
-test "a failed write holds back what needs it, and nothing else" {
-  var stages = Stages.new(burst_of(["a1", "b1", "c1 a1 b1", "d1 a1"]), 0s)
-  stages.advance([0])
-  expect stages.current == [3]
-  stages.advance([3])
-  expect stages.current.is_empty() and not stages.all_landed()
+  stages.advance()
+  expect stages.current.is_empty() and stages.finished.size == stages.burst.writes.size
 }
 
 test "a write goes with those that have up to twice as long left, and takes its needs along" {
@@ -31,7 +23,7 @@ test "a write goes with those that have up to twice as long left, and takes its 
   var offered = List<List<WriteId>>()
   while not stages.current.is_empty() {
     offered.push(stages.current)
-    stages.advance(stages.current)
+    stages.advance()
   }
 
   expect offered == [[2, 3], [4], [1], [0, 5]]
@@ -43,7 +35,7 @@ test "a kill after any write is safe, and a whole burst matches saving immediate
   requests = model.requests_of(steps)
   var stages = stages_of(requests), files: Files = Map()
   while not stages.current.is_empty() {
-    writes = stages.current.map(id => stages.burst.update(id))
+    writes = stages.current.map(id => samples.whole_update(stages.burst, id))
 
     // Any write of a stage may be the only one that lands.
     for write in writes {
@@ -55,10 +47,10 @@ test "a kill after any write is safe, and a whole burst matches saving immediate
     }
 
     for write in writes { model.save(edit files, write.file, write.change) }
-    stages.advance(stages.current)
+    stages.advance()
   }
 
-  expect stages.all_landed()
+  expect stages.finished.size == stages.burst.writes.size
   expect files == model.saved_immediately(requests)
 }
 

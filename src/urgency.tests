@@ -3,7 +3,7 @@ import ./samples
 
 // The deadlines of a write's requests, and of all that wait for it.
 fn deadlines_behind(burst: Burst, id: WriteId) -> List<Duration> {
-  burst.update(id).tickets.map(ticket => ticket.deadline)
+  samples.whole_update(burst, id).tickets.map(ticket => ticket.deadline)
     + burst.followers[id].flat_map(follower => deadlines_behind(burst, follower))
 }
 
