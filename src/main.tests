@@ -334,3 +334,123 @@ test "a superseded version is saved if the later one can't be, and so is what ne
     """
   expect_photo_fails(trace, expected)
 }
+
+fn expect_output(command: Str, trace: [Str], expected: Str) {
+  with_tool(() => {
+    expect run_command(command, input: trace.join("\n")) == CommandResult { stdout: "{expected}\n" }
+  })
+}
+
+test "a file is written twice if its later change needs a save that can wait" with scenarios {
+  trace = [
+    `{"id":"u","file":"index","replace":"v1","wait_ms":500}`,
+    `{"id":"p","file":"photo","replace":"jpeg","wait_ms":3600000}`,
+    `{"id":"v","file":"index","replace":"v2","wait_ms":3600000,"after":["p"]}`,
+  ]
+
+  expected = """
+    burst at 0s: 3 requests in 3 writes
+      stage 1: replace "index", 2 bytes, for u
+      stage 2: replace "photo", 4 bytes, for p
+      stage 3: replace "index", 2 bytes, for v
+              scheduled   immediate
+    wakeups           1           1
+    writes            3           3
+    bytes             8           8
+    """
+  expect_output("plan", trace, expected)
+}
+
+test "a later change shares a write if what it needs is in the same round" with scenarios {
+  trace = [
+    `{"id":"u","file":"index","replace":"v1","wait_ms":500}`,
+    `{"id":"p","file":"photo","replace":"jpeg","wait_ms":1000}`,
+    `{"id":"v","file":"index","replace":"v2","wait_ms":3600000,"after":["p"]}`,
+  ]
+
+  expected = """
+    burst at 0s: 3 requests in 2 writes
+      stage 1: replace "photo", 4 bytes, for p
+      stage 2: replace "index", 2 bytes, for u v
+              scheduled   immediate
+    wakeups           1           1
+    writes            2           3
+    bytes             6           8
+    """
+  expect_output("plan", trace, expected)
+}
+
+test "later appends share an urgent one's write, until one needs a later round" with scenarios {
+  trace = [
+    `{"id":"u","file":"log","append":"1","wait_ms":500}`,
+    `{"id":"w","file":"log","append":"2","wait_ms":3600000}`,
+    `{"id":"p","file":"photo","replace":"jpeg","wait_ms":1001}`,
+    `{"id":"v","file":"log","append":"3","wait_ms":3600000,"after":["p"]}`,
+    `{"id":"x","file":"log","append":"4","wait_ms":3600000}`,
+  ]
+
+  expected = """
+    burst at 0s: 5 requests in 3 writes
+      stage 1: append "log", 2 bytes, for u w
+    ack u
+    ack w
+      stage 2: replace "photo", 4 bytes, for p
+    ack p
+      stage 3: append "log", 2 bytes, for v x
+    ack v
+    ack x
+              scheduled   immediate
+    wakeups           1           1
+    writes            3           5
+    bytes             8           8
+    """
+  expect_output("replay data", trace, expected)
+}
+
+test "an urgent change takes along its file's earlier ones, and all that they need" with scenarios {
+  trace = [
+    `{"id":"u","file":"log","append":"1","wait_ms":3600000}`,
+    `{"id":"p","file":"photo","replace":"jpeg","wait_ms":3600000}`,
+    `{"id":"v","file":"log","append":"2","wait_ms":3600000,"after":["p"]}`,
+    `{"id":"x","file":"log","append":"3","wait_ms":500}`,
+  ]
+
+  expected = """
+    burst at 0s: 4 requests in 2 writes
+      stage 1: replace "photo", 4 bytes, for p
+      stage 2: append "log", 3 bytes, for u v x
+              scheduled   immediate
+    wakeups           1           1
+    writes            2           4
+    bytes             7           7
+    """
+  expect_output("plan", trace, expected)
+}
+
+test "rounds go by the time that's left when the burst starts" with scenarios {
+  trace = [
+    `{"id":"p1","file":"1.jpg","replace":"jpeg","wait_ms":1000,"at_ms":0}`,
+    `{"id":"i1","file":"index","replace":"1","wait_ms":1000,"at_ms":0,"after":["p1"]}`,
+    `{"id":"p2","file":"2.jpg","replace":"jpeg","wait_ms":1000,"at_ms":800}`,
+    `{"id":"i2","file":"index","replace":"12","wait_ms":1000,"at_ms":800,"after":["p2"]}`,
+    `{"id":"p3","file":"3.jpg","replace":"jpeg","wait_ms":1000,"at_ms":900}`,
+    `{"id":"i3","file":"index","replace":"123","wait_ms":1000,"at_ms":900,"after":["p3"]}`,
+    `{"id":"z","file":"draft","replace":"Hi","wait_ms":1000,"at_ms":5000}`,
+  ]
+
+  expected = """
+    burst at 900ms: 6 requests in 5 writes
+      stage 1: replace "1.jpg", 4 bytes, for p1
+      stage 2: replace "index", 1 byte, for i1
+      stage 3: replace "2.jpg", 4 bytes, for p2
+      stage 3: replace "3.jpg", 4 bytes, for p3
+      stage 4: replace "index", 3 bytes, for i2 i3
+    burst at 5s: 1 request in 1 write
+      stage 1: replace "draft", 2 bytes, for z
+              scheduled   immediate
+    wakeups           2           4
+    writes            6           7
+    bytes            18          20
+    """
+  expect_output("plan", trace, expected)
+}
