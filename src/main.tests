@@ -454,3 +454,59 @@ test "rounds go by the time that's left when the burst starts" with scenarios {
     """
   expect_output("plan", trace, expected)
 }
+
+data PlannedWrite { stage: Int, ids: List<Text> }
+
+fn planned_writes(plan: Str) -> List<PlannedWrite> {
+  plan.lines().filter_map(line => {
+    stage = try (try line.strip_prefix("  stage ")).cut(':').0.to_int()
+    PlannedWrite { stage, ids: (try line.cut_text(", for ").1).words().map(id => "{id}") }
+  })
+}
+
+// The most urgent request that isn't saved, those with up to twice as long left, and all that they
+// need. The burst starts as they arrive.
+fn next_round(requests: [Request], saved: Set<Text>) -> Set<Text> {
+  waits = requests.filter(request => not saved.has(request.id)).map(request => request.wait)
+  shortest = waits.min() else panic("a request is left")
+  var due = Set<Text>()
+  for at, request in reverse requests {
+    if request.wait <= shortest * 2 { due.add(request.id) }
+    if due.has(request.id) { due.extend(model.needs_of(requests, at)) }
+  }
+
+  due.difference(saved)
+}
+
+test "each save is in its own round or an earlier one, and waits for no later round's" (seed: u64)
+    with scenarios {
+  may_have_cycles = each(true, false)
+  var rng = random.new(seed), requests = model.drawn_requests(seed, 24, 0s)
+  file_of = Map.of(requests, request => (request.id, request.file))
+  for at, edit request in requests {
+    request.wait = (1 << (rng.below(3) + at / 3)) * 100ms + rng.below(2) * 1ms
+    request.after.retain(id => may_have_cycles or file_of[id] <= request.file)
+  }
+
+  with_tool(() => {
+    var writes = planned_writes(run_command("plan", input: model.trace_of(requests)).stdout)
+    var saved = Set<Text>()
+    while saved.size < requests.size {
+      due = next_round(requests, saved)
+      round = writes.filter(write => write.ids.any(id => due.has(id)))
+      last = round.last() else panic("each request is planned")
+      expect round == writes.filter(write => write.stage <= last.stage)
+      for write in round { saved.extend(write.ids) }
+      writes.retain(write => write.stage > last.stage)
+      if may_have_cycles { continue }
+
+      // A round writes a file once, and every request that could share that write does.
+      files = Set.of(round.map(write => file_of[write.ids[0]]))
+      expect files.size == round.size
+      for at, request in requests {
+        has_needs = model.needs_of(requests, at).all(id => saved.has(id))
+        if files.has(request.file) { expect saved.has(request.id) == has_needs }
+      }
+    }
+  })
+}
