@@ -1,7 +1,6 @@
 # Notes
 
 ## Open questions about the spec
-- **May a later change's dependencies make an earlier save of the same file late?** They can now, since the two become one write, which waits for the dependencies of both. The earlier deadline is kept, and the lateness is reported: a save was 350 ms late behind later changes that needed 1,000 other files. If one of those fails, the earlier change isn't saved either. The alternative is to write the earlier version first, which for an index that follows each new file drops few superseded contents or none.
 - **Should a deadline wake a sleeping phone?** It doesn't, and nothing is saved just before a sleep. So a battery that dies then loses what's pending. Waking would take an alarm, the privilege to set one, and power.
 - **Is a deadline when a save starts, or when it's durable?** We took the stricter reading. A burst starts a little early, and a save that's durable after its deadline is counted as late.
 - **Does "acknowledges durable requests" mean that only some requests ask to be durable?** We assume not. Every request is synced, and then acknowledged.
@@ -16,14 +15,15 @@
 4. A save that was acknowledged survives a kill or a power cut, whatever an earlier run left in the folder.
 5. Waiting never costs more writes or wakeups than saving immediately, and no schedule that leaves the same lead before each deadline has fewer wakeups. If `run` reads standard input or a pipe, that's for requests that have been read by their burst's time.
 6. No request changes a file outside the folder that I named.
+7. What a file's later change depends on never loses its earlier save, or makes that wait for a later round.
 
 ## Other rules
 - A bad line ends the input, since skipping it could leave a hole in a log. What came before it is saved.
 - When a write fails, its own requests are unsaved. So is each request that depends on an unsaved one, or follows one in its file. The burst's other writes keep their planned order, and leave those requests out, so a superseded version may be written after all. The burst's first line stays as planned, and the stage lines show what's really written, numbered without gaps. Then the run stops, and prints no comparison.
 - A request that wasn't acknowledged may or may not have landed. Ids last for one run, so an append that's sent again in the next run is added again.
-- A superseded request is acknowledged when the version that replaced it is durable. That version inherits its deadline and its dependencies.
+- A superseded request is acknowledged when the version that replaced it is durable. Its contents stay in memory until the burst ends, if a later change to its file needs another pending save that it didn't.
 - A file with more than 1,000 dependencies on it in one burst, direct or not, may be written again as if it were in a cycle.
-- In a burst, the most urgent write shares its stages with those that have up to twice as long left, and the rest follow in the same way. A stage's requests are acknowledged together at its end, and lateness is measured then.
+- The time that a request has left is counted from its burst's time, and all that are overdue share the first round. A request that has shared an earlier round's write plays no part in choosing the next round. A stage's requests are acknowledged together at its end, and lateness is measured then.
 - A request can't be saved before it arrives, so in `run` one that can wait less than the disk takes is reported as late. Times are rounded down to the millisecond. Being late doesn't change the exit code.
 - The time that the machine sleeps counts toward every wait. A burst that came due during a sleep starts within a second of waking.
 - Input is read during a burst too, until about 1 MiB of it is waiting. A request with no `at_ms` that's behind more than that arrives when there's room for it.

@@ -1,12 +1,16 @@
 // Combines the parts that share a wakeup into a few writes, and records which need which.
 //
-// A part normally joins its file's latest write. But say that B1 comes after A1, and A2 after B1.
-// If A2 joined A1, neither file could go first. So a part that would close a cycle starts a new
-// write, and the older version goes to the disk as well.
+// A burst goes in rounds, with the most urgent parts in the first. A part that can wait only goes
+// in an earlier round if it can share a write there, without making that wait for a later round.
+//
+// In a round, a part normally joins its file's latest write. But say that B1 comes after A1, and A2
+// after B1. If A2 joined A1, neither file could go first. So a part that would close a cycle starts
+// a new write, and the older version goes to the disk as well.
 part proofs/cycles
 
 import ./changes { Change, applied }
 import ./pending { Part, PartId, Ticket, need_only_earlier }
+import ./urgency
 
 // The search for a cycle gives up after this many links, or a large burst would take quadratic
 // time. That costs one more write, which nothing follows yet, so the file's next searches are
@@ -19,6 +23,7 @@ pub type WriteId = Size
 pub data Write {
   parts: List<PartId>,  // all of one file, in the order of their changes
   needs: Set<WriteId>,  // the writes that have to go before this one
+  cutoff: Duration,     // of its round, which has all the parts that are due by then
 }
 
 // Where a part is: in which write, and at which position among that write's parts.
@@ -106,17 +111,37 @@ spec fn keeps_needs(earlier: [Write], later: [Write]) -> Bool {
   }
 }
 
-pub fn Burst.new(take parts: List<Part>) -> Burst {
+// `start` is the time at which the burst begins.
+pub fn Burst.new(take parts: List<Part>, start: Duration) -> Burst {
   proved require need_only_earlier(parts)
   claim identical(result.parts, old parts) and result.writes.size <= result.parts.size
   claim every id in 0..result.parts.size { result.places.has(id) }
 
-  var burst = Burst { parts }
-  for id in 0..burst.parts.size {
-    if not burst.try_to_join(id) { burst.start_write(id) }
+  due = urgency.due_times(parts)
+  var waiting = List.filled_by(parts.size, id => PartId(id)), burst = Burst { parts }
+
+  // Each round has over twice as long left as the last, so there are few.
+  while waiting.map(id => due[id]).min() is some(most_urgent) {
+    waiting = burst.add_round(waiting, due, urgency.cutoff(start, most_urgent))
   }
 
   burst
+}
+
+// Returns the parts that are left for later rounds.
+fn Burst.add_round(
+  edit self,
+  waiting: [PartId],
+  due: [Duration],
+  cutoff: Duration,
+) -> List<PartId> {
+  var later = List<PartId>()
+  for id in waiting {
+    if @try_to_join(id, cutoff) { continue }
+    if due[id] <= cutoff { @start_write(id, cutoff) } else { later.push(id) }
+  }
+
+  later
 }
 
 // What a file holds after these parts' changes in turn, if it held `contents` before.
@@ -189,19 +214,21 @@ fn Burst.needed_writes(self, id: PartId) -> List<WriteId> {
   @parts[id].needs.map(need => @places[need].write)
 }
 
-// Adds the part to its file's latest write, if it can.
-fn Burst.try_to_join(edit self, id: PartId) -> Bool {
+// Adds the part to its file's latest write, if that's in this round and can take it.
+fn Burst.try_to_join(edit self, id: PartId, cutoff: Duration) -> Bool {
+  if not @parts[id].needs.all(need => @places.has(need)) { return false }
+
   latest = @write_of_file.get(@parts[id].file) else return false
   needs = @needed_writes(id)
-  if @may_close_cycle(latest, needs) { return false }
+  if @writes[latest].cutoff != cutoff or @may_close_cycle(latest, needs) { return false }
 
   @place(id, latest, needs)
   true
 }
 
-fn Burst.start_write(edit self, id: PartId) {
+fn Burst.start_write(edit self, id: PartId, cutoff: Duration) {
   (next, needs) = (@writes.size, @needed_writes(id))
-  @writes.push(Write { parts: [], needs: Set() })
+  @writes.push(Write { parts: [], needs: Set(), cutoff })
   @followers.push([])
   @write_of_file[@parts[id].file] = next
   proof last_can_follow_any(@writes, next, needs)

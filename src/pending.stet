@@ -19,6 +19,10 @@ pub data Part {
   needs: Set<PartId>,  // its dependencies, and its file's previous part
 }
 
+pub fn Part.deadline(self) -> Duration {
+  @tickets.min_by(ticket => ticket.deadline)?.deadline else panic("each part has a request")
+}
+
 pub type Pending {
   pub readonly parts: List<Part> = [],
   part_of_file: Map<Text, PartId> = Map(),  // its latest

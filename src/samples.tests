@@ -27,5 +27,5 @@ pub fn whole_update(burst: Burst, id: WriteId) -> Update {
 }
 
 pub fn burst_of(shorthands: [Str]) -> Burst {
-  Burst.new(parts_of(shorthands.map(shorthand => request(shorthand))))
+  Burst.new(parts_of(shorthands.map(shorthand => request(shorthand))), 0s)
 }

@@ -112,8 +112,8 @@ pub fn Scheduler.submit(edit self, take request: Request) {
   @pending.add(request)
 }
 
-// Hands over all that's pending, if anything is.
-pub fn Scheduler.take_burst(edit self) -> Burst? {
+// Hands over all that's pending, if anything is, as a burst that begins at `start`.
+pub fn Scheduler.take_burst(edit self, start: Duration) -> Burst? {
   claim (result is none) == (old @wake_at is none)
   claim if result is some(burst) {
     identical(burst.parts, old @pending.parts)
@@ -133,7 +133,7 @@ pub fn Scheduler.take_burst(edit self) -> Burst? {
   (@wake_at, @latest_arrival) = (none, none)
   @deadlines = proof_only([])
   @cost.wakeups += 1
-  burst = Burst.new(replace(edit @pending, Pending.new()).into_parts())
+  burst = Burst.new(replace(edit @pending, Pending.new()).into_parts(), start)
   @cost.writes += burst.writes.size
   @cost.bytes += burst.bytes()
   burst

@@ -19,8 +19,8 @@ pub fn run(
     any Scheduler.submit(_, submitted) returned _ { identical(submitted, request) }
   }
 
-  claim after Scheduler.take_burst(_) returned some(burst) {
-    any flush(flushed, _, _, _) returned _ { identical(flushed, burst) }
+  claim after Scheduler.take_burst(_, _) returned some(burst) {
+    any flush(flushed, _, _) returned _ { identical(flushed, burst) }
   }
 
   // However the input ends, no request is left pending.
@@ -33,12 +33,12 @@ pub fn run(
   claim if result.is_empty() { last Arrivals.next(_, _) returned :ended }
 
   // No burst follows one that had a problem, and the problem is reported.
-  claim before flush(_, _, _, _) {
-    every flush(_, _, _, _) returned failures { failures.is_empty() }
+  claim before flush(_, _, _) {
+    every flush(_, _, _) returned failures { failures.is_empty() }
   }
 
   claim if result.is_empty() {
-    every flush(_, _, _, _) returned failures { failures.is_empty() }
+    every flush(_, _, _) returned failures { failures.is_empty() }
   }
 
   var scheduler = Scheduler.new(lead), problems = List<Text>(), is_over = false
@@ -58,10 +58,10 @@ pub fn run(
       }
     }
 
-    burst = scheduler.take_burst() else continue
     start = arrivals.start_burst()
+    burst = scheduler.take_burst(start) else continue
     print(report.burst_line(start, burst))
-    failures = flush(burst, start, print, store)
+    failures = flush(burst, print, store)
 
     // The run can't go on, since each burst relies on all of the earlier ones having landed.
     if not failures.is_empty() { return problems + failures }
@@ -80,12 +80,7 @@ spec fn saves(counts: Map<WriteId, Size>, outcome: Outcome, place: Place) -> Boo
 }
 
 // Stores all of a burst that can be stored safely, and returns what stopped the rest.
-fn flush(
-  take burst: Burst,
-  start: Duration,
-  print: fn(Str),
-  store: fn(Stage) -> Outcome,
-) -> List<Text> {
+fn flush(take burst: Burst, print: fn(Str), store: fn(Stage) -> Outcome) -> List<Text> {
   // The writes that are offered are this burst's, and none is offered twice.
   claim before offer(given, counts, _, _, _) {
     identical(given, old burst) and every id, _ in counts {
@@ -119,7 +114,7 @@ fn flush(
 
   // For each write, how many of its parts are durable.
   var saved = List.filled(burst.writes.size, Size(0))
-  var stages = Stages.new(burst, start), number = 0, problems = List<Text>()
+  var stages = Stages.new(burst), number = 0, problems = List<Text>()
   while not stages.current.is_empty() {
     var counts = Map<WriteId, Size>()
     for id in stages.current {

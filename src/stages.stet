@@ -1,20 +1,17 @@
 // Puts a burst's writes in a safe order.
 //
 // A stage is a group of writes whose needs have all had their turn. They can reach the disk in any
-// order, so they can share their syncs, and a kill among them is harmless. A write that can wait
-// much longer than another is put off until that one is done.
-import ./bursts { Burst, Update, WriteId }
-import ./urgency
+// order, so they can share their syncs, and a kill among them is harmless. A round's writes are put
+// off until the earlier rounds are done.
+import ./bursts { Burst, Update, Write, WriteId }
 
 pub type Stages {
   pub readonly burst: Burst,
   pub readonly current: List<WriteId>,  // empty once there's nothing more that can be written
   pub readonly finished: Set<WriteId>,
-  pub readonly put_off: List<WriteId> = [],  // ready, but less urgent than the current ones
+  pub readonly put_off: List<WriteId> = [],  // ready, but in later rounds
   unmet_needs: List<Set<WriteId>>,           // for each write
-  due: List<Duration>,                       // for each write
-  start: Duration,
-  cutoff: Duration,  // Writes that are due after this are put off.
+  cutoff: Duration,                          // of the current round
   // the writes of the stages before this one
   pub readonly earlier: ProofOnly<List<WriteId>> = proof_only([]),
 }
@@ -23,7 +20,7 @@ pub type Stages {
     id < @burst.writes.size and every need in @burst.writes[id].needs { @finished.has(need) }
   }
 
-  claim @unmet_needs.size == @burst.writes.size == @due.size
+  claim @unmet_needs.size == @burst.writes.size
   claim every id, write in @burst.writes {
     every need in write.needs { @finished.has(need) or @unmet_needs[id].has(need) }
   }
@@ -41,8 +38,10 @@ pub type Stages {
   }
 
   // No write is put off for one that's less urgent.
-  claim every id in @current { @due[id] <= @cutoff }
-  claim every id in @put_off { id < @due.size and @due[id] > @cutoff }
+  claim every id in @current { @burst.writes[id].cutoff <= @cutoff }
+  claim every id in @put_off {
+    id < @burst.writes.size and @burst.writes[id].cutoff > @cutoff
+  }
 
 spec fn times_ready(unmet_needs: [Set<WriteId>], id: WriteId) -> Int {
   if id < unmet_needs.size and unmet_needs[id].is_empty() { 1 } else { 0 }
@@ -54,8 +53,7 @@ pub type Stage = Map<WriteId, Update>
 // How an attempt to write a stage went.
 pub data Outcome { durable: List<WriteId> = [], problems: List<Text> = [] }
 
-// `start` is the time at which the burst begins.
-pub fn Stages.new(take burst: Burst, start: Duration) -> Stages {
+pub fn Stages.new(take burst: Burst) -> Stages {
   claim identical(result.burst, old burst) and result.finished.is_empty()
   claim result.earlier.is_empty()
   claim if result.current.is_empty() { result.put_off.is_empty() }
@@ -66,19 +64,18 @@ pub fn Stages.new(take burst: Burst, start: Duration) -> Stages {
     if needs.is_empty() { ready.push(id) }
   }
 
-  due = urgency.due_times(burst)
-  (cutoff, current, put_off) = split_by_urgency(ready, due, start)
-  Stages { burst, current, finished: Set(), put_off, unmet_needs, due, start, cutoff }
+  (cutoff, current, put_off) = split_by_round(ready, burst.writes)
+  Stages { burst, current, finished: Set(), put_off, unmet_needs, cutoff }
 }
 
-// Returns a cutoff, the writes that are due by then, and the rest.
-fn split_by_urgency(
-  ready: [WriteId],
-  due: [Duration],
-  start: Duration,
-) -> (Duration, List<WriteId>, List<WriteId>) {
-  cutoff = urgency.cutoff(start, ready.map(id => due[id]).min() else start)
-  (cutoff, ready.filter(id => due[id] <= cutoff), ready.filter(id => due[id] > cutoff))
+// Returns the earliest round's cutoff, its writes, and the rest.
+fn split_by_round(ready: [WriteId], writes: [Write]) -> (Duration, List<WriteId>, List<WriteId>) {
+  cutoff = ready.map(id => writes[id].cutoff).min() else forever
+  (
+    cutoff,
+    ready.filter(id => writes[id].cutoff <= cutoff),
+    ready.filter(id => writes[id].cutoff > cutoff),
+  )
 }
 
 // Moves to the next stage, whether or not the current one's writes succeeded.
@@ -94,7 +91,7 @@ pub fn Stages.advance(edit self) {
   @earlier = proof_only(@earlier + @current)
   for id in replace(edit @current, []) { @finish(id) }
   if @current.is_empty() {
-    (@cutoff, @current, @put_off) = split_by_urgency(@put_off, @due, @start)
+    (@cutoff, @current, @put_off) = split_by_round(@put_off, @burst.writes)
   }
 }
 
@@ -122,7 +119,11 @@ fn Stages.finish(edit self, id: WriteId) {
 
     edit unmet = @unmet_needs[follower]
     if unmet.swap_remove(id) and unmet.is_empty() {
-      if @due[follower] <= @cutoff { @current.push(follower) } else { @put_off.push(follower) }
+      if @burst.writes[follower].cutoff <= @cutoff {
+        @current.push(follower)
+      } else {
+        @put_off.push(follower)
+      }
     }
   }
 }

@@ -3,11 +3,11 @@ import ./requests { Request }
 import ./samples { burst_of }
 
 fn stages_of(requests: [Request]) -> Stages {
-  Stages.new(Burst.new(samples.parts_of(requests)), 0s)
+  Stages.new(Burst.new(samples.parts_of(requests), 0s))
 }
 
 test "independent writes share a stage" {
-  var stages = Stages.new(burst_of(["a1", "b1", "c1 a1 b1", "d1 a1"]), 0s)
+  var stages = Stages.new(burst_of(["a1", "b1", "c1 a1 b1", "d1 a1"]))
   expect stages.current == [0, 1]
   stages.advance()
   expect stages.current.sorted() == [2, 3]
@@ -20,13 +20,13 @@ test "a write goes with those that have up to twice as long left, and takes its 
   var stages =
     stages_of(waits.map(((shorthand, wait)) => { Request { ..samples.request(shorthand), wait } }))
 
-  var offered = List<List<WriteId>>()
+  var offered = List<Text>()
   while not stages.current.is_empty() {
-    offered.push(stages.current)
+    offered.push(stages.current.map(id => samples.whole_update(stages.burst, id).file).join(" "))
     stages.advance()
   }
 
-  expect offered == [[2, 3], [4], [1], [0, 5]]
+  expect offered == ["c d", "e", "b", "a f"]
 }
 
 test "a kill after any write is safe, and a whole burst matches saving immediately" (
@@ -54,10 +54,13 @@ test "a kill after any write is safe, and a whole burst matches saving immediate
   expect files == model.saved_immediately(requests)
 }
 
-test "files that don't depend on each other in a cycle are written once each" (steps: List<Step>) {
+test "files that don't depend on each other in a cycle are written once in a round" (
+  steps: List<Step>,
+) {
   var requests = model.requests_of(steps)
   file_of = Map.of(requests, request => (request.id, request.file))
   for edit request in requests {
+    request.wait += 24h  // so that none has twice as long left as another
     request.after = request.after.filter(id => file_of[id] <= request.file)
   }
 

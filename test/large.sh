@@ -42,3 +42,21 @@ for photo_follows in source photo; do
     grep -q '^wakeups  *1  *1$' out
   done
 done
+
+# An index follows each of 100,000 photos, and each pair can wait a millisecond longer than the last.
+# That makes 16 rounds, and the index is written once in each.
+awk 'BEGIN {
+  line = "{\"id\":\"%s\",\"wait_ms\":%d,\"file\":\"%s\",\"replace\":\"x\",\"after\":[%s]}\n"
+  for (n = 1; n <= 100000; n++) {
+    printf line, "p" n, n, "photo" n, (n > 1 ? "\"p" (n - 1) "\"" : "")
+    printf line, "i" n, n, "index", "\"p" n "\""
+  }
+}' > rounds
+timeout 30 "$PROGRAM" plan rounds > out
+grep -q '^writes  *100016  *200000$' out
+
+# If the hundredth photo fails, just the requests before it are saved.
+mkdir -p failing/photo100
+code=0
+timeout 60 "$PROGRAM" replay failing rounds > out 2> errors || code=$?
+test "$code $(grep -c '^ack' out)" = "1 198"
