@@ -34,41 +34,43 @@ pub data Update { file: Text, change: Frozen<Change>, tickets: List<Ticket> }
 
 pub type Burst {
   pub readonly parts: List<Part>,
-  pub readonly places: Map<PartId, Place> = Map(),
+  pub readonly places: List<Place?>,  // for each part
   pub readonly writes: List<Write> = [],
   pub readonly followers: List<List<WriteId>> = [],  // for each write, those that need it
-  write_of_file: Map<Text, WriteId> = Map(),         // its latest
 }
-  claim every _, id in @write_of_file { id < @writes.size }
   claim is_placed(@parts, @places, @writes)
   claim is_ordered(@parts, @places, @writes)
   claim is_linked(@writes, @followers)
   claim has_no_cycle(@writes)
 
 // Whether the writes hold just the parts that have a place, each once, and in that place.
-pub spec fn is_placed(parts: [Part], places: Map<PartId, Place>, writes: [Write]) -> Bool {
-  every id, place in places {
-    id < parts.size and place.write < writes.size and writes[place.write].parts.get(place.at) == id
-  }
+pub spec fn is_placed(parts: [Part], places: [Place?], writes: [Write]) -> Bool {
+  places.size == parts.size
+    and every id, place in places {
+      if place is some(own) {
+        own.write < writes.size and writes[own.write].parts.get(own.at) == id
+      }
+    }
     and every id, write in writes {
       every at, part in write.parts {
-        places.get(part) is some(place) and place.write == id and place.at == at
+        part < parts.size and places[part] is some(own) and own.write == id and own.at == at
       }
     }
 }
 
 // Whether all that each part needs is earlier in its write, or in a write that its own needs.
-pub spec fn is_ordered(parts: [Part], places: Map<PartId, Place>, writes: [Write]) -> Bool {
-  every id, then in places {
-    id < parts.size and then.write < writes.size and every need in parts[id].needs {
-      places.get(need) is some(first)
-        and if first.write == then.write {
-          first.at < then.at
-        } else {
-          writes[then.write].needs.has(first.write)
-        }
+pub spec fn is_ordered(parts: [Part], places: [Place?], writes: [Write]) -> Bool {
+  places.size == parts.size and every id, part in parts {
+    every need in part.needs {
+      if places[id] is some(then) {
+        need < places.size and places[need] is some(first) and is_before(writes, first, then)
+      }
     }
   }
+}
+
+spec fn is_before(writes: [Write], first: Place, then: Place) -> Bool {
+  follows(writes, then.write, first.write) and (first.write != then.write or first.at < then.at)
 }
 
 // Whether `followers` lists just the writes that need each write.
@@ -115,10 +117,11 @@ spec fn keeps_needs(earlier: [Write], later: [Write]) -> Bool {
 pub fn Burst.new(take parts: List<Part>, start: Duration) -> Burst {
   proved require need_only_earlier(parts)
   claim identical(result.parts, old parts) and result.writes.size <= result.parts.size
-  claim every id in 0..result.parts.size { result.places.has(id) }
+  claim every place in result.places { place is not none }
 
   due = urgency.due_times(parts)
-  var waiting = List.filled_by(parts.size, id => PartId(id)), burst = Burst { parts }
+  var waiting = List.filled_by(parts.size, id => PartId(id))
+  var burst = Burst { places: List.filled(parts.size, none), parts }
 
   // Each round has over twice as long left as the last, so there are few.
   while waiting.map(id => due[id]).min() is some(most_urgent) {
@@ -179,14 +182,16 @@ pub fn Burst.update(self, id: WriteId, count: Size) -> Update {
   update
 }
 
-// Whether one of a write's first `count` parts needs the part in this place of another write.
-pub spec fn relies_on(burst: Burst, id: WriteId, count: Int, place: Place) -> Bool {
-  place.write != id and any part, own in burst.places {
-    own.write == id
-      and own.at < count
-      and part < burst.parts.size
-      and any need in burst.parts[part].needs { burst.places.get(need) == place }
-  }
+// Whether the part in the place `own`, or one before it, needs the part in a place of another
+// write.
+pub spec fn relies_on(burst: Burst, own: Place, other: Place) -> Bool {
+  other.write != own.write
+    and own.write < burst.writes.size
+    and any at, part in burst.writes[own.write].parts {
+      at <= own.at and part < burst.parts.size and any need in burst.parts[part].needs {
+        need < burst.places.size and burst.places[need] == other
+      }
+    }
 }
 
 // How many of a write's parts can be saved, given how many of each write's have been. That's those
@@ -194,7 +199,7 @@ pub spec fn relies_on(burst: Burst, id: WriteId, count: Int, place: Place) -> Bo
 pub fn Burst.savable_count(self, id: WriteId, saved: [Size]) -> Size {
   parts = @writes[id].parts
   first_lost = parts.find_where(part => @parts[part].needs.any(need => {
-    place = @places[need]
+    place = @place_of(need)
     place.write != id and place.at >= saved[place.write]
   }))
 
@@ -209,16 +214,21 @@ pub fn Burst.bytes(self) -> Int {
   })
 }
 
+fn Burst.place_of(self, id: PartId) -> Place {
+  @places[id] else panic("a part is placed before any that needs it")
+}
+
 // The writes that hold what a part needs.
 fn Burst.needed_writes(self, id: PartId) -> List<WriteId> {
-  @parts[id].needs.map(need => @places[need].write)
+  @parts[id].needs.map(need => @place_of(need).write)
 }
 
 // Adds the part to its file's latest write, if that's in this round and can take it.
 fn Burst.try_to_join(edit self, id: PartId, cutoff: Duration) -> Bool {
-  if not @parts[id].needs.all(need => @places.has(need)) { return false }
+  if not @parts[id].needs.all(need => @places[need] is not none) { return false }
 
-  latest = @write_of_file.get(@parts[id].file) else return false
+  previous = @parts[id].previous else return false
+  latest = @place_of(previous).write
   needs = @needed_writes(id)
   if @writes[latest].cutoff != cutoff or @may_close_cycle(latest, needs) { return false }
 
@@ -230,7 +240,6 @@ fn Burst.start_write(edit self, id: PartId, cutoff: Duration) {
   (next, needs) = (@writes.size, @needed_writes(id))
   @writes.push(Write { parts: [], needs: Set(), cutoff })
   @followers.push([])
-  @write_of_file[@parts[id].file] = next
   proof last_can_follow_any(@writes, next, needs)
   @place(id, next, needs)
 }

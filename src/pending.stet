@@ -16,7 +16,8 @@ pub data Part {
   file: Text,
   change: Frozen<Change>,  // so that storage can be given the bytes without a copy
   tickets: List<Ticket>,
-  needs: Set<PartId>,  // its dependencies, and its file's previous part
+  previous: PartId?,   // of the same file
+  needs: Set<PartId>,  // that one, and its dependencies
 }
 
 pub fn Part.deadline(self) -> Duration {
@@ -35,6 +36,9 @@ pub type Pending {
 pub spec fn need_only_earlier(parts: [Part]) -> Bool {
   every id, part in parts {
     every need in part.needs { need < id }
+      and if part.previous is some(previous) {
+        part.needs.has(previous) and parts[previous].file == part.file
+      }
   }
 }
 
@@ -123,6 +127,7 @@ pub fn Pending.add(edit self, take request: Request) {
     file: request.file,
     change: Frozen.of(request.change),
     tickets: [ticket],
+    previous: latest,
     needs: Set.of(needs),
   }
 

@@ -116,8 +116,7 @@ pub fn Scheduler.submit(edit self, take request: Request) {
 pub fn Scheduler.take_burst(edit self, start: Duration) -> Burst? {
   claim (result is none) == (old @wake_at is none)
   claim if result is some(burst) {
-    identical(burst.parts, old @pending.parts)
-      and every id in 0..burst.parts.size { burst.places.has(id) }
+    identical(burst.parts, old @pending.parts) and every place in burst.places { place is not none }
   }
 
   claim @pending.parts.is_empty()  // Nothing is handed over twice.

@@ -90,22 +90,22 @@ fn flush(take burst: Burst, print: fn(Str), store: fn(Stage) -> Outcome) -> List
 
   // No part is offered until all that it needs from other writes has been reported durable.
   claim before offer(given, counts, _, _, _) {
-    every id, count in counts {
-      every place: Place {
-        if relies_on(given, id, count, place) {
-          any offer(_, earlier, _, _, _) returned outcome { saves(earlier, outcome, place) }
-        }
+    every own: Place, other: Place {
+      if includes(counts, own) and relies_on(given, own, other) {
+        any offer(_, earlier, _, _, _) returned outcome { saves(earlier, outcome, other) }
       }
     }
   }
 
   // Whatever fails, a part is left out only if it, or one before it in its write, needs a part that
   // was never reported durable.
-  claim every _, own in (old burst).places {
-    any offer(_, counts, _, _, _) returned _ { includes(counts, own) } or any place: Place {
-      relies_on(old burst, own.write, own.at + 1, place)
-        and every offer(_, counts, _, _, _) returned outcome { not saves(counts, outcome, place) }
-    }
+  claim every own: Place {
+    not (old burst).places.has(own)
+      or any offer(_, counts, _, _, _) returned _ { includes(counts, own) }
+      or any other: Place {
+        relies_on(old burst, own, other)
+          and every offer(_, counts, _, _, _) returned outcome { not saves(counts, outcome, other) }
+      }
   }
 
   claim if result.is_empty() {
