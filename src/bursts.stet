@@ -38,12 +38,19 @@ pub type Burst {
   pub readonly writes: List<Write> = [],
   pub readonly followers: List<List<WriteId>> = [],  // for each write, those that need it
 }
+  claim need_only_earlier(@parts)
   claim is_placed(@parts, @places, @writes)
   claim is_ordered(@parts, @places, @writes)
   claim is_linked(@writes, @followers)
   claim has_no_cycle(@writes)
 
-// Whether the writes hold just the parts that have a place, each once, and in that place.
+  // No write needs one of a later round.
+  claim every write in @writes {
+    every need in write.needs { need < @writes.size and @writes[need].cutoff <= write.cutoff }
+  }
+
+// Whether the writes hold just the parts that have a place, each once, in that place, and with
+// others of its file.
 pub spec fn is_placed(parts: [Part], places: [Place?], writes: [Write]) -> Bool {
   places.size == parts.size
     and every id, place in places {
@@ -53,7 +60,12 @@ pub spec fn is_placed(parts: [Part], places: [Place?], writes: [Write]) -> Bool 
     }
     and every id, write in writes {
       every at, part in write.parts {
-        part < parts.size and places[part] is some(own) and own.write == id and own.at == at
+        part < parts.size
+          and places[part] is some(own)
+          and own.write == id
+          and own.at == at
+          and write.parts[0] < parts.size
+          and parts[part].file == parts[write.parts[0]].file
       }
     }
 }
@@ -113,11 +125,28 @@ spec fn keeps_needs(earlier: [Write], later: [Write]) -> Bool {
   }
 }
 
+// Whether a part is in the round with this cutoff, or in an earlier one.
+spec fn is_saved_by(burst: Burst, id: PartId, cutoff: Duration) -> Bool {
+  id < burst.places.size
+    and burst.places[id] is some(own)
+    and own.write < burst.writes.size
+    and burst.writes[own.write].cutoff <= cutoff
+}
+
 // `start` is the time at which the burst begins.
 pub fn Burst.new(take parts: List<Part>, start: Duration) -> Burst {
   proved require need_only_earlier(parts)
   claim identical(result.parts, old parts) and result.writes.size <= result.parts.size
   claim every place in result.places { place is not none }
+
+  // Whatever comes after a request, it's saved no later than any round that its deadline falls in.
+  claim every id, part in result.parts {
+    every ticket in part.tickets {
+      every write in result.writes {
+        if ticket.deadline <= write.cutoff { is_saved_by(result, id, write.cutoff) }
+      }
+    }
+  }
 
   due = urgency.due_times(parts)
   var waiting = List.filled_by(parts.size, id => PartId(id))
@@ -125,10 +154,57 @@ pub fn Burst.new(take parts: List<Part>, start: Duration) -> Burst {
 
   // Each round has over twice as long left as the last, so there are few.
   while waiting.map(id => due[id]).min() is some(most_urgent) {
+    invariant identical(burst.parts, old parts) and is_rest(waiting, burst.places)
+    invariant burst.writes.size + waiting.size <= burst.parts.size
+    invariant every write in burst.writes {
+      every id, time in due {
+        if time <= write.cutoff { is_saved_by(burst, id, write.cutoff) }
+      }
+    }
+
     waiting = burst.add_round(waiting, due, urgency.cutoff(start, most_urgent))
   }
 
   burst
+}
+
+// Whether `waiting` lists just the parts that have no place, in order.
+spec fn is_rest(waiting: [PartId], places: [Place?]) -> Bool {
+  every id in waiting { id < places.size and places[id] is none }
+    and every id, place in places { place is not none or waiting.has(id) }
+    and every then in 0..waiting.size {
+      every first in 0..then { waiting[first] < waiting[then] }
+    }
+}
+
+// Whether `later` is `earlier` with nothing taken away or moved, and with new writes only in this
+// round.
+spec fn extends(earlier: Burst, later: Burst, cutoff: Duration) -> Bool {
+  identical(later.parts, earlier.parts)
+    and earlier.writes.size <= later.writes.size
+    and every id, write in later.writes {
+      write.cutoff == if id < earlier.writes.size { earlier.writes[id].cutoff } else { cutoff }
+    }
+    and later.places.size == earlier.places.size
+    and every id, place in earlier.places { place is none or later.places[id] == place }
+}
+
+// Whether `later` is `earlier` with a place for this part.
+spec fn gains_place(earlier: [Place?], later: [Place?], id: PartId) -> Bool {
+  later.size == earlier.size
+    and id < later.size
+    and later[id] is not none
+    and every other, place in later { other == id or place == earlier[other] }
+}
+
+// Whether a part has no place yet, and all that it needs has one.
+spec fn is_next(burst: Burst, id: PartId) -> Bool {
+  id < burst.parts.size
+    and id < burst.places.size
+    and burst.places[id] is none
+    and every need in burst.parts[id].needs {
+      need < burst.places.size and burst.places[need] is not none
+    }
 }
 
 // Returns the parts that are left for later rounds.
@@ -138,8 +214,32 @@ fn Burst.add_round(
   due: [Duration],
   cutoff: Duration,
 ) -> List<PartId> {
+  proved require is_rest(waiting, @places) and every write in @writes { write.cutoff <= cutoff }
+  proved require due.size == @parts.size and every id, part in @parts {
+    every need in part.needs { need < due.size and due[need] <= due[id] }
+  }
+
+  claim extends(old self, self, cutoff) and is_rest(result, @places)
+  claim every id in result { due[id] > cutoff }
+  claim @writes.size + result.size <= old @writes.size + waiting.size
+
   var later = List<PartId>()
-  for id in waiting {
+  for done, id in waiting {
+    invariant extends(old self, self, cutoff)
+    invariant @writes.size + later.size <= old @writes.size + done
+    invariant every left in later {
+      left < @places.size and @places[left] is none and due[left] > cutoff
+    }
+
+    invariant every at in done..waiting.size {
+      @places[waiting[at]] is none and every left in later { left < waiting[at] }
+    }
+
+    invariant every at in 0..done { @places[waiting[at]] is not none or later.has(waiting[at]) }
+    invariant every then in 0..later.size {
+      every first in 0..then { later[first] < later[then] }
+    }
+
     if @try_to_join(id, cutoff) { continue }
     if due[id] <= cutoff { @start_write(id, cutoff) } else { later.push(id) }
   }
@@ -194,9 +294,37 @@ pub spec fn relies_on(burst: Burst, own: Place, other: Place) -> Bool {
     }
 }
 
+// `saved` has how many of each write's parts are durable.
+pub spec fn is_saved(saved: [Size], place: Place) -> Bool {
+  place.write < saved.size and place.at < saved[place.write]
+}
+
+// Whether this many of a write's parts rely only on what's saved, and no more of them do.
+pub spec fn is_savable_count(burst: Burst, id: WriteId, saved: [Size], count: Size) -> Bool {
+  id < burst.writes.size
+    and count <= burst.writes[id].parts.size
+    and every own: Place, other: Place {
+      if own.write == id and own.at < count and relies_on(burst, own, other) {
+        is_saved(saved, other)
+      }
+    }
+    and every own: Place {
+      if own.write == id and count <= own.at < burst.writes[id].parts.size {
+        any other: Place {
+          relies_on(burst, own, other)
+            and not is_saved(saved, other)
+            and burst.writes[id].needs.has(other.write)
+        }
+      }
+    }
+}
+
 // How many of a write's parts can be saved, given how many of each write's have been. That's those
 // before the first that needs an unsaved part of another write.
 pub fn Burst.savable_count(self, id: WriteId, saved: [Size]) -> Size {
+  proved require saved.size == @writes.size
+  claim is_savable_count(self, id, saved, result)
+
   parts = @writes[id].parts
   first_lost = parts.find_where(part => @parts[part].needs.any(need => {
     place = @place_of(need)
@@ -220,11 +348,19 @@ fn Burst.place_of(self, id: PartId) -> Place {
 
 // The writes that hold what a part needs.
 fn Burst.needed_writes(self, id: PartId) -> List<WriteId> {
+  claim every write in result { write < @writes.size }
+  claim every need in @parts[id].needs { @places[need] is some(first) and result.has(first.write) }
+
   @parts[id].needs.map(need => @place_of(need).write)
 }
 
 // Adds the part to its file's latest write, if that's in this round and can take it.
 fn Burst.try_to_join(edit self, id: PartId, cutoff: Duration) -> Bool {
+  proved require id < @places.size and @places[id] is none
+  proved require every write in @writes { write.cutoff <= cutoff }
+  claim extends(old self, self, cutoff) and @writes.size == old @writes.size
+  claim if result { gains_place(old @places, @places, id) } else { identical(self, old self) }
+
   if not @parts[id].needs.all(need => @places[need] is not none) { return false }
 
   previous = @parts[id].previous else return false
@@ -237,6 +373,10 @@ fn Burst.try_to_join(edit self, id: PartId, cutoff: Duration) -> Bool {
 }
 
 fn Burst.start_write(edit self, id: PartId, cutoff: Duration) {
+  proved require is_next(self, id) and every write in @writes { write.cutoff <= cutoff }
+  claim extends(old self, self, cutoff) and @writes.size == old @writes.size + 1
+  claim gains_place(old @places, @places, id)
+
   (next, needs) = (@writes.size, @needed_writes(id))
   @writes.push(Write { parts: [], needs: Set(), cutoff })
   @followers.push([])
@@ -245,11 +385,27 @@ fn Burst.start_write(edit self, id: PartId, cutoff: Duration) {
 }
 
 fn Burst.place(edit self, id: PartId, target: WriteId, needs: [WriteId]) {
+  proved require is_next(self, id)
+    and target < @writes.size
+    and can_order_all(@writes, needs, target)
+  proved require every need in needs {
+    need < @writes.size and @writes[need].cutoff <= @writes[target].cutoff
+  }
+
+  proved require every need in @parts[id].needs {
+    @places[need] is some(first) and needs.has(first.write)
+  }
+
+  proved require every part in @writes[target].parts { @parts[part].file == @parts[id].file }
+  claim extends(old self, self, old @writes[target].cutoff) and @writes.size == old @writes.size
+  claim gains_place(old @places, @places, id)
+
   spec chosen = @writes
   for done, need in needs {
     invariant keeps_needs(chosen, @writes)
-    invariant @writes.size == chosen.size
-      and every other, write in chosen { @writes[other].parts == write.parts }
+    invariant @writes.size == chosen.size and every other, write in chosen {
+      @writes[other].parts == write.parts and @writes[other].cutoff == write.cutoff
+    }
 
     invariant can_order_all(@writes, needs, target)
     invariant every first in needs[..done] { follows(@writes, target, first) }
@@ -267,6 +423,7 @@ fn Burst.place(edit self, id: PartId, target: WriteId, needs: [WriteId]) {
 
 fn Burst.order(edit self, first: WriteId, then: WriteId) {
   proved require first < @writes.size and then < @writes.size and can_order(@writes, first, then)
+  proved require @writes[first].cutoff <= @writes[then].cutoff
   claim gains_need(old @writes, @writes, first, then)
 
   spec earlier = @writes

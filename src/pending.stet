@@ -33,6 +33,7 @@ pub type Pending {
   claim every _, id in @part_of_request { id < @parts.size }
   claim need_only_earlier(@parts)
 
+// Whether each part needs only earlier ones, including its file's previous one.
 pub spec fn need_only_earlier(parts: [Part]) -> Bool {
   every id, part in parts {
     every need in part.needs { need < id }
@@ -111,6 +112,14 @@ pub fn Pending.add(edit self, take request: Request) {
 
   // No earlier request loses a need, or comes to wait for what this one needs.
   claim keeps_needs(old @parts, @parts)
+
+  // A new part needs nothing but what its request does.
+  claim every id in old @parts.size..@parts.size {
+    every need in @parts[id].needs {
+      (old @part_of_file).get((old request).file) == need
+        or any dependency in (old request).after { (old @part_of_request).get(dependency) == need }
+    }
+  }
 
   // A request that isn't found here landed in an earlier burst.
   needs = request.after.filter_map(id => @part_of_request.get(id))

@@ -1,10 +1,10 @@
 // The event loop: gathers requests, and flushes a burst whenever one is due.
 import ./arrivals { Arrivals }
-import ./bursts { Burst, Place, WriteId, relies_on }
+import ./bursts { Burst, Place, WriteId, is_saved, relies_on }
 import ./report
 import ./requests { Delay }
 import ./scheduler { Scheduler }
-import ./stages { Outcome, Stage, Stages, finishes_burst }
+import ./stages { Counts, Outcome, Stage, Stages, finishes_burst, includes, updates }
 
 // Returns what went wrong, if anything did. However the input ends, the requests that were accepted
 // are flushed.
@@ -71,11 +71,7 @@ pub fn run(
   problems
 }
 
-spec fn includes(counts: Map<WriteId, Size>, place: Place) -> Bool {
-  counts.get(place.write) is some(count) and place.at < count
-}
-
-spec fn saves(counts: Map<WriteId, Size>, outcome: Outcome, place: Place) -> Bool {
+spec fn saves(counts: Counts, outcome: Outcome, place: Place) -> Bool {
   includes(counts, place) and outcome.durable.has(place.write)
 }
 
@@ -116,18 +112,47 @@ fn flush(take burst: Burst, print: fn(Str), store: fn(Stage) -> Outcome) -> List
   var saved = List.filled(burst.writes.size, Size(0))
   var stages = Stages.new(burst), number = 0, problems = List<Text>()
   while not stages.current.is_empty() {
-    var counts = Map<WriteId, Size>()
-    for id in stages.current {
-      count = stages.burst.savable_count(id, saved)
-      if count > 0 { counts[id] = count }
+    invariant identical(stages.burst, old burst) and saved.size == stages.burst.writes.size
+    invariant if stages.current.is_empty() { stages.put_off.is_empty() }
+    invariant every id: WriteId { stages.earlier.has(id) == stages.finished.has(id) }
+    invariant every offer(_, counts, _, _, _) returned _ {
+      every id, _ in counts { stages.finished.has(id) }
     }
 
+    invariant every place: Place {
+      is_saved(saved, place)
+        == any offer(_, counts, _, _, _) returned outcome { saves(counts, outcome, place) }
+    }
+
+    invariant every own: Place {
+      if (old burst).places.has(own) and stages.finished.has(own.write) {
+        any offer(_, counts, _, _, _) returned _ { includes(counts, own) } or any other: Place {
+          relies_on(old burst, own, other)
+            and not is_saved(saved, other)
+            and stages.finished.has(other.write)
+        }
+      }
+    }
+
+    counts = stages.savable(saved)
     stages.advance()
     if counts.is_empty() { continue }
 
     number += 1
     outcome = offer(stages.burst, counts, number, print, store)
-    for id in outcome.durable { saved[id] = counts[id] }
+    spec earlier = saved
+    for done, id in outcome.durable {
+      invariant saved.size == earlier.size and every other, count in saved {
+        if outcome.durable[..done].has(other) {
+          counts.get(other) == count
+        } else {
+          count == earlier[other]
+        }
+      }
+
+      saved[id] = counts[id]
+    }
+
     problems.extend(outcome.problems)
   }
 
@@ -139,19 +164,15 @@ fn flush(take burst: Burst, print: fn(Str), store: fn(Stage) -> Outcome) -> List
   problems
 }
 
-// Prints a stage, and stores it. `counts` has its writes, and how many parts of each to save.
+// Prints a stage, and stores it.
 fn offer(
   burst: Burst,
-  counts: Map<WriteId, Size>,
+  counts: Counts,
   number: Int,
   print: fn(Str),
   store: fn(Stage) -> Outcome,
 ) -> Outcome {
-  var stage: Stage = Map()
-  for id, count in counts {
-    stage[id] = burst.update(id, count)
-    print(report.write_line(number, stage[id]))
-  }
-
+  stage = updates(burst, counts)
+  for _, update in stage { print(report.write_line(number, update)) }
   store(stage)
 }

@@ -3,7 +3,7 @@
 // A stage is a group of writes whose needs have all had their turn. They can reach the disk in any
 // order, so they can share their syncs, and a kill among them is harmless. A round's writes are put
 // off until the earlier rounds are done.
-import ./bursts { Burst, Update, Write, WriteId }
+import ./bursts { Burst, Place, Update, Write, WriteId, is_saved, relies_on }
 
 pub type Stages {
   pub readonly burst: Burst,
@@ -47,6 +47,13 @@ spec fn times_ready(unmet_needs: [Set<WriteId>], id: WriteId) -> Int {
   if id < unmet_needs.size and unmet_needs[id].is_empty() { 1 } else { 0 }
 }
 
+// A stage's writes, and how many parts of each are to be saved.
+pub type Counts = Map<WriteId, Size>
+
+pub spec fn includes(counts: Counts, place: Place) -> Bool {
+  counts.get(place.write) is some(count) and place.at < count
+}
+
 // What storage is given for a stage.
 pub type Stage = Map<WriteId, Update>
 
@@ -76,6 +83,49 @@ fn split_by_round(ready: [WriteId], writes: [Write]) -> (Duration, List<WriteId>
     ready.filter(id => writes[id].cutoff <= cutoff),
     ready.filter(id => writes[id].cutoff > cutoff),
   )
+}
+
+// What can be saved of the current stage, given how many of each write's parts are durable.
+pub fn Stages.savable(self, saved: [Size]) -> Counts {
+  proved require saved.size == @burst.writes.size
+  claim every id, _ in result { @current.has(id) and not @earlier.has(id) }
+  claim every own: Place, other: Place {
+    if includes(result, own) and relies_on(@burst, own, other) { is_saved(saved, other) }
+  }
+
+  claim every own: Place {
+    if @burst.places.has(own) and @current.has(own.write) {
+      includes(result, own) or any other: Place {
+        relies_on(@burst, own, other) and not is_saved(saved, other) and @finished.has(other.write)
+      }
+    }
+  }
+
+  var counts: Counts = Map()
+  for done, id in @current {
+    invariant every other, _ in counts { @current[..done].has(other) }
+    invariant every other in @current[..done] {
+      bursts.is_savable_count(@burst, other, saved, counts.get(other) else 0)
+    }
+
+    count = @burst.savable_count(id, saved)
+    if count > 0 { counts[id] = count }
+  }
+
+  counts
+}
+
+pub fn updates(burst: Burst, counts: Counts) -> Stage {
+  claim every id: WriteId { result.has(id) == counts.has(id) }
+  claim every id, update in result {
+    id < burst.writes.size
+      and counts[id] <= burst.writes[id].parts.size
+      and bursts.is_update_of(update, burst.parts, burst.writes[id].parts[..counts[id]])
+  }
+
+  var stage: Stage = Map()
+  for id, count in counts { stage[id] = burst.update(id, count) }
+  stage
 }
 
 // Moves to the next stage, whether or not the current one's writes succeeded.

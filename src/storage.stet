@@ -102,6 +102,7 @@ fn batches(stage: Stage) -> List<List<WriteId>> {
 
   var replacements = Map<Text, List<WriteId>>(), appends = List<List<WriteId>>()
   ids = stage.keys()
+  prove every id: WriteId { ids.count_of(id) <= 1 }
   for done, id in ids {
     invariant every _, batch in replacements {
       every member in batch { is_replacement(stage, member) }

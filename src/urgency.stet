@@ -11,8 +11,23 @@ pub fn due_times(parts: [Part]) -> List<Duration> {
   }
 
   var due = parts.map(part => part.deadline())
+  spec own = due
   for id in reverse 0..parts.size {
-    for need in parts[id].needs { due[need] = min(due[need], due[id]) }
+    invariant due.size == parts.size and every other, time in due { time <= own[other] }
+    invariant every done in id..parts.size {
+      every need in parts[done].needs { due[need] <= due[done] }
+    }
+
+    spec earlier = due
+    needs = parts[id].needs.keys()
+    for done, need in needs {
+      invariant every lowered in needs[..done] { due[lowered] <= due[id] }
+      invariant due.size == parts.size and every other, time in due {
+        time <= earlier[other] and (other < id or time == earlier[other])
+      }
+
+      due[need] = min(due[need], due[id])
+    }
   }
 
   due
