@@ -119,12 +119,6 @@ spec fn follows(writes: [Write], then: WriteId, first: WriteId) -> Bool {
   then == first or then < writes.size and writes[then].needs.has(first)
 }
 
-spec fn keeps_needs(earlier: [Write], later: [Write]) -> Bool {
-  earlier.size <= later.size and every id, write in earlier {
-    every need in write.needs { later[id].needs.has(need) }
-  }
-}
-
 // Whether a part is in the round with this cutoff, or in an earlier one.
 spec fn is_saved_by(burst: Burst, id: PartId, cutoff: Duration) -> Bool {
   id < burst.places.size
@@ -154,8 +148,6 @@ pub fn Burst.new(take parts: List<Part>, start: Duration) -> Burst {
 
   // Each round has over twice as long left as the last, so there are few.
   while waiting.map(id => due[id]).min() is some(most_urgent) {
-    invariant identical(burst.parts, old parts) and is_rest(waiting, burst.places)
-    invariant burst.writes.size + waiting.size <= burst.parts.size
     invariant every write in burst.writes {
       every id, time in due {
         if time <= write.cutoff { is_saved_by(burst, id, write.cutoff) }
@@ -226,19 +218,12 @@ fn Burst.add_round(
   var later = List<PartId>()
   for done, id in waiting {
     invariant extends(old self, self, cutoff)
-    invariant @writes.size + later.size <= old @writes.size + done
-    invariant every left in later {
-      left < @places.size and @places[left] is none and due[left] > cutoff
-    }
 
     invariant every at in done..waiting.size {
       @places[waiting[at]] is none and every left in later { left < waiting[at] }
     }
 
     invariant every at in 0..done { @places[waiting[at]] is not none or later.has(waiting[at]) }
-    invariant every then in 0..later.size {
-      every first in 0..then { later[first] < later[then] }
-    }
 
     if @try_to_join(id, cutoff) { continue }
     if due[id] <= cutoff { @start_write(id, cutoff) } else { later.push(id) }
@@ -402,7 +387,6 @@ fn Burst.place(edit self, id: PartId, target: WriteId, needs: [WriteId]) {
 
   spec chosen = @writes
   for done, need in needs {
-    invariant keeps_needs(chosen, @writes)
     invariant @writes.size == chosen.size and every other, write in chosen {
       @writes[other].parts == write.parts and @writes[other].cutoff == write.cutoff
     }

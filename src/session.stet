@@ -112,8 +112,6 @@ fn flush(take burst: Burst, print: fn(Str), store: fn(Stage) -> Outcome) -> List
   var saved = List.filled(burst.writes.size, Size(0))
   var stages = Stages.new(burst), number = 0, problems = List<Text>()
   while not stages.current.is_empty() {
-    invariant identical(stages.burst, old burst) and saved.size == stages.burst.writes.size
-    invariant if stages.current.is_empty() { stages.put_off.is_empty() }
     invariant every id: WriteId { stages.earlier.has(id) == stages.finished.has(id) }
     invariant every offer(_, counts, _, _, _) returned _ {
       every id, _ in counts { stages.finished.has(id) }

@@ -68,12 +68,6 @@ pub fn Storage.write_stage(edit self, stage: Stage) -> Outcome {
         } and every id in batch[..tried] { outcome.durable.has(id) }
       }
 
-      invariant every Storage.attempt(_, _, earlier) returned _ {
-        every id in earlier {
-          is_replacement(stage, id) or all_batches[..done].has([id]) or batch[..tried].has(id)
-        }
-      }
-
       match @attempt(stage, [id]) {
         none => outcome.durable.push(id)
         some(error) => outcome.problems.push(error.unquoted())

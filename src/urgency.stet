@@ -11,9 +11,7 @@ pub fn due_times(parts: [Part]) -> List<Duration> {
   }
 
   var due = parts.map(part => part.deadline())
-  spec own = due
   for id in reverse 0..parts.size {
-    invariant due.size == parts.size and every other, time in due { time <= own[other] }
     invariant every done in id..parts.size {
       every need in parts[done].needs { due[need] <= due[done] }
     }
