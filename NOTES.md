@@ -1,12 +1,7 @@
 # Notes
 
 ## Open questions about the spec
-- **Should a deadline wake a sleeping phone?** It doesn't, and nothing is saved just before a sleep. So a battery that dies then loses what's pending. Waking would take an alarm, the privilege to set one, and power.
-- **Is a deadline when a save starts, or when it's durable?** We took the stricter reading. A burst starts a little early, and a save that's durable after its deadline is counted as late.
-- **Does "acknowledges durable requests" mean that only some requests ask to be durable?** We assume not. Every request is synced, and then acknowledged.
-- **May a kill leave half of an append?** We assume so, as it may when an app appends for itself. Ruling it out would cost a copy of the file, or a journal, in every burst.
-- **How long does storage stay awake?** The spec gives no figure, so saving immediately is charged a wakeup for each millisecond in which a request arrives.
-- **Is it acceptable to copy a log once after a kill?** We assume so. A run can't tell whether the one before it was killed just after a failed sync, and appending after that would break rule 4. Telling the two apart would cost another sync in every burst.
+None.
 
 ## Rules that must always hold
 1. After any kill or failed write, no update is visible without the updates it depends on, or later versions of them.
@@ -22,16 +17,18 @@
 - When a write fails, its own requests are unsaved. So is each request that depends on an unsaved one, or follows one in its file. The burst's other writes keep their planned order, and leave those requests out, so a superseded version may be written after all. The burst's first line stays as planned, and the stage lines show what's really written, numbered without gaps. Then the run stops, and prints no comparison.
 - A request that wasn't acknowledged may or may not have landed. Ids last for one run, so an append that's sent again in the next run is added again.
 - A superseded request is acknowledged when the version that replaced it is durable. Its contents stay in memory until the burst ends, if a later change to its file needs another pending save that it didn't.
-- A file with more than 1,000 dependencies on it in one burst, direct or not, may be written again as if it were in a cycle.
+- A file with more than 1,000 dependencies on it in one round, direct or not, may be written again as if it were in a cycle.
 - The time that a request has left is counted from its burst's time, and all that are overdue share the first round. A request that has shared an earlier round's write plays no part in choosing the next round. A stage's requests are acknowledged together at its end, and lateness is measured then.
 - A request can't be saved before it arrives, so in `run` one that can wait less than the disk takes is reported as late. Times are rounded down to the millisecond. Being late doesn't change the exit code.
 - The time that the machine sleeps counts toward every wait. A burst that came due during a sleep starts within a second of waking.
 - Input is read during a burst too, until about 1 MiB of it is waiting. A request with no `at_ms` that's behind more than that arrives when there's room for it.
 - When `run` reads a named, ordinary file, a burst's time is the moment at which it's found to be due. It takes just the requests that have arrived by then. Reading them can delay its writes, which shows as lateness, and not in its time.
-- A write, in the counts, is one replacement of a file or one append to it, however many system calls that takes. The figures for saving immediately are worked out, and not measured. A request that's read after a burst is charged a new wakeup in both columns, even if it has the same time as the one before it.
+- A write, in the counts, is one replacement of a file or one append to it, however many system calls that takes. The figures for saving immediately are worked out, and not measured, with a wakeup for each millisecond in which a request arrives. A request that's read after a burst is charged a new wakeup in both columns, even if it has the same time as the one before it.
 - After a signal, input is read for about 100 ms more, so that what was sent before it is saved. A request whose `at_ms` hasn't come is dropped, and so is all that follows it. The last burst gets a minute, and then the program ends by that signal. Another SIGINT, 200 ms or more after the first signal, ends it at once.
+- A burst is planned when it's due, which uses up some of the lead. That took 15 ms for 100,000 pending files, and 200 ms when their dependencies had to be searched for cycles.
 - Saving goes on if nobody reads the acknowledgments. They wait in memory, as do the ids of all the run's requests.
-- A folder has one run at a time. No symbolic link in it is followed, and a replaced file keeps its permissions.
+- A folder has one run at a time. No symbolic link in it is followed, and a file that's replaced or copied keeps its permissions, apart from the set-ID and sticky bits.
 - Two paths are taken to be two files, so don't name one file in two cases on a disk that ignores case. If a burst uses one name for both a file and a folder, either write may be the one that fails.
+- An append fails if another program moves or replaces its file while it's being written.
 - A kill can leave a hidden file that ends in `.saving~`, which the next replacement of that file removes. Requests can't use such names.
 - A run puts an empty hidden file, `.appending.HASH.saving~`, beside each file that it appends to, and removes it at the end. One that's left by a kill, a power cut or a failed sync has the next run copy that file before it first appends to it. The copy takes time and room, and isn't in the counts.

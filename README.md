@@ -41,25 +41,32 @@ Each request is a line of JSON. With no file they come from standard input, so a
 | `base64` | Optional. `true` if the contents are in base64 |
 
 ## How it works
-Storage is left alone until 100 ms before the earliest deadline, and then all that's pending is saved. The most urgent writes go first, with those that they need. For a slower disk, or if many saves are due together, start earlier, as with `--lead 1s`. The end of the input, SIGTERM, SIGINT or SIGHUP saves what's pending at once.
+Storage is left alone until 100 ms before the earliest deadline, and then all that's pending is saved. A burst goes in rounds: the most urgent request, those with up to twice as long left, and all that they need, including their files' earlier requests, and then the rest likewise. For a slower disk, or if many saves are due together, start earlier, as with `--lead 1s`. The end of the input, SIGTERM, SIGINT or SIGHUP saves what's pending at once.
 
-A file's requests become one write, unless files depend on each other in a cycle. Above, the outbox has to follow `draft3`, and clearing the draft has to follow the outbox, so the draft is written twice. Each stage is synced before the next begins, so there's no journal. A replacement is renamed into place, whole. An append is made in place, so a kill can leave the first part of an unacknowledged one, and a power cut can garble that part. After a kill or a failed sync, the next run copies each of that run's logs before it appends to it, since Linux may still be showing bytes that never reached the disk. Before any append to a file that has other hard links, its path gets a copy of its own, with the same permissions. The other names keep the old contents, and the copy isn't in the counts.
+A later request shares an earlier one's write only if it needs nothing from a later round. Otherwise the file is written again, later in the burst. Within a round, a file's requests become one write, unless files depend on each other in a cycle. Above, the outbox has to follow `draft3`, and clearing the draft has to follow the outbox, so the draft is written twice. Each stage is synced before the next begins, so there's no journal. A replacement is renamed into place, whole. An append is made in place, so a kill can leave the first part of an unacknowledged one, and a power cut can garble that part. After a kill or a failed sync, the next run copies each of that run's logs before it appends to it, since Linux may still be showing bytes that never reached the disk.
+
+Before any append to a file that has other hard links, its path gets a copy of its own, with the same permissions. The other names keep the old contents, and the copy isn't in the counts.
+
+When a write fails, its requests are unsaved, as is each one that depends on an unsaved request or follows one in its file. The rest of the burst is saved and acknowledged, even what had been superseded, and then the run stops.
 
 The exit code is 1 after a bad request, a failed write or lost output, and 2 if the run couldn't start.
 
 ## Limits
+- **Sleep.** A deadline doesn't wake a sleeping phone, and nothing is saved just before a sleep. What came due is saved on waking, and reported as late. A battery that dies first loses what's pending.
 - **Locks.** Appends and replacements ignore other programs' locks on a file, so a reader that holds one can still see part of an append. A folder has one run at a time.
 - **Pipes.** If the trace is an ordinary file that's named on the command line, every request whose `at_ms` has come by a burst's time gets into that burst, whatever its size. From a pipe or standard input, a burst that's due doesn't wait for unread input, so `run` can wake more often than its plan.
 
 ## What's proved, and what isn't
 Proved, for every input:
 - **Requests.** An accepted request has a new id, depends only on earlier requests, and doesn't arrive before the previous one. Reading its fields from JSON is only tested.
-- **Combining.** Each request that reaches the loop is put in the pending burst. Its id and deadline go with the write that holds its bytes, or a version that supersedes them, and no other write's contents change. Two combined changes leave a file just as they would have one after the other.
-- **Order.** A request's write includes or needs the writes of its file's previous version and of its dependencies in the burst. A burst's writes never need each other in a cycle.
-- **Stages.** No write is handed to storage twice, or before all that it needs has been reported durable. If each one lands, none is left out. However the input ends, what's pending is flushed, and no burst follows one in which a write failed.
+- **Combining.** Each request that reaches the loop is put in just one write of its burst. Its id and deadline go with that write. What's worked out for a write, whole or cut short, leaves the file just as those changes would have one after the other.
+- **Order.** A request's dependencies in the burst, and its file's previous version, are earlier in its write, or in writes that it needs. A burst's writes never need each other in a cycle.
+- **Rounds.** No write needs one of a later round, and no request is put in a later round than one that its deadline falls in. Where each round ends, that it leaves out what can wait, and that the rounds are written in turn, are only tested.
+- **Stages.** No write is handed to storage twice, and no request before all that it needs from other writes has been reported durable. However the input ends, what's pending is flushed, and no burst follows one in which a write failed.
+- **Failures.** A request is left out only if it, or an earlier request of its file, needs one that wasn't saved. So what a later change depends on never loses an earlier save.
 - **Acknowledgments.** They're made for just the requests whose writes storage reported durable. Storage reports an append only after its bytes were added to its file and synced, never tries one twice, and drops no write without reporting a problem. A save is called late just when the time that was read for it is after its deadline. Reading that time, and printing the line, are only tested.
 - **Deadlines.** No request postpones the next burst. It's set for the lead before the earliest pending deadline, or for that request's arrival if that's later. Waking at that time is only tested, and no claim says when a save lands.
-- **Cost.** The counts of wakeups and writes never exceed those for saving immediately, where the first request after each burst is always charged a new wakeup. For any lead, no schedule that leaves that lead has fewer wakeups, provided that each request that has arrived by a burst's time gets into that burst. That it does is only tested, and in `run`, one whose line hasn't been read by then doesn't.
+- **Cost.** The counts of wakeups and writes never exceed those for saving immediately, where the first request after each burst is always charged a new wakeup. For any lead, no schedule that leaves that lead has fewer wakeups, provided that each request that has arrived by a burst's time gets into that burst. That it does is only tested, and when `run` reads a pipe or standard input, one whose line hasn't been read by then doesn't.
 - `plan` changes no file.
 
 The proofs stop at the calls to the file library, and leave out the few lines that connect the loop to the options and to storage. They don't say that a call ends or never panics.
@@ -71,4 +78,5 @@ Only tested:
 - **That the files end up as saving immediately would leave them,** against a plain model, on generated traces.
 - **Timing.** That `plan` and `run` start each burst on the millisecond and have the fewest wakeups, and that a late save is told how late it was. That urgent saves go first, and that a wait counts from when the request was sent, through a burst or the machine's sleep. A slow disk can still make a save late, and NOTES.md has the other causes.
 - **That SIGTERM, SIGINT and SIGHUP save what's pending, and what was sent just before,** in the simulation and in the real program.
-- That paths and links that lead out of the folder are refused, that files with no cycle among them are written once in a small burst, and the figures that the comparison prints.
+- **That a write leaves a file's other hard links alone, and ignores locks,** in the simulation and in the real program. Links are looked for just before each append, so one that's made during it can still show that append.
+- That paths and symbolic links that lead out of the folder are refused, that files with no cycle among them are written once in a small round, and the figures that the comparison prints.
