@@ -6,7 +6,7 @@
 // In a round, a part normally joins its file's latest write. But say that B1 comes after A1, and A2
 // after B1. If A2 joined A1, neither file could go first. So a part that would close a cycle starts
 // a new write, and the older version goes to the disk as well.
-part proofs/cycles
+part proofs/cycles, proofs/rounds
 
 import ./changes { Change, applied }
 import ./pending { Part, PartId, Ticket, need_only_earlier }
@@ -114,7 +114,7 @@ pub spec fn has_no_cycle(writes: [Write]) -> Bool {
   }
 }
 
-// Whether the write `then` can't be visible without `first`: it's the same write, or it needs it.
+// Whether the write `then` can't go before `first`: it's the same write, or it needs it.
 spec fn follows(writes: [Write], then: WriteId, first: WriteId) -> Bool {
   then == first or then < writes.size and writes[then].needs.has(first)
 }
@@ -158,45 +158,6 @@ pub fn Burst.new(take parts: List<Part>, start: Duration) -> Burst {
   }
 
   burst
-}
-
-// Whether `waiting` lists just the parts that have no place, in order.
-spec fn is_rest(waiting: [PartId], places: [Place?]) -> Bool {
-  every id in waiting { id < places.size and places[id] is none }
-    and every id, place in places { place is not none or waiting.has(id) }
-    and every then in 0..waiting.size {
-      every first in 0..then { waiting[first] < waiting[then] }
-    }
-}
-
-// Whether `later` is `earlier` with nothing taken away or moved, and with new writes only in this
-// round.
-spec fn extends(earlier: Burst, later: Burst, cutoff: Duration) -> Bool {
-  identical(later.parts, earlier.parts)
-    and earlier.writes.size <= later.writes.size
-    and every id, write in later.writes {
-      write.cutoff == if id < earlier.writes.size { earlier.writes[id].cutoff } else { cutoff }
-    }
-    and later.places.size == earlier.places.size
-    and every id, place in earlier.places { place is none or later.places[id] == place }
-}
-
-// Whether `later` is `earlier` with a place for this part.
-spec fn gains_place(earlier: [Place?], later: [Place?], id: PartId) -> Bool {
-  later.size == earlier.size
-    and id < later.size
-    and later[id] is not none
-    and every other, place in later { other == id or place == earlier[other] }
-}
-
-// Whether a part has no place yet, and all that it needs has one.
-spec fn is_next(burst: Burst, id: PartId) -> Bool {
-  id < burst.parts.size
-    and id < burst.places.size
-    and burst.places[id] is none
-    and every need in burst.parts[id].needs {
-      need < burst.places.size and burst.places[need] is not none
-    }
 }
 
 // Returns the parts that are left for later rounds.
