@@ -1,7 +1,7 @@
 # Notes
 
 ## Open questions about the spec
-None.
+- The ticket asks that a kill between bursts cost the next run no copy of any log, and also that all else be as now. I took the first to be about `--resume`, so a run without it still leaves its marks. Should that one drop them too?
 
 ## Rules that must always hold
 1. After any kill or failed write, no update is visible without the updates it depends on, or later versions of them.
@@ -11,11 +11,14 @@ None.
 5. Waiting never costs more writes or wakeups than saving immediately, and no schedule that leaves the same lead before each deadline has fewer wakeups. If `run` reads standard input or a pipe, that's for requests that have been read by their burst's time.
 6. No request changes a file outside the folder that I named.
 7. What a file's later change depends on never loses its earlier save, or makes that wait for a later round.
+8. With `--resume`, however often runs are interrupted, if I send again in order everything, or just what wasn't acknowledged, the files end up as after one uninterrupted run.
+9. `already saved` is said only of a request that's durable, with all that it depends on.
+10. Remembering and settling never wake storage between bursts, undo an acknowledged save, or change a file outside the folder.
 
 ## Other rules
 - A bad line ends the input, since skipping it could leave a hole in a log. What came before it is saved.
 - When a write fails, its own requests are unsaved. So is each request that depends on an unsaved one, or follows one in its file. The burst's other writes keep their planned order, and leave those requests out, so a superseded version may be written after all. The burst's first line stays as planned, and the stage lines show what's really written, numbered without gaps. Then the run stops, and prints no comparison.
-- A request that wasn't acknowledged may or may not have landed. Ids last for one run, so an append that's sent again in the next run is added again.
+- Without `--resume`, a request that wasn't acknowledged may or may not have landed. Ids last for one run, so an append that's sent again in the next run is added again.
 - A superseded request is acknowledged when the version that replaced it is durable. Its contents stay in memory until the burst ends, if a later change to its file needs another pending save that it didn't.
 - A file with more than 1,000 dependencies on it in one round, direct or not, may be written again as if it were in a cycle.
 - The time that a request has left is counted from its burst's time, and all that are overdue share the first round. A request that has shared an earlier round's write plays no part in choosing the next round. A stage's requests are acknowledged together at its end, and lateness is measured then.
@@ -31,4 +34,11 @@ None.
 - Two paths are taken to be two files, so don't name one file in two cases on a disk that ignores case. If a burst uses one name for both a file and a folder, either write may be the one that fails.
 - An append fails if another program moves or replaces its file while it's being written.
 - A kill can leave a hidden file that ends in `.saving~`, which the next replacement of that file removes. Requests can't use such names.
-- A run puts an empty hidden file, `.appending.HASH.saving~`, beside each file that it appends to, and removes it at the end. One that's left by a kill, a power cut or a failed sync has the next run copy that file before it first appends to it. The copy takes time and room, and isn't in the counts.
+- Without `--resume`, a run puts an empty hidden file, `.appending.HASH.saving~`, beside each file that it appends to, and removes it at the end. One that's left by a kill, a power cut or a failed sync has the next run copy that file before it first appends to it. The copy takes time and room, and isn't in the counts.
+- With `--resume`, that hidden file is there only during an append, and settling removes one that's left. One from a run without the option still costs a copy, once.
+- The record is made by the first write, so a run that tries none leaves none. Only its owner can read it. If it has other hard links, it's copied before it's changed.
+- With `--resume`, a write fails if its file can't be read. Once the record can't be written, the rest of the burst fails too.
+- Settling keeps a write that's there whole, unless it's an append whose sync may have failed. It takes back any other, and removes a file that such an append made, but not its folders. If it can't write, the run exits 2.
+- The time that settling takes counts toward `at_ms`, like the rest of a run's start, so it can make the first saves late.
+- A repeat depends on what it did when it was saved. It doesn't wait for what its new `after` names, and nor does a request that names it.
+- `forget` ignores `--resume`. If it can't write, it keeps the record and exits 1.
