@@ -6,15 +6,19 @@
 // fails too or the run is killed first. So a run marks each file before it first appends to it, and
 // a run that finds an earlier one's mark copies the file. A mark isn't synced, since after a power
 // cut a file shows only what's on the disk.
+//
+// A run that can be resumed removes each mark as soon as its append is synced, so that a kill
+// between bursts leaves none.
 import file_details
 import fnv
 import io
 
 pub type Logs {
-  sound: Set<Text>,  // the files that this run has marked, and that hold no lost bytes
+  sound: Set<Text>,   // the files that this run has marked, and that hold no lost bytes
+  keeps_marks: Bool,  // from one append to the next
 }
 
-pub fn Logs.new() -> Logs { Logs { sound: Set() } }
+pub fn Logs.new(keeps_marks: Bool = true) -> Logs { Logs { sound: Set(), keeps_marks } }
 
 // The bytes are durable if this returns.
 pub fn Logs.append(edit self, root: io.Folder, file: Str, bytes: [u8]) {
@@ -35,7 +39,7 @@ pub fn Logs.append(edit self, root: io.Folder, file: Str, bytes: [u8]) {
   }
 
   if not @sound.has(file) { mark_or_renew(root, file) }
-  @sound.add(file)
+  if @keeps_marks { @sound.add(file) }
 
   // A link can be made at any time, so this looks before every append.
   if has_other_names(root, file) { renew(root, file) }
@@ -51,6 +55,9 @@ pub fn Logs.append(edit self, root: io.Folder, file: Str, bytes: [u8]) {
 
   {
     log.sync()
+
+    // This comes before the folder's sync, or storage would wake later to save it.
+    if not @keeps_marks { unmark(root, file) }
     root.with_parent(file, (parent, _) => parent.sync())
   } catch e {
     _ = @sound.swap_remove(file)
@@ -73,10 +80,21 @@ fn cut_off(log: io.File, start: Size, added: Size) {
 // again. One that can't be removed only costs the next run a copy.
 pub fn Logs.remove_marks(edit self, root: io.Folder) {
   for file in @sound {
-    root.remove(mark_of(file), durable: false) catch _ {}
+    unmark(root, file) catch _ {}
   }
 
   @sound.clear()
+}
+
+pub fn is_marked(root: io.Folder, file: Str) -> Bool { root.exists(mark_of(file)) }
+
+pub fn unmark(root: io.Folder, file: Str) { root.remove(mark_of(file), durable: false) }
+
+// Makes sure that the file holds no lost bytes, so that any later mark is about later bytes.
+pub fn make_sound(root: io.Folder, file: Str) {
+  if not is_marked(root, file) { return }
+  renew(root, file)
+  unmark(root, file)
 }
 
 fn mark_or_renew(root: io.Folder, file: Str) {

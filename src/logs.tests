@@ -87,3 +87,37 @@ test "two linked names each get just their own appends" {
 
   expect io.read("data/log") == "13" and io.read("data/other") == "2"
 }
+
+test "a run that keeps no marks leaves none after an append, even through a power cut" {
+  root = io.Folder.open_or_create("data")
+  io.save("data/log", "0")
+  original = inode()
+  for bytes in ["1", "2"] {
+    var logs = Logs.new(keeps_marks: false)
+    logs.append(root, "log", bytes)
+  }
+
+  Disk.restart(each(0..4))
+  expect io.list_names("data") == ["log"] and io.read("data/log") == "012" and inode() == original
+}
+
+test "a run that keeps no marks still leaves one after a failed sync" {
+  root = io.Folder.open_or_create("data")
+  var logs = Logs.new(keeps_marks: false)
+  logs.append(root, "log", "1")
+  Fs.failing_syncs = 1
+  expect logs.append(root, "log", "2") fails io.Error { .. }
+  logs.remove_marks(root)
+  expect is_marked(root, "log")
+}
+
+test "a marked log is made sound by one copy" {
+  root = io.Folder.open_or_create("data")
+  _ = first_run(root)
+  marked = inode()
+  make_sound(root, "log")
+  copied = inode()
+  make_sound(root, "log")
+  expect marked != copied and inode() == copied
+  expect root.list_names() == ["log"] and io.read("data/log") == "1"
+}
