@@ -4,13 +4,13 @@
 // become one part, and superseded contents are freed. Otherwise it starts a new part. The earlier
 // contents are kept then, since they may have to be saved without it.
 import ./changes { Change }
-import ./requests { Request }
+import ./requests { Digest, Request }
 
 // A part's position among those that are pending.
 pub type PartId = Size
 
 // What's kept of a request once its change is in a part.
-pub data Ticket { id: Text, deadline: Duration }
+pub data Ticket { id: Text, deadline: Duration, digest: Digest? = none }
 
 pub data Part {
   file: Text,
@@ -68,7 +68,12 @@ pub spec fn holds_too(earlier: Pending, later: Pending, request: Request) -> Boo
   id = later.part_of_request.get(request.id) else return false
   part = later.parts.get(id) else return false
   held = earlier.parts.get(id)
-  ticket = Ticket { id: request.id, deadline: request.arrival + request.wait }
+  ticket = Ticket {
+    id: request.id,
+    deadline: request.arrival + request.wait,
+    digest: request.digest,
+  }
+
   part.file == request.file
     and later.part_of_file.get(request.file) == id
     and is_combined(part.change.value, held, request.change)
@@ -123,7 +128,7 @@ pub fn Pending.add(edit self, take request: Request) {
 
   // A request that isn't found here landed in an earlier burst.
   needs = request.after.filter_map(id => @part_of_request.get(id))
-  ticket = Ticket { id: request.id, deadline: request.deadline() }
+  ticket = Ticket { id: request.id, deadline: request.deadline(), digest: request.digest }
   latest = @part_of_file.get(request.file)
   if latest is some(id) and needs.all(need => need == id or @parts[id].needs.has(need)) {
     @part_of_request[request.id] = id

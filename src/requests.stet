@@ -2,11 +2,18 @@
 import codec
 import file_trees
 import json { Json }
+import sha256
 import system
 import time
 import ./changes { Change, Kind }
 
 pub type Delay = Duration where it >= 0s, "can't be negative"
+
+// Stands for a request's file, kind and contents. It's half of a SHA-256 hash.
+pub type Digest = [u8; 16]
+
+// The requests that earlier runs saved, by their ids.
+pub type Remembered = Map<Text, Digest>
 
 // Times are counted from the start of the run.
 pub data Request {
@@ -16,6 +23,7 @@ pub data Request {
   arrival: Duration = 0s,
   wait: Delay = 0s,
   after: List<Text> = [],  // the ids of the earlier requests that have to land first
+  digest: Digest? = none,  // if the folder is to remember it
 }
 
 pub fn Request.deadline(self) -> Duration { @arrival + @wait }
@@ -36,15 +44,31 @@ data Line {
 Line is Json
 
 // Reads a run's requests in order, and checks each against those before it.
-pub type Parser { ids: Set<Text>, latest_arrival: Duration }
+pub type Parser {
+  ids: Set<Text>,
+  latest_arrival: Duration,
+  remembered: Remembered?,  // none if the run doesn't resume
+}
 
-pub fn Parser.new() -> Parser { Parser { ids: Set(), latest_arrival: 0s } }
+pub fn Parser.new(take remembered: Remembered? = none) -> Parser {
+  Parser { ids: Set(), latest_arrival: 0s, remembered }
+}
+
+// Whether an earlier run saved a request with this id.
+pub fn Parser.remembers(self, id: Str) -> Bool { @remembered is some(saved) and saved.has(id) }
 
 // A line that gives no time arrives `now`, or with the request before it if that's later.
 pub fn Parser.parse(edit self, source: [u8], now: Duration) -> Request {
   // A burst relies on these. It takes a dependency that it doesn't hold to have landed already.
   claim if succeeds {
-    not (old @ids).has(result.id) and every id in result.after { (old @ids).has(id) }
+    not (old @ids).has(result.id)
+      and every id in result.after { (old @ids).has(id) or @remembers(id) }
+  }
+
+  // A remembered id is accepted only with the digest that it was saved with.
+  claim identical(@remembered, old @remembered)
+  claim if succeeds and @remembered is some(saved) {
+    result.digest is some(digest) and if saved.has(result.id) { saved[result.id] == digest }
   }
 
   claim every id: Text {
@@ -58,7 +82,7 @@ pub fn Parser.parse(edit self, source: [u8], now: Duration) -> Request {
 
   check(is_word(line.id), "an id has to be one word")
   check(not @ids.has(line.id), "an earlier request has this id")
-  if line.after.first_where(id => not @ids.has(id)) is some(unknown) {
+  if line.after.first_where(id => not @ids.has(id) and not @remembers(id)) is some(unknown) {
     fail Invalid { reason: "no earlier request has the id {json.quote(unknown)}" }
   }
 
@@ -68,10 +92,28 @@ pub fn Parser.parse(edit self, source: [u8], now: Duration) -> Request {
   wait = Delay.of(line.wait_ms) else fail Invalid { reason: "wait_ms can't be negative" }
   file = line.checked_file()
   change = line.change()
+  digest = @checked_digest(line.id, file, change)
 
   @ids.add(line.id)
   @latest_arrival = arrival
-  Request { id: line.id, file, change, arrival, wait, after: line.after }
+  Request { id: line.id, file, change, arrival, wait, after: line.after, digest }
+}
+
+fn Parser.checked_digest(self, id: Str, file: Str, change: Change) -> Digest? {
+  saved = try @remembered
+
+  // No file's name has a zero byte.
+  var hash = sha256.Sha256.new()
+  hash.add("{change.kind.name}\0{file}\0")
+  whole = hash.digest_with(change.bytes)
+  var digest: Digest = [0; 16]
+  for at, edit byte in digest { byte = whole[at] }
+
+  if saved.get(id) is some(earlier) {
+    check(earlier == digest, "it differs from the saved request with this id")
+  }
+
+  digest
 }
 
 // Each file has only one spelling. With two, its saves would be combined as if they were two

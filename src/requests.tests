@@ -66,3 +66,35 @@ test "a damaged line is read or refused, with no panic" (position: u8, byte: u8)
   request = second(source) catch _ { return }
   expect 10ms <= request.arrival <= request.deadline()
 }
+
+// Parses a line in the run after the one that saved `first`.
+fn resumed(source: Str) -> Request {
+  var earlier = Parser.new(Map())
+  digest = earlier.parse(first, 0s).digest else panic("a run that resumes makes digests")
+  var parser = Parser.new(Map.of_pairs([("a", digest)]))
+  parser.parse(source, 0s)
+}
+
+test "a repeat may change its times, its needs and its encoding" {
+  (from, to) = each((":10", ":0"), (":5", `:9,"after":["a"]`), (`"x"`, `"eA==","base64":true`))
+  expect resumed(first.replace(from, to)).digest == resumed(first).digest
+}
+
+test "a repeat can't change its file, its kind or its contents" {
+  (from, to) = each(
+    (`"f"`, `"g"`),
+    ("replace", "append"),
+    (`"x"`, `"y"`),
+    (`"f","replace":"x"`, `"fx","replace":""`),
+  )
+  expect resumed(first.replace(from, to)) fails Invalid {
+    reason: "it differs from the saved request with this id",
+  }
+}
+
+test "a repeat's times and needs are checked as usual" {
+  (from, to) = each((":10", ":-1"), (":5", ":-1"), (":5", `:5,"after":["z"]`))
+  expect resumed(first.replace(from, to)) fails Invalid { .. }
+}
+
+expect resumed(full).after == ["a"]
