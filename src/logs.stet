@@ -12,6 +12,7 @@
 import file_details
 import fnv
 import io
+import system
 
 pub type Logs {
   sound: Set<Text>,   // the files that this run has marked, and that hold no lost bytes
@@ -76,6 +77,27 @@ fn cut_off(log: io.File, start: Size, added: Size) {
   if start < size <= start + added { _ = Disk.truncate_and_reopen(log.handle, start) }
 }
 
+// Undoes an unfinished append to a file that had this size, or was missing. The caller has to sync
+// the file's folder.
+pub fn take_back(root: io.Folder, file: Str, earlier_size: Size?) {
+  found = file_details.metadata_in(root, file) catch io.Error { reason: :invalid, .. } { return }
+  if found is some(log) and log.kind is :file {
+    match earlier_size {
+      none => root.remove(file, durable: false)
+      some(size) if log.links > 1 => if log.size > size { renew(root, file, size) }
+
+      // It's cut even if it has that size, since the sync of an earlier cut may have failed.
+      some(size) => {
+        opened = root.open_to_write(file, create: false)
+        opened.resize(size)
+        opened.sync()
+      }
+    }
+  }
+
+  if is_marked(root, file) { unmark(root, file) }
+}
+
 // This waits for the end of the run, since removing a mark after each burst would wake storage
 // again. One that can't be removed only costs the next run a copy.
 pub fn Logs.remove_marks(edit self, root: io.Folder) {
@@ -88,7 +110,7 @@ pub fn Logs.remove_marks(edit self, root: io.Folder) {
 
 pub fn is_marked(root: io.Folder, file: Str) -> Bool { root.exists(mark_of(file)) }
 
-pub fn unmark(root: io.Folder, file: Str) { root.remove(mark_of(file), durable: false) }
+fn unmark(root: io.Folder, file: Str) { root.remove(mark_of(file), durable: false) }
 
 // Makes sure that the file holds no lost bytes, so that any later mark is about later bytes.
 pub fn make_sound(root: io.Folder, file: Str) {
@@ -110,9 +132,9 @@ fn has_other_names(root: io.Folder, file: Str) -> Bool {
 
 // Replaces the file with a copy of what it shows. A clone wouldn't do, as it shares the lost
 // blocks.
-fn renew(root: io.Folder, file: Str) {
+fn renew(root: io.Folder, file: Str, max_bytes: Size = system.no_limit) {
   original = root.open(file) catch io.Error { reason: :missing, .. } { return }
-  root.save_with(file, fill: add => original.read_with(piece => add(piece)))
+  root.save_with(file, fill: add => original.read_with(0, max_bytes, piece => add(piece)))
 }
 
 // The mark is beside the file, under a name that no request can use, and that's never too long.

@@ -167,7 +167,7 @@ fn Storage.make_folders(edit self, folder: Str) {
 }
 
 // A file's folder, which is "" for the root, and its name.
-fn split_path(file: Str) -> (Str, Str) {
+pub fn split_path(file: Str) -> (Str, Str) {
   (folder, some(name)) = file.cut_last('/') else return ("", file)
   (folder, name)
 }

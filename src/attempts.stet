@@ -1,0 +1,135 @@
+// What's noted of a write before it's tried, and how that tells afterward what became of it.
+//
+// It goes by sizes and contents, and not by inodes or times, which change when a folder is copied
+// or a disk is mounted again.
+import file_changes
+import io
+import xxh
+import ./bursts { Update }
+import ./changes { Kind }
+import ./logs
+import ./requests { Digest }
+import ./storage { split_path }
+
+// A file is recognized by this much of its end, since reading all of a long log would be too slow.
+const end_size = 64 << 10
+
+pub data Receipt { id: Text, digest: Digest }
+pub data Fingerprint { size: Size, hash: u64 }
+
+pub data Attempt {
+  file: Text,
+  kind: Kind,
+  earlier: Fingerprint?,  // the file's size and the hash of its end, unless it was missing
+  written: Fingerprint,   // of the write's own bytes
+  receipts: List<Receipt>,
+}
+
+// Looks at the file that a write is about to change.
+pub fn prepare(root: io.Folder, update: Update) -> Attempt {
+  change = update.change
+  if change.kind is :append { logs.make_sound(root, update.file) }
+
+  var earlier: Fingerprint? = none
+  if open(root, update.file, change.kind) is some(file) {
+    size = file.size()
+    earlier = Fingerprint { size, hash: hash_of_end(file, size) }
+  }
+
+  written = Fingerprint { size: change.bytes.size, hash: xxh.xxh64(change.bytes) }
+  receipts = update.tickets.map(ticket => {
+    Receipt { id: ticket.id, digest: ticket.digest else panic("a run that resumes makes digests") }
+  })
+
+  Attempt { file: update.file, kind: change.kind, earlier, written, receipts }
+}
+
+// A log is opened to write, so that one which could never be cut back is refused from the start.
+fn open(root: io.Folder, file: Str, kind: Kind) -> io.File? {
+  match kind {
+    :replace => root.open(file)
+    :append => root.open_to_write(file, create: false)
+  } catch io.Error { reason: :missing, .. } {
+    return none
+  }
+}
+
+fn hash_of(file: io.File, at: Size, size: Size) -> u64 {
+  var hash = xxh.Xxh64.new()
+  file.read_with(at, size, piece => hash.add(piece))
+  hash.digest()
+}
+
+fn hash_of_end(file: io.File, end: Size) -> u64 {
+  size = min(end, end_size)
+  hash_of(file, end - size, size)
+}
+
+pub type Verdict =
+  | saved    // All of the write is there.
+  | absent   // None of it is.
+  | torn     // The log has grown, by bytes that may be incomplete, garbled or lost.
+  | changed  // The write can't have left the file like this.
+
+data Findings {
+  size: Size,
+  has_earlier: Bool,  // whether what the file ended with is still in its place
+  has_written: Bool,  // whether the file ends with all of the write, in its place
+  is_marked: Bool,    // If so, an append may have had a sync fail.
+}
+
+fn Attempt.earlier_size(self) -> Size { @earlier?.size else 0 }
+
+// `found` is none if there's no such file.
+fn Attempt.verdict(self, found: Findings?) -> Verdict {
+  file = found else return if @earlier is none { :absent } else { :changed }
+  match @kind {
+    :replace if file.has_written => :saved
+    :replace if file.has_earlier and @earlier?.size == file.size => :absent
+    :replace => :changed
+    :append if not file.has_earlier or file.size > @earlier_size() + @written.size => :changed
+    :append if file.has_written and not file.is_marked => :saved
+    :append => if file.size == @earlier_size() { :absent } else { :torn }
+  }
+}
+
+pub fn Attempt.judge(self, root: io.Folder) -> Verdict {
+  opened = open(root, @file, @kind) catch e {
+    // These are how a write fails if another one takes its name for a folder, or the reverse, or if
+    // its name is too long.
+    if e.reason is :is_folder | :not_folder | :invalid { return @verdict(none) }
+    fail e
+  }
+
+  file = opened else return @verdict(none)
+  size = file.size()
+  start = if @kind is :append { @earlier_size() } else { 0 }
+  has_earlier = match @earlier {
+    some(earlier) => size >= earlier.size and hash_of_end(file, earlier.size) == earlier.hash
+    none => true
+  }
+
+  has_written =
+    size == start + @written.size and hash_of(file, start, @written.size) == @written.hash
+  @verdict(Findings { size, has_earlier, has_written, is_marked: logs.is_marked(root, @file) })
+}
+
+// Makes the write durable if it's saved, and otherwise durably takes back what there is of it. If
+// this is interrupted, the write can be judged and settled again.
+pub fn Attempt.settle(self, root: io.Folder, verdict: Verdict) {
+  proved require verdict is not :changed
+
+  if verdict is :saved {
+    // What matched a replacement may be a log that an earlier run failed to sync.
+    logs.make_sound(root, @file)
+  } else if @kind is :append {
+    logs.take_back(root, @file, @earlier?.size)
+  }
+
+  // Starting a save clears away the hidden file that a killed one left.
+  options = file_changes.SaveOptions {}
+  file_changes.with_uncommitted_file_in(root, @file, options, _ => {}) catch _ {}
+
+  if verdict is :saved { root.sync(@file) }
+  file_changes.sync_reachable(root, [split_path(@file).0])
+}

@@ -1,0 +1,102 @@
+import file_details
+import system { FakeDisk }
+import ./changes { Change }
+
+with Fs, Disk, FileInfo, FileControl = FakeDisk.new()
+
+fn folder() -> io.Folder { io.Folder.open_or_create("data") }
+
+fn put(file: Str, contents: Str?) {
+  if contents is some(text) { folder().save(file, text) } else { folder().remove(file) }
+}
+
+fn prepared(kind: Kind, file: Str, text: Str) -> Attempt {
+  change = Frozen.of(Change { kind, bytes: text.bytes })
+  prepare(folder(), Update { file, change, tickets: [] })
+}
+
+// A write of "new" to a file that held `earlier`, and now holds `later`.
+fn interrupted(kind: Kind, earlier: Str?, later: Str?) -> Attempt {
+  put("a", earlier)
+  attempt = prepared(kind, "a", "new")
+  put("a", later)
+  attempt
+}
+
+fn judged(kind: Kind, earlier: Str?, later: Str?) -> Verdict {
+  interrupted(kind, earlier, later).judge(folder())
+}
+
+fn settle_now(attempt: Attempt) {
+  verdict = attempt.judge(folder())
+  if verdict is :changed { panic("nothing else has changed the file") }
+  attempt.settle(folder(), verdict)
+}
+
+test "a replacement is saved, absent or changed" {
+  expect judged(:replace, "old", "new") == :saved and judged(:replace, none, "new") == :saved
+  expect judged(:replace, "old", "old") == :absent and judged(:replace, none, none) == :absent
+  expect judged(:replace, "old", none) == :changed and judged(:replace, none, "") == :changed
+  expect judged(:replace, "old", each("", "ne", "odd", "old!", "new!")) == :changed
+}
+
+test "an append is torn only if it could have left all that differs" {
+  expect judged(:append, "old", "oldnew") == :saved and judged(:append, none, "new") == :saved
+  expect judged(:append, "old", "old") == :absent and judged(:append, none, "") == :absent
+  expect judged(:append, "old", each("oldn", "old\0\0\0")) == :torn
+  expect judged(:append, "old", none) == :changed and judged(:append, none, "new!") == :changed
+  expect judged(:append, "old", each("", "ol", "odd", "oddnew", "oldnew!")) == :changed
+}
+
+test "a long log is recognized by its last 64 KiB" {
+  rest = "x".repeat(65535)
+  expect judged(:append, "ab{rest}", "a?{rest}n") == :changed
+  expect judged(:append, "ab{rest}", "?b{rest}n") == :torn
+}
+
+test "a whole append whose sync failed is taken back, with its mark" {
+  put("a", "old")
+  attempt = prepared(:append, "a", "new")
+  var appender = logs.Logs.new()
+  appender.append(folder(), "a", "")
+  file = folder().open_to_write("a")
+  file.add("new")
+  Fs.failing_syncs = 1
+  expect file.sync() fails io.Error { .. }
+
+  expect attempt.judge(folder()) == :torn
+  settle_now(attempt)
+  Disk.restart(each(0..4))
+  expect io.read("data/a") == "old" and io.list_names("data") == ["a"]
+}
+
+test "a file that a torn append made is removed" {
+  settle_now(interrupted(:append, none, each("", "ne")))
+  Disk.restart(each(0..4))
+  expect io.list_names("data").is_empty()
+}
+
+test "taking back an append leaves the file's other names alone" {
+  attempt = interrupted(:append, "old", "oldne")
+  file_details.make_hard_link("data/a", "backup")
+  settle_now(attempt)
+  expect io.read("data/a") == "old" and io.read("backup") == "oldne"
+}
+
+test "no link is followed to judge a write" {
+  attempt = interrupted(each(Kind.all), "old", none)
+  io.save("outside", "oldne")
+  file_details.make_symlink("../outside", "data/a")
+  expect attempt.judge(folder()) fails io.Error { reason: :link, .. }
+}
+
+test "a write that could never be made is absent" {
+  long = "n".repeat(300)
+  file = each("x", "x/y/z", "x/{long}", "x/{long}/z")
+  attempt = Attempt { ..prepared(each(Kind.all), "a", "new"), file }
+  folder().make_folders("x")
+  put("x/y", "kept")
+  expect attempt.judge(folder()) == :absent
+  settle_now(attempt)
+  expect io.read("data/x/y") == "kept"
+}
