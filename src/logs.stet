@@ -126,13 +126,13 @@ fn mark_or_renew(root: io.Folder, file: Str) {
   }
 }
 
-fn has_other_names(root: io.Folder, file: Str) -> Bool {
+pub fn has_other_names(root: io.Folder, file: Str) -> Bool {
   file_details.metadata_in(root, file) is some(found) and found.kind is :file and found.links > 1
 }
 
 // Replaces the file with a copy of what it shows. A clone wouldn't do, as it shares the lost
 // blocks.
-fn renew(root: io.Folder, file: Str, max_bytes: Size = system.no_limit) {
+pub fn renew(root: io.Folder, file: Str, max_bytes: Size = system.no_limit) {
   original = root.open(file) catch io.Error { reason: :missing, .. } { return }
   root.save_with(file, fill: add => original.read_with(0, max_bytes, piece => add(piece)))
 }
