@@ -6,16 +6,16 @@ import ./logs { Logs }
 import ./stages { Outcome, Stage }
 
 pub type Storage {
-  root: io.Folder,
+  pub readonly root: io.Folder,
   lock: io.Lock,  // A second scheduler in the folder wouldn't keep to this one's order.
   durable_folders: Set<Text>,
   logs: Logs,
 }
 
-pub fn Storage.open(path: Path) -> Storage {
+pub fn Storage.open(path: Path, keeps_marks: Bool = true) -> Storage {
   root = io.Folder.open_or_create(path)
   lock = root.lock(wait: 0s)
-  Storage { root, lock, durable_folders: Set(), logs: Logs.new() }
+  Storage { root, lock, durable_folders: Set(), logs: Logs.new(keeps_marks) }
 }
 
 // Ends the run in good order. Leaving this out loses nothing, but makes the next run do more.

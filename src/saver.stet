@@ -1,0 +1,79 @@
+// Saves stages, and with `--resume` has the folder remember their requests.
+import io
+import ./attempts { Attempt }
+import ./bursts { WriteId }
+import ./record as records { Record }
+import ./requests { Remembered }
+import ./settling { Refused }
+import ./stages { Outcome, Stage }
+import ./storage { Storage }
+
+pub type Saver { storage: Storage, record: Record? }
+
+// If the run resumes, this settles the folder, and returns what it remembers too.
+pub fn open(path: Path, resumes: Bool) -> (Saver, Remembered?) {
+  storage = Storage.open(path, keeps_marks: not resumes)
+  if resumes {
+    (record, remembered) = settling.resume(storage.root)
+    return (Saver { storage, record }, remembered)
+  }
+
+  if storage.root.stat(records.name) is not none {
+    problem = "{storage.root.name}: it remembers requests, so use --resume, or `lull forget` them"
+    fail Refused { problems: [problem] }
+  }
+
+  (Saver { storage, record: none }, none)
+}
+
+pub fn Saver.close(edit self) { @storage.close() }
+
+pub fn Saver.save_stage(edit self, stage: Stage) -> Outcome {
+  edit record = @record else return @storage.write_stage(stage)
+  write_and_remember(edit @storage, edit record, stage)
+}
+
+fn write_and_remember(edit storage: Storage, edit record: Record, stage: Stage) -> Outcome {
+  var noted = Map<WriteId, Attempt>(), ready: Stage = Map(), problems = List<Text>()
+  for id, update in stage {
+    noted[id] = attempts.prepare(storage.root, update) catch e {
+      problems.push(e.unquoted())
+      continue
+    }
+
+    ready[id] = update
+  }
+
+  if ready.is_empty() { return Outcome { problems } }
+  record.begin(storage.root, noted.values()) catch e {
+    return Outcome { problems: problems + [e.unquoted()] }
+  }
+
+  outcome = storage.write_stage(ready)
+  problems.extend(outcome.problems)
+  for id in outcome.durable { _ = noted.swap_remove(id) }
+  finish(edit record, storage.root, noted.values()) catch e {
+    return Outcome { problems: problems + [e.unquoted()] }
+  }
+
+  Outcome { durable: outcome.durable, problems }
+}
+
+// A failed write that left nothing is settled at once. Otherwise the next run would refuse the
+// folder if the user mended the cause, as by emptying a log that had filled the disk.
+fn finish(edit record: Record, root: io.Folder, failed: [Attempt]) {
+  var unsettled = List<Attempt>()
+  for attempt in failed {
+    is_settled = settle_if_absent(root, attempt) catch _ { false }
+    if not is_settled { unsettled.push(attempt) }
+  }
+
+  ids = failed.flat_map(attempt => attempt.receipts.map(receipt => receipt.id))
+  record.finish(root, ids, unsettled)
+}
+
+fn settle_if_absent(root: io.Folder, attempt: Attempt) -> Bool {
+  if attempt.judge(root) is not :absent { return false }
+  attempt.settle(root, :absent)
+  true
+}

@@ -1,0 +1,66 @@
+// Settles what a kill, a power cut or a failed write left unfinished in a folder.
+//
+// The writes that are unsettled are to different files, and none needs another, since a stage only
+// begins once all that it needs is remembered. So each can be settled by itself.
+import io
+import ./attempts { Attempt, Verdict }
+import ./record as records { Contents, Record }
+import ./requests { Remembered }
+
+// Why a run can't use a folder.
+pub data Refused { problems: List<Text> }
+
+data Judgment { attempt: Attempt, verdict: Verdict }
+
+// Returns the record to add to, and the requests that are saved.
+pub fn resume(root: io.Folder) -> (Record, Remembered) {
+  var contents = read_record(root) else return (Record.new(), Map())
+  (judgments, problems) = judge_all(root, contents)
+  if not problems.is_empty() { fail Refused { problems } }
+
+  if contents.record is some(record) {
+    record.make_durable(root)
+    return (record, contents.remembered)
+  }
+
+  // The record changes last, so a run that's interrupted here leaves the same job to the next.
+  settle_all(root, judgments, edit contents)
+  (records.save(root, contents.remembered), contents.remembered)
+}
+
+fn read_record(root: io.Folder) -> Contents? {
+  file = root.read(records.name) catch io.Error { reason: :missing, .. } { return none }
+  records.parse(file)
+}
+
+// Returns the writes that can be settled, and what's wrong with the rest and with the record.
+fn judge_all(root: io.Folder, contents: Contents) -> (List<Judgment>, List<Text>) {
+  var judgments = List<Judgment>(), problems = List<Text>()
+  if contents.is_damaged {
+    problems.push("{root.name_of(records.name)}: the record is damaged")
+  }
+
+  for attempt in contents.unsettled {
+    verdict = attempt.judge(root) catch e {
+      problems.push(e.unquoted())
+      continue
+    }
+
+    if verdict is :changed {
+      problems.push("{root.name_of(attempt.file)}: it has changed since a save was interrupted")
+    } else {
+      judgments.push(Judgment { attempt, verdict })
+    }
+  }
+
+  (judgments, problems)
+}
+
+fn settle_all(root: io.Folder, judgments: [Judgment], edit contents: Contents) {
+  proved require every judgment in judgments { judgment.verdict is not :changed }
+
+  for judgment in judgments {
+    judgment.attempt.settle(root, judgment.verdict)
+    if judgment.verdict is :saved { contents.remember(judgment.attempt.receipts) }
+  }
+}
