@@ -1,10 +1,11 @@
 // Turns the input and the clock into events, in the order of their times.
 import ./inbox
-import ./requests { Parser, Request }
+import ./requests { Parser, Remembered, Request }
 import ./timeline { Timeline }
 
 pub type Event =
   | arrived(Request)
+  | repeated(Request)      // An earlier run saved it.
   | due                    // It's time for a burst.
   | ended                  // The input is over, or a signal has asked the run to stop.
   | broken(problem: Text)  // The input can't be used from here on.
@@ -18,8 +19,12 @@ pub type Arrivals {
   due_since: Duration? = none,  // when a burst was found to be due, if it's waiting for the file
 }
 
-pub fn Arrivals.new(timeline: Timeline, is_file: Bool = false) -> Arrivals {
-  Arrivals { parser: Parser.new(), timeline, is_file }
+pub fn Arrivals.new(
+  timeline: Timeline,
+  is_file: Bool = false,
+  take remembered: Remembered? = none,
+) -> Arrivals {
+  Arrivals { parser: Parser.new(remembered), timeline, is_file }
 }
 
 // Waits for the next request, or returns :due if `wake_at` comes first. A request that's here by
@@ -32,10 +37,12 @@ pub fn Arrivals.next(edit self, wake_at: Duration?) -> Event {
 
   now = @due_since else @timeline.now()
   if @is_file and wake_at is some(time) and time <= now { @due_since = now }
-  if request.arrival <= now { return event }
+  if request.arrival > now {
+    @upcoming = request
+    return :due
+  }
 
-  @upcoming = request
-  :due
+  if @parser.remembers(request.id) { :repeated(request) } else { :arrived(request) }
 }
 
 // Returns the time of the burst that's about to be written.

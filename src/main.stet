@@ -1,6 +1,6 @@
 // lull plan [REQUESTS]
-// lull replay FOLDER [REQUESTS]
-// lull run FOLDER [REQUESTS]
+// lull [--resume] replay FOLDER [REQUESTS]
+// lull [--resume] run FOLDER [REQUESTS]
 //
 // Combines timed requests to save files into a few bursts. README.md describes the requests.
 import cli
@@ -13,9 +13,10 @@ import ./inbox { Inbox }
 import ./printer
 import ./report
 import ./requests { Delay }
+import ./saver as savers { Saver }
 import ./session
+import ./settling { Refused }
 import ./stages { Outcome, Stage }
-import ./storage { Storage }
 import ./timeline { Timeline }
 
 // After a signal, the last burst gets this long before the program ends as if it had been killed.
@@ -24,6 +25,7 @@ const shutdown_grace = 1m
 // Combines many small saves into a few bursts, within their deadlines and in a safe order.
 data Options {
   lead: Delay = 100ms,  // start a burst this long before its earliest deadline
+  resume: Bool,         // have the folder remember what's saved, so that it can be sent again
   command: Command,
 }
 
@@ -49,36 +51,42 @@ fn plan(requests: cli.File?, lead: Delay) -> List<Text> {
   })
 }
 
-fn save(folder: cli.File, requests: cli.File?, lead: Delay, timeline: Timeline) -> List<Text> {
+fn save(folder: cli.File, requests: cli.File?, options: Options, timeline: Timeline) -> List<Text> {
   reader = io.reader_or_stdin(requests?.path())
   is_file = requests is not none and reader.size() is not none
-  inbox.read_during(reader, timeline, () => save_arrivals(folder, lead, timeline, is_file))
+  inbox.read_during(reader, timeline, () => save_arrivals(folder, options, timeline, is_file))
 }
 
-fn save_arrivals(folder: cli.File, lead: Delay, timeline: Timeline, is_file: Bool) -> List<Text> {
-  var arrivals = Arrivals.new(timeline, is_file)
-  var storage = Storage.open(folder.path())
+fn save_arrivals(
+  folder: cli.File,
+  options: Options,
+  timeline: Timeline,
+  is_file: Bool,
+) -> List<Text> {
+  // A signal doesn't stop settling, since what was sent before it has to be saved.
+  (opened, remembered) = tasks.uncanceled(forever, () => savers.open(folder.path(), options.resume))
+  var saver = opened, arrivals = Arrivals.new(timeline, is_file, remembered)
   var problems = List<Text>()
   output_error = printer.with_printer(print => {
-    problems = session.run(edit arrivals, lead, print, stage => {
-      store_and_acknowledge(edit storage, stage, timeline, print)
+    problems = session.run(edit arrivals, options.lead, print, stage => {
+      store_and_acknowledge(edit saver, stage, timeline, print)
     })
   })
 
-  tasks.uncanceled(forever, () => storage.close())
+  tasks.uncanceled(forever, () => saver.close())
   if output_error is some(error) { problems.push("output was lost: {error.unquoted()}") }
   problems
 }
 
 fn store_and_acknowledge(
-  edit storage: Storage,
+  edit saver: Saver,
   stage: Stage,
   timeline: Timeline,
   print: fn(Str),
 ) -> Outcome {
   // The requests that are acknowledged are just those whose writes storage has reported durable.
   claim before report.ack_line(ticket, _) {
-    any Storage.write_stage(_, _) returned outcome {
+    any Saver.save_stage(_, _) returned outcome {
       any id in outcome.durable { stage.has(id) and stage[id].tickets.has(ticket) }
     }
   }
@@ -87,10 +95,10 @@ fn store_and_acknowledge(
     every ticket in stage[id].tickets { report.ack_line(ticket, _) called }
   }
 
-  claim last Storage.write_stage(_, _) returned outcome and outcome == result
+  claim last Saver.save_stage(_, _) returned outcome and outcome == result
 
   // A signal ends the input, but what's pending is still saved.
-  outcome = tasks.uncanceled(forever, () => storage.write_stage(stage))
+  outcome = tasks.uncanceled(forever, () => saver.save_stage(stage))
   now = timeline.now()
   for id in outcome.durable {
     for ticket in stage[id].tickets { print(report.ack_line(ticket, now)) }
@@ -104,10 +112,14 @@ fn complain(problem: Str) { Log.line("lull: {system.unquoted_line(problem)}") }
 fn run_command_line(options: Options) -> u8 {
   problems = match options.command {
     :plan(requests) => plan(requests, options.lead)
-    :replay(folder, requests) => save(folder, requests, options.lead, :simulated(0s))
-    :run(folder, requests) => save(folder, requests, options.lead, Timeline.start())
+    :replay(folder, requests) => save(folder, requests, options, :simulated(0s))
+    :run(folder, requests) => save(folder, requests, options, Timeline.start())
   } catch e {
-    complain(e.unquoted())
+    match e {
+      io.Error(error) => complain(error.unquoted())
+      Refused(refused) => for problem in refused.problems { complain(problem) }
+    }
+
     return 2
   }
 
@@ -117,6 +129,10 @@ fn run_command_line(options: Options) -> u8 {
 
 fn main() -> u8 {
   options = cli.read<Options>("lull") catch e { return cli.report(e) }
+  if options.resume and options.command is :plan(_) {
+    return cli.report(cli.invalid("lull", "plan can't take --resume, since it has no folder"))
+  }
+
   (exit_code, received) = sockets.until_signal([:int, :term, :hup], shutdown_grace, () => {
     with Inbox = inbox.Waiting.new() { run_command_line(options) }
   })

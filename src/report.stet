@@ -24,6 +24,8 @@ pub fn ack_line(ticket: Ticket, now: Duration) -> Text {
   "ack {ticket.id} late by {now - ticket.deadline}"
 }
 
+pub fn repeat_line(id: Str) -> Text { "ack {id} already saved" }
+
 pub fn comparison(scheduled: Cost, immediate: Cost) -> Text {
   [
     row("", "scheduled", "immediate"),

@@ -42,10 +42,20 @@ pub fn run(
   }
 
   var scheduler = Scheduler.new(lead), problems = List<Text>(), is_over = false
+  var held_lines = List<Text>()
   while not is_over {
     match arrivals.next(scheduler.wake_at) {
       :arrived(request) => {
         scheduler.submit(request)
+        continue
+      }
+
+      // A run that's behind takes requests that arrived after its burst was due, so that they can
+      // share it. A repeat doesn't, so its answer waits for that burst.
+      :repeated(request) => {
+        line = report.repeat_line(request.id)
+        is_behind = scheduler.wake_at is some(time) and time < request.arrival
+        if is_behind { held_lines.push(line) } else { print(line) }
         continue
       }
       :due => {}
@@ -62,6 +72,7 @@ pub fn run(
     burst = scheduler.take_burst(start) else continue
     print(report.burst_line(start, burst))
     failures = flush(burst, print, store)
+    for line in replace(edit held_lines, []) { print(line) }
 
     // The run can't go on, since each burst relies on all of the earlier ones having landed.
     if not failures.is_empty() { return problems + failures }

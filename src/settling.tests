@@ -1,0 +1,233 @@
+// Runs the real main with `--resume`, on a simulated machine.
+import sim
+import server/scenarios {
+  CommandResult, main_host, read_file, run_command, set_disk_fault, start_command, wait, write_file,
+}
+import ./main as program
+import ./model
+import ./requests { Request }
+import ./samples
+
+fn with_tool(scene: fn()) { scenarios.run(program.main, autostart: false, scene) }
+
+fn expect_run(command: Str, trace: [Str], exit_code: Int, output: [Str], error: Str = "") {
+  ended = run_command(command, input: trace.join("\n"))
+  expect ended.exit_code == exit_code and ended.stdout.lines() == output
+  expect if error.is_empty() { ended.stderr == "" } else { ended.stderr.contains(error) }
+}
+
+test "the ticket's runs, one after another in one folder" with scenarios {
+  with_tool(() => {
+    write_file("data/photo/keep", "x")
+    expect_run(
+      "--resume replay data",
+      [
+        `{"id":"a","file":"log","append":"one\n","wait_ms":5000}`,
+        `{"id":"d1","file":"draft","replace":"Hi","wait_ms":5000}`,
+        `{"id":"d2","file":"draft","replace":"Hello","wait_ms":5000}`,
+        `{"id":"p","file":"photo","replace":"jpeg","wait_ms":5000}`,
+        `{"id":"b","file":"log","append":"two\n","wait_ms":5000,"after":["p"]}`,
+      ],
+      1,
+      [
+        "burst at 0s: 5 requests in 3 writes",
+        `  stage 1: replace "draft", 5 bytes, for d1 d2`,
+        `  stage 1: replace "photo", 4 bytes, for p`,
+        "ack d1",
+        "ack d2",
+        `  stage 2: append "log", 4 bytes, for a`,
+        "ack a",
+      ],
+      "folder",
+    )
+
+    expect_run(
+      "--resume replay data",
+      [
+        `{"id":"a","file":"log","append":"one\n","wait_ms":5000}`,
+        `{"id":"d1","file":"draft","replace":"Hi","wait_ms":5000}`,
+        `{"id":"d2","file":"draft","replace":"Hello","wait_ms":5000}`,
+        `{"id":"p","file":"photo.jpg","replace":"jpeg","wait_ms":5000}`,
+        `{"id":"b","file":"log","append":"two\n","wait_ms":5000,"after":["p"]}`,
+      ],
+      0,
+      [
+        "ack a already saved",
+        "ack d1 already saved",
+        "ack d2 already saved",
+        "burst at 0s: 2 requests in 2 writes",
+        `  stage 1: replace "photo.jpg", 4 bytes, for p`,
+        "ack p",
+        `  stage 2: append "log", 4 bytes, for b`,
+        "ack b",
+        "          scheduled   immediate",
+        "wakeups           1           1",
+        "writes            2           2",
+        "bytes             8           8",
+      ],
+    )
+
+    expect_run(
+      "--resume replay data",
+      [
+        `{"id":"c","file":"log","append":"three\n","wait_ms":5000,"at_ms":0,"after":["d1"]}`,
+        `{"id":"a","file":"log","append":"b25lCg==","wait_ms":0,"base64":true,"at_ms":1000}`,
+        `{"id":"e","file":"log","append":"four\n","wait_ms":5000,"at_ms":2000,"after":["a"]}`,
+        `{"id":"b","file":"log","append":"two\n","wait_ms":0,"at_ms":6000}`,
+      ],
+      0,
+      [
+        "ack a already saved",
+        "burst at 4.9s: 2 requests in 1 write",
+        `  stage 1: append "log", 11 bytes, for c e`,
+        "ack c",
+        "ack e",
+        "ack b already saved",
+        "          scheduled   immediate",
+        "wakeups           1           2",
+        "writes            1           2",
+        "bytes            11          11",
+      ],
+    )
+    expect read_file("data/log") == "one\ntwo\nthree\nfour\n"
+
+    write_file("data/log", "new\n")
+    expect_run(
+      "--resume replay data",
+      [
+        `{"id":"e","file":"log","append":"four\n","wait_ms":5000}`,
+        `{"id":"d1","file":"draft","replace":"Ho","wait_ms":5000}`,
+        `{"id":"f","file":"log","append":"five\n","wait_ms":5000}`,
+      ],
+      1,
+      [
+        "ack e already saved",
+        "          scheduled   immediate",
+        "wakeups           0           0",
+        "writes            0           0",
+        "bytes             0           0",
+      ],
+      "differs",
+    )
+
+    expect_run(
+      "--resume replay data",
+      [
+        `{"id":"a","file":"log","append":"one\n","wait_ms":5000}`,
+        `{"id":"f","file":"log","append":"five\n","wait_ms":5000}`,
+        `{"id":"a","file":"log","append":"one\n","wait_ms":5000}`,
+      ],
+      1,
+      [
+        "ack a already saved",
+        "burst at 0s: 1 request in 1 write",
+        `  stage 1: append "log", 5 bytes, for f`,
+        "ack f",
+        "          scheduled   immediate",
+        "wakeups           1           1",
+        "writes            1           1",
+        "bytes             5           5",
+      ],
+      "line 3",
+    )
+
+    expect_run(
+      "replay data",
+      [`{"id":"a","file":"log","append":"one\n","wait_ms":5000}`],
+      2,
+      [],
+      "--resume",
+    )
+  })
+}
+
+test "a plan can't be resumed" with scenarios {
+  with_tool(() => expect_run(each("--resume plan", "plan --resume"), [], 2, [], "--resume"))
+}
+
+test "repeats change nothing else that a replay prints, and nor does remembering" (seed: u64)
+    with scenarios {
+  requests = model.drawn_requests(seed, 30, 3ms)
+  saved = requests.filter(request => request.file < "c").map(request => {
+    Request { ..request, id: "old-{request.id}", file: "old-{request.file}", after: [] }
+  })
+
+  // The end of the input starts a burst, so both traces end with the same request.
+  last = Request { ..samples.request("z1"), arrival: 1s }
+  mixed = (requests + saved).sorted_by(request => request.arrival) + [last]
+  with_tool(() => {
+    expect run_command("--resume replay data", input: model.trace_of(saved)).exit_code == 0
+    plain = run_command("replay plain --lead 2ms", input: model.trace_of(requests + [last])).stdout
+    output = run_command("--resume replay data --lead 2ms", input: model.trace_of(mixed)).stdout
+    expect output.lines().filter(line => not line.ends_with("already saved")) == plain.lines()
+    expect model.acknowledged(output).filter(id => id.starts_with("old-"))
+      == saved.map(request => request.id)
+  })
+}
+
+test "a repeat is answered at its time, and wakes nothing" with scenarios {
+  request = samples.request("+l1")
+  with_tool(() => {
+    expect run_command("--resume run data", input: model.trace_of([request])).exit_code == 0
+    process = start_command("--resume run data")
+    wait(1s)
+    changes = main_host().edit_disk(disk => disk.changes_tried)
+    process.type_text(model.trace_of([Request { ..request, arrival: 5s }]))
+    wait(3.9s)
+    expect process.stdout() == ""
+    wait(200ms)
+    expect process.stdout() == "ack l1 already saved\n"
+    process.close_input()
+    expect process.wait_for_exit(1s) == 0
+    expect main_host().edit_disk(disk => disk.changes_tried) == changes
+  })
+}
+
+test "a run that's behind answers a repeat after the burst that was due before it" with scenarios {
+  repeat = Request { ..samples.request("a1"), arrival: 2ms }
+  trace = [samples.request("b1"), repeat, Request { ..samples.request("c1"), arrival: 3ms }]
+  with_tool(() => {
+    expect run_command("--resume run data", input: model.trace_of([repeat])).exit_code == 0
+    process = start_command("--resume run data")
+    wait(1s)
+    process.type_text(model.trace_of(trace))
+    wait(1s)
+    expect model.acknowledged(process.stdout()) == ["b1", "c1", "a1"]
+    expect process.stdout().count("burst") == 1
+  })
+}
+
+test "storage is left alone before, between and after the bursts" with scenarios {
+  with_tool(() => {
+    process = start_command("--resume run data")
+    wait(1s)
+    for shorthand in ["+l1", "a1", "+l2", ""] {
+      changes = main_host().edit_disk(disk => disk.changes_tried)
+      if shorthand.is_empty() {
+        process.close_input()
+      } else {
+        line = model.trace_of([Request { ..samples.request(shorthand), wait: 1m }])
+        process.type_text(line.replace(`"at_ms":0,`, ""))
+      }
+
+      wait(59s)
+      expect main_host().edit_disk(disk => disk.changes_tried) == changes
+      wait(2s)
+    }
+
+    expect process.exit_code() == 0 and model.acknowledged(process.stdout()) == ["l1", "a1", "l2"]
+  })
+}
+
+test "a signal during settling doesn't lose what was sent before it" with scenarios {
+  trace = model.trace_of([samples.request("+l1"), samples.request("+l2")])
+  with_tool(() => {
+    expect run_command("--resume run data", input: trace.lines()[0]).exit_code == 0
+    set_disk_fault(:slow(1s))
+    process = start_command("--resume run data")
+    process.type_text(trace)
+    wait(each(500ms, 2.5s))
+    process.signal(:term)
+    expect process.wait_for_exit(1m) == 143 and read_file("data/l") == "l1l2"
+  })
+}
