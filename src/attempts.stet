@@ -126,10 +126,12 @@ pub fn Attempt.settle(self, root: io.Folder, verdict: Verdict) {
     logs.take_back(root, @file, @earlier?.size)
   }
 
-  // Starting a save clears away the hidden file that a killed one left.
-  options = file_changes.SaveOptions {}
-  file_changes.with_uncommitted_file_in(root, @file, options, _ => {}) catch _ {}
-
+  clear_draft(root, @file)
   if verdict is :saved { root.sync(@file) }
   file_changes.sync_reachable(root, [split_path(@file).0])
+}
+
+// Tries to remove the hidden file that a killed save of this one left, which starting a save does.
+pub fn clear_draft(root: io.Folder, file: Str) {
+  file_changes.with_uncommitted_file_in(root, file, file_changes.SaveOptions {}, _ => {}) catch _ {}
 }

@@ -1,6 +1,7 @@
 // lull plan [REQUESTS]
 // lull [--resume] replay FOLDER [REQUESTS]
 // lull [--resume] run FOLDER [REQUESTS]
+// lull forget FOLDER
 //
 // Combines timed requests to save files into a few bursts. README.md describes the requests.
 import cli
@@ -30,9 +31,10 @@ data Options {
 }
 
 type Command =
-  | plan(requests: cli.File?)                      // show the bursts, without waiting or writing
+  | plan(requests: cli.File?)  // show the bursts, without waiting or writing
   | replay(folder: cli.File, requests: cli.File?)  // write the plan's bursts, without waiting
-  | run(folder: cli.File, requests: cli.File?)     // take requests and write bursts in real time
+  | run(folder: cli.File, requests: cli.File?)  // take requests and write bursts in real time
+  | forget(folder: cli.File)  // settle the folder, and remove its record of what's saved
 
 Options is cli.Cli { lead as "--lead DURATION", command as "COMMAND" }
 
@@ -107,6 +109,18 @@ fn store_and_acknowledge(
   outcome
 }
 
+fn forget(folder: cli.File) -> List<Text> {
+  root = io.Folder.open_to_edit(folder.path())
+  _lock = root.lock(wait: 0s)
+  forgotten = settling.forget(root) catch e { return [e.unquoted()] }
+  for problem in forgotten.left {
+    complain("{problem}, so what can't be judged was left as it is")
+  }
+
+  Console.print("forgot {forgotten.count.with_noun("request", "requests")}")
+  []
+}
+
 fn complain(problem: Str) { Log.line("lull: {system.unquoted_line(problem)}") }
 
 fn run_command_line(options: Options) -> u8 {
@@ -114,6 +128,7 @@ fn run_command_line(options: Options) -> u8 {
     :plan(requests) => plan(requests, options.lead)
     :replay(folder, requests) => save(folder, requests, options, :simulated(0s))
     :run(folder, requests) => save(folder, requests, options, Timeline.start())
+    :forget(folder) => forget(folder)
   } catch e {
     match e {
       io.Error(error) => complain(error.unquoted())

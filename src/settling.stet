@@ -28,6 +28,28 @@ pub fn resume(root: io.Folder) -> (Record, Remembered) {
   (records.save(root, contents.remembered), contents.remembered)
 }
 
+pub data Forgotten { count: Size, left: List<Text> }
+
+// Settles what it can judge, and then removes the record. The caller holds the folder's lock.
+pub fn forget(root: io.Folder) -> Forgotten {
+  var forgotten = Forgotten { count: 0, left: [] }
+  found = read_record(root) catch e {
+    forgotten.left.push(e.unquoted())
+    none
+  }
+
+  if take found is some(parsed) {
+    var contents = parsed
+    (judgments, problems) = judge_all(root, contents)
+    settle_all(root, judgments, edit contents)
+    forgotten = Forgotten { count: contents.remembered.size, left: problems }
+  }
+
+  attempts.clear_draft(root, records.name)
+  root.remove_tree(records.name)
+  forgotten
+}
+
 fn read_record(root: io.Folder) -> Contents? {
   file = root.read(records.name) catch io.Error { reason: :missing, .. } { return none }
   records.parse(file)

@@ -5,6 +5,7 @@ import server/scenarios {
 }
 import ./main as program
 import ./model
+import ./record
 import ./requests { Request }
 import ./samples
 
@@ -138,6 +139,18 @@ test "the ticket's runs, one after another in one folder" with scenarios {
       [],
       "--resume",
     )
+
+    expect_run("forget data", [], 0, ["forgot 8 requests"])
+
+    expect_run("replay data", [`{"id":"a","file":"log","append":"one\n","wait_ms":5000}`], 0, [
+      "burst at 0s: 1 request in 1 write",
+      `  stage 1: append "log", 4 bytes, for a`,
+      "ack a",
+      "          scheduled   immediate",
+      "wakeups           1           1",
+      "writes            1           1",
+      "bytes             4           4",
+    ])
   })
 }
 
@@ -229,5 +242,72 @@ test "a signal during settling doesn't lose what was sent before it" with scenar
     wait(each(500ms, 2.5s))
     process.signal(:term)
     expect process.wait_for_exit(1m) == 143 and read_file("data/l") == "l1l2"
+  })
+}
+
+fn files_in_folder() -> List<Text> { main_host().edit_disk(disk => disk.files.keys()).sorted() }
+
+test "forget needs a folder that no run has, but no record" with scenarios {
+  with_tool(() => {
+    expect_run("forget missing", [], 2, [], "no such file or folder")
+    process = start_command("--resume run data")
+    process.type_text(model.trace_of([samples.request("a1")]))
+    wait(1s)
+    expect_run("forget data", [], 2, [], "busy")
+    process.signal(:kill)
+    expect process.wait_for_exit(1s) == 137
+    expect_run("forget data", [], 0, ["forgot 1 request"])
+    expect_run("forget data", [], 0, ["forgot 0 requests"])
+    expect files_in_folder() == ["data/a"]
+  })
+}
+
+// Saves l1 and m1, and is then killed with l2 appended but not synced, and m2 not begun.
+fn kill_in_second_stage() {
+  first = model.trace_of([samples.request("+l1"), samples.request("+m1")])
+  expect run_command("--resume replay data", input: first).exit_code == 0
+  set_disk_fault(:slow(1s))
+  process = start_command("--resume replay data")
+  process.type_text(model.trace_of([samples.request("+l2"), samples.request("+m2")]))
+  process.close_input()
+  while read_file("data/l") != "l1l2" { wait(100ms) }
+  process.signal(:kill)
+  expect process.wait_for_exit(1m) == 137
+  set_disk_fault(:ok)
+}
+
+test "forget settles what it can judge, and leaves what it can't" with scenarios {
+  with_tool(() => {
+    kill_in_second_stage()
+    write_file("data/m", "changed")
+    expect_run("--resume replay data", [], 2, [], "data/m")
+    expect read_file("data/l") == "l1l2"
+    expect_run("forget data", [], 0, ["forgot 2 requests"], "data/m")
+    expect read_file("data/l") == "l1" and read_file("data/m") == "changed"
+    expect files_in_folder() == ["data/l", "data/m"]
+  })
+}
+
+test "forget counts what it can read of a damaged record" with scenarios {
+  trace = model.trace_of(["a1", "b1 a1", "c1 b1"].map(shorthand => samples.request(shorthand)))
+  with_tool(() => {
+    expect run_command("--resume replay data", input: trace).exit_code == 0
+    whole = scenarios.read_file_bytes("data/{record.name}") else panic("it has a record")
+    var spoiled = copy whole
+    spoiled[whole.size / 2 + 20] ^= 1
+    (contents, count) = each((spoiled, 2), (copy whole[..whole.size - 1], 2), ([], 0))
+    write_file("data/{record.name}", contents)
+    expect_run("--resume replay data", [], 2, [], record.name)
+    expect_run("forget data", [], 0, ["forgot {count} requests"], "damaged")
+    expect files_in_folder() == ["data/a", "data/b", "data/c"]
+  })
+}
+
+test "forget removes a record that can't be read at all" with scenarios {
+  with_tool(() => {
+    write_file("data/{record.name}/inside", "")
+    expect_run("--resume replay data", [], 2, [], record.name)
+    expect_run("forget data", [], 0, ["forgot 0 requests"], record.name)
+    expect files_in_folder().is_empty()
   })
 }
