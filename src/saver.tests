@@ -140,3 +140,43 @@ test "a log that an earlier run marked is copied once, and none after a kill bet
 
   expect inodes[0] != inodes[1] and inodes[1] == inodes[2] and io.read("data/l") == "012"
 }
+
+// A kill, a power cut or an error, at one of the changes to the disk that `work` makes.
+fn interrupt(at: Size, work: fn()) -> Bool {
+  start = Fs.changes_tried
+  is_error = each(true, false)
+  if is_error { Fs.failing_changes = [at] } else { Disk.power_loss_after = at }
+  work()
+  was_reached = Fs.changes_tried > start + at
+  (Fs.failing_changes, Disk.power_loss_after) = ([], -1)
+  if not is_error { Disk.restart(each(0..3)) }
+  was_reached
+}
+
+test "settling can be interrupted too, and the files still show just what's remembered" {
+  set_time_limit(120s)
+  Fs.garbles_torn_writes = true
+  _ = save_in_new_run([write(:append, "l", "l1"), write(:replace, "a", "a1")])
+  updates = [write(:append, "l", "l2"), write(:replace, "a", "a2"), write(:append, "x/m", "m1")]
+
+  var durable = List<WriteId>()
+  (first, second) = (each(0..=36), each(0..=28))
+  reached_first = interrupt(first, () => {
+    durable = save_in_new_run(updates).durable catch _ { [] }
+  })
+
+  reached_second = interrupt(second, () => {
+    _ = resumed_ids() catch _ {}
+  })
+
+  // So no change was left out.
+  expect not (first == 36 and reached_first) and not (second == 28 and reached_second)
+
+  ids = resumed_ids()
+  Disk.restart(0)
+  expect ids == resumed_ids() and ids.has("l1") and ids.has("a1")
+  expect durable.all(id => ids.has(updates[id].tickets[0].id))
+  expect io.read("data/l") == if ids.has("l2") { "l1l2" } else { "l1" }
+  expect io.read("data/a") == if ids.has("a2") { "a2" } else { "a1" }
+  expect if ids.has("m1") { io.read("data/x/m") == "m1" } else { not io.exists("data/x/m") }
+}
