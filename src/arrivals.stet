@@ -31,6 +31,10 @@ pub fn Arrivals.new(
 // the burst's time goes first, so that it shares the burst. A flood can't hold the burst up: once
 // it's due, a pipe isn't waited for, and a file is only read as far as that time.
 pub fn Arrivals.next(edit self, wake_at: Duration?) -> Event {
+  // A request is a repeat just if an earlier run saved one with its id.
+  claim if result is :repeated(request) { @parser.remembers(request.id) }
+  claim if result is :arrived(request) { not @parser.remembers(request.id) }
+
   event: Event = if @upcoming.take() is some(held) { :arrived(held) } else { @read(wake_at) }
   :arrived(request) = event else return event
   if not @timeline.wait_until(min(request.arrival, wake_at else request.arrival)) { return :ended }

@@ -82,6 +82,21 @@ fn Attempt.earlier_size(self) -> Size { @earlier?.size else 0 }
 
 // `found` is none if there's no such file.
 fn Attempt.verdict(self, found: Findings?) -> Verdict {
+  // A write is kept only if it's whole, and an append only if its sync can't have failed.
+  claim if result is :saved {
+    found is some(file) and file.has_written and not (@kind is :append and file.is_marked)
+  }
+
+  // Settling never cuts a file that has lost what it held, or has gained more than the append.
+  claim if result is not :changed and @kind is :append and found is some(file) {
+    file.has_earlier and file.size <= (@earlier?.size else 0) + @written.size
+  }
+
+  // Whatever an append left of its own bytes, the folder isn't refused.
+  claim if @kind is :append and found is some(file) and file.has_earlier {
+    if file.size <= (@earlier?.size else 0) + @written.size { result is not :changed }
+  }
+
   file = found else return if @earlier is none { :absent } else { :changed }
   match @kind {
     :replace if file.has_written => :saved

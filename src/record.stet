@@ -169,6 +169,9 @@ pub fn Record.make_durable(self, root: io.Folder) {
 
 // Durably notes a stage's attempts. None may be tried unless this succeeds.
 pub fn Record.begin(edit self, root: io.Folder, take attempts: List<Attempt>) {
+  claim if succeeds { old @failure is none and io.File.sync returned _ }
+  claim if fails { @failure is not none }
+
   if @failure is some(error) { fail error }
   {
     if @size == 0 { self = save(root, Map()) }
@@ -187,6 +190,8 @@ pub fn Record.begin(edit self, root: io.Folder, take attempts: List<Attempt>) {
 // Durably remembers the requests of the stage that has begun, apart from the `failed` ones. The
 // next run settles the `unsettled` attempts.
 pub fn Record.finish(edit self, root: io.Folder, failed: [Text], unsettled: [Attempt]) {
+  claim if fails { @failure is not none } else { io.File.sync returned _ }
+
   {
     file = @open(root)
     if not failed.is_empty() { @add(file, :failed(failed, unsettled)) }

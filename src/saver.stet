@@ -29,13 +29,41 @@ pub fn open(path: Path, resumes: Bool) -> (Saver, Remembered?) {
 pub fn Saver.close(edit self) { @storage.close() }
 
 pub fn Saver.save_stage(edit self, stage: Stage) -> Outcome {
+  // Storage is given just this stage's writes, once, and has reported all that's called durable.
+  claim Storage.write_stage.calls.size <= 1
+  claim before Storage.write_stage(_, given) {
+    every id, update in given { stage.has(id) and identical(stage[id], update) }
+  }
+
+  claim every id in result.durable {
+    any Storage.write_stage(_, _) returned outcome { outcome.durable.has(id) }
+  }
+
+  // No write is dropped silently.
+  claim if result.problems.is_empty() {
+    every id, _ in stage { result.durable.has(id) }
+  }
+
+  // With a record, no write is tried before its stage is noted, or reported before that's sealed.
+  claim before Storage.write_stage(_, _) { old @record is none or Record.begin returned _ }
+  claim before Record.finish(_, _, _, _) { Storage.write_stage returned _ }
+  claim old @record is none or result.durable.is_empty() or Record.finish returned _
+
   edit record = @record else return @storage.write_stage(stage)
   write_and_remember(edit @storage, edit record, stage)
 }
 
 fn write_and_remember(edit storage: Storage, edit record: Record, stage: Stage) -> Outcome {
+  claim if result.problems.is_empty() {
+    every id, _ in stage { result.durable.has(id) }
+  }
+
   var noted = Map<WriteId, Attempt>(), ready: Stage = Map(), problems = List<Text>()
   for id, update in stage {
+    invariant if problems.is_empty() {
+      every done, _ in stage { _rest.has(done) or ready.has(done) }
+    }
+
     noted[id] = attempts.prepare(storage.root, update) catch e {
       problems.push(e.unquoted())
       continue

@@ -23,6 +23,15 @@ pub fn run(
     any flush(flushed, _, _) returned _ { identical(flushed, burst) }
   }
 
+  // A repeat is never submitted, and nothing else is said to be saved already.
+  claim before Scheduler.submit(_, submitted) {
+    last Arrivals.next(_, _) returned :arrived(request) and identical(submitted, request)
+  }
+
+  claim before report.repeat_line(id) {
+    last Arrivals.next(_, _) returned :repeated(request) and request.id == id
+  }
+
   // However the input ends, no request is left pending.
   claim after Scheduler.submit(_, _) returned _ { Scheduler.take_burst called }
 

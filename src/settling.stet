@@ -14,6 +14,16 @@ data Judgment { attempt: Attempt, verdict: Verdict }
 
 // Returns the record to add to, and the requests that are saved.
 pub fn resume(root: io.Folder) -> (Record, Remembered) {
+  // A folder that's refused isn't changed.
+  claim if fails Refused {
+    Attempt.settle never called and records.save never called and Record.make_durable never called
+  }
+
+  // A record that was found has been made durable before any of it is relied on.
+  claim if succeeds {
+    result.1.is_empty() or Record.make_durable returned _ or records.save returned _
+  }
+
   var contents = read_record(root) else return (Record.new(), Map())
   (judgments, problems) = judge_all(root, contents)
   if not problems.is_empty() { fail Refused { problems } }
