@@ -16,7 +16,7 @@ import ./report
 import ./requests { Delay }
 import ./saver as savers { Saver }
 import ./session
-import ./settling { Refused }
+import ./settling { FailedWrite, Refused }
 import ./stages { Outcome, Stage }
 import ./timeline { Timeline }
 
@@ -133,6 +133,10 @@ fn run_command_line(options: Options) -> u8 {
     match e {
       io.Error(error) => complain(error.unquoted())
       Refused(refused) => for problem in refused.problems { complain(problem) }
+      FailedWrite(failed) => {
+        complain(failed.error.unquoted())
+        return 1
+      }
     }
 
     return 2

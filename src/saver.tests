@@ -40,6 +40,7 @@ fn refusal(resumes: Bool) -> Text {
     return match e {
       Refused(refused) => refused.problems.join("\n")
       io.Error(error) => error.unquoted()
+      settling.FailedWrite(_) => panic("the disk works")
     }
   }
 

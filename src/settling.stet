@@ -10,6 +10,9 @@ import ./requests { Remembered }
 // Why a run can't use a folder.
 pub data Refused { problems: List<Text> }
 
+// Settling couldn't write to the record, or to a file.
+pub data FailedWrite { error: io.Error }
+
 data Judgment { attempt: Attempt, verdict: Verdict }
 
 // Returns the record to add to, and the requests that are saved.
@@ -28,14 +31,21 @@ pub fn resume(root: io.Folder) -> (Record, Remembered) {
   (judgments, problems) = judge_all(root, contents)
   if not problems.is_empty() { fail Refused { problems } }
 
+  record = settle_folder(root, judgments, edit contents) catch error { fail FailedWrite { error } }
+  (record, contents.remembered)
+}
+
+fn settle_folder(root: io.Folder, judgments: [Judgment], edit contents: Contents) -> Record {
+  proved require every judgment in judgments { judgment.verdict is not :changed }
+
   if contents.record is some(record) {
     record.make_durable(root)
-    return (record, contents.remembered)
+    return record
   }
 
   // The record changes last, so a run that's interrupted here leaves the same job to the next.
   settle_all(root, judgments, edit contents)
-  (records.save(root, contents.remembered), contents.remembered)
+  records.save(root, contents.remembered)
 }
 
 pub data Forgotten { count: Size, left: List<Text> }

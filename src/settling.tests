@@ -311,3 +311,18 @@ test "forget removes a record that can't be read at all" with scenarios {
     expect files_in_folder().is_empty()
   })
 }
+
+test "a record that can't be written is a failed write, whether it's new or not" with scenarios {
+  with_tool(() => {
+    if each(false, true) {
+      _ = run_command("--resume replay data", input: model.trace_of([samples.request("a1")]))
+      main_host().edit_disk(disk => { disk.max_file_size = 0 })
+    } else {
+      main_host().edit_disk(disk => { disk.max_file_size = 100 })
+    }
+
+    ended = run_command("--resume replay data", input: model.trace_of([samples.request("+l1")]))
+    expect ended.exit_code == 1 and ended.stderr.contains(record.name)
+    expect model.acknowledged(ended.stdout).is_empty() and read_file("data/l") is none
+  })
+}
