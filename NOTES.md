@@ -33,7 +33,7 @@
 - A folder has one run at a time. No symbolic link in it is followed, and a file that's replaced or copied keeps its permissions, apart from the set-ID and sticky bits.
 - Two paths are taken to be two files, so don't name one file in two cases on a disk that ignores case. If a burst uses one name for both a file and a folder, either write may be the one that fails.
 - An append fails if another program moves or replaces its file while it's being written.
-- A kill can leave a hidden file that ends in `.saving~`, which the next replacement of that file removes. Requests can't use such names.
+- A kill can leave a hidden file that ends in `.saving~`, which the next replacement of that file removes, as settling does. Requests can't use such names.
 - Without `--resume`, a run puts an empty hidden file, `.appending.HASH.saving~`, beside each file that it appends to, and removes it at the end. One that's left by a kill, a power cut or a failed sync has the next run copy that file before it first appends to it. The copy takes time and room, and isn't in the counts.
 - With `--resume`, that hidden file is there only during an append, and settling removes one that's left. One from a run without the option still costs a copy, once.
 - The record is made by the first write, so a run that tries none leaves none. Only its owner can read it. If it has other hard links, it's copied before it's changed.

@@ -36,14 +36,14 @@ Each request is a line of JSON. With no file they come from standard input, so a
 | `file` | A path inside the folder. Missing folders are made |
 | `replace` or `append` | The new contents, or what to add |
 | `wait_ms` | How long after its arrival it has to be durable |
-| `after` | Optional. The ids of earlier requests that must land first |
+| `after` | Optional. The ids of earlier requests that must land first. With `--resume`, any remembered id will do |
 | `at_ms` | Optional. When it arrives, counted from the start of the run, and not before the previous request. Without it, it arrives when `run` reads it, which it does during a burst too, or in `plan` and `replay`, with the previous request |
 | `base64` | Optional. `true` if the contents are in base64 |
 
 ## How it works
 Storage is left alone until 100 ms before the earliest deadline, and then all that's pending is saved. A burst goes in rounds: the most urgent request, those with up to twice as long left, and all that they need, including their files' earlier requests, and then the rest likewise. For a slower disk, or if many saves are due together, start earlier, as with `--lead 1s`. The end of the input, SIGTERM, SIGINT or SIGHUP saves what's pending at once.
 
-A later request shares an earlier one's write only if it needs nothing from a later round. Otherwise the file is written again, later in the burst. Within a round, a file's requests become one write, unless files depend on each other in a cycle. Above, the outbox has to follow `draft3`, and clearing the draft has to follow the outbox, so the draft is written twice. Each stage is synced before the next begins, so there's no journal. A replacement is renamed into place, whole. An append is made in place, so a kill can leave the first part of an unacknowledged one, and a power cut can garble that part. After a kill or a failed sync, the next run copies each of that run's logs before it appends to it, since Linux may still be showing bytes that never reached the disk.
+A later request shares an earlier one's write only if it needs nothing from a later round. Otherwise the file is written again, later in the burst. Within a round, a file's requests become one write, unless files depend on each other in a cycle. Above, the outbox has to follow `draft3`, and clearing the draft has to follow the outbox, so the draft is written twice. Each stage is synced before the next begins, so the order needs no journal. A replacement is renamed into place, whole. An append is made in place, so a kill can leave the first part of an unacknowledged one, and a power cut can garble that part. After a kill or a failed sync in a run without `--resume`, the next run copies each of that run's logs before it appends to it, since Linux may still be showing bytes that never reached the disk.
 
 Before any append to a file that has other hard links, its path gets a copy of its own, with the same permissions. The other names keep the old contents, and the copy isn't in the counts.
 
@@ -51,22 +51,48 @@ When a write fails, its requests are unsaved, as is each one that depends on an 
 
 The exit code is 1 after a bad request, a failed write or lost output, and 2 if the run couldn't start.
 
+## Resuming
+An app can't tell whether a request that wasn't acknowledged has landed. With `--resume`, it needn't know: it can send again, in order, everything or just what wasn't acknowledged, and the files end up as after one run.
+
+    tmp/main --resume replay tmp/kept traces/phone.jsonl  # saves them
+    tmp/main --resume replay tmp/kept traces/phone.jsonl  # ack steps1 already saved, and so on
+    tmp/main forget tmp/kept                              # forgot 9 requests
+
+**The record.** `replay` and `run` have the folder remember each request that they save, in the hidden file `.record.0000000000000000.saving~`. Despite its name it isn't a leftover, so don't remove it. It holds ids, paths, sizes and hashes, and no contents. A run without `--resume` refuses a folder that has one, and `plan` refuses the option.
+
+**Repeats.** A request with a remembered id is answered `ack ID already saved` when it arrives, and plays no part in bursts or counts. If its file, kind or contents differ, it's a bad line.
+
+**Settling.** Before it takes a request, a run settles the writes that a kill, a power cut or a failure left unfinished. Each ends up whole, durable and remembered, or else taken back, with its ids free. If another program has changed one of those files, or the record is damaged, the run changes nothing, names the file, and exits 2.
+
+**Forgetting.** `forget FOLDER` settles the folder and removes its record. It leaves what it can't judge, says so, counts what it could read, and still exits 0. It exits 2 if the folder is missing or a run has it.
+
+**Cost.** Each stage takes 2 more syncs, one before its writes and one after, so a burst with many stages may need a longer `--lead`. Making the record takes 2, in the first burst, and a run that finds one takes 3 as it starts. A stage with a failed write takes 1 more, and up to 2 for each such write. Settling takes up to 2 for each unfinished write and 2 to rewrite the record, apart from any copies of linked or marked files. A million remembered requests took 24 MB on disk and 100 MB of memory, and the run started in 0.2 s.
+
 ## Limits
+- **What settling can tell.** It knows a file by its size and its last 64 KiB from before the write, and by a hash of the write's own bytes, so a folder can be copied or restored. It looks only at files with an unfinished write.
+  - It misses a change further back that keeps the size.
+  - It can't tell another program's bytes from a garbled append if they're where the append was to go and no longer than it, so it cuts them off. If the append was to make the file, it removes the file.
+  - A file that was put back just as it was before the write counts as never written. So does a new one that was removed.
+  - If a power cut undoes an earlier change that another program hadn't synced, that counts as a change.
+  - It finds a record that's spoiled or cut short, but not one that was removed, or swapped for an older one. Damage to one of the header's two seals, or to the last entry just after a power cut, looks like an interrupted write, and is settled as one.
 - **Sleep.** A deadline doesn't wake a sleeping phone, and nothing is saved just before a sleep. What came due is saved on waking, and reported as late. A battery that dies first loses what's pending.
 - **Locks.** Appends and replacements ignore other programs' locks on a file, so a reader that holds one can still see part of an append. A folder has one run at a time.
 - **Pipes.** If the trace is an ordinary file that's named on the command line, every request whose `at_ms` has come by a burst's time gets into that burst, whatever its size. From a pipe or standard input, a burst that's due doesn't wait for unread input, so `run` can wake more often than its plan.
 
 ## What's proved, and what isn't
 Proved, for every input:
-- **Requests.** An accepted request has a new id, depends only on earlier requests, and doesn't arrive before the previous one. Reading its fields from JSON is only tested.
-- **Combining.** Each request that reaches the loop is put in just one write of its burst. Its id and deadline go with that write. What's worked out for a write, whole or cut short, leaves the file just as those changes would have one after the other.
+- **Requests.** An accepted request has an id that's new in its run, depends only on earlier or remembered requests, and doesn't arrive before the previous one. Reading its fields from JSON is only tested.
+- **Combining.** Each request that reaches the loop, unless it's a repeat, is put in just one write of its burst. Its id and deadline go with that write. What's worked out for a write, whole or cut short, leaves the file just as those changes would have one after the other.
 - **Order.** A request's dependencies in the burst, and its file's previous version, are earlier in its write, or in writes that it needs. A burst's writes never need each other in a cycle.
 - **Rounds.** No write needs one of a later round, and no request is put in a later round than one that its deadline falls in. Where each round ends, that it leaves out what can wait, and that the rounds are written in turn, are only tested.
 - **Stages.** No write is handed to storage twice, and no request before all that it needs from other writes has been reported durable. However the input ends, what's pending is flushed, and no burst follows one in which a write failed.
 - **Failures.** A request is left out only if it, or an earlier request of its file, needs one that wasn't saved. So what a later change depends on never loses an earlier save.
-- **Acknowledgments.** They're made for just the requests whose writes storage reported durable. Storage reports an append only after its bytes were added to its file and synced, never tries one twice, and drops no write without reporting a problem. A save is called late just when the time that was read for it is after its deadline. Reading that time, and printing the line, are only tested.
+- **Acknowledgments.** Apart from repeats, they're made only for requests whose writes storage reported durable, and for all of a stage's if it had no problem. Storage reports an append only after its bytes were added to its file and synced, never tries one twice, and drops no write without reporting a problem. A save is called late just when the time that was read for it is after its deadline. Reading that time, and printing the line, are only tested.
 - **Deadlines.** No request postpones the next burst. It's set for the lead before the earliest pending deadline, or for that request's arrival if that's later. Waking at that time is only tested, and no claim says when a save lands.
 - **Cost.** The counts of wakeups and writes never exceed those for saving immediately, where the first request after each burst is always charged a new wakeup. For any lead, no schedule that leaves that lead has fewer wakeups, provided that each request that has arrived by a burst's time gets into that burst. That it does is only tested, and when `run` reads a pipe or standard input, one whose line hasn't been read by then doesn't.
+- **Repeats.** `already saved` is said only of a request whose id is remembered, and such a request joins no burst. A remembered id is accepted only with the hash that it was saved with. What goes into that hash, and reading the record, are only tested.
+- **Remembering.** No write is tried until the record has been synced for its stage, and none is acknowledged until it has been synced again afterward. What those syncs save is only tested.
+- **Settling.** A folder that settling refuses isn't settled in part. A write is judged saved only if it was found whole. A log is judged safe to cut only if it was found to have its earlier end, and no more growth than the append. Finding those things out, and the cutting, are only tested.
 - `plan` changes no file.
 
 The proofs stop at the calls to the file library, and leave out the few lines that connect the loop to the options and to storage. They don't say that a call ends or never panics.
@@ -75,6 +101,7 @@ Checked at run time: no path outside the folder is written, and a burst that rep
 
 Only tested:
 - **What the disk holds,** and so that replacements are durable, and that the order and acknowledged saves survive. A simulation tries kills, power cuts and disk errors on one fixed workload and on generated ones. It follows them with a second run and a power cut, and interrupts a second run too. A script kills the real program, and runs it again.
+- **That resuming leaves the files as one run would, and that what's remembered is durable with all that it depends on.** The simulation tries the same faults with `--resume`, then settles, cuts the power and sends again. It interrupts settling at each change to the disk too. A script kills the real program up to 40 times in one folder. Also tested are that storage is left alone between bursts, that linked backups don't change, that damage is found, and `forget`.
 - **That the files end up as saving immediately would leave them,** against a plain model, on generated traces.
 - **Timing.** That `plan` and `run` start each burst on the millisecond and have the fewest wakeups, and that a late save is told how late it was. That urgent saves go first, and that a wait counts from when the request was sent, through a burst or the machine's sleep. A slow disk can still make a save late, and NOTES.md has the other causes.
 - **That SIGTERM, SIGINT and SIGHUP save what's pending, and what was sent just before,** in the simulation and in the real program.

@@ -39,6 +39,11 @@ pub fn Saver.save_stage(edit self, stage: Stage) -> Outcome {
     any Storage.write_stage(_, _) returned outcome { outcome.durable.has(id) }
   }
 
+  // With no record, storage's report is passed on as it is.
+  claim if old @record is none {
+    last Storage.write_stage(_, _) returned outcome and outcome == result
+  }
+
   // No write is dropped silently.
   claim if result.problems.is_empty() {
     every id, _ in stage { result.durable.has(id) }
