@@ -55,7 +55,7 @@ The exit code is 1 after a bad request, a failed write or lost output, and 2 if 
 An app can't tell whether a request that wasn't acknowledged has landed. With `--resume`, it needn't know: it can send again, in order, everything or just what wasn't acknowledged, and the files end up as after one run.
 
     tmp/main --resume replay tmp/kept traces/phone.jsonl  # saves them
-    tmp/main --resume replay tmp/kept traces/phone.jsonl  # ack steps1 already saved, and so on
+    tmp/main --resume replay tmp/kept traces/phone.jsonl  # ack draft1 already saved, and so on
     tmp/main forget tmp/kept                              # forgot 9 requests
 
 **The record.** `replay` and `run` have the folder remember each request that they save, in the hidden file `.record.0000000000000000.saving~`. Despite its name it isn't a leftover, so don't remove it. It holds ids, paths, sizes and hashes, and no contents. A run without `--resume` refuses a folder that has one, and `plan` refuses the option.
@@ -66,7 +66,7 @@ An app can't tell whether a request that wasn't acknowledged has landed. With `-
 
 **Forgetting.** `forget FOLDER` settles the folder and removes its record. It leaves what it can't judge, says so, counts what it could read, and still exits 0. It exits 2 if the folder is missing or a run has it.
 
-**Cost.** Each stage takes 2 more syncs, one before its writes and one after, so a burst with many stages may need a longer `--lead`. Making the record takes 2, in the first burst, and a run that finds one takes 3 as it starts. A stage with a failed write takes 1 more, and up to 2 for each such write. Settling takes up to 2 for each unfinished write and 2 to rewrite the record, apart from any copies of linked or marked files. A million remembered requests took 24 MB on disk and 100 MB of memory, and the run started in 0.2 s.
+**Cost.** Each stage takes 2 more syncs, one before its writes and one after, so a burst with many stages may need a longer `--lead`. Making the record takes 2, in the first burst, and a run that finds one takes 3 as it starts. A stage with a failed write takes 1 more, and up to 2 for each such write. Settling takes at most 2 for each unfinished write, which many share, and 2 to rewrite the record, apart from any copies of linked or marked files. A million remembered requests took 24 MB on disk and 100 MB of memory, and the run started in 0.2 s.
 
 ## Limits
 - **What settling can tell.** It knows a file by its size and its last 64 KiB from before the write, and by a hash of the write's own bytes, so a folder can be copied or restored. It looks only at files with an unfinished write.

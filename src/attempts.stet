@@ -129,21 +129,29 @@ pub fn Attempt.judge(self, root: io.Folder) -> Verdict {
   @verdict(Findings { size, has_earlier, has_written, is_marked: logs.is_marked(root, @file) })
 }
 
-// Makes the write durable if it's saved, and otherwise durably takes back what there is of it. If
-// this is interrupted, the write can be judged and settled again.
-pub fn Attempt.settle(self, root: io.Folder, verdict: Verdict) {
-  proved require verdict is not :changed
+pub data Judgment { attempt: Attempt, verdict: Verdict }
 
-  if verdict is :saved {
-    // What matched a replacement may be a log that an earlier run failed to sync.
-    logs.make_sound(root, @file)
-  } else if @kind is :append {
-    logs.take_back(root, @file, @earlier?.size)
+// Makes the writes that are saved durable, and durably takes back what there is of the others. If
+// this is interrupted, they can be judged and settled again.
+pub fn settle(root: io.Folder, judgments: [Judgment]) {
+  proved require every judgment in judgments { judgment.verdict is not :changed }
+
+  var to_sync = Set<Text>()
+  for judgment in judgments {
+    attempt = judgment.attempt
+    if judgment.verdict is :saved {
+      // What matched a replacement may be a log that an earlier run failed to sync.
+      logs.make_sound(root, attempt.file)
+      to_sync.add(attempt.file)
+    } else if attempt.kind is :append {
+      logs.take_back(root, attempt.file, attempt.earlier?.size)
+    }
+
+    clear_draft(root, attempt.file)
+    to_sync.add(split_path(attempt.file).0)
   }
 
-  clear_draft(root, @file)
-  if verdict is :saved { root.sync(@file) }
-  file_changes.sync_reachable(root, [split_path(@file).0])
+  file_changes.sync_reachable(root, to_sync.keys())
 }
 
 // Tries to remove the hidden file that a killed save of this one left, which starting a save does.

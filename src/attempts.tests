@@ -30,7 +30,7 @@ fn judged(kind: Kind, earlier: Str?, later: Str?) -> Verdict {
 fn settle_now(attempt: Attempt) {
   verdict = attempt.judge(folder())
   if verdict is :changed { panic("nothing else has changed the file") }
-  attempt.settle(folder(), verdict)
+  settle(folder(), [Judgment { attempt, verdict }])
 }
 
 test "a replacement is saved, absent or changed" {

@@ -1,6 +1,6 @@
 // Saves stages, and with `--resume` has the folder remember their requests.
 import io
-import ./attempts { Attempt }
+import ./attempts { Attempt, Judgment }
 import ./bursts { WriteId }
 import ./record as records { Record }
 import ./requests { Remembered }
@@ -107,6 +107,6 @@ fn finish(edit record: Record, root: io.Folder, failed: [Attempt]) {
 
 fn settle_if_absent(root: io.Folder, attempt: Attempt) -> Bool {
   if attempt.judge(root) is not :absent { return false }
-  attempt.settle(root, :absent)
+  attempts.settle(root, [Judgment { attempt, verdict: :absent }])
   true
 }

@@ -3,7 +3,7 @@
 // The writes that are unsettled are to different files, and none needs another, since a stage only
 // begins once all that it needs is remembered. So each can be settled by itself.
 import io
-import ./attempts { Attempt, Verdict }
+import ./attempts { Judgment }
 import ./record as records { Contents, Record }
 import ./requests { Remembered }
 
@@ -13,13 +13,11 @@ pub data Refused { problems: List<Text> }
 // Settling couldn't write to the record, or to a file.
 pub data FailedWrite { error: io.Error }
 
-data Judgment { attempt: Attempt, verdict: Verdict }
-
 // Returns the record to add to, and the requests that are saved.
 pub fn resume(root: io.Folder) -> (Record, Remembered) {
   // A folder that's refused isn't changed.
-  claim if fails Refused {
-    Attempt.settle never called and records.save never called and Record.make_durable never called
+  claim if fails Refused(_) {
+    attempts.settle never called and records.save never called and Record.make_durable never called
   }
 
   // A record that was found has been made durable before any of it is relied on.
@@ -101,8 +99,8 @@ fn judge_all(root: io.Folder, contents: Contents) -> (List<Judgment>, List<Text>
 fn settle_all(root: io.Folder, judgments: [Judgment], edit contents: Contents) {
   proved require every judgment in judgments { judgment.verdict is not :changed }
 
+  attempts.settle(root, judgments)
   for judgment in judgments {
-    judgment.attempt.settle(root, judgment.verdict)
     if judgment.verdict is :saved { contents.remember(judgment.attempt.receipts) }
   }
 }
