@@ -1,7 +1,7 @@
 # Notes
 
 ## Open questions about the spec
-- The ticket asks that a kill between bursts cost the next run no copy of any log, and also that all else be as now. I took the first to be about `--resume`, so a run without it still leaves its marks. Should that one drop them too?
+None.
 
 ## Rules that must always hold
 1. After any kill or failed write, no update is visible without the updates it depends on, or later versions of them.
@@ -14,6 +14,8 @@
 8. With `--resume`, however often runs are interrupted, if I send again in order everything, or just what wasn't acknowledged, the files end up as after one uninterrupted run.
 9. `already saved` is said only of a request that's durable, with all that it depends on.
 10. Remembering and settling never wake storage between bursts, undo an acknowledged save, or change a file outside the folder.
+11. The files end up with the same contents with `--skip-same` as without it.
+12. A replacement is never skipped if its file differs by even one byte, even when another program changed the file between bursts.
 
 ## Other rules
 - A bad line ends the input, since skipping it could leave a hole in a log. What came before it is saved.
@@ -33,7 +35,7 @@
 - A folder has one run at a time. No symbolic link in it is followed, and a file that's replaced or copied keeps its permissions, apart from the set-ID and sticky bits.
 - Two paths are taken to be two files, so don't name one file in two cases on a disk that ignores case. If a burst uses one name for both a file and a folder, either write may be the one that fails.
 - An append fails if another program moves or replaces its file while it's being written.
-- A kill can leave a hidden file that ends in `.saving~`, which the next replacement of that file removes, as settling does. Requests can't use such names.
+- A kill can leave a hidden file that ends in `.saving~`, which the next replacement of that file removes, as settling does. Keeping the file doesn't. Requests can't use such names.
 - Without `--resume`, a run puts an empty hidden file, `.appending.HASH.saving~`, beside each file that it appends to, and removes it at the end. One that's left by a kill, a power cut or a failed sync has the next run copy that file before it first appends to it. The copy takes time and room, and isn't in the counts.
 - With `--resume`, that hidden file is there only during an append, and settling removes one that's left. One from a run without the option still costs a copy, once.
 - The record is made by the first write, so a run that tries none leaves none. Only its owner can read it. If it has other hard links, it's copied before it's changed.
@@ -41,4 +43,8 @@
 - Settling keeps a write that's there whole, unless it's an append whose sync may have failed. It takes back any other, and removes a file that such an append made, but not its folders. If it can't write, that's a failed write, and the run takes no request.
 - The time that settling takes counts toward `at_ms`, like the rest of a run's start, so it can make the first saves late.
 - A repeat depends on what it did when it was saved. It doesn't wait for what its new `after` names, and nor does a request that names it.
-- `forget` ignores `--resume`. If it can't write, it keeps the record and exits 1.
+- `forget` ignores `--resume` and `--skip-same`. If it can't write, it keeps the record and exits 1.
+- With `--skip-same`, a file that matches is synced, with the folders above it, before it's kept. If that fails, the stage's matching files are marked as logs are, and replaced.
+- A file with a mark from an earlier run or a failed sync is replaced even if it matches, since it may show bytes that no sync can save (rule 4). With `--skip-same`, replacing a file removes such a mark, so that happens once.
+- A file that matches is kept even if it couldn't have been replaced, as when it's read-only or the disk is full. So the run goes on where one without the option would have failed.
+- With `--resume`, a kept file's requests are remembered like any others, so the record is still written.
