@@ -110,6 +110,26 @@ pub fn Logs.remove_marks(edit self, root: io.Folder) {
 
 pub fn is_marked(root: io.Folder, file: Str) -> Bool { root.exists(mark_of(file)) }
 
+// Whether the file may show bytes that no sync can save.
+pub fn Logs.doubts(self, root: io.Folder, file: Str) -> Bool {
+  not @sound.has(file) and is_marked(root, file)
+}
+
+// Tries to leave a mark that outlasts the run, on a file whose sync may have failed.
+pub fn Logs.cast_doubt(edit self, root: io.Folder, file: Str) {
+  _ = @sound.swap_remove(file)
+  _ = root.create_new(mark_of(file), none) catch _ {}
+}
+
+// For files of one folder, once they're known to be durable.
+pub fn Logs.clear_doubts(self, root: io.Folder, folder: Str, files: [Text]) {
+  doubted = files.filter(file => @doubts(root, file))
+  for file in doubted { unmark(root, file) }
+
+  // Otherwise storage would wake later to save that.
+  if not doubted.is_empty() { root.sync(folder) }
+}
+
 fn unmark(root: io.Folder, file: Str) { root.remove(mark_of(file), durable: false) }
 
 // Makes sure that the file holds no lost bytes, so that any later mark is about later bytes.

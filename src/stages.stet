@@ -57,6 +57,9 @@ pub spec fn includes(counts: Counts, place: Place) -> Bool {
 // What storage is given for a stage.
 pub type Stage = Map<WriteId, Update>
 
+// A stage's replacements that needn't be made, since their files durably hold those bytes already.
+pub type Kept = Set<WriteId>
+
 // How an attempt to write a stage went.
 pub data Outcome { durable: List<WriteId> = [], problems: List<Text> = [] }
 

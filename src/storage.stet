@@ -1,31 +1,73 @@
 // Makes a stage's writes durable, in one folder that no path or link can lead out of.
 import file_changes
 import io
-import ./bursts { WriteId }
+import ./bursts { Update, WriteId }
 import ./logs { Logs }
-import ./stages { Outcome, Stage }
+import ./stages { Kept, Outcome, Stage }
 
 pub type Storage {
   pub readonly root: io.Folder,
   lock: io.Lock,  // A second scheduler in the folder wouldn't keep to this one's order.
   durable_folders: Set<Text>,
   logs: Logs,
+  skips_same: Bool,
 }
 
-pub fn Storage.open(path: Path, keeps_marks: Bool = true) -> Storage {
+pub fn Storage.open(path: Path, keeps_marks: Bool = true, skips_same: Bool = false) -> Storage {
   root = io.Folder.open_or_create(path)
   lock = root.lock(wait: 0s)
-  Storage { root, lock, durable_folders: Set(), logs: Logs.new(keeps_marks) }
+  Storage { root, lock, durable_folders: Set(), logs: Logs.new(keeps_marks), skips_same }
 }
 
 // Ends the run in good order. Leaving this out loses nothing, but makes the next run do more.
 pub fn Storage.close(edit self) { @logs.remove_marks(@root) }
 
+// Finds the files that already hold their replacements, and makes them durable, since whoever wrote
+// them may not have.
+pub fn Storage.keep_same(edit self, stage: Stage) -> Kept {
+  if not @skips_same { return Set() }
+
+  same = stage.keys().filter(id => @already_holds(stage[id]))
+  if same.is_empty() { return Set() }
+
+  files = same.map(id => stage[id].file)
+  @root.sync_all(files + folders_above(files)) catch _ {
+    // A second sync would succeed without saving what this one lost, so they have to be replaced.
+    for file in files { @logs.cast_doubt(@root, file) }
+    return Set()
+  }
+
+  Set.of(same)
+}
+
+// A file that can't be read is left to the write, which reports whatever stops it too.
+fn Storage.already_holds(self, update: Update) -> Bool {
+  if update.change.kind is :append { return false }
+
+  bytes = update.change.bytes
+  (@root.read(update.file, bytes.size) == bytes and not @logs.doubts(@root, update.file)) catch _ {
+    false
+  }
+}
+
+// Each folder on the way to any of these files, from the root down.
+fn folders_above(files: [Text]) -> List<Text> {
+  var folders = Set<Text>()
+  folders.add("")
+  for file in files {
+    for at, byte in file.bytes {
+      if byte == '/' { folders.add(file[..at]) }
+    }
+  }
+
+  folders.keys()
+}
+
 // A write that fails doesn't stop the others in its stage, since none of them needs it.
-pub fn Storage.write_stage(edit self, stage: Stage) -> Outcome {
+pub fn Storage.write_stage(edit self, stage: Stage, kept: Kept = Set()) -> Outcome {
   // A write is reported durable only if an attempt at it succeeded, and none is dropped silently.
   claim every id in result.durable {
-    any Storage.attempt(_, _, batch) returned none { batch.has(id) }
+    any Storage.attempt(_, _, batch, _) returned none { batch.has(id) }
   }
 
   claim if result.problems.is_empty() {
@@ -33,10 +75,10 @@ pub fn Storage.write_stage(edit self, stage: Stage) -> Outcome {
   }
 
   // Only a replacement is ever tried again, since a second append would double its bytes.
-  claim before Storage.attempt(_, _, batch) {
+  claim before Storage.attempt(_, _, batch, _) {
     every id in batch {
       is_replacement(stage, id)
-        or every Storage.attempt(_, _, earlier) returned _ { not earlier.has(id) }
+        or every Storage.attempt(_, _, earlier, _) returned _ { not earlier.has(id) }
     }
   }
 
@@ -51,12 +93,12 @@ pub fn Storage.write_stage(edit self, stage: Stage) -> Outcome {
     }
 
     // The only appends that have been tried are those batches'.
-    invariant every Storage.attempt(_, _, tried) returned _ {
+    invariant every Storage.attempt(_, _, tried, _) returned _ {
       every id in tried { is_replacement(stage, id) or all_batches[..done].has([id]) }
     }
 
     // A failed batch doesn't say which files were saved. But it's harmless to replace one twice.
-    if batch.size > 1 and @attempt(stage, batch) is none {
+    if batch.size > 1 and @attempt(stage, batch, kept) is none {
       outcome.durable.extend(batch)
       continue
     }
@@ -68,7 +110,7 @@ pub fn Storage.write_stage(edit self, stage: Stage) -> Outcome {
         } and every id in batch[..tried] { outcome.durable.has(id) }
       }
 
-      match @attempt(stage, [id]) {
+      match @attempt(stage, [id], kept) {
         none => outcome.durable.push(id)
         some(error) => outcome.problems.push(error.unquoted())
       }
@@ -118,11 +160,11 @@ fn batches(stage: Stage) -> List<List<WriteId>> {
 }
 
 // Returns none if the whole batch is durable.
-fn Storage.attempt(edit self, stage: Stage, batch: [WriteId]) -> io.Error? {
+fn Storage.attempt(edit self, stage: Stage, batch: [WriteId], kept: Kept) -> io.Error? {
   proved require batch.size == 1 or every id in batch { is_replacement(stage, id) }
   claim if result is none {
     match stage[batch[0]].change.kind {
-      :replace => replace_files(_, _, batch) returned _
+      :replace => replace_files(_, _, batch, kept) returned _
       :append => Logs.append(_, _, stage[batch[0]].file, stage[batch[0]].change.bytes) returned _
     }
   }
@@ -132,7 +174,14 @@ fn Storage.attempt(edit self, stage: Stage, batch: [WriteId]) -> io.Error? {
   {
     @make_folders(folder)
     match first.change.kind {
-      :replace => @root.with_parent(first.file, (parent, _) => replace_files(parent, stage, batch))
+      :replace => {
+        @root.with_parent(first.file, (parent, _) => replace_files(parent, stage, batch, kept))
+
+        // A mark that can't be removed only costs another replacement.
+        if @skips_same {
+          @logs.clear_doubts(@root, folder, batch.map(id => stage[id].file)) catch _ {}
+        }
+      }
       :append => @logs.append(@root, first.file, first.change.bytes)
     }
   } catch e {
@@ -143,10 +192,11 @@ fn Storage.attempt(edit self, stage: Stage, batch: [WriteId]) -> io.Error? {
 }
 
 // Each file is written under a hidden name, synced and renamed, and then the folder is synced.
-fn replace_files(folder: io.Folder, stage: Stage, batch: [WriteId]) {
+fn replace_files(folder: io.Folder, stage: Stage, batch: [WriteId], kept: Kept) {
   options = file_changes.SaveOptions { mode: 0o666 }
   file_changes.save_many(
     (edit saves) => for id in batch {
+      if kept.has(id) { continue }
       (_, name) = split_path(stage[id].file)
       saves.stage(folder, name, options, add => add(stage[id].change.bytes))
     }
