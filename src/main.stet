@@ -1,6 +1,6 @@
 // lull plan [REQUESTS]
-// lull [--resume] replay FOLDER [REQUESTS]
-// lull [--resume] run FOLDER [REQUESTS]
+// lull [--resume] [--skip-same] replay FOLDER [REQUESTS]
+// lull [--resume] [--skip-same] run FOLDER [REQUESTS]
 // lull forget FOLDER
 //
 // Combines timed requests to save files into a few bursts. README.md describes the requests.
@@ -17,7 +17,7 @@ import ./requests { Delay }
 import ./saver as savers { Saver }
 import ./session
 import ./settling { FailedWrite, Refused }
-import ./stages { Outcome, Stage }
+import ./stages { Kept, Outcome, Stage }
 import ./timeline { Timeline }
 
 // After a signal, the last burst gets this long before the program ends as if it had been killed.
@@ -27,6 +27,7 @@ const shutdown_grace = 1m
 data Options {
   lead: Delay = 100ms,  // start a burst this long before its earliest deadline
   resume: Bool,         // have the folder remember what's saved, so that it can be sent again
+  skip_same: Bool,      // leave a file alone if it already holds its replacement
   command: Command,
 }
 
@@ -48,7 +49,10 @@ fn plan(requests: cli.File?, lead: Delay) -> List<Text> {
       edit arrivals,
       lead,
       line => Console.print(line),
-      stage => Outcome { durable: stage.keys() },
+      (stage, announce) => {
+        announce(Set())
+        Outcome { durable: stage.keys() }
+      },
     )
   })
 }
@@ -66,12 +70,15 @@ fn save_arrivals(
   is_file: Bool,
 ) -> List<Text> {
   // A signal doesn't stop settling, since what was sent before it has to be saved.
-  (opened, remembered) = tasks.uncanceled(forever, () => savers.open(folder.path(), options.resume))
+  (opened, remembered) = tasks.uncanceled(forever, () => {
+    savers.open(folder.path(), options.resume, options.skip_same)
+  })
+
   var saver = opened, arrivals = Arrivals.new(timeline, is_file, remembered)
   var problems = List<Text>()
   output_error = printer.with_printer(print => {
-    problems = session.run(edit arrivals, options.lead, print, stage => {
-      store_and_acknowledge(edit saver, stage, timeline, print)
+    problems = session.run(edit arrivals, options.lead, print, (stage, announce) => {
+      store_and_acknowledge(edit saver, stage, timeline, announce, print)
     })
   })
 
@@ -84,11 +91,12 @@ fn store_and_acknowledge(
   edit saver: Saver,
   stage: Stage,
   timeline: Timeline,
+  announce: fn(Kept),
   print: fn(Str),
 ) -> Outcome {
   // The requests that are acknowledged are just those whose writes storage has reported durable.
   claim before report.ack_line(ticket, _) {
-    any Saver.save_stage(_, _) returned outcome {
+    any Saver.save_stage(_, _, _) returned outcome {
       any id in outcome.durable { stage.has(id) and stage[id].tickets.has(ticket) }
     }
   }
@@ -97,10 +105,10 @@ fn store_and_acknowledge(
     every ticket in stage[id].tickets { report.ack_line(ticket, _) called }
   }
 
-  claim last Saver.save_stage(_, _) returned outcome and outcome == result
+  claim last Saver.save_stage(_, _, _) returned outcome and outcome == result
 
   // A signal ends the input, but what's pending is still saved.
-  outcome = tasks.uncanceled(forever, () => saver.save_stage(stage))
+  outcome = tasks.uncanceled(forever, () => saver.save_stage(stage, announce))
   now = timeline.now()
   for id in outcome.durable {
     for ticket in stage[id].tickets { print(report.ack_line(ticket, now)) }
@@ -146,10 +154,19 @@ fn run_command_line(options: Options) -> u8 {
   if problems.is_empty() { 0 } else { 1 }
 }
 
+// Names the options that were given, of those that need a folder.
+table folder_options(resume: Bool, skip_same: Bool) -> LogLine? {
+  true  | true  => "--resume or --skip-same"
+  true  | false => "--resume"
+  false | true  => "--skip-same"
+  false | false => none
+}
+
 fn main() -> u8 {
   options = cli.read<Options>("lull") catch e { return cli.report(e) }
-  if options.resume and options.command is :plan(_) {
-    return cli.report(cli.invalid("lull", "plan can't take --resume, since it has no folder"))
+  if options.command is :plan(_)
+      and folder_options(options.resume, options.skip_same) is some(names) {
+    return cli.report(cli.invalid("lull", "plan can't take {names}, since it has no folder"))
   }
 
   (exit_code, received) = sockets.until_signal([:int, :term, :hup], shutdown_grace, () => {

@@ -510,3 +510,161 @@ test "each save is in its own round or an earlier one, and waits for no later ro
     }
   })
 }
+
+test "a file that already holds its replacement is kept, and isn't counted" with scenarios {
+  trace = [
+    `{"id":"a","file":"prefs","replace":"dark","wait_ms":1000,"at_ms":0}`,
+    `{"id":"b","file":"prefs","replace":"dark","wait_ms":1000,"at_ms":2000}`,
+    `{"id":"c","file":"prefs","replace":"darn","wait_ms":1000,"at_ms":4000}`,
+  ]
+
+  expected = """
+    burst at 900ms: 1 request in 1 write
+      stage 1: replace "prefs", 4 bytes, for a
+    ack a
+    burst at 2.9s: 1 request in 1 write
+      stage 1: keep "prefs", 4 bytes, for b
+    ack b
+    burst at 4s: 1 request in 1 write
+      stage 1: replace "prefs", 4 bytes, for c
+    ack c
+              scheduled   immediate
+    wakeups           3           3
+    writes            2           3
+    bytes             8          12
+    """
+  expect_output("--skip-same replay data", trace, expected)
+}
+
+test "it's the whole combined write that's compared, and what needs it follows" with scenarios {
+  trace = [
+    `{"id":"a","file":"prefs","replace":"dark","wait_ms":1000,"at_ms":0}`,
+    `{"id":"b","file":"prefs","replace":"light","wait_ms":1000,"at_ms":2000}`,
+    `{"id":"c","file":"prefs","replace":"da","wait_ms":1000,"at_ms":2000}`,
+    `{"id":"d","file":"prefs","append":"rk","wait_ms":1000,"at_ms":2000}`,
+    `{"id":"e","file":"log","append":"set\n","wait_ms":1000,"at_ms":2000,"after":["d"]}`,
+  ]
+
+  expected = """
+    burst at 900ms: 1 request in 1 write
+      stage 1: replace "prefs", 4 bytes, for a
+    ack a
+    burst at 2s: 4 requests in 2 writes
+      stage 1: keep "prefs", 4 bytes, for b c d
+    ack b
+    ack c
+    ack d
+      stage 2: append "log", 4 bytes, for e
+    ack e
+              scheduled   immediate
+    wakeups           2           2
+    writes            2           5
+    bytes             8          17
+    """
+  expect_output("--skip-same replay data", trace, expected)
+}
+
+test "a file is compared at its stage, a missing one isn't empty, and no append is skipped"
+    with scenarios {
+  trace = [
+    `{"id":"a","file":"draft","replace":"","wait_ms":1000,"at_ms":0}`,
+    `{"id":"b","file":"draft","replace":"Hi","wait_ms":1000,"at_ms":2000}`,
+    `{"id":"s","file":"outbox","append":"Hi","wait_ms":1000,"at_ms":2000,"after":["b"]}`,
+    `{"id":"c","file":"draft","replace":"","wait_ms":1000,"at_ms":2000,"after":["s"]}`,
+    `{"id":"t","file":"outbox","append":"Hi","wait_ms":1000,"at_ms":4000}`,
+    `{"id":"d","file":"draft","replace":"","wait_ms":1000,"at_ms":4000,"after":["t"]}`,
+  ]
+
+  expected = """
+    burst at 900ms: 1 request in 1 write
+      stage 1: replace "draft", 0 bytes, for a
+    ack a
+    burst at 2.9s: 3 requests in 3 writes
+      stage 1: replace "draft", 2 bytes, for b
+    ack b
+      stage 2: append "outbox", 2 bytes, for s
+    ack s
+      stage 3: replace "draft", 0 bytes, for c
+    ack c
+    burst at 4s: 2 requests in 2 writes
+      stage 1: append "outbox", 2 bytes, for t
+    ack t
+      stage 2: keep "draft", 0 bytes, for d
+    ack d
+              scheduled   immediate
+    wakeups           3           3
+    writes            5           6
+    bytes             6           6
+    """
+  with_tool(() => {
+    replay = run_command("--skip-same replay data", input: trace.join("\n"))
+    expect replay == CommandResult { stdout: "{expected}\n" }
+    expect read_file("data/draft") == "" and read_file("data/outbox") == "HiHi"
+  })
+}
+
+test "a file is kept however it came by its bytes, and not if it has more or fewer" with scenarios {
+  trace = [
+    `{"id":"a","file":"prefs","replace":"dark","wait_ms":1000,"at_ms":0}`,
+    `{"id":"b","file":"prefs","replace":"da","wait_ms":1000,"at_ms":2000}`,
+    `{"id":"c","file":"prefs","append":"rk","wait_ms":1000,"at_ms":4000}`,
+    `{"id":"d","file":"prefs","replace":"ZGFyaw==","base64":true,"wait_ms":1000,"at_ms":6000}`,
+    `{"id":"e","file":"prefs","replace":"darker","wait_ms":1000,"at_ms":8000}`,
+  ]
+
+  expected = """
+    burst at 900ms: 1 request in 1 write
+      stage 1: replace "prefs", 4 bytes, for a
+    ack a
+    burst at 2.9s: 1 request in 1 write
+      stage 1: replace "prefs", 2 bytes, for b
+    ack b
+    burst at 4.9s: 1 request in 1 write
+      stage 1: append "prefs", 2 bytes, for c
+    ack c
+    burst at 6.9s: 1 request in 1 write
+      stage 1: keep "prefs", 4 bytes, for d
+    ack d
+    burst at 8s: 1 request in 1 write
+      stage 1: replace "prefs", 6 bytes, for e
+    ack e
+              scheduled   immediate
+    wakeups           5           5
+    writes            4           5
+    bytes            14          18
+    """
+  expect_output("--skip-same replay data", trace, expected)
+}
+
+test "without --skip-same, a file that hasn't changed is replaced" with scenarios {
+  trace = [
+    `{"id":"a","file":"prefs","replace":"dark","wait_ms":1000,"at_ms":0}`,
+    `{"id":"b","file":"prefs","replace":"dark","wait_ms":1000,"at_ms":2000}`,
+    `{"id":"c","file":"prefs","replace":"darn","wait_ms":1000,"at_ms":4000}`,
+  ]
+
+  expected = """
+    burst at 900ms: 1 request in 1 write
+      stage 1: replace "prefs", 4 bytes, for a
+    ack a
+    burst at 2.9s: 1 request in 1 write
+      stage 1: replace "prefs", 4 bytes, for b
+    ack b
+    burst at 4s: 1 request in 1 write
+      stage 1: replace "prefs", 4 bytes, for c
+    ack c
+              scheduled   immediate
+    wakeups           3           3
+    writes            3           3
+    bytes            12          12
+    """
+  expect_output("replay data", trace, expected)
+}
+
+test "a plan refuses --skip-same" with scenarios {
+  with_tool(() => {
+    command = each("--skip-same plan", "plan --resume --skip-same")
+    plan = run_command(command, input: trace_of(["a1"]))
+    expect plan.exit_code == 2 and plan.stdout == "" and plan.stderr.contains("--skip-same")
+  })
+}

@@ -9,10 +9,11 @@ pub fn burst_line(time: Duration, burst: Burst) -> Text {
   "burst at {time}: {requests} in {burst.writes.size.with_noun("write", "writes")}"
 }
 
-pub fn write_line(stage: Int, update: Update) -> Text {
+pub fn write_line(stage: Int, update: Update, is_kept: Bool) -> Text {
+  action = if is_kept { "keep" } else { update.change.kind.name }
   size = update.change.bytes.size.with_noun("byte", "bytes")
   ids = update.tickets.map(ticket => ticket.id).join(" ")
-  "  stage {stage}: {update.change.kind.name} {json.quote(update.file)}, {size}, for {ids}"
+  "  stage {stage}: {action} {json.quote(update.file)}, {size}, for {ids}"
 }
 
 pub fn ack_line(ticket: Ticket, now: Duration) -> Text {

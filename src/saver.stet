@@ -5,14 +5,14 @@ import ./bursts { WriteId }
 import ./record as records { Record }
 import ./requests { Remembered }
 import ./settling { Refused }
-import ./stages { Outcome, Stage }
+import ./stages { Kept, Outcome, Stage }
 import ./storage { Storage }
 
 pub type Saver { storage: Storage, record: Record? }
 
 // If the run resumes, this settles the folder, and returns what it remembers too.
-pub fn open(path: Path, resumes: Bool) -> (Saver, Remembered?) {
-  storage = Storage.open(path, keeps_marks: not resumes)
+pub fn open(path: Path, resumes: Bool, skips_same: Bool = false) -> (Saver, Remembered?) {
+  storage = Storage.open(path, keeps_marks: not resumes, skips_same: skips_same)
   if resumes {
     (record, remembered) = settling.resume(storage.root)
     return (Saver { storage, record }, remembered)
@@ -28,20 +28,21 @@ pub fn open(path: Path, resumes: Bool) -> (Saver, Remembered?) {
 
 pub fn Saver.close(edit self) { @storage.close() }
 
-pub fn Saver.save_stage(edit self, stage: Stage) -> Outcome {
+// `announce` is told which files are kept, before any of the others is written.
+pub fn Saver.save_stage(edit self, stage: Stage, announce: fn(Kept)) -> Outcome {
   // Storage is given just this stage's writes, once, and has reported all that's called durable.
   claim Storage.write_stage.calls.size <= 1
-  claim before Storage.write_stage(_, given) {
+  claim before Storage.write_stage(_, given, _) {
     every id, update in given { stage.has(id) and identical(stage[id], update) }
   }
 
   claim every id in result.durable {
-    any Storage.write_stage(_, _) returned outcome { outcome.durable.has(id) }
+    any Storage.write_stage(_, _, _) returned outcome { outcome.durable.has(id) }
   }
 
   // With no record, storage's report is passed on as it is.
   claim if old @record is none {
-    last Storage.write_stage(_, _) returned outcome and outcome == result
+    last Storage.write_stage(_, _, _) returned outcome and outcome == result
   }
 
   // No write is dropped silently.
@@ -50,15 +51,22 @@ pub fn Saver.save_stage(edit self, stage: Stage) -> Outcome {
   }
 
   // With a record, no write is tried before its stage is noted, or reported before that's sealed.
-  claim before Storage.write_stage(_, _) { old @record is none or Record.begin returned _ }
+  claim before Storage.write_stage(_, _, _) { old @record is none or Record.begin returned _ }
   claim before Record.finish(_, _, _, _) { Storage.write_stage returned _ }
   claim old @record is none or result.durable.is_empty() or Record.finish returned _
 
-  edit record = @record else return @storage.write_stage(stage)
-  write_and_remember(edit @storage, edit record, stage)
+  kept = @storage.keep_same(stage)
+  announce(kept)
+  edit record = @record else return @storage.write_stage(stage, kept)
+  write_and_remember(edit @storage, edit record, stage, kept)
 }
 
-fn write_and_remember(edit storage: Storage, edit record: Record, stage: Stage) -> Outcome {
+fn write_and_remember(
+  edit storage: Storage,
+  edit record: Record,
+  stage: Stage,
+  kept: Kept,
+) -> Outcome {
   claim if result.problems.is_empty() {
     every id, _ in stage { result.durable.has(id) }
   }
@@ -82,7 +90,7 @@ fn write_and_remember(edit storage: Storage, edit record: Record, stage: Stage) 
     return Outcome { problems: problems + [e.unquoted()] }
   }
 
-  outcome = storage.write_stage(ready)
+  outcome = storage.write_stage(ready, kept)
   problems.extend(outcome.problems)
   for id in outcome.durable { _ = noted.swap_remove(id) }
   finish(edit record, storage.root, noted.values()) catch e {

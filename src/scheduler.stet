@@ -137,3 +137,9 @@ pub fn Scheduler.take_burst(edit self, start: Duration) -> Burst? {
   @cost.bytes += burst.bytes()
   burst
 }
+
+// Takes writes of these sizes off the cost, since their files were kept. Their wakeup still counts.
+pub fn Scheduler.discount(edit self, kept_sizes: [Size]) {
+  @cost.writes -= kept_sizes.size
+  @cost.bytes -= kept_sizes.sum()
+}

@@ -4,15 +4,15 @@ import ./bursts { Burst, Place, WriteId, is_saved, relies_on }
 import ./report
 import ./requests { Delay }
 import ./scheduler { Scheduler }
-import ./stages { Counts, Outcome, Stage, Stages, finishes_burst, includes, updates }
+import ./stages { Counts, Kept, Outcome, Stage, Stages, finishes_burst, includes, updates }
 
 // Returns what went wrong, if anything did. However the input ends, the requests that were accepted
-// are flushed.
+// are flushed. Before `store` writes a stage, it tells the function that it's given what it keeps.
 pub fn run(
   edit arrivals: Arrivals,
   lead: Delay,
   print: fn(Str),
-  store: fn(Stage) -> Outcome,
+  store: fn(Stage, fn(Kept)) -> Outcome,
 ) -> List<Text> {
   // Each request that arrives is submitted, as it came, and each burst that's taken is flushed.
   claim after Arrivals.next(_, _) returned :arrived(request) {
@@ -20,7 +20,7 @@ pub fn run(
   }
 
   claim after Scheduler.take_burst(_, _) returned some(burst) {
-    any flush(flushed, _, _) returned _ { identical(flushed, burst) }
+    any flush(flushed, _, _, _) returned _ { identical(flushed, burst) }
   }
 
   // A repeat is never submitted, and nothing else is said to be saved already.
@@ -42,12 +42,12 @@ pub fn run(
   claim if result.is_empty() { last Arrivals.next(_, _) returned :ended }
 
   // No burst follows one that had a problem, and the problem is reported.
-  claim before flush(_, _, _) {
-    every flush(_, _, _) returned failures { failures.is_empty() }
+  claim before flush(_, _, _, _) {
+    every flush(_, _, _, _) returned failures { failures.is_empty() }
   }
 
   claim if result.is_empty() {
-    every flush(_, _, _) returned failures { failures.is_empty() }
+    every flush(_, _, _, _) returned failures { failures.is_empty() }
   }
 
   var scheduler = Scheduler.new(lead), problems = List<Text>(), is_over = false
@@ -80,7 +80,9 @@ pub fn run(
     start = arrivals.start_burst()
     burst = scheduler.take_burst(start) else continue
     print(report.burst_line(start, burst))
-    failures = flush(burst, print, store)
+    var kept_sizes = List<Size>()
+    failures = flush(burst, edit kept_sizes, print, store)
+    scheduler.discount(kept_sizes)
     for line in replace(edit held_lines, []) { print(line) }
 
     // The run can't go on, since each burst relies on all of the earlier ones having landed.
@@ -96,19 +98,24 @@ spec fn saves(counts: Counts, outcome: Outcome, place: Place) -> Bool {
 }
 
 // Stores all of a burst that can be stored safely, and returns what stopped the rest.
-fn flush(take burst: Burst, print: fn(Str), store: fn(Stage) -> Outcome) -> List<Text> {
+fn flush(
+  take burst: Burst,
+  edit kept_sizes: List<Size>,
+  print: fn(Str),
+  store: fn(Stage, fn(Kept)) -> Outcome,
+) -> List<Text> {
   // The writes that are offered are this burst's, and none is offered twice.
-  claim before offer(given, counts, _, _, _) {
+  claim before offer(given, counts, _, _, _, _) {
     identical(given, old burst) and every id, _ in counts {
-      every offer(_, earlier, _, _, _) returned _ { not earlier.has(id) }
+      every offer(_, earlier, _, _, _, _) returned _ { not earlier.has(id) }
     }
   }
 
   // No part is offered until all that it needs from other writes has been reported durable.
-  claim before offer(given, counts, _, _, _) {
+  claim before offer(given, counts, _, _, _, _) {
     every own: Place, other: Place {
       if includes(counts, own) and relies_on(given, own, other) {
-        any offer(_, earlier, _, _, _) returned outcome { saves(earlier, outcome, other) }
+        any offer(_, earlier, _, _, _, _) returned outcome { saves(earlier, outcome, other) }
       }
     }
   }
@@ -117,15 +124,16 @@ fn flush(take burst: Burst, print: fn(Str), store: fn(Stage) -> Outcome) -> List
   // was never reported durable.
   claim every own: Place {
     not (old burst).places.has(own)
-      or any offer(_, counts, _, _, _) returned _ { includes(counts, own) }
+      or any offer(_, counts, _, _, _, _) returned _ { includes(counts, own) }
       or any other: Place {
-        relies_on(old burst, own, other)
-          and every offer(_, counts, _, _, _) returned outcome { not saves(counts, outcome, other) }
+        relies_on(old burst, own, other) and every offer(_, counts, _, _, _, _) returned outcome {
+          not saves(counts, outcome, other)
+        }
       }
   }
 
   claim if result.is_empty() {
-    every offer(_, _, _, _, _) returned outcome { outcome.problems.is_empty() }
+    every offer(_, _, _, _, _, _) returned outcome { outcome.problems.is_empty() }
   }
 
   // For each write, how many of its parts are durable.
@@ -133,18 +141,18 @@ fn flush(take burst: Burst, print: fn(Str), store: fn(Stage) -> Outcome) -> List
   var stages = Stages.new(burst), number = 0, problems = List<Text>()
   while not stages.current.is_empty() {
     invariant every id: WriteId { stages.earlier.has(id) == stages.finished.has(id) }
-    invariant every offer(_, counts, _, _, _) returned _ {
+    invariant every offer(_, counts, _, _, _, _) returned _ {
       every id, _ in counts { stages.finished.has(id) }
     }
 
     invariant every place: Place {
       is_saved(saved, place)
-        == any offer(_, counts, _, _, _) returned outcome { saves(counts, outcome, place) }
+        == any offer(_, counts, _, _, _, _) returned outcome { saves(counts, outcome, place) }
     }
 
     invariant every own: Place {
       if (old burst).places.has(own) and stages.finished.has(own.write) {
-        any offer(_, counts, _, _, _) returned _ { includes(counts, own) } or any other: Place {
+        any offer(_, counts, _, _, _, _) returned _ { includes(counts, own) } or any other: Place {
           relies_on(old burst, own, other)
             and not is_saved(saved, other)
             and stages.finished.has(other.write)
@@ -157,7 +165,7 @@ fn flush(take burst: Burst, print: fn(Str), store: fn(Stage) -> Outcome) -> List
     if counts.is_empty() { continue }
 
     number += 1
-    outcome = offer(stages.burst, counts, number, print, store)
+    outcome = offer(stages.burst, counts, number, edit kept_sizes, print, store)
     spec earlier = saved
     for done, id in outcome.durable {
       invariant saved.size == earlier.size and every other, count in saved {
@@ -187,10 +195,13 @@ fn offer(
   burst: Burst,
   counts: Counts,
   number: Int,
+  edit kept_sizes: List<Size>,
   print: fn(Str),
-  store: fn(Stage) -> Outcome,
+  store: fn(Stage, fn(Kept)) -> Outcome,
 ) -> Outcome {
   stage = updates(burst, counts)
-  for _, update in stage { print(report.write_line(number, update)) }
-  store(stage)
+  store(stage, kept => {
+    for id, update in stage { print(report.write_line(number, update, kept.has(id))) }
+    for id in kept { kept_sizes.push(stage[id].change.bytes.size) }
+  })
 }
