@@ -668,3 +668,59 @@ test "a plan refuses --skip-same" with scenarios {
     expect plan.exit_code == 2 and plan.stdout == "" and plan.stderr.contains("--skip-same")
   })
 }
+
+test "--skip-same keeps just the files that match, and changes nothing else" (seed: u64)
+    with scenarios {
+  options = each("--lead 2ms", "--lead 2ms --resume")
+  var rng = random.new(seed), requests = model.drawn_requests(seed, 40, 3ms)
+  for edit request in requests {
+    request.change.bytes = ["", "x", "x", "y"][rng.below(4)].bytes
+  }
+
+  by_id = Map.of(requests, request => (request.id, request))
+
+  with_tool(() => {
+    plain = run_command("replay plain {options}", input: model.trace_of(requests)).stdout
+    var files: Files = Map(), expected = "", written = List<Int>()
+    for line in plain.cut_text("          scheduled").0.lines() {
+      var is_kept = false
+      if line.cut_text(", for ").1 is some(ids) {
+        joined = ids.words().map(id => by_id[id])
+        (file, earlier) = (joined[0].file, copy files)
+        for request in joined { model.save(edit files, file, request.change) }
+        is_kept = line.contains(": replace ") and earlier.get(file) == files[file]
+        if line.contains(": append ") {
+          written.push(joined.sum(request => request.change.bytes.size))
+        } else if not is_kept {
+          written.push(files[file].size)
+        }
+      }
+
+      expected.add(if is_kept { line.replace(": replace ", ": keep ") } else { line })
+      expected.push('\n')
+    }
+
+    replay = run_command("replay data --skip-same {options}", input: model.trace_of(requests))
+    output = replay.stdout
+    expect replay.exit_code == 0 and output.cut_text("          scheduled").0 == expected
+    expect compared(output, "wakeups") == compared(plain, "wakeups")
+    expect compared(output, "writes") == [written.size, compared(plain, "writes")[1]]
+    expect compared(output, "bytes") == [written.sum(), compared(plain, "bytes")[1]]
+    power_loss()
+    expect saved_files(requests) == model.saved_immediately(requests)
+  })
+}
+
+test "a file is compared afresh, whatever another program does between bursts" with scenarios {
+  with_tool(() => {
+    process = scenarios.start_command("--skip-same run data")
+    for minute, held in ["dark", "darn", "dark", "dar", "darks", ""] {
+      write_file("data/prefs", held)
+      process.type_text(`{"file":"prefs","replace":"dark","wait_ms":1000,"id":` + "\"{minute}\"}\n")
+      scenarios.wait(1m)
+      action = if held == "dark" { "keep" } else { "replace" }
+      expect process.stdout().ends_with("{action} \"prefs\", 4 bytes, for {minute}\nack {minute}\n")
+      expect read_file("data/prefs") == "dark"
+    }
+  })
+}
