@@ -280,6 +280,14 @@ fn neighbor(name: Str) -> u8 {
     // A test's `read_file` finds a linked file under only one of its names.
     "unlink" => for file in ["l", "n"] { io.save("data/{file}", io.read("data/{file}")) }
     "rotate" => io.rename("data/l", "data/old")
+    "restore" => {
+      io.make_folders("data/x/y", durable: false)
+      io.save("data/x/y/a", "a1", durable: false)
+    }
+    "identify" => {
+      found = io.stat("data/a") else return 1
+      Console.print("{found.inode} {found.modified}")
+    }
     else => panic("there's no such program")
   } catch _ {
     return 1
@@ -416,4 +424,83 @@ test "what a resumed run acknowledges stays remembered, whatever becomes of its 
     again = run_command("--resume replay data", input: model.trace_of(requests))
     expect again.stdout.starts_with("ack a1 already saved\nack l1 already saved\n")
   })
+}
+
+// The power stays on between the runs, so the second finds names and bytes that were never synced.
+test "replacing a file with what an interrupted run left lasts, with --skip-same" with scenarios {
+  first = [Request { ..samples.request(each("a1", "+a1")), file: each("a", "x/y/a") }]
+  options = each("--skip-same", "--skip-same --resume")
+  scenarios.run(program.main, autostart: false, () => {
+    _ = simulate(except: [:power_loss], () => replay(first))
+    left = on_disk(first)
+    expect replay(as_requests(left), options).size == left.size
+    power_loss()
+    expect on_disk(first) == left
+  })
+}
+
+// The first request's file was put there by another program, which synced nothing.
+fn with_unsynced_match(scene: fn([Request])) {
+  requests = [Request { ..samples.request("a1"), file: "x/y/a" }, samples.request("+l1 a1")]
+  scenarios.run(program.main, autostart: false, other_programs: neighbor, () => {
+    expect run_command("", program: "restore").exit_code == 0
+    scene(requests)
+  })
+}
+
+test "after any fault, a kept file lasts if it was acknowledged, or if what needs it shows"
+    with scenarios {
+  with_unsynced_match(requests => {
+    acknowledged = simulate(() => replay(requests, "--skip-same"))
+    power_loss()
+    if acknowledged.has("a1") or read_file("data/l") is not none {
+      expect read_file("data/x/y/a") == "a1"
+    }
+  })
+}
+
+test "a file that one run failed to keep lasts once the next has acknowledged it" with scenarios {
+  with_unsynced_match(requests => {
+    _ = simulate(except: [:power_loss], () => replay(requests[..1], "--skip-same"))
+    expect replay(requests[..1], "--skip-same") == ["a1"]
+    power_loss()
+    expect read_file("data/x/y/a") == "a1"
+  })
+}
+
+test "a run that keeps a file can be resumed after a kill or a disk error" with scenarios {
+  set_time_limit(120s)
+  with_unsynced_match(requests => {
+    _ = simulate(except: [:power_loss], () => replay(requests, "--skip-same --resume"))
+    expect replay(requests, "--skip-same --resume").size == 2
+    power_loss()
+    expect on_disk(requests) == model.saved_immediately(requests)
+  })
+}
+
+test "a kept file's requests stay remembered, and settling leaves it alone" with scenarios {
+  set_time_limit(120s)
+  requests = [samples.request("a1"), samples.request("+l1 a1")]
+  scenarios.run(
+    program.main,
+    autostart: false,
+    files: [("data/a", "a1")],
+    other_programs: neighbor,
+    () => {
+      identity = run_command("", program: "identify").stdout
+      command = "--skip-same --resume replay data"
+      output = simulate(() => run_command(command, input: model.trace_of(requests)).stdout)
+      again = run_command(command, input: model.trace_of(requests))
+      expect again.exit_code == 0
+      expect model.acknowledged(output).all(id => again.stdout.contains("ack {id} already saved"))
+
+      // A fault in reading or syncing the file has it replaced.
+      if output.contains(`keep "a"`) {
+        expect run_command("", program: "identify").stdout == identity
+      }
+
+      power_loss()
+      expect on_disk(requests) == model.saved_immediately(requests)
+    },
+  )
 }
