@@ -40,6 +40,13 @@ pub fn Saver.save_stage(edit self, stage: Stage, announce: fn(Kept)) -> Outcome 
     any Storage.write_stage(_, _, _) returned outcome { outcome.durable.has(id) }
   }
 
+  // The files that storage is told to keep are those that it has just found for this stage.
+  claim before Storage.write_stage(_, _, skipped) {
+    last Storage.keep_same(_, compared) returned found
+      and identical(compared, stage)
+      and identical(found, skipped)
+  }
+
   // With no record, storage's report is passed on as it is.
   claim if old @record is none {
     last Storage.write_stage(_, _, _) returned outcome and outcome == result

@@ -140,6 +140,8 @@ pub fn Scheduler.take_burst(edit self, start: Duration) -> Burst? {
 
 // Takes writes of these sizes off the cost, since their files were kept. Their wakeup still counts.
 pub fn Scheduler.discount(edit self, kept_sizes: [Size]) {
+  claim @cost.wakeups == old @cost.wakeups and @immediate_cost == old @immediate_cost
+
   @cost.writes -= kept_sizes.size
   @cost.bytes -= kept_sizes.sum()
 }

@@ -2,6 +2,7 @@
 import file_changes
 import io
 import ./bursts { Update, WriteId }
+import ./changes { applied }
 import ./logs { Logs }
 import ./stages { Kept, Outcome, Stage }
 
@@ -25,9 +26,36 @@ pub fn Storage.close(edit self) { @logs.remove_marks(@root) }
 // Finds the files that already hold their replacements, and makes them durable, since whoever wrote
 // them may not have.
 pub fn Storage.keep_same(edit self, stage: Stage) -> Kept {
+  // Skipping a write changes nothing: it would have left its file with just what was read from it.
+  claim every id in result {
+    is_replacement(stage, id) and any io.Folder.read(_, path, _) returned held {
+      path == stage[id].file and applied(stage[id].change.value, held) == held
+    }
+  }
+
+  // A kept file has been synced, and wasn't suspected of showing bytes that a sync can't save.
+  claim every id in result {
+    any io.Folder.sync_all(_, paths) returned _ { paths.has(stage[id].file) }
+      and any Logs.doubts(_, _, file) returned false { file == stage[id].file }
+  }
+
+  claim if not old @skips_same { result.is_empty() }
+
   if not @skips_same { return Set() }
 
-  same = stage.keys().filter(id => @already_holds(stage[id]))
+  var same = List<WriteId>()
+  for id, update in stage {
+    invariant every found in same {
+      is_replacement(stage, found)
+        and any io.Folder.read(_, path, _) returned held {
+          path == stage[found].file and held == stage[found].change.bytes
+        }
+        and any Logs.doubts(_, _, file) returned false { file == stage[found].file }
+    }
+
+    if @already_holds(update) { same.push(id) }
+  }
+
   if same.is_empty() { return Set() }
 
   files = same.map(id => stage[id].file)
@@ -193,6 +221,21 @@ fn Storage.attempt(edit self, stage: Stage, batch: [WriteId], kept: Kept) -> io.
 
 // Each file is written under a hidden name, synced and renamed, and then the folder is synced.
 fn replace_files(folder: io.Folder, stage: Stage, batch: [WriteId], kept: Kept) {
+  // Just the files that aren't kept are written.
+  claim if succeeds {
+    every id in batch {
+      kept.has(id) or any file_changes.SaveBatch.stage(_, _, name, _, _) returned _ {
+        name == split_path(stage[id].file).1
+      }
+    }
+  }
+
+  claim before file_changes.SaveBatch.stage(_, _, name, _, _) {
+    any id in batch {
+      not kept.has(id) and stage.has(id) and name == split_path(stage[id].file).1
+    }
+  }
+
   options = file_changes.SaveOptions { mode: 0o666 }
   file_changes.save_many(
     (edit saves) => for id in batch {
