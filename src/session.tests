@@ -468,11 +468,12 @@ test "a file that one run failed to keep lasts once the next has acknowledged it
   })
 }
 
-test "a run that keeps a file can be resumed after a kill or a disk error" with scenarios {
+test "a run whose file already matches can be resumed after a kill or a disk error" with scenarios {
   set_time_limit(120s)
+  options = each("--skip-same --resume", "--resume")
   with_unsynced_match(requests => {
-    _ = simulate(except: [:power_loss], () => replay(requests, "--skip-same --resume"))
-    expect replay(requests, "--skip-same --resume").size == 2
+    _ = simulate(except: [:power_loss], () => replay(requests, options))
+    expect replay(requests, options).size == 2
     power_loss()
     expect on_disk(requests) == model.saved_immediately(requests)
   })

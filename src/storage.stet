@@ -79,7 +79,7 @@ fn Storage.already_holds(self, update: Update) -> Bool {
 }
 
 // Each folder on the way to any of these files, from the root down.
-fn folders_above(files: [Text]) -> List<Text> {
+pub fn folders_above(files: [Text]) -> List<Text> {
   var folders = Set<Text>()
   folders.add("")
   for file in files {
