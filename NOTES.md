@@ -1,7 +1,7 @@
 # Notes
 
 ## Open questions about the spec
-None.
+- Should `--skip-same` keep a matching file that couldn't have been replaced, as when it's read-only or the disk is full? I keep it, since the ticket excepts only files that can't be read. The run then goes on where one without the option would have failed, so I take rule 11 to be about runs in which no write fails.
 
 ## Rules that must always hold
 1. After any kill or failed write, no update is visible without the updates it depends on, or later versions of them.
@@ -46,5 +46,4 @@ None.
 - `forget` ignores `--resume` and `--skip-same`. If it can't write, it keeps the record and exits 1.
 - With `--skip-same`, a file that matches is synced, with the folders above it, before it's kept. If that fails, the stage's matching files are marked as logs are, and replaced.
 - A file with a mark from an earlier run or a failed sync is replaced even if it matches, since it may show bytes that no sync can save (rule 4). With `--skip-same`, replacing a file removes such a mark, so that happens once.
-- A file that matches is kept even if it couldn't have been replaced, as when it's read-only or the disk is full. So the run goes on where one without the option would have failed.
 - With `--resume`, a kept file's requests are remembered like any others, so the record is still written.

@@ -51,6 +51,15 @@ When a write fails, its requests are unsaved, as is each one that depends on an 
 
 The exit code is 1 after a bad request, a failed write or lost output, and 2 if the run couldn't start.
 
+## Files that haven't changed
+With `--skip-same`, `replay` and `run` leave a file alone if it already holds exactly its replacement, including any appends that joined that. It keeps its inode and modification time, and its requests are acknowledged as usual. `plan` refuses the option.
+
+    tmp/main --skip-same replay tmp/fast traces/phone.jsonl  # stage 2: keep "photos/1.jpg", 4 bytes, for photo
+
+The file is read when its stage comes, so it doesn't matter who wrote it. One that's missing or can't be read is handled as it is without the option, and an append is never skipped. A kept file adds nothing to the scheduled writes or bytes, but its burst is still a wakeup.
+
+An acknowledgment still means durable, so a kept file is synced, with the folders above it. That has nothing to write unless someone left them unsynced. If a stage has more than 32 such files and folders, their whole disk is synced instead. Should the sync fail, the files are replaced after all. So, once, is a log that would be copied after a kill or a failed sync, as above.
+
 ## Resuming
 An app can't tell whether a request that wasn't acknowledged has landed. With `--resume`, it needn't know: it can send again, in order, everything or just what wasn't acknowledged, and the files end up as after one run.
 
@@ -66,7 +75,7 @@ An app can't tell whether a request that wasn't acknowledged has landed. With `-
 
 **Forgetting.** `forget FOLDER` settles the folder and removes its record. It leaves what it can't judge, says so, counts what it could read, and still exits 0. It exits 2 if the folder is missing or a run has it.
 
-**Cost.** Each stage takes 2 more syncs, one before its writes and one after, so a burst with many stages may need a longer `--lead`. Making the record takes 2, in the first burst, and a run that finds one takes 3 as it starts. A stage with a failed write takes 1 more, and up to 2 for each such write. Settling takes at most 2 for each unfinished write, which many share, and 2 to rewrite the record, apart from any copies of linked or marked files. A million remembered requests took 24 MB on disk and 100 MB of memory, and the run started in 0.2 s.
+**Cost.** Each stage takes 2 more syncs, one before its writes and one after, so a burst with many stages may need a longer `--lead`. Making the record takes 2, in the first burst, and a run that finds one takes 3 as it starts. A stage with a failed write takes 1 more, and up to 2 for each such write. Settling takes at most 1 for each unfinished write and 1 for each folder above it, which many share, and 2 to rewrite the record, apart from any copies of linked or marked files. A million remembered requests took 24 MB on disk and 100 MB of memory, and the run started in 0.2 s.
 
 ## Limits
 - **What settling can tell.** It knows a file by its size and its last 64 KiB from before the write, and by a hash of the write's own bytes, so a folder can be copied or restored. It looks only at files with an unfinished write.
@@ -75,6 +84,7 @@ An app can't tell whether a request that wasn't acknowledged has landed. With `-
   - A file that was put back just as it was before the write counts as never written. So does a new one that was removed.
   - If a power cut undoes an earlier change that another program hadn't synced, that counts as a change.
   - It finds a record that's spoiled or cut short, but not one that was removed, or swapped for an older one. Damage to one of the header's two seals, or to the last entry just after a power cut, looks like an interrupted write, and is settled as one.
+- **What keeping can tell.** After a failed sync, Linux can show bytes that aren't on the disk, and no later sync says so. `--skip-same` knows of that only by a mark that a run left under the file's name. So it can keep such a file if the sync was another program's, or if a run's sync of a matching file failed and it then neither marked nor replaced the file, as when it's killed at that moment.
 - **Sleep.** A deadline doesn't wake a sleeping phone, and nothing is saved just before a sleep. What came due is saved on waking, and reported as late. A battery that dies first loses what's pending.
 - **Locks.** Appends and replacements ignore other programs' locks on a file, so a reader that holds one can still see part of an append. A folder has one run at a time.
 - **Pipes.** If the trace is an ordinary file that's named on the command line, every request whose `at_ms` has come by a burst's time gets into that burst, whatever its size. From a pipe or standard input, a burst that's due doesn't wait for unread input, so `run` can wake more often than its plan.
@@ -93,6 +103,7 @@ Proved, for every input:
 - **Repeats.** `already saved` is said only of a request whose id is remembered, and such a request joins no burst. A remembered id is accepted only with the hash that it was saved with. What goes into that hash, and reading the record, are only tested.
 - **Remembering.** No write is tried until the record has been synced for its stage, and none is acknowledged until it has been synced again afterward. What those syncs save is only tested.
 - **Settling.** A folder that settling refuses isn't settled in part. A write is judged saved only if it was found whole. A log is judged safe to cut only if it was found to have its earlier end, and no more growth than the append. Finding those things out, and the cutting, are only tested.
+- **Keeping.** A write is kept only if it's a replacement, and reading its file in that stage gave exactly its bytes, and the file was then synced. That every such file is kept, and that the folders above it are synced, are only tested.
 - `plan` changes no file.
 
 The proofs stop at the calls to the file library, and leave out the few lines that connect the loop to the options and to storage. They don't say that a call ends or never panics.
@@ -103,6 +114,7 @@ Only tested:
 - **What the disk holds,** and so that replacements are durable, and that the order and acknowledged saves survive. A simulation tries kills, power cuts and disk errors on one fixed workload and on generated ones. It follows them with a second run and a power cut, and interrupts a second run too. A script kills the real program, and runs it again.
 - **That resuming leaves the files as one run would, and that what's remembered is durable with all that it depends on.** The simulation tries the same faults with `--resume`, then settles, cuts the power and sends again. It interrupts settling at each change to the disk too. A script kills the real program up to 40 times in one folder. Also tested are that storage is left alone between bursts, that linked backups don't change, that damage is found, and `forget`.
 - **That the files end up as saving immediately would leave them,** against a plain model, on generated traces.
+- **That `--skip-same` leaves the same files, and changes only `keep` and the counts in the output,** against a plain model and a run without it, on generated traces. That another program's change is seen, and a kept file's inode and time stay, in the simulation and in the real program. That a kept file survives a power cut though its writer synced nothing or was interrupted, in the simulation, with `--resume` and without.
 - **Timing.** That `plan` and `run` start each burst on the millisecond and have the fewest wakeups, and that a late save is told how late it was. That urgent saves go first, and that a wait counts from when the request was sent, through a burst or the machine's sleep. A slow disk can still make a save late, and NOTES.md has the other causes.
 - **That SIGTERM, SIGINT and SIGHUP save what's pending, and what was sent just before,** in the simulation and in the real program.
 - **That a write leaves a file's other hard links alone, and ignores locks,** in the simulation and in the real program. Links are looked for just before each append, so one that's made during it can still show that append.
