@@ -90,25 +90,25 @@ An app can't tell whether a request that wasn't acknowledged has landed. With `-
 - **Pipes.** If the trace is an ordinary file that's named on the command line, every request whose `at_ms` has come by a burst's time gets into that burst, whatever its size. From a pipe or standard input, a burst that's due doesn't wait for unread input, so `run` can wake more often than its plan.
 
 ## What's proved, and what isn't
-Proved, for every input:
-- **Requests.** An accepted request has an id that's new in its run, depends only on earlier or remembered requests, and doesn't arrive before the previous one. Reading its fields from JSON is only tested.
-- **Combining.** Each request that reaches the loop, unless it's a repeat, is put in just one write of its burst. Its id and deadline go with that write. What's worked out for a write, whole or cut short, leaves the file just as those changes would have one after the other.
-- **Order.** A request's dependencies in the burst, and its file's previous version, are earlier in its write, or in writes that it needs. A burst's writes never need each other in a cycle.
-- **Rounds.** No write needs one of a later round, and no request is put in a later round than one that its deadline falls in. Where each round ends, that it leaves out what can wait, and that the rounds are written in turn, are only tested.
-- **Stages.** No write is handed to storage twice, and no request before all that it needs from other writes has been reported durable. However the input ends, what's pending is flushed, and no burst follows one in which a write failed.
-- **Failures.** A request is left out only if it, or an earlier request of its file, needs one that wasn't saved. So what a later change depends on never loses an earlier save.
-- **Acknowledgments.** Apart from repeats, they're made only for requests whose writes storage reported durable, and for all of a stage's if it had no problem. Storage reports an append only after its bytes were added to its file and synced, never tries one twice, and drops no write without reporting a problem. A save is called late just when the time that was read for it is after its deadline. Reading that time, and printing the line, are only tested.
-- **Deadlines.** No request postpones the next burst. It's set for the lead before the earliest pending deadline, or for that request's arrival if that's later. Waking at that time is only tested, and no claim says when a save lands.
-- **Cost.** The counts of wakeups and writes never exceed those for saving immediately, where the first request after each burst is always charged a new wakeup. For any lead, no schedule that leaves that lead has fewer wakeups, provided that each request that has arrived by a burst's time gets into that burst. That it does is only tested, and when `run` reads a pipe or standard input, one whose line hasn't been read by then doesn't.
+Proved, for every input, of what the scheduler decides and what it tells storage (the code that writes the files) to do:
+- **Requests.** An accepted request has an id that's new in its run, depends only on earlier or remembered requests, and doesn't arrive before the previous one. That every good line is accepted, read rightly and passed to the scheduler is only tested.
+- **Combining.** Each request that reaches the scheduler, unless it's a repeat, is put in just one write of its burst, with its id and deadline. A combined write has the same effect as its requests one after the other, even if a failure leaves out the later ones.
+- **Order.** A request is planned after its dependencies and its file's previous request: later in the same write, or in a write that waits for theirs. Writes never wait for each other in a cycle.
+- **Rounds.** No write waits for one of a later round, and no request is put off past a round that covers its deadline. Where each round ends, that it leaves out what can wait, and that the rounds are written in turn, are only tested.
+- **Stages.** No write is in two stages, and no request is in a stage until all that it needs from other writes has been reported durable. However the input ends, what's pending gets a last burst. No burst follows one in which a write failed.
+- **Failures.** A request is left out only if it, or an earlier request of its file, needs one that wasn't saved. So an earlier save is still tried when something that a later change depends on fails.
+- **Acknowledgments.** Apart from repeats, a request is acknowledged only if storage reported its write durable, and all of a stage's are if it had no problem. Storage reports each write as durable, or else reports a problem. It reports an append durable only after its bytes were added to its file and synced, and never tries one twice.
+- **Deadlines.** No request postpones the next burst. It's set for the lead before the earliest pending deadline, or for that request's arrival if that's later. A save is called late just when the clock's reading is after its deadline. Reading the clock and waking on time are only tested, and nothing is proved about when a save lands.
+- **Cost.** The counts of wakeups and writes never exceed those for saving immediately, where the first request after each burst is always charged a new wakeup. No schedule with the same lead has fewer wakeups, provided that each burst takes every request that has arrived by its time. That it does is only tested, and from a pipe or standard input it may not (see Limits).
 - **Repeats.** `already saved` is said only of a request whose id is remembered, and such a request joins no burst. A remembered id is accepted only with the hash that it was saved with. What goes into that hash, and reading the record, are only tested.
-- **Remembering.** No write is tried until the record has been synced for its stage, and none is acknowledged until it has been synced again afterward. What those syncs save is only tested.
-- **Settling.** A folder that settling refuses isn't settled in part. A write is judged saved only if it was found whole. A log is judged safe to cut only if it was found to have its earlier end, and no more growth than the append. Finding those things out, and the cutting, are only tested.
-- **Keeping.** A write is kept only if it's a replacement, and reading its file in that stage gave exactly its bytes, and the file was then synced. That every such file is kept, and that the folders above it are synced, are only tested.
+- **Remembering.** With `--resume`, no write is tried until the step that notes its stage in the record has succeeded, and none is acknowledged until the step that marks the stage finished has. That those steps write the right things, and that it's the record that they sync, are only tested.
+- **Settling.** A run that refuses a folder settles none of it. A write is judged saved only if it was found whole. A log is judged safe to cut only if its earlier end was found in place, with no more after it than the append's length. Examining the files, and then refusing, cutting or remembering as was judged, are only tested.
+- **Keeping.** `--skip-same` chooses to keep a file only if its write is a replacement, and in that stage the file was both synced and read as exactly those bytes. That every such file is kept, that no other is skipped, and that the folders above it are synced, are only tested.
 - `plan` changes no file.
 
-The proofs stop at the calls to the file library, and leave out the few lines that connect the loop to the options and to storage. They don't say that a call ends or never panics.
+It isn't proved that a replacement which is reported durable was made, with the right bytes and in the right folder. Nor are the few lines that pass on the options, print the output, and hand each stage to storage once. Those are only tested. The proofs stop at the calls to the file library, and don't say that a call ends or never panics.
 
-Checked at run time: no path outside the folder is written, and a burst that reports no problem has landed whole.
+Checked at run time: no path leads out of the folder that the run opened, and in a burst with no problem, every request was reported durable.
 
 Only tested:
 - **What the disk holds,** and so that replacements are durable, and that the order and acknowledged saves survive. A simulation tries kills, power cuts and disk errors on one fixed workload and on generated ones. It follows them with a second run and a power cut, and interrupts a second run too. A script kills the real program, and runs it again.
