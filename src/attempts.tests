@@ -100,3 +100,14 @@ test "a write that could never be made is absent" {
   settle_now(attempt)
   expect io.read("data/x/y") == "kept"
 }
+
+// Settling may take a long time to copy one log before it comes to the next.
+test "a log that changes after it was judged isn't cut" {
+  earlier = each(some("old"), none)
+  attempt = interrupted(:append, earlier, earlier)
+  later = each("+", "mine", "old+", "old and more")
+  put("a", later)
+  judgment = Judgment { attempt, verdict: :absent }
+  expect settle(folder(), [judgment]) fails io.Error { reason: :changed, .. }
+  expect io.read("data/a") == later
+}

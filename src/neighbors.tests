@@ -1,6 +1,8 @@
 // Runs the real main while other programs rotate its logs, clear its caches and back it up.
+import codec
 import file_details
 import io
+import sim
 import server/scenarios { main_host, read_file, run_command, set_disk_fault, start_command, wait }
 import ./main as program
 import ./model
@@ -15,6 +17,30 @@ fn neighbor(name: Str) -> u8 {
     "rotate" => {
       io.rename(path, "{path}.1")
       io.save(path, "mine")
+    }
+    "move" => io.rename(path, "{path}.1")
+    "replace" => io.save(path, "mine")
+    "remove" => io.remove_tree(path)
+    "append" => file_details.append(path, "+", 0o644)
+    "empty" => io.open_to_write(path).resize(0)
+    "chmod" => file_details.chmod(path, 0o640)
+
+    // This keeps the file's inode, size and modification time.
+    "overwrite" => {
+      earlier = file_details.metadata_of(io.open(path))
+      io.open_to_write(path).write_at(0, "?")
+      file_details.set_times(path, earlier.modified, earlier.accessed)
+    }
+
+    // This puts the log in another folder of the same name.
+    "restore" => {
+      aside: Path = "./backup{io.list_names(".").size}"
+      io.rename(path, aside)
+      io.make_folders(path)
+      file_details.make_hard_link("{aside}/log", "{path}/log")
+    }
+    "show" => if file_details.metadata(path, false) is some(found) {
+      Console.print("{found.inode} {found.mode} {codec.hex(io.read(path))}")
     }
     else => panic("there's no such program")
   } catch e {
@@ -61,5 +87,124 @@ test "a log that's rotated while it's copied keeps its new contents" with scenar
     expect read_file("data/log") == "mine" and not has_draft("data/log")
     expect exit_code == 1 and process.stderr().starts_with("lull: data/log: ")
     expect model.acknowledged(process.stdout()).is_empty()
+  })
+}
+
+const log = "data/sub/log"
+
+// Each reason to copy a file.
+table Occasion    | command: Str           | copied: Str {
+  linked          | "replay data"          | log
+  linked_resuming | "--resume replay data" | log
+  marked          | "replay data"          | log
+  marked_resuming | "--resume replay data" | log
+  settling        | "--resume replay data" | log
+  forgetting      | "forget data"          | log
+  linked_record   | "--resume replay data" | "data/.record.0000000000000000.saving~"
+}
+
+// Saves "a1" in the log of a new folder, and leaves that so that the next run has to make a copy.
+fn set_up(occasion: Occasion) {
+  _ = run_neighbor("remove", "data")
+  first = match occasion {
+    :linked | :marked | :marked_resuming => "replay data"
+    else => "--resume replay data"
+  }
+
+  expect run_command(first, input: line("+a1", "sub/log")).exit_code == 0
+  if occasion is :marked | :marked_resuming | :settling | :forgetting {
+    set_disk_fault(:slow(1s))
+    process = start_command(first, piped_input: line("+a2", "sub/log"))
+    while read_file(log) != "a1a2" { wait(100ms) }
+    process.signal(:kill)
+    expect process.wait_for_exit(1m) == 137
+    set_disk_fault(:ok)
+  }
+
+  if occasion is not :marked | :marked_resuming { _ = run_neighbor("link", occasion.copied) }
+}
+
+// Appends "a3" in a run that makes a copy, and calls `meddle` just before one of the copy's file
+// operations. Returns what `judge` says of such a run and of `meddle`'s result, for each in turn.
+fn at_each_step_of_copy(
+  occasion: Occasion,
+  meddle: concurrent fn() -> Text,
+  judge: fn(scenarios.CommandResult, Str) -> Bool,
+) -> List<Bool> {
+  var verdicts = List<Bool>(), operation = 0
+  loop {
+    operation += 1
+    set_up(occasion)
+    (ended, paused) = sim.pause_at_file_operation(
+      operation,
+      1m,
+      () => run_command(occasion.command, input: line("+a3", "sub/log")),
+      _ => if has_draft(occasion.copied) { (true, meddle()) } else { (false, "") },
+    )
+
+    (was_copying, left) = paused else panic("a run goes on after its copy")
+    if was_copying {
+      verdicts.push(judge(ended, left))
+    } else if not verdicts.is_empty() {
+      return verdicts
+    }
+  }
+}
+
+test "no copy undoes what another program does to its file, until just before the rename"
+    with scenarios {
+  set_time_limit(120s)
+  occasion = each(Occasion.all)
+  change = each("rotate", "move", "replace", "remove", "append", "empty", "chmod", "overwrite")
+  file = occasion.copied
+  with_neighbors(() => {
+    verdicts = at_each_step_of_copy(
+      occasion,
+      () => run_neighbor(change, file) + run_neighbor("show", file),
+      (ended, left) => {
+        expect not has_draft(file)
+
+        // The append never began, so the next run has nothing to refuse or take back.
+        if occasion is :linked_resuming | :marked_resuming {
+          expect run_command(occasion.command).exit_code == 0
+        }
+
+        run_neighbor("show", file) == left
+          and ended.exit_code == 1
+          and ended.stderr.contains("lull: {file}: ")
+          and model.acknowledged(ended.stdout).is_empty()
+      },
+    )
+
+    // Renaming the copy takes three operations after the last look at the file.
+    expect verdicts.size > 3 and not verdicts[..verdicts.size - 3].has(false)
+  })
+}
+
+test "a backup that's made during a copy doesn't fail it" with scenarios {
+  occasion = each(Occasion.all)
+  with_neighbors(() => {
+    verdicts = at_each_step_of_copy(
+      occasion,
+      () => run_neighbor("link", occasion.copied),
+      (ended, _) => ended.exit_code == 0,
+    )
+
+    expect not verdicts.has(false)
+  })
+}
+
+test "a copy fails if its folder is swapped, even for one with a link to the same log"
+    with scenarios {
+  with_neighbors(() => {
+    verdicts = at_each_step_of_copy(
+      :linked,
+      () => run_neighbor("restore", "data/sub"),
+      (ended, _) => ended.exit_code == 1 and model.acknowledged(ended.stdout).is_empty(),
+    )
+
+    // Six operations follow the last opening of the folder, to look at the file and rename the
+    // copy.
+    expect verdicts.size > 6 and not verdicts[..verdicts.size - 6].has(false)
   })
 }
