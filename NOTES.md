@@ -16,6 +16,7 @@
 10. Remembering and settling never wake storage between bursts, undo an acknowledged save, or change a file outside the folder.
 11. The files end up with the same contents with `--skip-same` as without it.
 12. A replacement is never skipped if its file differs by even one byte, even when another program changed the file between bursts.
+13. Copying a log never undoes what another program did to it meanwhile, within the limit that README.md gives.
 
 ## Other rules
 - A bad line ends the input, since skipping it could leave a hole in a log. What came before it is saved.
@@ -35,6 +36,8 @@
 - A folder has one run at a time. No symbolic link in it is followed, and a file that's replaced or copied keeps its permissions, apart from the set-ID and sticky bits.
 - Two paths are taken to be two files, so don't name one file in two cases on a disk that ignores case. If a burst uses one name for both a file and a folder, either write may be the one that fails.
 - An append fails if another program moves or replaces its file while it's being written.
+- If another program moves, replaces, removes or changes a file while it's being copied, the copy is dropped, and that's a failed write. This goes for settling's copies and the record's too. A new mode or owner is a change, and a hard link that's made or removed elsewhere isn't. It's the same if settling finds that a log has changed since it was judged.
+- With `--resume`, an append whose copy failed leaves nothing to settle, so its ids are free, and the next run leaves its file alone.
 - A kill can leave a hidden file that ends in `.saving~`, which the next replacement of that file removes, as settling does. Keeping the file doesn't. Requests can't use such names.
 - Without `--resume`, a run puts an empty hidden file, `.appending.HASH.saving~`, beside each file that it appends to, and removes it at the end. One that's left by a kill, a power cut or a failed sync has the next run copy that file before it first appends to it. The copy takes time and room, and isn't in the counts.
 - With `--resume`, that hidden file is there only during an append, and settling removes one that's left. One from a run without the option still costs a copy, once.

@@ -147,6 +147,8 @@ pub fn settle(root: io.Folder, judgments: [Judgment]) {
       // Or it may be another program's file, in folders that were never synced.
       to_sync.extend(folders_above([attempt.file]))
     } else if attempt.kind is :append {
+      // Copying the files before it may have taken a while.
+      if attempt.judge(root) != judgment.verdict { fail root.error(attempt.file, :changed) }
       logs.take_back(root, attempt.file, attempt.earlier?.size)
     }
 

@@ -9,10 +9,12 @@
 //
 // A run that can be resumed removes each mark as soon as its append is synced, so that a kill
 // between bursts leaves none.
+import file_changes
 import file_details
 import fnv
 import io
 import system
+import unix { Metadata }
 
 pub type Logs {
   sound: Set<Text>,   // the files that this run has marked, and that hold no lost bytes
@@ -20,6 +22,9 @@ pub type Logs {
 }
 
 pub fn Logs.new(keeps_marks: Bool = true) -> Logs { Logs { sound: Set(), keeps_marks } }
+
+// A file had to be copied before an append, and couldn't be. So the append never began.
+pub data NotCopied { error: io.Error }
 
 // The bytes are durable if this returns.
 pub fn Logs.append(edit self, root: io.Folder, file: Str, bytes: [u8]) {
@@ -39,11 +44,13 @@ pub fn Logs.append(edit self, root: io.Folder, file: Str, bytes: [u8]) {
     path == file and (last has_other_names(_, file) returned false or renew(_, file) returned _)
   }
 
-  if not @sound.has(file) { mark_or_renew(root, file) }
-  if @keeps_marks { @sound.add(file) }
-
   // A link can be made at any time, so this looks before every append.
-  if has_other_names(root, file) { renew(root, file) }
+  if has_other_names(root, file) or @doubts(root, file) {
+    renew(root, file) catch error { fail NotCopied { error } }
+  }
+
+  if not @sound.has(file) { mark(root, file) }
+  if @keeps_marks { @sound.add(file) }
 
   log = root.open_to_write(file, durable: false)
   start = log.size()
@@ -118,7 +125,7 @@ pub fn Logs.doubts(self, root: io.Folder, file: Str) -> Bool {
 // Tries to leave a mark that outlasts the run, on a file whose sync may have failed.
 pub fn Logs.cast_doubt(edit self, root: io.Folder, file: Str) {
   _ = @sound.swap_remove(file)
-  _ = root.create_new(mark_of(file), none) catch _ {}
+  mark(root, file) catch _ {}
 }
 
 // For files of one folder, once they're known to be durable.
@@ -139,10 +146,9 @@ pub fn make_sound(root: io.Folder, file: Str) {
   unmark(root, file)
 }
 
-fn mark_or_renew(root: io.Folder, file: Str) {
+fn mark(root: io.Folder, file: Str) {
   _ = root.create_new(mark_of(file), none) catch e {
     if e.reason is not :exists { fail root.error(file, e.reason) }
-    return renew(root, file)
   }
 }
 
@@ -151,10 +157,55 @@ pub fn has_other_names(root: io.Folder, file: Str) -> Bool {
 }
 
 // Replaces the file with a copy of what it shows. A clone wouldn't do, as it shares the lost
-// blocks.
+// blocks. If another program changes the file meanwhile, this leaves that, and fails.
 pub fn renew(root: io.Folder, file: Str, max_bytes: Size = system.no_limit) {
   original = root.open(file) catch io.Error { reason: :missing, .. } { return }
-  root.save_with(file, fill: add => original.read_with(0, max_bytes, piece => add(piece)))
+  earlier = file_details.metadata_of(original)
+  root.with_parent(file, (folder, name) => {
+    file_changes.with_uncommitted_file_in(folder, name, file_changes.SaveOptions {}, draft => {
+      fill_and_sync(draft, original, max_bytes)
+
+      // Linux can't check and rename in one step, so nothing slow may come between the two.
+      if not is_unchanged(root, file, folder, earlier) { fail root.error(file, :changed) }
+      draft.commit_unsynced()
+    })
+
+    folder.sync()
+  })
+}
+
+fn fill_and_sync(draft: file_changes.PendingFile, original: io.File, max_bytes: Size) {
+  var at = 0
+  original.read_with(0, max_bytes, piece => {
+    draft.file.write_at_yielding(at, piece) catch reason { fail original.error(reason) }
+    at += piece.size
+  })
+
+  match Disk.sync_yielding(draft.file, true) {
+    :done => {}
+    :failed(reason) => fail original.error(reason)
+    :canceled | :timed_out => fail original.error(:canceled)
+    :malformed => fail original.error(:other)
+  }
+}
+
+// Whether the path still leads to that file, in that folder, and the file is as it was.
+fn is_unchanged(root: io.Folder, file: Str, folder: io.Folder, earlier: Metadata) -> Bool {
+  root.with_parent(file, (parent, name) => {
+    is_same_folder = file_details.metadata_of(parent).is_same_file(file_details.metadata_of(folder))
+    is_same_folder
+      and file_details.metadata_in(parent, name) is some(later)
+      and matches(earlier, later)
+  })
+}
+
+// The `changed` time shows nearly every change. But a backup moves it too, by adding or removing a
+// link, and a copy undoes neither.
+fn matches(earlier: Metadata, later: Metadata) -> Bool {
+  later.is_same_file(earlier)
+    and (later.size, later.modified) == (earlier.size, earlier.modified)
+    and (later.mode, later.user, later.group) == (earlier.mode, earlier.user, earlier.group)
+    and (later.changed == earlier.changed or later.links != earlier.links)
 }
 
 // The mark is beside the file, under a name that no request can use, and that's never too long.

@@ -100,23 +100,26 @@ fn write_and_remember(
   outcome = storage.write_stage(ready, kept)
   problems.extend(outcome.problems)
   for id in outcome.durable { _ = noted.swap_remove(id) }
-  finish(edit record, storage.root, noted.values()) catch e {
+  finish(edit record, storage.root, noted, outcome.untried) catch e {
     return Outcome { problems: problems + [e.unquoted()] }
   }
 
-  Outcome { durable: outcome.durable, problems }
+  Outcome { ..outcome, problems }
 }
 
 // A failed write that left nothing is settled at once. Otherwise the next run would refuse the
 // folder if the user mended the cause, as by emptying a log that had filled the disk.
-fn finish(edit record: Record, root: io.Folder, failed: [Attempt]) {
+fn finish(edit record: Record, root: io.Folder, failed: Map<WriteId, Attempt>, untried: [WriteId]) {
   var unsettled = List<Attempt>()
-  for attempt in failed {
+  for id, attempt in failed {
+    // Whatever has become of its file is another program's doing, and mustn't be taken back.
+    if untried.has(id) { continue }
+
     is_settled = settle_if_absent(root, attempt) catch _ { false }
     if not is_settled { unsettled.push(attempt) }
   }
 
-  ids = failed.flat_map(attempt => attempt.receipts.map(receipt => receipt.id))
+  ids = failed.values().flat_map(attempt => attempt.receipts.map(receipt => receipt.id))
   record.finish(root, ids, unsettled)
 }
 

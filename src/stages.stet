@@ -61,7 +61,11 @@ pub type Stage = Map<WriteId, Update>
 pub type Kept = Set<WriteId>
 
 // How an attempt to write a stage went.
-pub data Outcome { durable: List<WriteId> = [], problems: List<Text> = [] }
+pub data Outcome {
+  durable: List<WriteId> = [],
+  problems: List<Text> = [],
+  untried: List<WriteId> = [],  // failed writes that are known not to have begun
+}
 
 pub fn Stages.new(take burst: Burst) -> Stages {
   claim identical(result.burst, old burst) and result.finished.is_empty()

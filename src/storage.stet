@@ -3,7 +3,7 @@ import file_changes
 import io
 import ./bursts { Update, WriteId }
 import ./changes { applied }
-import ./logs { Logs }
+import ./logs { Logs, NotCopied }
 import ./stages { Kept, Outcome, Stage }
 
 pub type Storage {
@@ -140,7 +140,10 @@ pub fn Storage.write_stage(edit self, stage: Stage, kept: Kept = Set()) -> Outco
 
       match @attempt(stage, [id], kept) {
         none => outcome.durable.push(id)
-        some(error) => outcome.problems.push(error.unquoted())
+        some(failure) => {
+          outcome.problems.push(failure.error.unquoted())
+          if failure.is_untried { outcome.untried.push(id) }
+        }
       }
     }
   }
@@ -187,8 +190,10 @@ fn batches(stage: Stage) -> List<List<WriteId>> {
   replacements.values() + appends
 }
 
+data Failure { error: io.Error, is_untried: Bool = false }
+
 // Returns none if the whole batch is durable.
-fn Storage.attempt(edit self, stage: Stage, batch: [WriteId], kept: Kept) -> io.Error? {
+fn Storage.attempt(edit self, stage: Stage, batch: [WriteId], kept: Kept) -> Failure? {
   proved require batch.size == 1 or every id in batch { is_replacement(stage, id) }
   claim if result is none {
     match stage[batch[0]].change.kind {
@@ -213,7 +218,10 @@ fn Storage.attempt(edit self, stage: Stage, batch: [WriteId], kept: Kept) -> io.
       :append => @logs.append(@root, first.file, first.change.bytes)
     }
   } catch e {
-    return e
+    return match e {
+      io.Error(error) => Failure { error }
+      NotCopied(failed) => Failure { error: failed.error, is_untried: true }
+    }
   }
 
   none
