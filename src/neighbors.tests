@@ -21,6 +21,7 @@ fn neighbor(name: Str) -> u8 {
     "move" => io.rename(path, "{path}.1")
     "replace" => io.save(path, "mine")
     "remove" => io.remove_tree(path)
+    "mkdir" => io.make_folders(path, durable: false)
     "append" => file_details.append(path, "+", 0o644)
     "empty" => io.open_to_write(path).resize(0)
     "chmod" => file_details.chmod(path, 0o640)
@@ -206,5 +207,25 @@ test "a copy fails if its folder is swapped, even for one with a link to the sam
     // Six operations follow the last opening of the folder, to look at the file and rename the
     // copy.
     expect verdicts.size > 6 and not verdicts[..verdicts.size - 6].has(false)
+  })
+}
+
+// Sends a request, and waits for it to be acknowledged.
+fn expect_saved(process: scenarios.HostProcess, shorthand: Str, file: Str) {
+  process.type_text(line(shorthand, file))
+  wait(1s)
+  expect process.stderr() == ""
+  expect model.acknowledged(process.stdout()).last() == samples.request(shorthand).id
+}
+
+test "a save in a cache that was made again survives a power cut" with scenarios {
+  with_neighbors(() => {
+    process = start_command("run data")
+    expect_saved(process, "a", "cache/x")
+    _ = run_neighbor("remove", "data/cache")
+    _ = run_neighbor("mkdir", "data/cache")
+    expect_saved(process, "b", "cache/y")
+    scenarios.power_loss()
+    expect read_file("data/cache/y") == "b"
   })
 }
