@@ -121,3 +121,33 @@ test "a marked log is made sound by one copy" {
   expect marked != copied and inode() == copied
   expect root.list_names() == ["log"] and io.read("data/log") == "1"
 }
+
+test "a log is marked during each append, though its mark went with its folder" {
+  root = io.Folder.open_or_create("data")
+  var logs = Logs.new()
+  for _ in 0..2 {
+    root.remove_tree("cache")
+    root.make_folders("cache")
+    logs.append(root, "cache/log", "1")
+    expect is_marked(root, "cache/log")
+  }
+}
+
+test "a mark that comes with a swapped folder isn't taken for the run's own" {
+  root = io.Folder.open_or_create("data")
+  var logs = Logs.new(), killed = Logs.new()
+  for folder in ["cache", "other"] { root.make_folders(folder) }
+  killed.append(root, "other/log", "1")
+  lost = "2".repeat(5000)
+  file = root.open_to_write("other/log")
+  file.add(lost)
+  Fs.failing_syncs = 1
+  expect file.sync() fails io.Error { .. }
+
+  logs.append(root, "cache/log", "x")
+  expect root.swap("cache", "other")
+  if each(false, true) { logs.remove_marks(root) }
+  logs.append(root, "cache/log", "3")
+  Disk.restart(each(0..4))
+  expect Fs.files["data/cache/log"] == "1{lost}3"
+}

@@ -229,3 +229,35 @@ test "a save in a cache that was made again survives a power cut" with scenarios
     expect read_file("data/cache/y") == "b"
   })
 }
+
+const each_option = ["", "--resume", "--skip-same", "--resume --skip-same"]
+
+// Saves in x/y/z in three bursts, calls `meddle` with one of those folders after each of the first
+// two, and then cuts the power. The last request appends or replaces, in an old file or a new one.
+fn expect_last_save_lasts(meddle: fn(Str)) {
+  (options, folder) = (each(each_option), each("data/x", "data/x/y", "data/x/y/z"))
+  (kind, file) = (each("", "+"), each("x/y/z/old", "x/y/z/new"))
+  with_neighbors(() => {
+    process = start_command("run data {options}")
+    for id in ["a", "b"] {
+      expect_saved(process, "{kind}{id}", "x/y/z/old")
+      meddle(folder)
+    }
+
+    expect_saved(process, "{kind}c a", file)
+    scenarios.power_loss()
+    expect read_file("data/{file}") == "c"
+    if options.contains("--resume") {
+      again = run_command("replay data {options}", input: line("{kind}a", "x/y/z/old"))
+      expect again.stdout.starts_with("ack a already saved\n")
+    }
+  })
+}
+
+test "a save lasts, whichever folder above it was remade or swapped between bursts" with scenarios {
+  expect_last_save_lasts(folder => {
+    _ = run_neighbor("remove", "{folder}.1")
+    _ = run_neighbor(each("remove", "move"), folder)
+    _ = run_neighbor("mkdir", "data/x/y/z")
+  })
+}
