@@ -17,6 +17,7 @@
 11. The files end up with the same contents with `--skip-same` as without it.
 12. A replacement is never skipped if its file differs by even one byte, even when another program changed the file between bursts.
 13. Copying a log never undoes what another program did to it meanwhile, within the limit that README.md gives.
+14. An acknowledged save survives a power cut, even if its subfolder was removed or remade before its burst.
 
 ## Other rules
 - A bad line ends the input, since skipping it could leave a hole in a log. What came before it is saved.
@@ -39,7 +40,7 @@
 - If another program moves, replaces, removes or changes a file while it's being copied, the copy is dropped, and that's a failed write. This goes for settling's copies and the record's too. A new mode or owner is a change, and a hard link that's made or removed elsewhere isn't. It's the same if settling finds that a log has changed since it was judged.
 - With `--resume`, an append whose copy failed leaves nothing to settle, so its ids are free, and the next run leaves its file alone.
 - A kill can leave a hidden file that ends in `.saving~`, which the next replacement of that file removes, as settling does. Keeping the file doesn't. Requests can't use such names.
-- Without `--resume`, a run puts an empty hidden file, `.appending.HASH.saving~`, beside each file that it appends to, and removes it at the end. One that's left by a kill, a power cut or a failed sync has the next run copy that file before it first appends to it. The copy takes time and room, and isn't in the counts.
+- Without `--resume`, a run puts an empty hidden file, `.appending.HASH.saving~`, beside each file that it appends to, and removes it at the end. One that's left by a kill, a power cut or a failed sync has the next run copy that file before it first appends to it. The copy takes time and room, and isn't in the counts. One that's moved or copied along with its folder is left there, and costs a copy too.
 - With `--resume`, that hidden file is there only during an append, and settling removes one that's left. One from a run without the option still costs a copy, once.
 - The record is made by the first write, so a run that tries none leaves none. Only its owner can read it. If it has other hard links, it's copied before it's changed.
 - With `--resume`, a write fails if its file can't be read. Once the record can't be written, the rest of the burst fails too.

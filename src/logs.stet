@@ -17,11 +17,13 @@ import system
 import unix { Metadata }
 
 pub type Logs {
-  sound: Set<Text>,   // the files that this run has marked, and that hold no lost bytes
+  // The marks that this run has left on files that hold no lost bytes. Each is known by its Stat,
+  // since another program may remove its folder, or swap that for one with an earlier run's mark.
+  own_marks: Map<Text, io.Stat>,
   keeps_marks: Bool,  // from one append to the next
 }
 
-pub fn Logs.new(keeps_marks: Bool = true) -> Logs { Logs { sound: Set(), keeps_marks } }
+pub fn Logs.new(keeps_marks: Bool = true) -> Logs { Logs { own_marks: Map(), keeps_marks } }
 
 // A file had to be copied before an append, and couldn't be. So the append never began.
 pub data NotCopied { error: io.Error }
@@ -49,8 +51,8 @@ pub fn Logs.append(edit self, root: io.Folder, file: Str, bytes: [u8]) {
     renew(root, file) catch error { fail NotCopied { error } }
   }
 
-  if not @sound.has(file) { mark(root, file) }
-  if @keeps_marks { @sound.add(file) }
+  mark(root, file)
+  if @keeps_marks and root.stat(mark_of(file)) is some(made) { @own_marks[file] = made }
 
   log = root.open_to_write(file, durable: false)
   start = log.size()
@@ -68,7 +70,7 @@ pub fn Logs.append(edit self, root: io.Folder, file: Str, bytes: [u8]) {
     if not @keeps_marks { unmark(root, file) }
     root.with_parent(file, (parent, _) => parent.sync())
   } catch e {
-    _ = @sound.swap_remove(file)
+    _ = @own_marks.swap_remove(file)
     cut_off(log, start, bytes.size)
     fail e
   }
@@ -108,23 +110,25 @@ pub fn take_back(root: io.Folder, file: Str, earlier_size: Size?) {
 // This waits for the end of the run, since removing a mark after each burst would wake storage
 // again. One that can't be removed only costs the next run a copy.
 pub fn Logs.remove_marks(edit self, root: io.Folder) {
-  for file in @sound {
-    unmark(root, file) catch _ {}
+  for file, _ in @own_marks {
+    {
+      if not @doubts(root, file) { unmark(root, file) }
+    } catch _ {}
   }
 
-  @sound.clear()
+  @own_marks.clear()
 }
 
 pub fn is_marked(root: io.Folder, file: Str) -> Bool { root.exists(mark_of(file)) }
 
 // Whether the file may show bytes that no sync can save.
 pub fn Logs.doubts(self, root: io.Folder, file: Str) -> Bool {
-  not @sound.has(file) and is_marked(root, file)
+  root.stat(mark_of(file)) is some(found) and @own_marks.get(file) != found
 }
 
 // Tries to leave a mark that outlasts the run, on a file whose sync may have failed.
 pub fn Logs.cast_doubt(edit self, root: io.Folder, file: Str) {
-  _ = @sound.swap_remove(file)
+  _ = @own_marks.swap_remove(file)
   mark(root, file) catch _ {}
 }
 

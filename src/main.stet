@@ -49,7 +49,7 @@ fn plan(requests: cli.File?, lead: Delay) -> List<Text> {
       edit arrivals,
       lead,
       line => Console.print(line),
-      (stage, announce) => {
+      (stage, _, announce) => {
         announce(Set())
         Outcome { durable: stage.keys() }
       },
@@ -77,7 +77,8 @@ fn save_arrivals(
   var saver = opened, arrivals = Arrivals.new(timeline, is_file, remembered)
   var problems = List<Text>()
   output_error = printer.with_printer(print => {
-    problems = session.run(edit arrivals, options.lead, print, (stage, announce) => {
+    problems = session.run(edit arrivals, options.lead, print, (stage, number, announce) => {
+      if number == 1 { saver.start_burst() }
       store_and_acknowledge(edit saver, stage, timeline, announce, print)
     })
   })

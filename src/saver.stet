@@ -26,6 +26,8 @@ pub fn open(path: Path, resumes: Bool, skips_same: Bool = false) -> (Saver, Reme
   (Saver { storage, record: none }, none)
 }
 
+pub fn Saver.start_burst(edit self) { @storage.start_burst() }
+
 pub fn Saver.close(edit self) { @storage.close() }
 
 // `announce` is told which files are kept, before any of the others is written.

@@ -7,12 +7,13 @@ import ./scheduler { Scheduler }
 import ./stages { Counts, Kept, Outcome, Stage, Stages, finishes_burst, includes, updates }
 
 // Returns what went wrong, if anything did. However the input ends, the requests that were accepted
-// are flushed. Before `store` writes a stage, it tells the function that it's given what it keeps.
+// are flushed. `store` gets each stage with its number in its burst, from 1. Before it writes, it
+// tells the function that it's given what it keeps.
 pub fn run(
   edit arrivals: Arrivals,
   lead: Delay,
   print: fn(Str),
-  store: fn(Stage, fn(Kept)) -> Outcome,
+  store: fn(Stage, Int, fn(Kept)) -> Outcome,
 ) -> List<Text> {
   // Each request that arrives is submitted, as it came, and each burst that's taken is flushed.
   claim after Arrivals.next(_, _) returned :arrived(request) {
@@ -102,7 +103,7 @@ fn flush(
   take burst: Burst,
   edit kept_sizes: List<Size>,
   print: fn(Str),
-  store: fn(Stage, fn(Kept)) -> Outcome,
+  store: fn(Stage, Int, fn(Kept)) -> Outcome,
 ) -> List<Text> {
   // The writes that are offered are this burst's, and none is offered twice.
   claim before offer(given, counts, _, _, _, _) {
@@ -197,10 +198,10 @@ fn offer(
   number: Int,
   edit kept_sizes: List<Size>,
   print: fn(Str),
-  store: fn(Stage, fn(Kept)) -> Outcome,
+  store: fn(Stage, Int, fn(Kept)) -> Outcome,
 ) -> Outcome {
   stage = updates(burst, counts)
-  store(stage, kept => {
+  store(stage, number, kept => {
     for id, update in stage { print(report.write_line(number, update, kept.has(id))) }
     for id in kept { kept_sizes.push(stage[id].change.bytes.size) }
   })

@@ -9,7 +9,8 @@ import ./stages { Kept, Outcome, Stage }
 pub type Storage {
   pub readonly root: io.Folder,
   lock: io.Lock,  // A second scheduler in the folder wouldn't keep to this one's order.
-  durable_folders: Set<Text>,
+  made_folders: Set<Text> = Set(),  // those whose names this run has synced
+  synced_parents: Set<Text> = Set(),  // folders whose subfolders' names this burst has synced
   logs: Logs,
   skips_same: Bool,
 }
@@ -17,8 +18,11 @@ pub type Storage {
 pub fn Storage.open(path: Path, keeps_marks: Bool = true, skips_same: Bool = false) -> Storage {
   root = io.Folder.open_or_create(path)
   lock = root.lock(wait: 0s)
-  Storage { root, lock, durable_folders: Set(), logs: Logs.new(keeps_marks), skips_same }
+  Storage { root, lock, logs: Logs.new(keeps_marks), skips_same }
 }
+
+// Other programs may have removed, remade or swapped any subfolder since the last burst.
+pub fn Storage.start_burst(edit self) { @synced_parents.clear() }
 
 // Ends the run in good order. Leaving this out loses nothing, but makes the next run do more.
 pub fn Storage.close(edit self) { @logs.remove_marks(@root) }
@@ -255,14 +259,21 @@ fn replace_files(folder: io.Folder, stage: Stage, batch: [WriteId], kept: Kept) 
 }
 
 // Each level is synced once in a run, even if it exists, since a killed run may have just made it.
+// In each later burst, one sync of its parent does for it and its siblings. Its inode wouldn't tell
+// whether that's needed, since a folder that's made again often gets the same one.
 fn Storage.make_folders(edit self, folder: Str) {
   if folder.is_empty() { return }
 
   var path = ""
   for name in folder.split('/') {
     path.add(name)
-    if not @durable_folders.has(path) { @root.make_folders(path) }
-    @durable_folders.add(path)
+    (parent, _) = split_path(path)
+    if not (@made_folders.has(path) and @synced_parents.has(parent)) {
+      @root.make_folders(path)
+      @made_folders.add(path)
+      @synced_parents.add(parent)
+    }
+
     path.push('/')
   }
 }
