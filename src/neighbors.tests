@@ -261,3 +261,16 @@ test "a save lasts, whichever folder above it was remade or swapped between burs
     _ = run_neighbor("mkdir", "data/x/y/z")
   })
 }
+
+test "a cache that was cleared is made again" with scenarios {
+  with_neighbors(() => {
+    process = start_command("run data")
+    expect_saved(process, "a", "cache/x")
+    expect_saved(process, "b", "notes/x")
+    _ = run_neighbor("remove", "data/cache")
+    process.type_text(line("c", each("cache/x", "notes/x")) + line("d c", "cache/y"))
+    process.close_input()
+    expect process.wait_for_exit(1s) == 0 and process.stdout().count("burst") == 3
+    expect read_file("data/cache/y") == "d"
+  })
+}
