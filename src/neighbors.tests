@@ -274,3 +274,10 @@ test "a cache that was cleared is made again" with scenarios {
     expect read_file("data/cache/y") == "d"
   })
 }
+
+test "a save lasts, whichever folder above it was removed or moved between bursts" with scenarios {
+  expect_last_save_lasts(folder => {
+    _ = run_neighbor("remove", "{folder}.1")
+    _ = run_neighbor(each("remove", "move"), folder)
+  })
+}

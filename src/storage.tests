@@ -148,6 +148,44 @@ test "a write changes only its own path, whatever is linked to it and whenever" 
   }
 }
 
+table Subfolder | path: Str {
+  a             | "a"
+  b             | "b"
+  ac            | "a/c"
+  ad            | "a/d"
+  ace           | "a/c/e"
+}
+
+type FolderAction = save(Subfolder, Kind) | remove(Subfolder) | remake_between_bursts(Subfolder)
+
+test "each write lands and lasts, whichever folders are removed and whenever" (
+  actions: List<FolderAction>,
+) {
+  var storage = Storage.open("data"), expected = Map<Text, Text>()
+  folder = io.Folder.open_to_edit("data")
+  for number, action in actions {
+    match action {
+      :save(subfolder, kind) => {
+        file = "{subfolder.path}/file"
+        expect storage.write_stage(stage_of([write(kind, file, "<{number}>")])).durable == [0]
+        earlier = if kind is :append { expected.get(file) else "" } else { "" }
+        expected[file] = "{earlier}<{number}>"
+      }
+      :remove(subfolder) | :remake_between_bursts(subfolder) => {
+        folder.remove_tree(subfolder.path)
+        expected.retain((file, _) => not file.starts_with("{subfolder.path}/"))
+        if action is :remake_between_bursts(_) {
+          folder.make_folders(subfolder.path, durable: false)
+          storage.start_burst()
+        }
+      }
+    }
+  }
+
+  Disk.restart(0)
+  for file, contents in expected { expect Fs.files["data/{file}"] == contents }
+}
+
 // Stores a stage in a run with `--skip-same`.
 fn store_or_keep(updates: [Update]) -> (List<WriteId>, Outcome) {
   var storage = Storage.open("data", skips_same: true)
