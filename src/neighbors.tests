@@ -22,6 +22,7 @@ fn neighbor(name: Str) -> u8 {
     "replace" => io.save(path, "mine")
     "remove" => io.remove_tree(path)
     "mkdir" => io.make_folders(path, durable: false)
+    "symlink" => file_details.make_symlink("../outside", path)
     "append" => file_details.append(path, "+", 0o644)
     "empty" => io.open_to_write(path).resize(0)
     "chmod" => file_details.chmod(path, 0o640)
@@ -279,5 +280,18 @@ test "a save lasts, whichever folder above it was removed or moved between burst
   expect_last_save_lasts(folder => {
     _ = run_neighbor("remove", "{folder}.1")
     _ = run_neighbor(each("remove", "move"), folder)
+  })
+}
+
+test "a file or a link in a folder's place fails the write" with scenarios {
+  with_neighbors(() => {
+    scenarios.write_file("outside/y/kept", "")
+    process = start_command("run data {each(each_option)}")
+    expect_saved(process, "a", "cache/y/z")
+    _ = run_neighbor("remove", "data/cache")
+    _ = run_neighbor(each("replace", "symlink"), "data/cache")
+    process.type_text(line(each("b", "+b"), "cache/y/z"))
+    expect process.wait_for_exit(1s) == 1 and process.stderr().starts_with("lull: data/cache")
+    expect model.acknowledged(process.stdout()) == ["a"] and read_file("outside/y/z") is none
   })
 }

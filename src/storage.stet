@@ -268,7 +268,8 @@ fn Storage.make_folders(edit self, folder: Str) {
   for name in folder.split('/') {
     path.add(name)
     (parent, _) = split_path(path)
-    if not (@made_folders.has(path) and @synced_parents.has(parent)) {
+    if not (@made_folders.has(path) and @synced_parents.has(parent) and @root.exists(path)) {
+      _ = @made_folders.swap_remove(path)  // A failure may leave it made, but not synced.
       @root.make_folders(path)
       @made_folders.add(path)
       @synced_parents.add(parent)
