@@ -111,3 +111,12 @@ test "a log that changes after it was judged isn't cut" {
   expect settle(folder(), [judgment]) fails io.Error { reason: :changed, .. }
   expect io.read("data/a") == later
 }
+
+test "a cut that a killed run left unsynced lasts, though the log has been linked since" {
+  attempt = interrupted(:append, "old", "oldne")
+  folder().open_to_write("a").resize(3)
+  file_details.make_hard_link("data/a", "backup")
+  settle_now(attempt)
+  Disk.restart(each(0..4))
+  expect io.read("data/a") == "old" and io.read("backup") == "old"
+}
