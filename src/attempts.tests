@@ -120,3 +120,36 @@ test "a cut that a killed run left unsynced lasts, though the log has been linke
   Disk.restart(each(0..4))
   expect io.read("data/a") == "old" and io.read("backup") == "old"
 }
+
+test "what's taken back stays gone, wherever settling was stopped and whenever it's backed up" {
+  put("a", "old")
+  attempt = prepared(:append, "a", "n".repeat(10_000))
+  put("a", "old" + "n".repeat(each(1, 9000)))
+  if each(false, true) { file_details.make_hard_link("data/a", "first") }
+
+  (change, is_killed) = (each(0..=16), each(false, true))
+  start = Fs.changes_tried
+  if is_killed { Fs.snapshot_at = change } else { Fs.failing_changes = [change] }
+  settle_now(attempt) catch _ {}
+  expect Fs.changes_tried <= start + 16  // So no change was left out.
+  Fs.failing_changes = []
+
+  with Fs, Disk, FileInfo, FileControl = Fs.at_snapshot() {
+    Fs.snapshot_at = -1
+    file_details.make_hard_link("data/a", "second")
+    io.sync(".")
+    backup = (io.read("second"), io.stat("second"))
+    settle_now(attempt)
+    expect (io.read("second"), io.stat("second")) == backup
+    Disk.restart(each(0..4))
+    expect io.read("data/a") == "old" and io.list_names("data") == ["a"]
+  }
+}
+
+test "a linked log that an append never reached is settled without a copy" {
+  attempt = interrupted(:append, "old", "old")
+  file_details.make_hard_link("data/a", "backup")
+  Fs.free_bytes = 0
+  settle_now(attempt)
+  expect io.is_same_file("data/a", "backup") and io.list_names("data") == ["a"]
+}
