@@ -45,6 +45,7 @@
 - The record is made by the first write, so a run that tries none leaves none. Only its owner can read it. If it has other hard links, it's copied before it's changed.
 - With `--resume`, a write fails if its file can't be read. Once the record can't be written, the rest of the burst fails too.
 - Settling keeps a write that's there whole, unless it's an append whose sync may have failed. It takes back any other, and removes a file that such an append made, but not its folders. If it can't write, that's a failed write, and the run takes no request.
+- A linked log is taken back by a copy, unless the append never began. Then it's only synced.
 - The time that settling takes counts toward `at_ms`, like the rest of a run's start, so it can make the first saves late.
 - A repeat depends on what it did when it was saved. It doesn't wait for what its new `after` names, and nor does a request that names it.
 - `forget` ignores `--resume` and `--skip-same`. If it can't write, it keeps the record and exits 1.

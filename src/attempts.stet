@@ -9,7 +9,7 @@ import ./bursts { Update }
 import ./changes { Kind }
 import ./logs
 import ./requests { Digest }
-import ./storage { folders_above, split_path }
+import ./storage { folders_above }
 
 // A file is recognized by this much of its end, since reading all of a long log would be too slow.
 const end_size = 64 << 10
@@ -143,9 +143,6 @@ pub fn settle(root: io.Folder, judgments: [Judgment]) {
       // What matched a replacement may be a log that an earlier run failed to sync.
       logs.make_sound(root, attempt.file)
       to_sync.add(attempt.file)
-
-      // Or it may be another program's file, in folders that were never synced.
-      to_sync.extend(folders_above([attempt.file]))
     } else if attempt.kind is :append {
       // Copying the files before it may have taken a while.
       if attempt.judge(root) != judgment.verdict { fail root.error(attempt.file, :changed) }
@@ -153,7 +150,9 @@ pub fn settle(root: io.Folder, judgments: [Judgment]) {
     }
 
     clear_draft(root, attempt.file)
-    to_sync.add(split_path(attempt.file).0)
+
+    // Another program may have made or restored its folders, and never synced them.
+    to_sync.extend(folders_above([attempt.file]))
   }
 
   file_changes.sync_reachable(root, to_sync.keys())

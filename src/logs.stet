@@ -93,10 +93,17 @@ pub fn take_back(root: io.Folder, file: Str, earlier_size: Size?) {
   if found is some(log) and log.kind is :file {
     match earlier_size {
       none => root.remove(file, durable: false)
-      some(size) if log.links > 1 => if log.size > size { renew(root, file, size) }
+
+      // It may have been cut before it was linked. If there's a mark, that cut's sync may have
+      // failed, and cutting it again would change the backup's time.
+      some(size) if log.links > 1 => {
+        root.sync(file)
+        if log.size > size or is_marked(root, file) { renew(root, file, size) }
+      }
 
       // It's cut even if it has that size, since the sync of an earlier cut may have failed.
       some(size) => {
+        mark(root, file) catch _ {}  // A full disk mustn't stop the cut.
         opened = root.open_to_write(file, create: false)
         opened.resize(size)
         opened.sync()

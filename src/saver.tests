@@ -161,7 +161,7 @@ test "settling can be interrupted too, and the files still show just what's reme
   updates = [write(:append, "l", "l2"), write(:replace, "a", "a2"), write(:append, "x/m", "m1")]
 
   var durable = List<WriteId>()
-  (first, second) = (each(0..=36), each(0..=28))
+  (first, second) = (each(0..=36), each(0..=32))
   reached_first = interrupt(first, () => {
     durable = save_in_new_run(updates).durable catch _ { [] }
   })
@@ -171,7 +171,7 @@ test "settling can be interrupted too, and the files still show just what's reme
   })
 
   // So no change was left out.
-  expect not (first == 36 and reached_first) and not (second == 28 and reached_second)
+  expect not (first == 36 and reached_first) and not (second == 32 and reached_second)
 
   ids = resumed_ids()
   Disk.restart(0)
