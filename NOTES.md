@@ -18,10 +18,12 @@
 12. A replacement is never skipped if its file differs by even one byte, even when another program changed the file between bursts.
 13. Copying a log never undoes what another program did to it meanwhile, within the limit that README.md gives.
 14. An acknowledged save survives a power cut, even if its subfolder was removed or remade before its burst.
+15. A run that has stopped saving never blocks my sending, or a new run.
 
 ## Other rules
 - A bad line ends the input, since skipping it could leave a hole in a log. What came before it is saved.
 - When a write fails, its own requests are unsaved. So is each request that depends on an unsaved one, or follows one in its file. The burst's other writes keep their planned order, and leave those requests out, so a superseded version may be written after all. The burst's first line stays as planned, and the stage lines show what's really written, numbered without gaps. Then the run stops, and prints no comparison.
+- Once its last burst is over, for whatever reason, `run` or `replay` frees the folder, tells any problem, and throws further input away. It exits when its output has been delivered, so a sender may then find the pipe closed. If both streams go to one place, the message may come before the last of the output, or inside a line of more than 4 KiB.
 - Without `--resume`, a request that wasn't acknowledged may or may not have landed. Ids last for one run, so an append that's sent again in the next run is added again.
 - A superseded request is acknowledged when the version that replaced it is durable. Its contents stay in memory until the burst ends, if a later change to its file needs another pending save that it didn't.
 - A file with more than 1,000 dependencies on it in one round, direct or not, may be written again as if it were in a cycle.

@@ -45,18 +45,34 @@ pub shared port Inbox = Waiting { size, push, pop }
 
 // Reads while `work` runs, which gets what was read from `next`.
 pub fn read_during<R: Owned, E>(
-  take reader: io.Reader,
+  edit reader: io.Reader,
   timeline: Timeline,
   work: concurrent fn() -> R fails E,
 ) -> R {
-  tasks.all(
-    () => deliver_all(edit reader, timeline),
-    () => {
-      answer = work()
-      tasks.cancel_siblings()
-      answer
-    },
-  ).1
+  alongside(() => deliver_all(edit reader, timeline), work)
+}
+
+// Throws the input away while `work` runs, even after a signal, so that no sender is blocked.
+pub fn discard_during<R: Owned>(edit reader: io.Reader, work: concurrent fn() -> R) -> R {
+  tasks.uncanceled(forever, () => alongside(() => discard_all(edit reader), work))
+}
+
+// Cancels `reading` once `work` is over.
+fn alongside<R: Owned, E>(reading: fn(), work: concurrent fn() -> R fails E) -> R {
+  tasks.all(reading, () => {
+    answer = work()
+    tasks.cancel_siblings()
+    answer
+  }).1
+}
+
+// An ordinary file has no sender to block.
+fn discard_all(edit reader: io.Reader) {
+  if reader.size() is not none { return }
+  while not tasks.is_canceled() {
+    piece = reader.next() catch _ { return }
+    if piece is none { return }
+  }
 }
 
 // Returns none if nothing comes in time. A signal doesn't end the wait, but leads to :ended.

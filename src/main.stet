@@ -5,7 +5,9 @@
 //
 // Combines timed requests to save files into a few bursts. README.md describes the requests.
 import cli
+import exec { Exec }
 import io
+import net { Net }
 import sockets
 import system
 import tasks
@@ -43,7 +45,8 @@ fn plan(requests: cli.File?, lead: Delay) -> List<Text> {
   claim never uses files except [files.read]
 
   timeline: Timeline = :simulated(0s)
-  inbox.read_during(io.reader_or_stdin(requests?.path()), timeline, () => {
+  var reader = io.reader_or_stdin(requests?.path())
+  inbox.read_during(edit reader, timeline, () => {
     var arrivals = Arrivals.new(timeline)
     session.run(
       edit arrivals,
@@ -57,10 +60,21 @@ fn plan(requests: cli.File?, lead: Delay) -> List<Text> {
   })
 }
 
-fn save(folder: cli.File, requests: cli.File?, options: Options, timeline: Timeline) -> List<Text> {
-  reader = io.reader_or_stdin(requests?.path())
+fn save(folder: cli.File, requests: cli.File?, options: Options, timeline: Timeline) -> u8 {
+  var reader = io.reader_or_stdin(requests?.path())
   is_file = requests is not none and reader.size() is not none
-  inbox.read_during(reader, timeline, () => save_arrivals(folder, options, timeline, is_file))
+  printer.with_printer((print, finish_printing) => {
+    problems = inbox.read_during(edit reader, timeline, () => {
+      save_arrivals(folder, options, timeline, is_file, print)
+    })
+
+    // The folder is free by now, but the client may not read until it has sent everything.
+    inbox.discard_during(edit reader, () => {
+      exit_code = tell(problems)
+      error = finish_printing() else return exit_code
+      tell(["output was lost: {error.unquoted()}"])
+    })
+  })
 }
 
 fn save_arrivals(
@@ -68,6 +82,7 @@ fn save_arrivals(
   options: Options,
   timeline: Timeline,
   is_file: Bool,
+  print: concurrent fn(Str),
 ) -> List<Text> {
   // A signal doesn't stop settling, since what was sent before it has to be saved.
   (opened, remembered) = tasks.uncanceled(forever, () => {
@@ -75,16 +90,12 @@ fn save_arrivals(
   })
 
   var saver = opened, arrivals = Arrivals.new(timeline, is_file, remembered)
-  var problems = List<Text>()
-  output_error = printer.with_printer(print => {
-    problems = session.run(edit arrivals, options.lead, print, (stage, number, announce) => {
-      if number == 1 { saver.start_burst() }
-      store_and_acknowledge(edit saver, stage, timeline, announce, print)
-    })
+  problems = session.run(edit arrivals, options.lead, print, (stage, number, announce) => {
+    if number == 1 { saver.start_burst() }
+    store_and_acknowledge(edit saver, stage, timeline, announce, print)
   })
 
   tasks.uncanceled(forever, () => saver.close())
-  if output_error is some(error) { problems.push("output was lost: {error.unquoted()}") }
   problems
 }
 
@@ -130,13 +141,32 @@ fn forget(folder: cli.File) -> List<Text> {
   []
 }
 
-fn complain(problem: Str) { Log.line("lull: {system.unquoted_line(problem)}") }
+fn complaint(problem: Str) -> LogLine { "lull: {system.unquoted_line(problem)}" }
+
+fn complain(problem: Str) { Log.line(complaint(problem)) }
+
+// Tells a run's problems, and returns its exit code. Unlike `complain`, it lets other tasks run
+// while standard error is full, as it is if it shares a pipe with unread output.
+fn tell(problems: [Text]) -> u8 {
+  if problems.is_empty() { return 0 }
+
+  _ = tasks.sleep(5ms)  // So on a terminal, the problems usually come after the output.
+  opened = Exec.standard_stream(:error)
+  for problem in problems {
+    match opened {
+      :ok(stream) => _ = Net.write(stream, "{complaint(problem).unquoted()}\n")
+      :failed(_) => complain(problem)
+    }
+  }
+
+  1
+}
 
 fn run_command_line(options: Options) -> u8 {
   problems = match options.command {
     :plan(requests) => plan(requests, options.lead)
-    :replay(folder, requests) => save(folder, requests, options, :simulated(0s))
-    :run(folder, requests) => save(folder, requests, options, Timeline.start())
+    :replay(folder, requests) => return save(folder, requests, options, :simulated(0s))
+    :run(folder, requests) => return save(folder, requests, options, Timeline.start())
     :forget(folder) => forget(folder)
   } catch e {
     match e {
