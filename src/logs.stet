@@ -15,6 +15,7 @@ import fnv
 import io
 import system
 import unix { Metadata }
+import ./syncs
 
 pub type Logs {
   // The marks that this run has left on files that hold no lost bytes. Each is known by its Stat,
@@ -145,7 +146,7 @@ pub fn Logs.clear_doubts(self, root: io.Folder, folder: Str, files: [Text]) {
   for file in doubted { unmark(root, file) }
 
   // Otherwise storage would wake later to save that.
-  if not doubted.is_empty() { root.sync(folder) }
+  if not doubted.is_empty() { syncs.sync_all(root, [folder]) }
 }
 
 fn unmark(root: io.Folder, file: Str) { root.remove(mark_of(file), durable: false) }

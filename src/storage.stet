@@ -5,6 +5,7 @@ import ./bursts { Update, WriteId }
 import ./changes { applied }
 import ./logs { Logs, NotCopied }
 import ./stages { Kept, Outcome, Stage }
+import ./syncs
 
 pub type Storage {
   pub readonly root: io.Folder,
@@ -39,7 +40,7 @@ pub fn Storage.keep_same(edit self, stage: Stage) -> Kept {
 
   // A kept file has been synced, and wasn't suspected of showing bytes that a sync can't save.
   claim every id in result {
-    any io.Folder.sync_all(_, paths) returned _ { paths.has(stage[id].file) }
+    any syncs.sync_all(_, paths) returned _ { paths.has(stage[id].file) }
       and any Logs.doubts(_, _, file) returned false { file == stage[id].file }
   }
 
@@ -63,7 +64,7 @@ pub fn Storage.keep_same(edit self, stage: Stage) -> Kept {
   if same.is_empty() { return Set() }
 
   files = same.map(id => stage[id].file)
-  @root.sync_all(files + folders_above(files)) catch _ {
+  syncs.sync_all(@root, files + folders_above(files)) catch _ {
     // A second sync would succeed without saving what this one lost, so they have to be replaced.
     for file in files { @logs.cast_doubt(@root, file) }
     return Set()
