@@ -171,6 +171,13 @@ pub fn has_other_names(root: io.Folder, file: Str) -> Bool {
 // Replaces the file with a copy of what it shows. A clone wouldn't do, as it shares the lost
 // blocks. If another program changes the file meanwhile, this leaves that, and fails.
 pub fn renew(root: io.Folder, file: Str, max_bytes: Size = system.no_limit) {
+  // The copy gets its name only if the file was found unchanged, once the copy had been synced.
+  claim before file_changes.PendingFile.commit_unsynced(_) {
+    last is_unchanged(_, file, _, _) returned true
+  }
+
+  claim before is_unchanged(_, _, _, _) { Disk.sync_yielding returned :done }
+
   original = root.open(file) catch io.Error { reason: :missing, .. } { return }
   earlier = file_details.metadata_of(original)
   root.with_parent(file, (folder, name) => {
