@@ -326,3 +326,129 @@ test "a record that can't be written is a failed write, whether it's new or not"
     expect model.acknowledged(ended.stdout).is_empty() and read_file("data/l") is none
   })
 }
+
+test "a marked log is copied and appended to, and can then be kept" with scenarios {
+  with_tool(() => {
+    write_file("data/log", "old\n")
+    write_file("data/.appending.125073191daf5431.saving~", "")
+    expect_run("replay data", [`{"id":"a","file":"log","append":"new\n","wait_ms":1000}`], 0, [
+      "burst at 0s: 1 request in 1 write",
+      `  stage 1: append "log", 4 bytes, for a`,
+      "ack a",
+      "          scheduled   immediate",
+      "wakeups           1           1",
+      "writes            1           1",
+      "bytes             4           4",
+    ])
+
+    expect_run(
+      "--skip-same replay data",
+      [`{"id":"b","file":"log","replace":"old\nnew\n","wait_ms":1000}`],
+      0,
+      [
+        "burst at 0s: 1 request in 1 write",
+        `  stage 1: keep "log", 8 bytes, for b`,
+        "ack b",
+        "          scheduled   immediate",
+        "wakeups           1           1",
+        "writes            0           1",
+        "bytes             0           8",
+      ],
+    )
+  })
+}
+
+test "subfolders are made and used across bursts" with scenarios {
+  with_tool(() => {
+    expect_run(
+      "--resume replay data",
+      [
+        `{"id":"a","file":"cache/img/x","replace":"1","wait_ms":1000,"at_ms":0}`,
+        `{"id":"b","file":"cache/img/y","append":"22","wait_ms":1000,"at_ms":2000}`,
+        `{"id":"c","file":"notes","replace":"333","wait_ms":1000,"after":["b"],"at_ms":4000}`,
+      ],
+      0,
+      [
+        "burst at 900ms: 1 request in 1 write",
+        `  stage 1: replace "cache/img/x", 1 byte, for a`,
+        "ack a",
+        "burst at 2.9s: 1 request in 1 write",
+        `  stage 1: append "cache/img/y", 2 bytes, for b`,
+        "ack b",
+        "burst at 4s: 1 request in 1 write",
+        `  stage 1: replace "notes", 3 bytes, for c`,
+        "ack c",
+        "          scheduled   immediate",
+        "wakeups           3           3",
+        "writes            3           3",
+        "bytes             6           6",
+      ],
+    )
+  })
+}
+
+test "a file in a folder's place stops the run" with scenarios {
+  with_tool(() => {
+    write_file("data/cache", "a file")
+    expect_run(
+      "replay data",
+      [
+        `{"id":"a","file":"notes","replace":"1","wait_ms":1000,"at_ms":0}`,
+        `{"id":"b","file":"cache/y","replace":"2","wait_ms":1000,"at_ms":2000}`,
+        `{"id":"c","file":"notes","replace":"3","wait_ms":1000,"at_ms":4000}`,
+      ],
+      1,
+      [
+        "burst at 900ms: 1 request in 1 write",
+        `  stage 1: replace "notes", 1 byte, for a`,
+        "ack a",
+        "burst at 2.9s: 1 request in 1 write",
+        `  stage 1: replace "cache/y", 1 byte, for b`,
+      ],
+      "cache",
+    )
+  })
+}
+
+test "what follows a bad line isn't remembered" with scenarios {
+  with_tool(() => {
+    expect_run(
+      "--resume replay data",
+      [
+        `{"id":"a","file":"log","append":"x","wait_ms":1000}`,
+        "oops",
+        `{"id":"b","file":"log","append":"y","wait_ms":1000}`,
+      ],
+      1,
+      [
+        "burst at 0s: 1 request in 1 write",
+        `  stage 1: append "log", 1 byte, for a`,
+        "ack a",
+        "          scheduled   immediate",
+        "wakeups           1           1",
+        "writes            1           1",
+        "bytes             1           1",
+      ],
+      "line 2",
+    )
+
+    expect_run(
+      "--resume replay data",
+      [
+        `{"id":"a","file":"log","append":"x","wait_ms":1000}`,
+        `{"id":"b","file":"log","append":"y","wait_ms":1000}`,
+      ],
+      0,
+      [
+        "ack a already saved",
+        "burst at 0s: 1 request in 1 write",
+        `  stage 1: append "log", 1 byte, for b`,
+        "ack b",
+        "          scheduled   immediate",
+        "wakeups           1           1",
+        "writes            1           1",
+        "bytes             1           1",
+      ],
+    )
+  })
+}

@@ -277,3 +277,18 @@ test "a file whose sync fails isn't kept, by that run or the next" {
   Disk.restart(each(0..4))
   expect Fs.files["data/a"] == contents
 }
+
+test "a later burst syncs each parent once, however many subfolders and stages it has" {
+  var storage = Storage.open("data"), syncs = List<Int>()
+  for starts_burst in [true, true, false] {
+    if starts_burst { storage.start_burst() }
+    earlier = Disk.sync.calls.size + Disk.sync_yielding.calls.size
+    for number in 0..20 {
+      expect storage.write_stage(stage_of([write(:append, "x/{number}/log", "1")])).durable == [0]
+    }
+
+    syncs.push(Disk.sync.calls.size + Disk.sync_yielding.calls.size - earlier)
+  }
+
+  expect syncs[1..] == [42, 40]
+}
