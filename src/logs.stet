@@ -98,8 +98,9 @@ pub fn take_back(root: io.Folder, file: Str, earlier_size: Size?) {
       // It may have been cut before it was linked. If there's a mark, that cut's sync may have
       // failed, and cutting it again would change the backup's time.
       some(size) if log.links > 1 => {
-        root.sync(file)
+        linked = root.open(file)
         if log.size > size or is_marked(root, file) { renew(root, file, size) }
+        linked.sync()  // If this came first, the copy would miss a change during it.
       }
 
       // It's cut even if it has that size, since the sync of an earlier cut may have failed.

@@ -211,6 +211,18 @@ test "a copy fails if its folder is swapped, even for one with a link to the sam
   })
 }
 
+test "settling leaves a linked log that's replaced during any of its syncs" with scenarios {
+  with_neighbors(() => {
+    set_up(:settling)
+    set_disk_fault(:slow(1s))
+    process = start_command("--resume replay data", piped_input: "")
+    wait(500ms + each(0..8) * 1s)
+    set_disk_fault(:ok)
+    _ = run_neighbor("replace", log)
+    expect process.wait_for_exit(1m) is not none and read_file(log) == "mine"
+  })
+}
+
 // Sends a request, and waits for it to be acknowledged.
 fn expect_saved(process: scenarios.HostProcess, shorthand: Str, file: Str) {
   process.type_text(line(shorthand, file))
