@@ -1,7 +1,7 @@
 # Notes
 
 ## Open questions about the spec
-- Should `--skip-same` keep a matching file that couldn't have been replaced, as when it's read-only or the disk is full? I keep it, since the ticket excepts only files that can't be read. The run then goes on where one without the option would have failed, so I take rule 11 to be about runs in which no write fails.
+None.
 
 ## Rules that must always hold
 1. After any kill or failed write, no update is visible without the updates it depends on, or later versions of them.
@@ -14,7 +14,7 @@
 8. With `--resume`, however often runs are interrupted, if I send again in order everything, or just what wasn't acknowledged, the files end up as after one uninterrupted run.
 9. `already saved` is said only of a request that's durable, with all that it depends on.
 10. Remembering and settling never wake storage between bursts, undo an acknowledged save, or change a file outside the folder.
-11. The files end up with the same contents with `--skip-same` as without it.
+11. If no write fails, the files end up with the same contents with `--skip-same` as without it.
 12. A replacement is never skipped if its file differs by even one byte, even when another program changed the file between bursts.
 13. Copying a log never undoes what another program did to it meanwhile, within the limit that README.md gives.
 14. An acknowledged save survives a power cut, even if its subfolder was removed or remade before its burst.
@@ -30,8 +30,8 @@
 - The time that a request has left is counted from its burst's time, and all that are overdue share the first round. A request that has shared an earlier round's write plays no part in choosing the next round. A stage's requests are acknowledged together at its end, and lateness is measured then.
 - A request can't be saved before it arrives, so in `run` one that can wait less than the disk takes is reported as late. Times are rounded down to the millisecond. Being late doesn't change the exit code.
 - The time that the machine sleeps counts toward every wait. A burst that came due during a sleep starts within a second of waking.
-- Input is read during a burst too, until about 1 MiB of it is waiting. A request with no `at_ms` that's behind more than that arrives when there's room for it.
-- When `run` reads a named, ordinary file, a burst's time is the moment at which it's found to be due. It takes just the requests that have arrived by then. Reading them can delay its writes, which shows as lateness, and not in its time.
+- Input is read during a burst too, though not while a write, a rename or an open is stalled, and only until about 1 MiB of it is waiting. A request with no `at_ms` that's behind more than that arrives when there's room for it.
+- When `run` reads a named, ordinary file, a burst's time is the moment at which it's found to be due. It takes just the requests that have arrived by then. Reading them can delay its writes, which shows as lateness, and not in its time. But reading a very large request can delay finding that it's due.
 - A write, in the counts, is one replacement of a file or one append to it, however many system calls that takes. The figures for saving immediately are worked out, and not measured, with a wakeup for each millisecond in which a request arrives. A request that's read after a burst is charged a new wakeup in both columns, even if it has the same time as the one before it.
 - After a signal, input is read for about 100 ms more, so that what was sent before it is saved. A request whose `at_ms` hasn't come is dropped, and so is all that follows it. The last burst gets a minute, and then the program ends by that signal. Another SIGINT, 200 ms or more after the first signal, ends it at once.
 - A burst is planned when it's due, which uses up some of the lead. That took 15 ms for 100,000 pending files, and 200 ms when their dependencies had to be searched for cycles.
@@ -47,10 +47,11 @@
 - The record is made by the first write, so a run that tries none leaves none. Only its owner can read it. If it has other hard links, it's copied before it's changed.
 - With `--resume`, a write fails if its file can't be read. Once the record can't be written, the rest of the burst fails too.
 - Settling keeps a write that's there whole, unless it's an append whose sync may have failed. It takes back any other, and removes a file that such an append made, but not its folders. If it can't write, that's a failed write, and the run takes no request.
-- A linked log is taken back by a copy, unless the append never began. Then it's only synced.
+- A linked log is taken back by a copy, unless it has its earlier size and no mark. Then it's only synced.
 - The time that settling takes counts toward `at_ms`, like the rest of a run's start, so it can make the first saves late.
 - A repeat depends on what it did when it was saved. It doesn't wait for what its new `after` names, and nor does a request that names it.
 - `forget` ignores `--resume` and `--skip-same`. If it can't write, it keeps the record and exits 1.
 - With `--skip-same`, a file that matches is synced, with the folders above it, before it's kept. If that fails, the stage's matching files are marked as logs are, and replaced.
+- With `--skip-same`, a file that matches is kept even if it couldn't have been replaced, as when it's read-only or the disk is full.
 - A file with a mark from an earlier run or a failed sync is replaced even if it matches, since it may show bytes that no sync can save (rule 4). With `--skip-same`, replacing a file removes such a mark, so that happens once.
 - With `--resume`, a kept file's requests are remembered like any others, so the record is still written.

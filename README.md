@@ -33,7 +33,7 @@ Each request is a line of JSON. With no file they come from standard input, so a
 | Field | Meaning |
 |-|-|
 | `id` | One word, unique in the run |
-| `file` | A path inside the folder. Missing folders are made |
+| `file` | A path inside the folder. Missing folders are made, even if they were removed during the run |
 | `replace` or `append` | The new contents, or what to add |
 | `wait_ms` | How long after its arrival it has to be durable |
 | `after` | Optional. The ids of earlier requests that must land first. With `--resume`, any remembered id will do |
@@ -45,9 +45,13 @@ Storage is left alone until 100 ms before the earliest deadline, and then all th
 
 A later request shares an earlier one's write only if it needs nothing from a later round. Otherwise the file is written again, later in the burst. Within a round, a file's requests become one write, unless files depend on each other in a cycle. Above, the outbox has to follow `draft3`, and clearing the draft has to follow the outbox, so the draft is written twice. Each stage is synced before the next begins, so the order needs no journal. A replacement is renamed into place, whole. An append is made in place, so a kill can leave the first part of an unacknowledged one, and a power cut can garble that part. After a kill or a failed sync in a run without `--resume`, the next run copies each of that run's logs before it appends to it, since Linux may still be showing bytes that never reached the disk.
 
-Before any append to a file that has other hard links, its path gets a copy of its own, with the same permissions. The other names keep the old contents, and the copy isn't in the counts.
+Before any append to a file that has other hard links, its path gets a copy of its own, with the same permissions. The other names keep the old contents, and the copy isn't in the counts. If another program moves, replaces, removes or changes a file while it's being copied, for this or any other reason, the copy is dropped and the write fails.
+
+Each burst syncs the folders above the files that it writes, so a subfolder can be cleared, remade or swapped between bursts.
 
 When a write fails, its requests are unsaved, as is each one that depends on an unsaved request or follows one in its file. The rest of the burst is saved and acknowledged, even what had been superseded, and then the run stops.
+
+Once its last burst is over, `run` or `replay` frees the folder and tells any problem on standard error, even if its output is unread. It throws later input away, and exits when its output has been delivered.
 
 The exit code is 1 after a bad request, a failed write or lost output, and 2 if the run couldn't start.
 
@@ -75,19 +79,35 @@ An app can't tell whether a request that wasn't acknowledged has landed. With `-
 
 **Forgetting.** `forget FOLDER` settles the folder and removes its record. It leaves what it can't judge, says so, counts what it could read, and still exits 0. It exits 2 if the folder is missing or a run has it.
 
-**Cost.** Each stage takes 2 more syncs, one before its writes and one after, so a burst with many stages may need a longer `--lead`. Making the record takes 2, in the first burst, and a run that finds one takes 3 as it starts. A stage with a failed write takes 1 more, and up to 2 for each such write. Settling takes at most 1 for each unfinished write and 1 for each folder above it, which many share, and 2 to rewrite the record, apart from any copies of linked or marked files. A million remembered requests took 24 MB on disk and 100 MB of memory, and the run started in 0.2 s.
+**Cost.** Each stage takes 2 more syncs, one before its writes and one after, so a burst with many stages may need a longer `--lead`. Making the record takes 2, in the first burst, and a run that finds one takes 3 as it starts. A stage with a failed write takes 1 more, and up to 2 for each such write. Settling takes at most 1 for each unfinished write and 1 for each folder above it, which many share, and 2 to rewrite the record, apart from any copies of linked or marked files. A million remembered requests with short ids, saved in a few bursts, took 24 MB on disk and 100 MB of memory, and the run started in 0.2 s. With UUIDs and a burst each, that was 146 MB, 244 MB and 0.5 s.
 
 ## Limits
+- **What a copy can see.** A file is checked once its copy is synced, just before the copy is renamed over it. A change in that last instant is lost.
+  - The check goes by the file's identity, size, times, mode and owner. So it can miss an edit that keeps the size, if that's made through a memory mapping, or in the same tick of the disk's clock as the edit before it. If the number of links changes too, it misses a new attribute, or an edit whose modification time is put back.
+  - A program that keeps the log open goes on writing to the old file after the copy.
+- **What a copy costs.** It needs room for the whole log, with any holes filled in, and other saves wait for it. So on a nearly full disk, a kill or a backup can make each append to a log fail until there's room.
+- **Folders.** A save may not survive a power cut if its subfolder is remade or swapped during its own burst. If the run's whole folder is moved, the run follows it.
 - **What settling can tell.** It knows a file by its size and its last 64 KiB from before the write, and by a hash of the write's own bytes, so a folder can be copied or restored. It looks only at files with an unfinished write.
   - It misses a change further back that keeps the size.
-  - It can't tell another program's bytes from a garbled append if they're where the append was to go and no longer than it, so it cuts them off. If the append was to make the file, it removes the file.
+  - It can't tell another program's bytes from a garbled append if they're where the append was to go and no longer than it, so it cuts them off without a word. That's so even if a kill came before the append began, or if they made an earlier settling's copy fail. If the append was to make the file, it removes the file.
   - A file that was put back just as it was before the write counts as never written. So does a new one that was removed.
   - If a power cut undoes an earlier change that another program hadn't synced, that counts as a change.
-  - It finds a record that's spoiled or cut short, but not one that was removed, or swapped for an older one. Damage to one of the header's two seals, or to the last entry just after a power cut, looks like an interrupted write, and is settled as one.
+  - It finds a record that's spoiled or cut short, but not one that was removed, or swapped for an older one, so an append that's then sent again is doubled. Damage to one of the header's two seals, or to the last entry just after a power cut, looks like an interrupted write, and is settled as one.
 - **What keeping can tell.** After a failed sync, Linux can show bytes that aren't on the disk, and no later sync says so. `--skip-same` knows of that only by a mark that a run left under the file's name. So it can keep such a file if the sync was another program's, or if a run's sync of a matching file failed and it then neither marked nor replaced the file, as when it's killed at that moment.
 - **Sleep.** A deadline doesn't wake a sleeping phone, and nothing is saved just before a sleep. What came due is saved on waking, and reported as late. A battery that dies first loses what's pending.
 - **Locks.** Appends and replacements ignore other programs' locks on a file, so a reader that holds one can still see part of an append. A folder has one run at a time.
-- **Pipes.** If the trace is an ordinary file that's named on the command line, every request whose `at_ms` has come by a burst's time gets into that burst, whatever its size. From a pipe or standard input, a burst that's due doesn't wait for unread input, so `run` can wake more often than its plan.
+- **Pipes.** If the trace is an ordinary file that's named on the command line, every request whose `at_ms` has come by a burst's time gets into that burst, whatever its size. From a pipe or standard input, a burst that's due doesn't wait for unread input, so `run` can wake more often than its plan. `plan` itself stops reading while its output is unread.
+- **Lateness.** Besides a slow disk, these can make a save late:
+  - It arrives during a burst, and waits for all of that, even the saves with time to spare.
+  - It shares its write with a large append that could have waited.
+  - A request of tens of megabytes is being read, even one whose `at_ms` hasn't come.
+  - Its stage has more than 32 replacements in one folder, or more than 32 kept files and their folders. The whole disk is then synced, with other programs' writes.
+- **Lateness that isn't reported.** No input is read while a write, a rename or an open is stalled, as by another program's lease. A request that's sent then has its wait counted from afterward, so it can be late and be called on time.
+- **Traces.** A change to a trace file during its run usually isn't noticed. `run` can refuse one that `plan` accepts, if it has large requests and only some have `at_ms`.
+- **Repeats.** A repeat's new `after` is ignored, even by the requests that depend on it.
+- **Memory.** Every superseded version of a file can stay in memory until its burst, if they depend on different saves.
+- **Two kinds of log.** One that's append-only (`chattr +a`) can't be appended to. One that's named `appending` can lose its protection against a failed sync, if replacing or copying it fails.
+- **A false warning.** If a folder's sync fails for several replacements at once, they're saved again one by one. Standard error may still say that a file's "last writes may be lost", though what's acknowledged is durable.
 
 ## What's proved, and what isn't
 Proved, for every input, of what the scheduler decides and what it tells storage (the code that writes the files) to do:
@@ -103,7 +123,8 @@ Proved, for every input, of what the scheduler decides and what it tells storage
 - **Repeats.** `already saved` is said only of a request whose id is remembered, and such a request joins no burst. A remembered id is accepted only with the hash that it was saved with. What goes into that hash, and reading the record, are only tested.
 - **Remembering.** With `--resume`, no write is tried until the step that notes its stage in the record has succeeded, and none is acknowledged until the step that marks the stage finished has. That those steps write the right things, and that it's the record that they sync, are only tested.
 - **Settling.** A run that refuses a folder settles none of it. A write is judged saved only if it was found whole. A log is judged safe to cut only if its earlier end was found in place, with no more after it than the append's length. Examining the files, and then refusing, cutting or remembering as was judged, are only tested.
-- **Keeping.** `--skip-same` chooses to keep a file only if its write is a replacement, and in that stage the file was both synced and read as exactly those bytes. That every such file is kept, that no other is skipped, and that the folders above it are synced, are only tested.
+- **Keeping.** `--skip-same` chooses to keep a file only if its write is a replacement, and in that stage the file was read as exactly those bytes, and it or a whole disk was synced. That it's the right disk, that every such file is kept, that no other is skipped, and that the folders above it are synced, are only tested.
+- **Copying.** A copy takes its file's place only if it was synced, and a check after that found the file unchanged. What that check notices is only tested.
 - `plan` changes no file.
 
 It isn't proved that a replacement which is reported durable was made, with the right bytes and in the right folder. Nor are the few lines that pass on the options, print the output, and hand each stage to storage once. Those are only tested. The proofs stop at the calls to the file library, and don't say that a call ends or never panics.
@@ -115,7 +136,10 @@ Only tested:
 - **That resuming leaves the files as one run would, and that what's remembered is durable with all that it depends on.** The simulation tries the same faults with `--resume`, then settles, cuts the power and sends again. It interrupts settling at each change to the disk too. A script kills the real program up to 40 times in one folder. Also tested are that storage is left alone between bursts, that linked backups don't change, that damage is found, and `forget`.
 - **That the files end up as saving immediately would leave them,** against a plain model, on generated traces.
 - **That `--skip-same` leaves the same files, and changes only `keep` and the counts in the output,** against a plain model and a run without it, on generated traces. That another program's change is seen, and a kept file's inode and time stay, in the simulation and in the real program. That a kept file survives a power cut though its writer synced nothing or was interrupted, in the simulation, with `--resume` and without.
-- **Timing.** That `plan` and `run` start each burst on the millisecond and have the fewest wakeups, and that a late save is told how late it was. That urgent saves go first, and that a wait counts from when the request was sent, through a burst or the machine's sleep. A slow disk can still make a save late, and NOTES.md has the other causes.
+- **Timing.** That `plan` and `run` start each burst on the millisecond and have the fewest wakeups, and that a late save is told how late it was. That a burst's urgent saves go first, and that a wait counts from when the request was sent, through a slow sync or the machine's sleep. Limits and NOTES.md have the exceptions, and what can still make a save late.
 - **That SIGTERM, SIGINT and SIGHUP save what's pending, and what was sent just before,** in the simulation and in the real program.
 - **That a write leaves a file's other hard links alone, and ignores locks,** in the simulation and in the real program. Links are looked for just before each append, so one that's made during it can still show that append.
+- **That a copy leaves another program's change alone,** at each step of each kind of copy in the simulation, and in the real program.
+- **That a save lasts in a subfolder that was removed, remade or swapped,** and that what settling takes back stays gone, linked or not, in the simulation.
+- **That a run that has stopped blocks neither its sender nor a new run,** and that one which recovers from a kept file's failed sync says nothing, in the real program.
 - That paths and symbolic links that lead out of the folder are refused, that files with no cycle among them are written once in a small round, and the figures that the comparison prints.

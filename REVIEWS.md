@@ -1,4 +1,5 @@
 # Reviews
+These describe the program as it was. Bugs 1, 2, 5, 6 and 9 have since been fixed, and README.md gives what remains of the other findings as limits.
 
 ## 2027-01-08, of 9216675
 I tried the built program on odd names, ids and numbers, links and named pipes, closed and full streams, size and descriptor limits, floods, a folder inside another's, a trace inside its folder, a record cut or spoiled at every byte, folders changed during a run, and bursts of 100,000 files or 600,000 requests. On 2,000 random traces, with and without `--resume` and `--skip-same`, about 6,000 runs were killed or had a system call fail. None broke the order or lost an acknowledged save, and resuming always ended with the right files.
