@@ -7,7 +7,7 @@ import server/scenarios {
   HostProcess, main_host, power_loss, read_file, run_command, set_disk_fault, start_command, wait,
 }
 import ./main as program
-import ./model
+import ./testing/model
 import ./requests { Request }
 
 fn with_scheduler(scene: fn(HostProcess)) {

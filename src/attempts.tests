@@ -1,6 +1,7 @@
 import file_details
 import system { FakeDisk }
-import ./changes { Change }
+import ./testing/disk { add_lost_bytes }
+import ./testing/samples { write }
 
 with Fs, Disk, FileInfo, FileControl = FakeDisk.new()
 
@@ -11,8 +12,7 @@ fn put(file: Str, contents: Str?) {
 }
 
 fn prepared(kind: Kind, file: Str, text: Str) -> Attempt {
-  change = Frozen.of(Change { kind, bytes: text.bytes })
-  prepare(folder(), Update { file, change, tickets: [] })
+  prepare(folder(), write(kind, file, text))
 }
 
 // A write of "new" to a file that held `earlier`, and now holds `later`.
@@ -59,10 +59,7 @@ test "a whole append whose sync failed is taken back, with its mark" {
   attempt = prepared(:append, "a", "new")
   var appender = logs.Logs.new()
   appender.append(folder(), "a", "")
-  file = folder().open_to_write("a")
-  file.add("new")
-  Fs.failing_syncs = 1
-  expect file.sync() fails io.Error { .. }
+  add_lost_bytes("data/a", "new")
 
   expect attempt.judge(folder()) == :torn
   settle_now(attempt)

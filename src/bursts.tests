@@ -1,4 +1,4 @@
-import ./samples { burst_of, whole_update }
+import ./testing/samples { burst_of, whole_update }
 
 // Each write's contents, and the positions of the writes that it needs.
 fn combined(shorthands: [Str]) -> List<Text> {

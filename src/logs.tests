@@ -1,6 +1,7 @@
 import file_details
 import file_trees
 import system { FakeDisk }
+import ./testing/disk { add_lost_bytes }
 
 with Fs, Disk, FileInfo, FileControl = FakeDisk.new()
 
@@ -24,10 +25,7 @@ test "an append lasts, though a killed run left bytes whose sync had failed" {
   root = io.Folder.open_or_create("data")
   _ = first_run(root)
   lost = "2".repeat(5000)
-  file = root.open_to_write("log")
-  file.add(lost)
-  Fs.failing_syncs = 1
-  expect file.sync() fails io.Error { .. }
+  add_lost_bytes("data/log", lost)
 
   append_in_new_run(root, "log", "3")
   Disk.restart(each(0..4))
@@ -139,10 +137,7 @@ test "a mark that comes with a swapped folder isn't taken for the run's own" {
   for folder in ["cache", "other"] { root.make_folders(folder) }
   killed.append(root, "other/log", "1")
   lost = "2".repeat(5000)
-  file = root.open_to_write("other/log")
-  file.add(lost)
-  Fs.failing_syncs = 1
-  expect file.sync() fails io.Error { .. }
+  add_lost_bytes("data/other/log", lost)
 
   logs.append(root, "cache/log", "x")
   expect root.swap("cache", "other")

@@ -6,8 +6,8 @@ import server/scenarios {
   CommandResult, power_loss, read_file, read_file_bytes, run_command, write_file,
 }
 import ./changes { Change }
-import ./model { Files, Step }
-import ./samples
+import ./testing/model { Files, Step }
+import ./testing/samples
 import ./requests { Request }
 
 const phone_trace: [u8] = embed "../traces/phone.jsonl"

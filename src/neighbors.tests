@@ -5,9 +5,9 @@ import io
 import sim
 import server/scenarios { main_host, read_file, run_command, set_disk_fault, start_command, wait }
 import ./main as program
-import ./model
+import ./testing/model
 import ./requests { Request }
-import ./samples
+import ./testing/samples
 
 // The other programs. Each takes one path.
 fn neighbor(name: Str) -> u8 {

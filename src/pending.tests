@@ -1,4 +1,4 @@
-import ./samples
+import ./testing/samples
 
 // The contents that each part holds.
 fn held(shorthands: [Str]) -> List<Text> {

@@ -1,20 +1,10 @@
 import file_details
 import system { FakeDisk }
 import ./bursts { Update }
-import ./changes { Change, Kind }
-import ./pending { Ticket }
+import ./changes { Kind }
+import ./testing/samples { stage_of, write }
 
 with Fs, Disk, FileInfo, FileControl = FakeDisk.new()
-
-// A write of one request, whose id is its contents.
-fn write(kind: Kind, file: Str, id: Str) -> Update {
-  ticket = Ticket { id, deadline: 0s, digest: [0; 16] }
-  Update { file, change: Frozen.of(Change { kind, bytes: id.bytes }), tickets: [ticket] }
-}
-
-fn stage_of(updates: [Update]) -> Stage {
-  Map.of_pairs(List.filled_by(updates.size, id => (WriteId(id), updates[id])))
-}
 
 fn save_in_new_run(updates: [Update]) -> Outcome {
   var saver = open("data", true).0

@@ -1,4 +1,4 @@
-import ./samples
+import ./testing/samples
 
 fn timed(shorthand: Str, arrival: Duration, wait: Delay) -> Request {
   Request { ..samples.request(shorthand), arrival, wait }

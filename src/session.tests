@@ -7,9 +7,9 @@ import server/scenarios {
 }
 import ./changes { Change }
 import ./main as program
-import ./model { Files }
+import ./testing/model { Files }
 import ./requests { Request }
-import ./samples
+import ./testing/samples
 
 // Two bursts with shared syncs, joined appends, a cycle, a new folder, and a write that needs a
 // later one.

@@ -4,10 +4,10 @@ import server/scenarios {
   CommandResult, main_host, read_file, run_command, set_disk_fault, start_command, wait, write_file,
 }
 import ./main as program
-import ./model
+import ./testing/model
 import ./record
 import ./requests { Request }
-import ./samples
+import ./testing/samples
 
 fn with_tool(scene: fn()) { scenarios.run(program.main, autostart: false, scene) }
 

@@ -1,6 +1,6 @@
-import ./model { Files, Step }
+import ./testing/model { Files, Step }
 import ./requests { Request }
-import ./samples { burst_of }
+import ./testing/samples { burst_of }
 
 fn stages_of(requests: [Request]) -> Stages {
   Stages.new(Burst.new(samples.parts_of(requests), 0s))

@@ -3,17 +3,11 @@ import system { FakeDisk }
 import tasks
 import unix
 import ./bursts { Update }
-import ./changes { Change, Kind }
+import ./changes { Kind }
+import ./testing/disk { add_lost_bytes }
+import ./testing/samples { stage_of, write }
 
 with Fs, Disk, FileInfo, FileControl = FakeDisk.new()
-
-fn write(kind: Kind, file: Str, text: Str) -> Update {
-  Update { file, change: Frozen.of(Change { kind, bytes: text.bytes }), tickets: [] }
-}
-
-fn stage_of(updates: [Update]) -> Stage {
-  Map.of_pairs(List.filled_by(updates.size, id => (WriteId(id), updates[id])))
-}
 
 fn store(updates: [Update]) -> Outcome {
   var storage = Storage.open("data")
@@ -249,10 +243,7 @@ test "a kept file survives a power cut, though its writer synced nothing" {
 test "a log that may show lost bytes is replaced, once" {
   _ = store([write(:append, "log", "1")])
   lost = "2".repeat(5000)
-  file = io.open_to_write("data/log")
-  file.add(lost)
-  Fs.failing_syncs = 1
-  expect file.sync() fails io.Error { .. }
+  add_lost_bytes("data/log", lost)
 
   update = write(:replace, "log", "1{lost}")
   expect not is_kept(update)

@@ -1,5 +1,5 @@
-import ./model
-import ./samples
+import ./testing/model
+import ./testing/samples
 
 // The deadlines of a part's requests, and of all that wait for it.
 fn deadlines_behind(parts: [Part], id: Size) -> List<Duration> {

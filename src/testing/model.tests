@@ -1,8 +1,8 @@
 // Generated workloads, and the spec's rules about files, written out in a slow and obvious way.
 import json
 import random
-import ./changes { Change, Kind }
-import ./requests { Request }
+import ../changes { Change, Kind }
+import ../requests { Request }
 
 pub table File | path: Str {
   a            | "a"

@@ -1,8 +1,9 @@
-// Requests for the tests of every module.
-import ./bursts { Burst, Update, WriteId }
-import ./changes { Change }
-import ./pending { Part, Pending }
-import ./requests { Request }
+// Requests, bursts and stages for the tests of every module.
+import ../bursts { Burst, Update, WriteId }
+import ../changes { Change, Kind }
+import ../pending { Part, Pending, Ticket }
+import ../requests { Request }
+import ../stages { Stage }
 
 // "b1 a1" is the request b1, which comes after a1 and replaces the file b with "b1". "+b1" appends.
 pub fn request(shorthand: Str) -> Request {
@@ -28,4 +29,14 @@ pub fn whole_update(burst: Burst, id: WriteId) -> Update {
 
 pub fn burst_of(shorthands: [Str]) -> Burst {
   Burst.new(parts_of(shorthands.map(shorthand => request(shorthand))), 0s)
+}
+
+// A write of one request, whose id is its contents.
+pub fn write(kind: Kind, file: Str, id: Str) -> Update {
+  ticket = Ticket { id, deadline: 0s, digest: [0; 16] }
+  Update { file, change: Frozen.of(Change { kind, bytes: id.bytes }), tickets: [ticket] }
+}
+
+pub fn stage_of(updates: [Update]) -> Stage {
+  Map.of_pairs(List.filled_by(updates.size, id => (WriteId(id), updates[id])))
 }

@@ -1,0 +1,13 @@
+// Sets up the fake disk, for the tests that call a module directly.
+import io
+import system { FakeDisk }
+
+with Fs, Disk, FileInfo, FileControl = FakeDisk.new()
+
+// Appends bytes whose sync fails. The file goes on showing them, though no later sync saves them.
+pub fn add_lost_bytes(path: Path, bytes: [u8]) {
+  file = io.open_to_write(path)
+  file.add(bytes)
+  Fs.failing_syncs = 1
+  expect file.sync() fails io.Error { .. }
+}
