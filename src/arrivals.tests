@@ -9,6 +9,7 @@ import server/scenarios {
 import ./main as program
 import ./testing/model
 import ./requests { Request }
+import ./testing/printed
 
 fn with_scheduler(scene: fn(HostProcess)) {
   scenarios.run(program.main, autostart: false, () => scene(start_command("run data")))
@@ -69,7 +70,7 @@ test "the end of the input flushes at once" with scenarios {
     process.type_text(append("a", `"wait_ms":3600000`))
     process.close_input()
     expect process.wait_for_exit(1s) == 0
-    expect read_file("data/log") == "a" and model.acknowledged(process.stdout()) == ["a"]
+    expect read_file("data/log") == "a" and printed.acknowledged(process.stdout()) == ["a"]
   })
 }
 
@@ -97,7 +98,8 @@ test "saves that can wait an hour don't make an urgent one late" with scenarios 
     wait(2s)
     expect process.stdout().lines().first_where(line => line.starts_with("ack urgent"))
       == "ack urgent"
-    expect model.acknowledged(process.stdout()).size == 31 and process.stdout().count("burst") == 1
+    expect printed.acknowledged(process.stdout()).size == 31
+      and process.stdout().count("burst") == 1
   })
 }
 
@@ -187,7 +189,7 @@ test "a signal saves what's pending, but not a request whose time hasn't come" w
     expect process.wait_for_exit(1s) == exit_code
     power_loss()
     expect read_file("data/state") == "x" and read_file("data/log") is none
-    expect model.acknowledged(process.stdout()) == ["a"]
+    expect printed.acknowledged(process.stdout()) == ["a"]
   })
 }
 
@@ -215,7 +217,7 @@ test "a signal during a burst lets the burst finish" with scenarios {
     wait(1s)
     exit_code = ask_to_stop(process)
     expect process.wait_for_exit(1m) == exit_code
-    expect model.acknowledged(process.stdout()) == ["a", "b"]
+    expect printed.acknowledged(process.stdout()) == ["a", "b"]
   })
 }
 
@@ -228,7 +230,7 @@ test "a signal saves what was sent just before it, even during a burst" with sce
     for id in 0..200 { process.type_text(append("{id}", `"wait_ms":3600000`)) }
     exit_code = ask_to_stop(process)
     expect process.wait_for_exit(1m) == exit_code
-    expect model.acknowledged(process.stdout()).size == 201
+    expect printed.acknowledged(process.stdout()).size == 201
   })
 }
 
@@ -241,7 +243,7 @@ test "what was sent before a signal is saved, whenever a busy machine stalls the
     wait(each(0..12) * 1ms)
     main_host().pause(1s)
     expect process.wait_for_exit(1m) == 143
-    expect model.acknowledged(process.stdout()).size == 1000
+    expect printed.acknowledged(process.stdout()).size == 1000
   })
 }
 
@@ -302,7 +304,7 @@ test "after a signal, the last burst gets a minute" with scenarios {
     set_disk_fault(:slow(sync_time))
     exit_code = ask_to_stop(process)
     expect process.wait_for_exit(61s) == exit_code
-    expect model.acknowledged(process.stdout()).size == saved
+    expect printed.acknowledged(process.stdout()).size == saved
   })
 }
 
@@ -316,7 +318,7 @@ test "a further SIGINT ends the run without waiting for the burst" with scenario
       wait(200ms)
     }
 
-    expect process.wait_for_exit(1s) == 130 and model.acknowledged(process.stdout()).is_empty()
+    expect process.wait_for_exit(1s) == 130 and printed.acknowledged(process.stdout()).is_empty()
   })
 }
 

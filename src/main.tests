@@ -1,7 +1,6 @@
 // These tests run the real main on a simulated machine.
 import random
 import sim
-import time
 import server/scenarios {
   CommandResult, power_loss, read_file, read_file_bytes, run_command, write_file,
 }
@@ -9,6 +8,7 @@ import ./changes { Change }
 import ./testing/model { Files, Step }
 import ./testing/samples
 import ./requests { Request }
+import ./testing/printed { compared }
 
 const phone_trace: [u8] = embed "../traces/phone.jsonl"
 
@@ -48,16 +48,11 @@ test "a run that can't start exits with 2" with scenarios {
 
 // When a plan saves each request.
 fn planned_times(plan: Str) -> Map<Text, Duration> {
-  var times = Map<Text, Duration>(), start = 0s
-  for line in plan.lines() {
-    if line.strip_prefix("burst at ") is some(rest) {
-      start = time.parse_duration(rest.cut(':').0) else panic("a burst has a time")
-    }
-
-    ids = line.cut_text(", for ").1 else continue
-    for id in ids.words() {
+  var times = Map<Text, Duration>()
+  for burst in printed.bursts(plan) {
+    for id in burst.writes.flat_map(write => write.ids) {
       expect not times.has(id)
-      times[id] = start
+      times[id] = burst.start
     }
   }
 
@@ -221,18 +216,12 @@ test "a burst doesn't wait for the part of a file that arrives after it" with sc
   })
 }
 
-// The scheduled and the immediate figure, in one row of the comparison.
-fn compared(output: Str, title: Str) -> List<Int> {
-  row = output.lines().first_where(line => line.starts_with(title)) else return []
-  row.words().filter_map(word => word.to_int())
-}
-
 test "the comparison counts what was planned, and what was asked for" (seed: u64) with scenarios {
   requests = model.drawn_requests(seed, 40, 2ms)
   with_tool(() => {
     output = run_command("plan --lead 3ms", input: model.trace_of(requests)).stdout
     moments = Set.of(requests.map(request => request.arrival))
-    sizes = output.lines().filter_map(line => (try line.cut_text(`", `).1).cut(' ').0.to_int())
+    sizes = printed.writes(output).map(write => write.size)
     expect compared(output, "wakeups") == [output.count("burst at"), moments.size]
     expect compared(output, "writes") == [sizes.size, requests.size]
     expect compared(output, "bytes")
@@ -261,7 +250,7 @@ test "a replay matches saving immediately, and acknowledges each request once" (
     power_loss()
     expect replay.exit_code == 0 and replay.stderr == ""
     expect saved_files(requests) == model.saved_immediately(requests)
-    expect model.acknowledged(replay.stdout).sorted()
+    expect printed.acknowledged(replay.stdout).sorted()
       == requests.map(request => request.id).sorted()
   })
 }
@@ -271,7 +260,7 @@ test "a bad line ends the input, and what came before it is saved" with scenario
     replay = run_command("replay data", input: "\n" + trace_of(["+a1", "+a2 x", "+a3"]))
     expect replay.exit_code == 1
     expect replay.stderr == "lull: line 3: no earlier request has the id \"x\"\n"
-    expect model.acknowledged(replay.stdout) == ["a1"] and read_file("data/a") == "a1"
+    expect printed.acknowledged(replay.stdout) == ["a1"] and read_file("data/a") == "a1"
   })
 }
 
@@ -281,7 +270,7 @@ test "a failed write holds back its dependents, in its own burst and in later on
     write_file("data/a/in the way", "")
     replay = run_command("replay data", input: trace_of(["a1", "b1 a1", "c1", "d1 c1"]) + later)
     expect replay.exit_code == 1 and replay.stderr.contains("lull: data/a: ")
-    expect model.acknowledged(replay.stdout) == ["c1", "d1"]
+    expect printed.acknowledged(replay.stdout) == ["c1", "d1"]
     expect read_file("data/b") is none and read_file("data/e") is none
     expect compared(replay.stdout, "wakeups").is_empty()
   })
@@ -455,15 +444,6 @@ test "rounds go by the time that's left when the burst starts" with scenarios {
   expect_output("plan", trace, expected)
 }
 
-data PlannedWrite { stage: Int, ids: List<Text> }
-
-fn planned_writes(plan: Str) -> List<PlannedWrite> {
-  plan.lines().filter_map(line => {
-    stage = try (try line.strip_prefix("  stage ")).cut(':').0.to_int()
-    PlannedWrite { stage, ids: (try line.cut_text(", for ").1).words().map(id => "{id}") }
-  })
-}
-
 // The most urgent request that isn't saved, those with up to twice as long left, and all that they
 // need. The burst starts as they arrive.
 fn next_round(requests: [Request], saved: Set<Text>) -> Set<Text> {
@@ -489,7 +469,7 @@ test "each save is in its own round or an earlier one, and waits for no later ro
   }
 
   with_tool(() => {
-    var writes = planned_writes(run_command("plan", input: model.trace_of(requests)).stdout)
+    var writes = printed.writes(run_command("plan", input: model.trace_of(requests)).stdout)
     var saved = Set<Text>()
     while saved.size < requests.size {
       due = next_round(requests, saved)
@@ -684,12 +664,12 @@ test "--skip-same keeps just the files that match, and changes nothing else" (se
     var files: Files = Map(), expected = "", written = List<Int>()
     for line in plain.cut_text("          scheduled").0.lines() {
       var is_kept = false
-      if line.cut_text(", for ").1 is some(ids) {
-        joined = ids.words().map(id => by_id[id])
+      if printed.stage_line(line) is some(write) {
+        joined = write.ids.map(id => by_id[id])
         (file, earlier) = (joined[0].file, copy files)
         for request in joined { model.save(edit files, file, request.change) }
-        is_kept = line.contains(": replace ") and earlier.get(file) == files[file]
-        if line.contains(": append ") {
+        is_kept = write.action == "replace" and earlier.get(file) == files[file]
+        if write.action == "append" {
           written.push(joined.sum(request => request.change.bytes.size))
         } else if not is_kept {
           written.push(files[file].size)

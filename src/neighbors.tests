@@ -8,6 +8,7 @@ import ./main as program
 import ./testing/model
 import ./requests { Request }
 import ./testing/samples
+import ./testing/printed
 
 // The other programs. Each takes one path.
 fn neighbor(name: Str) -> u8 {
@@ -88,7 +89,7 @@ test "a log that's rotated while it's copied keeps its new contents" with scenar
     exit_code = process.wait_for_exit(1m)
     expect read_file("data/log") == "mine" and not has_draft("data/log")
     expect exit_code == 1 and process.stderr().starts_with("lull: data/log: ")
-    expect model.acknowledged(process.stdout()).is_empty()
+    expect printed.acknowledged(process.stdout()).is_empty()
   })
 }
 
@@ -174,7 +175,7 @@ test "no copy undoes what another program does to its file, until just before th
         run_neighbor("show", file) == left
           and ended.exit_code == 1
           and ended.stderr.contains("lull: {file}: ")
-          and model.acknowledged(ended.stdout).is_empty()
+          and printed.acknowledged(ended.stdout).is_empty()
       },
     )
 
@@ -202,7 +203,7 @@ test "a copy fails if its folder is swapped, even for one with a link to the sam
     verdicts = at_each_step_of_copy(
       :linked,
       () => run_neighbor("restore", "data/sub"),
-      (ended, _) => ended.exit_code == 1 and model.acknowledged(ended.stdout).is_empty(),
+      (ended, _) => ended.exit_code == 1 and printed.acknowledged(ended.stdout).is_empty(),
     )
 
     // Six operations follow the last opening of the folder, to look at the file and rename the
@@ -228,7 +229,7 @@ fn expect_saved(process: scenarios.HostProcess, shorthand: Str, file: Str) {
   process.type_text(line(shorthand, file))
   wait(1s)
   expect process.stderr() == ""
-  expect model.acknowledged(process.stdout()).last() == samples.request(shorthand).id
+  expect printed.acknowledged(process.stdout()).last() == samples.request(shorthand).id
 }
 
 test "a save in a cache that was made again survives a power cut" with scenarios {
@@ -304,6 +305,6 @@ test "a file or a link in a folder's place fails the write" with scenarios {
     _ = run_neighbor(each("replace", "symlink"), "data/cache")
     process.type_text(line(each("b", "+b"), "cache/y/z"))
     expect process.wait_for_exit(1s) == 1 and process.stderr().starts_with("lull: data/cache")
-    expect model.acknowledged(process.stdout()) == ["a"] and read_file("outside/y/z") is none
+    expect printed.acknowledged(process.stdout()) == ["a"] and read_file("outside/y/z") is none
   })
 }

@@ -10,6 +10,7 @@ import ./main as program
 import ./testing/model { Files }
 import ./requests { Request }
 import ./testing/samples
+import ./testing/printed
 
 // Two bursts with shared syncs, joined appends, a cycle, a new folder, and a write that needs a
 // later one.
@@ -73,13 +74,9 @@ fn expect_safe(requests: [Request], disk: Files, acknowledged: [Text], may_be_ga
 // After a write fails, the run has to acknowledge every request so far, apart from that write's and
 // those that need one of them. It mustn't even try those.
 fn expect_rest_saved(requests: [Request], output: Str) {
-  acknowledged = model.acknowledged(output)
-  var tried = List<List<Text>>(), count = 0
-  for line in output.lines() {
-    if line.starts_with("burst at") { count += line.words().get(3)?.to_int() else panic("a count") }
-    if line.cut_text(", for ").1 is some(ids) { tried.push(ids.words().map(id => "{id}")) }
-  }
-
+  acknowledged = printed.acknowledged(output)
+  tried = printed.writes(output).map(write => write.ids)
+  count = printed.bursts(output).sum(burst => burst.request_count)
   for at, request in requests {
     writes = tried.filter(ids => ids.has(request.id))
     has_needs =
@@ -92,7 +89,7 @@ fn expect_rest_saved(requests: [Request], output: Str) {
 // Returns the ids that were acknowledged.
 fn replay(requests: [Request], options: Str = "") -> List<Text> {
   ended = run_command("replay data {options}", input: model.trace_of(requests))
-  acknowledged = model.acknowledged(ended.stdout)
+  acknowledged = printed.acknowledged(ended.stdout)
   expect ended.exit_code != 0 or acknowledged.size == requests.size
   if ended.exit_code == 1 and not ended.stderr.contains("output was lost") {
     expect_rest_saved(requests, ended.stdout)
@@ -246,7 +243,7 @@ test "a second run that's interrupted too loses nothing of the first's, or of it
     wait(1s)
     process.signal(:kill)
     expect process.wait_for_exit(1s) == 137
-    earlier = model.acknowledged(process.stdout())
+    earlier = printed.acknowledged(process.stdout())
     expect earlier.size == first.size
 
     acknowledged = earlier + simulate(() => replay(second))
@@ -360,7 +357,7 @@ fn expect_resumes(requests: [Request], acknowledged: [Text], sends_all: Bool) {
 
   again = requests.filter(request => sends_all or not acknowledged.has(request.id))
   second = run_command("--resume replay data", input: model.trace_of(again))
-  expect second.exit_code == 0 and model.acknowledged(second.stdout).size == again.size
+  expect second.exit_code == 0 and printed.acknowledged(second.stdout).size == again.size
 
   // Just the remembered requests showed, each whole, and they had all that they need.
   saved = requests.filter(request => {
@@ -493,7 +490,7 @@ test "a kept file's requests stay remembered, and settling leaves it alone" with
       output = simulate(() => run_command(command, input: model.trace_of(requests)).stdout)
       again = run_command(command, input: model.trace_of(requests))
       expect again.exit_code == 0
-      expect model.acknowledged(output).all(id => again.stdout.contains("ack {id} already saved"))
+      expect printed.acknowledged(output).all(id => again.stdout.contains("ack {id} already saved"))
 
       // A fault in reading or syncing the file has it replaced.
       if output.contains(`keep "a"`) {

@@ -8,6 +8,7 @@ import ./testing/model
 import ./record
 import ./requests { Request }
 import ./testing/samples
+import ./testing/printed
 
 fn with_tool(scene: fn()) { scenarios.run(program.main, autostart: false, scene) }
 
@@ -173,7 +174,7 @@ test "repeats change nothing else that a replay prints, and nor does remembering
     plain = run_command("replay plain --lead 2ms", input: model.trace_of(requests + [last])).stdout
     output = run_command("--resume replay data --lead 2ms", input: model.trace_of(mixed)).stdout
     expect output.lines().filter(line => not line.ends_with("already saved")) == plain.lines()
-    expect model.acknowledged(output).filter(id => id.starts_with("old-"))
+    expect printed.acknowledged(output).filter(id => id.starts_with("old-"))
       == saved.map(request => request.id)
   })
 }
@@ -205,7 +206,7 @@ test "a run that's behind answers a repeat after the burst that was due before i
     wait(1s)
     process.type_text(model.trace_of(trace))
     wait(1s)
-    expect model.acknowledged(process.stdout()) == ["b1", "c1", "a1"]
+    expect printed.acknowledged(process.stdout()) == ["b1", "c1", "a1"]
     expect process.stdout().count("burst") == 1
   })
 }
@@ -228,7 +229,7 @@ test "storage is left alone before, between and after the bursts" with scenarios
       wait(2s)
     }
 
-    expect process.exit_code() == 0 and model.acknowledged(process.stdout()) == ["l1", "a1", "l2"]
+    expect process.exit_code() == 0 and printed.acknowledged(process.stdout()) == ["l1", "a1", "l2"]
   })
 }
 
@@ -323,7 +324,7 @@ test "a record that can't be written is a failed write, whether it's new or not"
 
     ended = run_command("--resume replay data", input: model.trace_of([samples.request("+l1")]))
     expect ended.exit_code == 1 and ended.stderr.contains(record.name)
-    expect model.acknowledged(ended.stdout).is_empty() and read_file("data/l") is none
+    expect printed.acknowledged(ended.stdout).is_empty() and read_file("data/l") is none
   })
 }
 

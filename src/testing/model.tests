@@ -126,7 +126,3 @@ pub fn trace_of(requests: [Request]) -> Text {
 
   trace
 }
-
-pub fn acknowledged(output: Str) -> List<Text> {
-  output.lines().filter_map(line => "{(try line.strip_prefix("ack ")).cut(' ').0}")
-}
