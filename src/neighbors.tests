@@ -1,7 +1,4 @@
 // Runs the real main while other programs rotate its logs, clear its caches and back it up.
-import codec
-import file_details
-import io
 import sim
 import server/scenarios { main_host, read_file, run_command, set_disk_fault, start_command, wait }
 import ./main as program
@@ -9,59 +6,10 @@ import ./testing/model
 import ./requests { Request }
 import ./testing/samples
 import ./testing/printed
-
-// The other programs. Each takes one path.
-fn neighbor(name: Str) -> u8 {
-  path: Path = "{Env.args()[0]}"
-  match name {
-    "link" => file_details.make_hard_link(path, "./backup{io.list_names(".").size}")
-    "rotate" => {
-      io.rename(path, "{path}.1")
-      io.save(path, "mine")
-    }
-    "move" => io.rename(path, "{path}.1")
-    "replace" => io.save(path, "mine")
-    "remove" => io.remove_tree(path)
-    "mkdir" => io.make_folders(path, durable: false)
-    "symlink" => file_details.make_symlink("../outside", path)
-    "append" => file_details.append(path, "+", 0o644)
-    "empty" => io.open_to_write(path).resize(0)
-    "chmod" => file_details.chmod(path, 0o640)
-
-    // This keeps the file's inode, size and modification time.
-    "overwrite" => {
-      earlier = file_details.metadata_of(io.open(path))
-      io.open_to_write(path).write_at(0, "?")
-      file_details.set_times(path, earlier.modified, earlier.accessed)
-    }
-
-    // This puts the log in another folder of the same name.
-    "restore" => {
-      aside: Path = "./backup{io.list_names(".").size}"
-      io.rename(path, aside)
-      io.make_folders(path)
-      file_details.make_hard_link("{aside}/log", "{path}/log")
-    }
-    "show" => if file_details.metadata(path, false) is some(found) {
-      Console.print("{found.inode} {found.mode} {codec.hex(io.read(path))}")
-    }
-    else => panic("there's no such program")
-  } catch e {
-    return io.report(1, "{e}")
-  }
-
-  0
-}
+import ./testing/neighbor { Action }
 
 fn with_neighbors(scene: fn()) {
-  scenarios.run(program.main, autostart: false, other_programs: neighbor, scene)
-}
-
-// Returns what it printed.
-fn run_neighbor(name: Str, path: Str) -> Text {
-  ended = run_command(path, program: name)
-  expect ended.stderr == "" and ended.exit_code == 0
-  ended.stdout
+  scenarios.run(program.main, autostart: false, other_programs: neighbor.start, scene)
 }
 
 // A request that arrives when it's read.
@@ -80,12 +28,12 @@ fn has_draft(path: Str) -> Bool {
 test "a log that's rotated while it's copied keeps its new contents" with scenarios {
   with_neighbors(() => {
     scenarios.write_file("data/log", "old")
-    _ = run_neighbor("link", "data/log")
+    neighbor.run(:back_up, "data/log")
     set_disk_fault(:slow(1s))
     process = start_command("run data", piped_input: line("+a", "log"))
     while not has_draft("data/log") { wait(100ms) }
     set_disk_fault(:ok)
-    _ = run_neighbor("rotate", "data/log")
+    neighbor.run(:rotate, "data/log")
     exit_code = process.wait_for_exit(1m)
     expect read_file("data/log") == "mine" and not has_draft("data/log")
     expect exit_code == 1 and process.stderr().starts_with("lull: data/log: ")
@@ -108,7 +56,7 @@ table Occasion    | command: Str           | copied: Str {
 
 // Saves "a1" in the log of a new folder, and leaves that so that the next run has to make a copy.
 fn set_up(occasion: Occasion) {
-  _ = run_neighbor("remove", "data")
+  neighbor.run(:remove, "data")
   first = match occasion {
     :linked | :marked | :marked_resuming => "replay data"
     else => "--resume replay data"
@@ -124,14 +72,15 @@ fn set_up(occasion: Occasion) {
     set_disk_fault(:ok)
   }
 
-  if occasion is not :marked | :marked_resuming { _ = run_neighbor("link", occasion.copied) }
+  if occasion is not :marked | :marked_resuming { neighbor.run(:back_up, occasion.copied) }
 }
 
 // Appends "a3" in a run that makes a copy, and calls `meddle` just before one of the copy's file
-// operations. Returns what `judge` says of such a run and of `meddle`'s result, for each in turn.
+// operations. For each in turn, returns what `judge` says of the run and of the file as `meddle`
+// left it.
 fn at_each_step_of_copy(
   occasion: Occasion,
-  meddle: concurrent fn() -> Text,
+  meddle: concurrent fn(),
   judge: fn(scenarios.CommandResult, Str) -> Bool,
 ) -> List<Bool> {
   var verdicts = List<Bool>(), operation = 0
@@ -142,7 +91,11 @@ fn at_each_step_of_copy(
       operation,
       1m,
       () => run_command(occasion.command, input: line("+a3", "sub/log")),
-      _ => if has_draft(occasion.copied) { (true, meddle()) } else { (false, "") },
+      _ => {
+        if not has_draft(occasion.copied) { return (false, "") }
+        meddle()
+        (true, neighbor.show(occasion.copied))
+      },
     )
 
     (was_copying, left) = paused else panic("a run goes on after its copy")
@@ -158,12 +111,12 @@ test "no copy undoes what another program does to its file, until just before th
     with scenarios {
   set_time_limit(120s)
   occasion = each(Occasion.all)
-  change = each("rotate", "move", "replace", "remove", "append", "empty", "chmod", "overwrite")
+  change = each(Action.rotate, :move, :replace, :remove, :append, :empty, :chmod, :overwrite)
   file = occasion.copied
   with_neighbors(() => {
     verdicts = at_each_step_of_copy(
       occasion,
-      () => run_neighbor(change, file) + run_neighbor("show", file),
+      () => neighbor.run(change, file),
       (ended, left) => {
         expect not has_draft(file)
 
@@ -172,7 +125,7 @@ test "no copy undoes what another program does to its file, until just before th
           expect run_command(occasion.command).exit_code == 0
         }
 
-        run_neighbor("show", file) == left
+        neighbor.show(file) == left
           and ended.exit_code == 1
           and ended.stderr.contains("lull: {file}: ")
           and printed.acknowledged(ended.stdout).is_empty()
@@ -189,7 +142,7 @@ test "a backup that's made during a copy doesn't fail it" with scenarios {
   with_neighbors(() => {
     verdicts = at_each_step_of_copy(
       occasion,
-      () => run_neighbor("link", occasion.copied),
+      () => neighbor.run(:back_up, occasion.copied),
       (ended, _) => ended.exit_code == 0,
     )
 
@@ -202,7 +155,7 @@ test "a copy fails if its folder is swapped, even for one with a link to the sam
   with_neighbors(() => {
     verdicts = at_each_step_of_copy(
       :linked,
-      () => run_neighbor("restore", "data/sub"),
+      () => neighbor.run(:swap_folder, "data/sub"),
       (ended, _) => ended.exit_code == 1 and printed.acknowledged(ended.stdout).is_empty(),
     )
 
@@ -219,7 +172,7 @@ test "settling leaves a linked log that's replaced during any of its syncs" with
     process = start_command("--resume replay data", piped_input: "")
     wait(500ms + each(0..8) * 1s)
     set_disk_fault(:ok)
-    _ = run_neighbor("replace", log)
+    neighbor.run(:replace, log)
     expect process.wait_for_exit(1m) is not none and read_file(log) == "mine"
   })
 }
@@ -236,8 +189,8 @@ test "a save in a cache that was made again survives a power cut" with scenarios
   with_neighbors(() => {
     process = start_command("run data")
     expect_saved(process, "a", "cache/x")
-    _ = run_neighbor("remove", "data/cache")
-    _ = run_neighbor("mkdir", "data/cache")
+    neighbor.run(:remove, "data/cache")
+    neighbor.run(:mkdir, "data/cache")
     expect_saved(process, "b", "cache/y")
     scenarios.power_loss()
     expect read_file("data/cache/y") == "b"
@@ -270,9 +223,9 @@ fn expect_last_save_lasts(meddle: fn(Str)) {
 
 test "a save lasts, whichever folder above it was remade or swapped between bursts" with scenarios {
   expect_last_save_lasts(folder => {
-    _ = run_neighbor("remove", "{folder}.1")
-    _ = run_neighbor(each("remove", "move"), folder)
-    _ = run_neighbor("mkdir", "data/x/y/z")
+    neighbor.run(:remove, "{folder}.1")
+    neighbor.run(each(Action.remove, :move), folder)
+    neighbor.run(:mkdir, "data/x/y/z")
   })
 }
 
@@ -281,7 +234,7 @@ test "a cache that was cleared is made again" with scenarios {
     process = start_command("run data")
     expect_saved(process, "a", "cache/x")
     expect_saved(process, "b", "notes/x")
-    _ = run_neighbor("remove", "data/cache")
+    neighbor.run(:remove, "data/cache")
     process.type_text(line("c", each("cache/x", "notes/x")) + line("d c", "cache/y"))
     process.close_input()
     expect process.wait_for_exit(1s) == 0 and process.stdout().count("burst") == 3
@@ -291,8 +244,8 @@ test "a cache that was cleared is made again" with scenarios {
 
 test "a save lasts, whichever folder above it was removed or moved between bursts" with scenarios {
   expect_last_save_lasts(folder => {
-    _ = run_neighbor("remove", "{folder}.1")
-    _ = run_neighbor(each("remove", "move"), folder)
+    neighbor.run(:remove, "{folder}.1")
+    neighbor.run(each(Action.remove, :move), folder)
   })
 }
 
@@ -301,8 +254,8 @@ test "a file or a link in a folder's place fails the write" with scenarios {
     scenarios.write_file("outside/y/kept", "")
     process = start_command("run data {each(each_option)}")
     expect_saved(process, "a", "cache/y/z")
-    _ = run_neighbor("remove", "data/cache")
-    _ = run_neighbor(each("replace", "symlink"), "data/cache")
+    neighbor.run(:remove, "data/cache")
+    neighbor.run(each(Action.replace, :symlink), "data/cache")
     process.type_text(line(each("b", "+b"), "cache/y/z"))
     expect process.wait_for_exit(1s) == 1 and process.stderr().starts_with("lull: data/cache")
     expect printed.acknowledged(process.stdout()) == ["a"] and read_file("outside/y/z") is none

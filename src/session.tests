@@ -1,6 +1,4 @@
 // Kills the real main, cuts its power and fails its disk, at each of its file operations.
-import file_details
-import io
 import sim
 import server/scenarios {
   main_host, power_loss, read_file, read_file_bytes, run_command, start_command, wait,
@@ -11,6 +9,7 @@ import ./testing/model { Files }
 import ./requests { Request }
 import ./testing/samples
 import ./testing/printed
+import ./testing/neighbor { Action }
 
 // Two bursts with shared syncs, joined appends, a cycle, a new folder, and a write that needs a
 // later one.
@@ -260,59 +259,30 @@ test "the next replacement of a file clears away what a kill left of the last" w
   })
 }
 
-// Other programs that use the folder.
-fn neighbor(name: Str) -> u8 {
-  match name {
-    "append" => {
-      file_details.append("data/l", "+", 0o644)
-      io.sync("data/l")
-    }
-    "link" => {
-      io.make_folders("data/sub")
-      file_details.make_hard_link("data/l", "data/sub/m")
-      file_details.make_hard_link("data/n", "backup")
-      io.sync_tree(".")
-    }
-
-    // A test's `read_file` finds a linked file under only one of its names.
-    "unlink" => for file in ["l", "n"] { io.save("data/{file}", io.read("data/{file}")) }
-    "rotate" => io.rename("data/l", "data/old")
-    "restore" => {
-      io.make_folders("data/x/y", durable: false)
-      io.save("data/x/y/a", "a1", durable: false)
-    }
-    "identify" => {
-      found = io.stat("data/a") else return 1
-      Console.print("{found.inode} {found.modified}")
-    }
-    else => panic("there's no such program")
-  } catch _ {
-    return 1
-  }
-
-  0
-}
-
 test "an acknowledged append lasts, whenever another program adds to its log or moves it"
     with scenarios {
-  (name, operation) = (each("append", "rotate"), each(1..=50))
+  (action, operation) = (each(Action.append, :move), each(1..=50))
   scenarios.run(
     program.main,
     autostart: false,
     files: [("data/l", "0")],
-    other_programs: neighbor,
+    other_programs: neighbor.start,
     () => {
       (acknowledged, other) = sim.pause_at_file_operation(
         operation,
         1m,
         () => replay([samples.request("+l1")]),
-        _ => run_command("", program: name).exit_code,
+        _ => {
+          neighbor.run(action, "data/l")
+          if action is :append { neighbor.run(:sync, "data/l") }
+          true
+        },
       )
 
       power_loss()
       if operation == 50 { expect other is none }  // So no operation was left out.
-      contents = (read_file("data/old") else "") + (read_file("data/l") else "")
-      if name == "append" and other is not none {
+      contents = (read_file("data/l.1") else "") + (read_file("data/l") else "")
+      if action is :append and other is not none {
         expect acknowledged == ["l1"] and contents is "0+l1" | "0l1+"
       } else {
         expect acknowledged.is_empty() or contents == "0l1"
@@ -333,12 +303,15 @@ test "after any fault, a linked file's other names have none of its appends" wit
     program.main,
     autostart: false,
     files: [("data/l", "0"), ("data/n", "0")],
-    other_programs: neighbor,
+    other_programs: neighbor.start,
     () => {
-      expect run_command("", program: "link").exit_code == 0
+      neighbor.run(:mkdir, "data/sub")
+      neighbor.run(:link, "data/l", "data/sub/m")
+      neighbor.run(:link, "data/n", "backup")
+      neighbor.run(:sync_tree, ".")
       acknowledged = simulate(() => replay(requests))
       power_loss()
-      expect run_command("", program: "unlink").exit_code == 0
+      for file in ["data/l", "data/n"] { neighbor.run(:unshare, file) }
       expect read_file("backup") == "0"
       expect read_file("data/l") != "0m1" and read_file("data/sub/m") != "0l1"
       kept = left.map(request => request.id) + acknowledged
@@ -439,8 +412,9 @@ test "replacing a file with what an interrupted run left lasts, with --skip-same
 // The first request's file was put there by another program, which synced nothing.
 fn with_unsynced_match(scene: fn([Request])) {
   requests = [Request { ..samples.request("a1"), file: "x/y/a" }, samples.request("+l1 a1")]
-  scenarios.run(program.main, autostart: false, other_programs: neighbor, () => {
-    expect run_command("", program: "restore").exit_code == 0
+  scenarios.run(program.main, autostart: false, other_programs: neighbor.start, () => {
+    neighbor.run(:mkdir, "data/x/y")
+    neighbor.run(:save_unsynced, "data/x/y/a", "a1")
     scene(requests)
   })
 }
@@ -483,9 +457,9 @@ test "a kept file's requests stay remembered, and settling leaves it alone" with
     program.main,
     autostart: false,
     files: [("data/a", "a1")],
-    other_programs: neighbor,
+    other_programs: neighbor.start,
     () => {
-      identity = run_command("", program: "identify").stdout
+      identity = neighbor.show("data/a")
       command = "--skip-same --resume replay data"
       output = simulate(() => run_command(command, input: model.trace_of(requests)).stdout)
       again = run_command(command, input: model.trace_of(requests))
@@ -493,9 +467,7 @@ test "a kept file's requests stay remembered, and settling leaves it alone" with
       expect printed.acknowledged(output).all(id => again.stdout.contains("ack {id} already saved"))
 
       // A fault in reading or syncing the file has it replaced.
-      if output.contains(`keep "a"`) {
-        expect run_command("", program: "identify").stdout == identity
-      }
+      if output.contains(`keep "a"`) { expect neighbor.show("data/a") == identity }
 
       power_loss()
       expect on_disk(requests) == model.saved_immediately(requests)
