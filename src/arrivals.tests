@@ -6,14 +6,12 @@ import unix { SignalKind }
 import server/scenarios {
   HostProcess, main_host, power_loss, read_file, run_command, set_disk_fault, start_command, wait,
 }
-import ./main as program
 import ./testing/model
 import ./requests { Request }
 import ./testing/printed
+import ./testing/tool { files_on_disk, with_tool }
 
-fn with_scheduler(scene: fn(HostProcess)) {
-  scenarios.run(program.main, autostart: false, () => scene(start_command("run data")))
-}
+fn with_scheduler(scene: fn(HostProcess)) { with_tool(() => scene(start_command("run data"))) }
 
 // A line that appends its id to the log. `timing` is the rest of its fields.
 fn append(id: Str, timing: Str) -> Text {
@@ -130,7 +128,7 @@ test "saves land at the same moments, whatever else is pending that can wait" (s
     }
   })
 
-  scenarios.run(program.main, autostart: false, () => {
+  with_tool(() => {
     set_disk_fault(:slow(50ms))
     alone = acks_on_slow_disk("alone", urgent)
     mixed = acks_on_slow_disk("mixed", patient[..10] + urgent + patient[10..])
@@ -194,7 +192,7 @@ test "a signal saves what's pending, but not a request whose time hasn't come" w
 }
 
 test "a signal stops a replay at the time that it has reached" with scenarios {
-  scenarios.run(program.main, autostart: false, () => {
+  with_tool(() => {
     process = start_command("replay data")
     wait(1s)
     set_disk_fault(:slow(1s))
@@ -328,7 +326,7 @@ test "a run that ends in order leaves only the files that were asked for" with s
     wait(1s)
     if each(false, true) { process.close_input() } else { process.signal(:term) }
     _ = process.wait_for_exit(1s)
-    expect main_host().edit_disk(disk => disk.files.keys()) == ["data/log"]
+    expect files_on_disk() == ["data/log"]
   })
 }
 

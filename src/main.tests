@@ -9,12 +9,9 @@ import ./testing/model { Files, Step }
 import ./testing/samples
 import ./requests { Request }
 import ./testing/printed { compared }
+import ./testing/tool { expect_run, on_disk, with_tool }
 
 const phone_trace: [u8] = embed "../traces/phone.jsonl"
-
-fn with_tool(scene: fn()) {
-  scenarios.run(main, autostart: false, files: [("phone.jsonl", phone_trace)], scene)
-}
 
 test "the README's plan" with scenarios {
   expected = """
@@ -32,7 +29,7 @@ test "the README's plan" with scenarios {
     writes            7           9
     bytes            53          55
     """
-  with_tool(() => {
+  with_tool(files: [("phone.jsonl", phone_trace)], () => {
     expect run_command("plan phone.jsonl") == CommandResult { stdout: "{expected}\n" }
     expect run_command("plan --lead 1s", input: phone_trace).stdout.starts_with("burst at 4s:")
   })
@@ -229,19 +226,6 @@ test "the comparison counts what was planned, and what was asked for" (seed: u64
   })
 }
 
-fn saved_files(requests: [Request]) -> Files {
-  var files: Files = Map()
-  for request in requests {
-    if read_file_bytes("data/{request.file}") is some(contents) { files[request.file] = contents }
-  }
-
-  files
-}
-
-fn trace_of(shorthands: [Str]) -> Text {
-  model.trace_of(shorthands.map(shorthand => samples.request(shorthand)))
-}
-
 test "a replay matches saving immediately, and acknowledges each request once" (steps: List<Step>)
     with scenarios {
   requests = model.requests_of(steps)
@@ -249,7 +233,7 @@ test "a replay matches saving immediately, and acknowledges each request once" (
     replay = run_command("replay data", input: model.trace_of(requests))
     power_loss()
     expect replay.exit_code == 0 and replay.stderr == ""
-    expect saved_files(requests) == model.saved_immediately(requests)
+    expect on_disk(requests) == model.saved_immediately(requests)
     expect printed.acknowledged(replay.stdout).sorted()
       == requests.map(request => request.id).sorted()
   })
@@ -257,7 +241,7 @@ test "a replay matches saving immediately, and acknowledges each request once" (
 
 test "a bad line ends the input, and what came before it is saved" with scenarios {
   with_tool(() => {
-    replay = run_command("replay data", input: "\n" + trace_of(["+a1", "+a2 x", "+a3"]))
+    replay = run_command("replay data", input: "\n" + samples.trace(["+a1", "+a2 x", "+a3"]))
     expect replay.exit_code == 1
     expect replay.stderr == "lull: line 3: no earlier request has the id \"x\"\n"
     expect printed.acknowledged(replay.stdout) == ["a1"] and read_file("data/a") == "a1"
@@ -268,7 +252,8 @@ test "a failed write holds back its dependents, in its own burst and in later on
   later = model.trace_of([Request { ..samples.request("e1 a1"), arrival: 1m }])
   with_tool(() => {
     write_file("data/a/in the way", "")
-    replay = run_command("replay data", input: trace_of(["a1", "b1 a1", "c1", "d1 c1"]) + later)
+    replay =
+      run_command("replay data", input: samples.trace(["a1", "b1 a1", "c1", "d1 c1"]) + later)
     expect replay.exit_code == 1 and replay.stderr.contains("lull: data/a: ")
     expect printed.acknowledged(replay.stdout) == ["c1", "d1"]
     expect read_file("data/b") is none and read_file("data/e") is none
@@ -280,9 +265,7 @@ test "a failed write holds back its dependents, in its own burst and in later on
 fn expect_photo_fails(trace: [Str], expected: Str) {
   with_tool(() => {
     write_file("data/photo/keep", "x")
-    replay = run_command("replay data", input: trace.join("\n"))
-    expect replay.exit_code == 1 and replay.stderr.contains("folder")
-    expect replay.stdout == "{expected}\n"
+    expect_run("replay data", trace, expected, exit_code: 1, error: "folder")
   })
 }
 
@@ -324,12 +307,6 @@ test "a superseded version is saved if the later one can't be, and so is what ne
   expect_photo_fails(trace, expected)
 }
 
-fn expect_output(command: Str, trace: [Str], expected: Str) {
-  with_tool(() => {
-    expect run_command(command, input: trace.join("\n")) == CommandResult { stdout: "{expected}\n" }
-  })
-}
-
 test "a file is written twice if its later change needs a save that can wait" with scenarios {
   trace = [
     `{"id":"u","file":"index","replace":"v1","wait_ms":500}`,
@@ -347,7 +324,7 @@ test "a file is written twice if its later change needs a save that can wait" wi
     writes            3           3
     bytes             8           8
     """
-  expect_output("plan", trace, expected)
+  with_tool(() => expect_run("plan", trace, expected))
 }
 
 test "a later change shares a write if what it needs is in the same round" with scenarios {
@@ -366,7 +343,7 @@ test "a later change shares a write if what it needs is in the same round" with 
     writes            2           3
     bytes             6           8
     """
-  expect_output("plan", trace, expected)
+  with_tool(() => expect_run("plan", trace, expected))
 }
 
 test "later appends share an urgent one's write, until one needs a later round" with scenarios {
@@ -393,7 +370,7 @@ test "later appends share an urgent one's write, until one needs a later round" 
     writes            3           5
     bytes             8           8
     """
-  expect_output("replay data", trace, expected)
+  with_tool(() => expect_run("replay data", trace, expected))
 }
 
 test "an urgent change takes along its file's earlier ones, and all that they need" with scenarios {
@@ -413,7 +390,7 @@ test "an urgent change takes along its file's earlier ones, and all that they ne
     writes            2           4
     bytes             7           7
     """
-  expect_output("plan", trace, expected)
+  with_tool(() => expect_run("plan", trace, expected))
 }
 
 test "rounds go by the time that's left when the burst starts" with scenarios {
@@ -441,7 +418,7 @@ test "rounds go by the time that's left when the burst starts" with scenarios {
     writes            6           7
     bytes            18          20
     """
-  expect_output("plan", trace, expected)
+  with_tool(() => expect_run("plan", trace, expected))
 }
 
 // The most urgent request that isn't saved, those with up to twice as long left, and all that they
@@ -513,7 +490,7 @@ test "a file that already holds its replacement is kept, and isn't counted" with
     writes            2           3
     bytes             8          12
     """
-  expect_output("--skip-same replay data", trace, expected)
+  with_tool(() => expect_run("--skip-same replay data", trace, expected))
 }
 
 test "it's the whole combined write that's compared, and what needs it follows" with scenarios {
@@ -541,7 +518,7 @@ test "it's the whole combined write that's compared, and what needs it follows" 
     writes            2           5
     bytes             8          17
     """
-  expect_output("--skip-same replay data", trace, expected)
+  with_tool(() => expect_run("--skip-same replay data", trace, expected))
 }
 
 test "a file is compared at its stage, a missing one isn't empty, and no append is skipped"
@@ -577,8 +554,7 @@ test "a file is compared at its stage, a missing one isn't empty, and no append 
     bytes             6           6
     """
   with_tool(() => {
-    replay = run_command("--skip-same replay data", input: trace.join("\n"))
-    expect replay == CommandResult { stdout: "{expected}\n" }
+    expect_run("--skip-same replay data", trace, expected)
     expect read_file("data/draft") == "" and read_file("data/outbox") == "HiHi"
   })
 }
@@ -613,7 +589,7 @@ test "a file is kept however it came by its bytes, and not if it has more or few
     writes            4           5
     bytes            14          18
     """
-  expect_output("--skip-same replay data", trace, expected)
+  with_tool(() => expect_run("--skip-same replay data", trace, expected))
 }
 
 test "without --skip-same, a file that hasn't changed is replaced" with scenarios {
@@ -638,13 +614,13 @@ test "without --skip-same, a file that hasn't changed is replaced" with scenario
     writes            3           3
     bytes            12          12
     """
-  expect_output("replay data", trace, expected)
+  with_tool(() => expect_run("replay data", trace, expected))
 }
 
 test "a plan refuses --skip-same" with scenarios {
   with_tool(() => {
     command = each("--skip-same plan", "plan --resume --skip-same")
-    plan = run_command(command, input: trace_of(["a1"]))
+    plan = run_command(command, input: samples.trace(["a1"]))
     expect plan.exit_code == 2 and plan.stdout == "" and plan.stderr.contains("--skip-same")
   })
 }
@@ -687,7 +663,7 @@ test "--skip-same keeps just the files that match, and changes nothing else" (se
     expect compared(output, "writes") == [written.size, compared(plain, "writes")[1]]
     expect compared(output, "bytes") == [written.sum(), compared(plain, "bytes")[1]]
     power_loss()
-    expect saved_files(requests) == model.saved_immediately(requests)
+    expect on_disk(requests) == model.saved_immediately(requests)
   })
 }
 

@@ -1,16 +1,12 @@
 // Runs the real main while other programs rotate its logs, clear its caches and back it up.
 import sim
 import server/scenarios { main_host, read_file, run_command, set_disk_fault, start_command, wait }
-import ./main as program
 import ./testing/model
 import ./requests { Request }
 import ./testing/samples
 import ./testing/printed
 import ./testing/neighbor { Action }
-
-fn with_neighbors(scene: fn()) {
-  scenarios.run(program.main, autostart: false, other_programs: neighbor.start, scene)
-}
+import ./testing/tool { files_on_disk, with_tool }
 
 // A request that arrives when it's read.
 fn line(shorthand: Str, file: Str) -> Text {
@@ -20,13 +16,11 @@ fn line(shorthand: Str, file: Str) -> Text {
 // Whether a copy of this file has been begun, and not yet given its name.
 fn has_draft(path: Str) -> Bool {
   (folder, some(name)) = path.cut_last('/') else panic("it's in a folder")
-  main_host()
-    .edit_disk(disk => disk.files.keys())
-    .any(file => file.starts_with("{folder}/.{name}."))
+  files_on_disk().any(file => file.starts_with("{folder}/.{name}."))
 }
 
 test "a log that's rotated while it's copied keeps its new contents" with scenarios {
-  with_neighbors(() => {
+  with_tool(() => {
     scenarios.write_file("data/log", "old")
     neighbor.run(:back_up, "data/log")
     set_disk_fault(:slow(1s))
@@ -113,7 +107,7 @@ test "no copy undoes what another program does to its file, until just before th
   occasion = each(Occasion.all)
   change = each(Action.rotate, :move, :replace, :remove, :append, :empty, :chmod, :overwrite)
   file = occasion.copied
-  with_neighbors(() => {
+  with_tool(() => {
     verdicts = at_each_step_of_copy(
       occasion,
       () => neighbor.run(change, file),
@@ -139,7 +133,7 @@ test "no copy undoes what another program does to its file, until just before th
 
 test "a backup that's made during a copy doesn't fail it" with scenarios {
   occasion = each(Occasion.all)
-  with_neighbors(() => {
+  with_tool(() => {
     verdicts = at_each_step_of_copy(
       occasion,
       () => neighbor.run(:back_up, occasion.copied),
@@ -152,7 +146,7 @@ test "a backup that's made during a copy doesn't fail it" with scenarios {
 
 test "a copy fails if its folder is swapped, even for one with a link to the same log"
     with scenarios {
-  with_neighbors(() => {
+  with_tool(() => {
     verdicts = at_each_step_of_copy(
       :linked,
       () => neighbor.run(:swap_folder, "data/sub"),
@@ -166,7 +160,7 @@ test "a copy fails if its folder is swapped, even for one with a link to the sam
 }
 
 test "settling leaves a linked log that's replaced during any of its syncs" with scenarios {
-  with_neighbors(() => {
+  with_tool(() => {
     set_up(:settling)
     set_disk_fault(:slow(1s))
     process = start_command("--resume replay data", piped_input: "")
@@ -186,7 +180,7 @@ fn expect_saved(process: scenarios.HostProcess, shorthand: Str, file: Str) {
 }
 
 test "a save in a cache that was made again survives a power cut" with scenarios {
-  with_neighbors(() => {
+  with_tool(() => {
     process = start_command("run data")
     expect_saved(process, "a", "cache/x")
     neighbor.run(:remove, "data/cache")
@@ -204,7 +198,7 @@ const each_option = ["", "--resume", "--skip-same", "--resume --skip-same"]
 fn expect_last_save_lasts(meddle: fn(Str)) {
   (options, folder) = (each(each_option), each("data/x", "data/x/y", "data/x/y/z"))
   (kind, file) = (each("", "+"), each("x/y/z/old", "x/y/z/new"))
-  with_neighbors(() => {
+  with_tool(() => {
     process = start_command("run data {options}")
     for id in ["a", "b"] {
       expect_saved(process, "{kind}{id}", "x/y/z/old")
@@ -230,7 +224,7 @@ test "a save lasts, whichever folder above it was remade or swapped between burs
 }
 
 test "a cache that was cleared is made again" with scenarios {
-  with_neighbors(() => {
+  with_tool(() => {
     process = start_command("run data")
     expect_saved(process, "a", "cache/x")
     expect_saved(process, "b", "notes/x")
@@ -250,7 +244,7 @@ test "a save lasts, whichever folder above it was removed or moved between burst
 }
 
 test "a file or a link in a folder's place fails the write" with scenarios {
-  with_neighbors(() => {
+  with_tool(() => {
     scenarios.write_file("outside/y/kept", "")
     process = start_command("run data {each(each_option)}")
     expect_saved(process, "a", "cache/y/z")

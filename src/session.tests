@@ -4,12 +4,12 @@ import server/scenarios {
   main_host, power_loss, read_file, read_file_bytes, run_command, start_command, wait,
 }
 import ./changes { Change }
-import ./main as program
 import ./testing/model { Files }
 import ./requests { Request }
 import ./testing/samples
 import ./testing/printed
 import ./testing/neighbor { Action }
+import ./testing/tool { files_on_disk, on_disk, with_tool }
 
 // Two bursts with shared syncs, joined appends, a cycle, a new folder, and a write that needs a
 // later one.
@@ -26,15 +26,6 @@ fn workload() -> List<Request> {
   }
 
   requests
-}
-
-fn on_disk(requests: [Request]) -> Files {
-  var files: Files = Map()
-  for request in requests {
-    if read_file_bytes("data/{request.file}") is some(contents) { files[request.file] = contents }
-  }
-
-  files
 }
 
 // Each file's latest whole version. What follows it can only be part of an append whose
@@ -98,14 +89,14 @@ fn replay(requests: [Request], options: Str = "") -> List<Text> {
 }
 
 fn expect_safe_after_kills(requests: [Request]) {
-  scenarios.run(program.main, autostart: false, () => {
+  with_tool(() => {
     acknowledged = simulate(except: [:power_loss], () => replay(requests))
     expect_safe(requests, on_disk(requests), acknowledged, may_be_garbled: false)
   })
 }
 
 fn expect_safe_after_power_cuts(requests: [Request]) {
-  scenarios.run(program.main, autostart: false, () => {
+  with_tool(() => {
     acknowledged = simulate(() => replay(requests))
     power_loss()
     expect_safe(requests, on_disk(requests), acknowledged, may_be_garbled: true)
@@ -141,7 +132,7 @@ test "files that can't be written cost only the requests that need them" (seed: 
     if has_needs and request.file > last_blocked { savable.push(request) }
   }
 
-  scenarios.run(program.main, autostart: false, () => {
+  with_tool(() => {
     for file in ["a", last_blocked] { scenarios.write_file("data/{file}/in the way", "") }
     expect replay(requests).sorted() == savable.map(request => request.id).sorted()
     power_loss()
@@ -153,7 +144,7 @@ test "what's saved after a failed write is safe from kills and power cuts" with 
   requests = ["d1", "+o1 d1", "i1 o1", "p1", "d2 p1", "+d3", "+o2 d3", "i2 o2"].map(
     shorthand => samples.request(shorthand)
   )
-  scenarios.run(program.main, autostart: false, files: [("data/p/in the way", "")], () => {
+  with_tool(files: [("data/p/in the way", "")], () => {
     acknowledged = simulate(() => replay(requests))
     power_loss()
     expect_safe(requests, on_disk(requests), acknowledged, may_be_garbled: true)
@@ -178,7 +169,7 @@ fn standing_alone(requests: [Request]) -> List<Request> {
 // names and bytes that the first never synced.
 fn expect_second_run_lasts(first: [Request], choose_second: fn([Text]) -> List<Request>) {
   except: List<sim.FaultKind> = if each(true, false) { [:power_loss] } else { [] }
-  scenarios.run(program.main, autostart: false, () => {
+  with_tool(() => {
     acknowledged = simulate(except: except, () => replay(first))
     left = on_disk(first)
     second = choose_second(acknowledged)
@@ -221,7 +212,7 @@ test "a second run's saves last, on generated workloads" (seed: u64) with scenar
 test "an append lasts, though the last run could neither sync its own nor cut it off"
     with scenarios {
   faults = "error(Disk.sync_yielding, 2, failed(other)), error(Disk.size, 2, failed(other))"
-  scenarios.run(program.main, autostart: false, () => {
+  with_tool(() => {
     first = [samples.request("+a1")]
     expect simulate(except: [:power_loss], replay: faults, () => replay(first)).is_empty()
     main_host().edit_disk(disk => disk.lose_added_bytes())
@@ -236,7 +227,7 @@ test "a second run that's interrupted too loses nothing of the first's, or of it
     with scenarios {
   first = ["a1", "+l1 a1", "b1 l1"].map(shorthand => samples.request(shorthand))
   second = ["b2", "+l2 b2", "a2 l2"].map(shorthand => samples.request(shorthand))
-  scenarios.run(program.main, autostart: false, () => {
+  with_tool(() => {
     process = start_command("run data")
     process.type_text(model.trace_of(first))
     wait(1s)
@@ -252,43 +243,37 @@ test "a second run that's interrupted too loses nothing of the first's, or of it
 }
 
 test "the next replacement of a file clears away what a kill left of the last" with scenarios {
-  scenarios.run(program.main, autostart: false, () => {
+  with_tool(() => {
     _ = simulate(() => replay([samples.request("a1")]))
     expect replay([samples.request("a2")]) == ["a2"]
-    expect main_host().edit_disk(disk => disk.files.keys()) == ["data/a"]
+    expect files_on_disk() == ["data/a"]
   })
 }
 
 test "an acknowledged append lasts, whenever another program adds to its log or moves it"
     with scenarios {
   (action, operation) = (each(Action.append, :move), each(1..=50))
-  scenarios.run(
-    program.main,
-    autostart: false,
-    files: [("data/l", "0")],
-    other_programs: neighbor.start,
-    () => {
-      (acknowledged, other) = sim.pause_at_file_operation(
-        operation,
-        1m,
-        () => replay([samples.request("+l1")]),
-        _ => {
-          neighbor.run(action, "data/l")
-          if action is :append { neighbor.run(:sync, "data/l") }
-          true
-        },
-      )
+  with_tool(files: [("data/l", "0")], () => {
+    (acknowledged, other) = sim.pause_at_file_operation(
+      operation,
+      1m,
+      () => replay([samples.request("+l1")]),
+      _ => {
+        neighbor.run(action, "data/l")
+        if action is :append { neighbor.run(:sync, "data/l") }
+        true
+      },
+    )
 
-      power_loss()
-      if operation == 50 { expect other is none }  // So no operation was left out.
-      contents = (read_file("data/l.1") else "") + (read_file("data/l") else "")
-      if action is :append and other is not none {
-        expect acknowledged == ["l1"] and contents is "0+l1" | "0l1+"
-      } else {
-        expect acknowledged.is_empty() or contents == "0l1"
-      }
-    },
-  )
+    power_loss()
+    if operation == 50 { expect other is none }  // So no operation was left out.
+    contents = (read_file("data/l.1") else "") + (read_file("data/l") else "")
+    if action is :append and other is not none {
+      expect acknowledged == ["l1"] and contents is "0+l1" | "0l1+"
+    } else {
+      expect acknowledged.is_empty() or contents == "0l1"
+    }
+  })
 }
 
 test "after any fault, a linked file's other names have none of its appends" with scenarios {
@@ -299,25 +284,19 @@ test "after any fault, a linked file's other names have none of its appends" wit
     samples.request("+n1 l1"),
   ]
 
-  scenarios.run(
-    program.main,
-    autostart: false,
-    files: [("data/l", "0"), ("data/n", "0")],
-    other_programs: neighbor.start,
-    () => {
-      neighbor.run(:mkdir, "data/sub")
-      neighbor.run(:link, "data/l", "data/sub/m")
-      neighbor.run(:link, "data/n", "backup")
-      neighbor.run(:sync_tree, ".")
-      acknowledged = simulate(() => replay(requests))
-      power_loss()
-      for file in ["data/l", "data/n"] { neighbor.run(:unshare, file) }
-      expect read_file("backup") == "0"
-      expect read_file("data/l") != "0m1" and read_file("data/sub/m") != "0l1"
-      kept = left.map(request => request.id) + acknowledged
-      expect_safe(left + requests, on_disk(requests), kept, may_be_garbled: true)
-    },
-  )
+  with_tool(files: [("data/l", "0"), ("data/n", "0")], () => {
+    neighbor.run(:mkdir, "data/sub")
+    neighbor.run(:link, "data/l", "data/sub/m")
+    neighbor.run(:link, "data/n", "backup")
+    neighbor.run(:sync_tree, ".")
+    acknowledged = simulate(() => replay(requests))
+    power_loss()
+    for file in ["data/l", "data/n"] { neighbor.run(:unshare, file) }
+    expect read_file("backup") == "0"
+    expect read_file("data/l") != "0m1" and read_file("data/sub/m") != "0l1"
+    kept = left.map(request => request.id) + acknowledged
+    expect_safe(left + requests, on_disk(requests), kept, may_be_garbled: true)
+  })
 }
 
 // Settles the folder, and then sends again everything, or just what wasn't acknowledged. The power
@@ -350,7 +329,7 @@ fn expect_resumes(requests: [Request], acknowledged: [Text], sends_all: Bool) {
 
 fn expect_resumes_after_any_fault(requests: [Request], cuts_power: Bool, sends_all: Bool) {
   except: List<sim.FaultKind> = if cuts_power { [] } else { [:power_loss] }
-  scenarios.run(program.main, autostart: false, () => {
+  with_tool(() => {
     acknowledged = simulate(except: except, () => replay(requests, "--resume"))
     expect_resumes(requests, acknowledged, sends_all)
   })
@@ -375,7 +354,7 @@ test "a run that builds on a record can be resumed after any fault" with scenari
   set_time_limit(120s)
   requests = [samples.request("+a1"), samples.request(each("+a2", "a2", "+b1", "b1"))]
   except: List<sim.FaultKind> = if each(true, false) { [:power_loss] } else { [] }
-  scenarios.run(program.main, autostart: false, () => {
+  with_tool(() => {
     earlier = replay(requests[..1], "--resume")
     later = simulate(except: except, () => replay(requests[1..], "--resume"))
     expect_resumes(requests, earlier + later, sends_all: true)
@@ -385,7 +364,7 @@ test "a run that builds on a record can be resumed after any fault" with scenari
 test "what a resumed run acknowledges stays remembered, whatever becomes of its files"
     with scenarios {
   requests = [samples.request("a1"), samples.request("+l1 a1")]
-  scenarios.run(program.main, autostart: false, () => {
+  with_tool(() => {
     _ = simulate(except: [:power_loss], () => replay(requests, "--resume"))
     expect replay(requests, "--resume").size == 2
     power_loss()
@@ -400,7 +379,7 @@ test "what a resumed run acknowledges stays remembered, whatever becomes of its 
 test "replacing a file with what an interrupted run left lasts, with --skip-same" with scenarios {
   first = [Request { ..samples.request(each("a1", "+a1")), file: each("a", "x/y/a") }]
   options = each("--skip-same", "--skip-same --resume")
-  scenarios.run(program.main, autostart: false, () => {
+  with_tool(() => {
     _ = simulate(except: [:power_loss], () => replay(first))
     left = on_disk(first)
     expect replay(as_requests(left), options).size == left.size
@@ -412,7 +391,7 @@ test "replacing a file with what an interrupted run left lasts, with --skip-same
 // The first request's file was put there by another program, which synced nothing.
 fn with_unsynced_match(scene: fn([Request])) {
   requests = [Request { ..samples.request("a1"), file: "x/y/a" }, samples.request("+l1 a1")]
-  scenarios.run(program.main, autostart: false, other_programs: neighbor.start, () => {
+  with_tool(() => {
     neighbor.run(:mkdir, "data/x/y")
     neighbor.run(:save_unsynced, "data/x/y/a", "a1")
     scene(requests)
@@ -453,24 +432,18 @@ test "a run whose file already matches can be resumed after a kill or a disk err
 test "a kept file's requests stay remembered, and settling leaves it alone" with scenarios {
   set_time_limit(120s)
   requests = [samples.request("a1"), samples.request("+l1 a1")]
-  scenarios.run(
-    program.main,
-    autostart: false,
-    files: [("data/a", "a1")],
-    other_programs: neighbor.start,
-    () => {
-      identity = neighbor.show("data/a")
-      command = "--skip-same --resume replay data"
-      output = simulate(() => run_command(command, input: model.trace_of(requests)).stdout)
-      again = run_command(command, input: model.trace_of(requests))
-      expect again.exit_code == 0
-      expect printed.acknowledged(output).all(id => again.stdout.contains("ack {id} already saved"))
+  with_tool(files: [("data/a", "a1")], () => {
+    identity = neighbor.show("data/a")
+    command = "--skip-same --resume replay data"
+    output = simulate(() => run_command(command, input: model.trace_of(requests)).stdout)
+    again = run_command(command, input: model.trace_of(requests))
+    expect again.exit_code == 0
+    expect printed.acknowledged(output).all(id => again.stdout.contains("ack {id} already saved"))
 
-      // A fault in reading or syncing the file has it replaced.
-      if output.contains(`keep "a"`) { expect neighbor.show("data/a") == identity }
+    // A fault in reading or syncing the file has it replaced.
+    if output.contains(`keep "a"`) { expect neighbor.show("data/a") == identity }
 
-      power_loss()
-      expect on_disk(requests) == model.saved_immediately(requests)
-    },
-  )
+    power_loss()
+    expect on_disk(requests) == model.saved_immediately(requests)
+  })
 }

@@ -3,20 +3,12 @@ import sim
 import server/scenarios {
   CommandResult, main_host, read_file, run_command, set_disk_fault, start_command, wait, write_file,
 }
-import ./main as program
 import ./testing/model
 import ./record
 import ./requests { Request }
 import ./testing/samples
 import ./testing/printed
-
-fn with_tool(scene: fn()) { scenarios.run(program.main, autostart: false, scene) }
-
-fn expect_run(command: Str, trace: [Str], exit_code: Int, output: [Str], error: Str = "") {
-  ended = run_command(command, input: trace.join("\n"))
-  expect ended.exit_code == exit_code and ended.stdout.lines() == output
-  expect if error.is_empty() { ended.stderr == "" } else { ended.stderr.contains(error) }
-}
+import ./testing/tool { expect_run, files_on_disk, with_tool }
 
 test "the ticket's runs, one after another in one folder" with scenarios {
   with_tool(() => {
@@ -30,17 +22,17 @@ test "the ticket's runs, one after another in one folder" with scenarios {
         `{"id":"p","file":"photo","replace":"jpeg","wait_ms":5000}`,
         `{"id":"b","file":"log","append":"two\n","wait_ms":5000,"after":["p"]}`,
       ],
-      1,
-      [
-        "burst at 0s: 5 requests in 3 writes",
-        `  stage 1: replace "draft", 5 bytes, for d1 d2`,
-        `  stage 1: replace "photo", 4 bytes, for p`,
-        "ack d1",
-        "ack d2",
-        `  stage 2: append "log", 4 bytes, for a`,
-        "ack a",
-      ],
-      "folder",
+      """
+        burst at 0s: 5 requests in 3 writes
+          stage 1: replace "draft", 5 bytes, for d1 d2
+          stage 1: replace "photo", 4 bytes, for p
+        ack d1
+        ack d2
+          stage 2: append "log", 4 bytes, for a
+        ack a
+        """,
+      exit_code: 1,
+      error: "folder",
     )
 
     expect_run(
@@ -52,21 +44,20 @@ test "the ticket's runs, one after another in one folder" with scenarios {
         `{"id":"p","file":"photo.jpg","replace":"jpeg","wait_ms":5000}`,
         `{"id":"b","file":"log","append":"two\n","wait_ms":5000,"after":["p"]}`,
       ],
-      0,
-      [
-        "ack a already saved",
-        "ack d1 already saved",
-        "ack d2 already saved",
-        "burst at 0s: 2 requests in 2 writes",
-        `  stage 1: replace "photo.jpg", 4 bytes, for p`,
-        "ack p",
-        `  stage 2: append "log", 4 bytes, for b`,
-        "ack b",
-        "          scheduled   immediate",
-        "wakeups           1           1",
-        "writes            2           2",
-        "bytes             8           8",
-      ],
+      """
+        ack a already saved
+        ack d1 already saved
+        ack d2 already saved
+        burst at 0s: 2 requests in 2 writes
+          stage 1: replace "photo.jpg", 4 bytes, for p
+        ack p
+          stage 2: append "log", 4 bytes, for b
+        ack b
+                  scheduled   immediate
+        wakeups           1           1
+        writes            2           2
+        bytes             8           8
+        """,
     )
 
     expect_run(
@@ -77,19 +68,18 @@ test "the ticket's runs, one after another in one folder" with scenarios {
         `{"id":"e","file":"log","append":"four\n","wait_ms":5000,"at_ms":2000,"after":["a"]}`,
         `{"id":"b","file":"log","append":"two\n","wait_ms":0,"at_ms":6000}`,
       ],
-      0,
-      [
-        "ack a already saved",
-        "burst at 4.9s: 2 requests in 1 write",
-        `  stage 1: append "log", 11 bytes, for c e`,
-        "ack c",
-        "ack e",
-        "ack b already saved",
-        "          scheduled   immediate",
-        "wakeups           1           2",
-        "writes            1           2",
-        "bytes            11          11",
-      ],
+      """
+        ack a already saved
+        burst at 4.9s: 2 requests in 1 write
+          stage 1: append "log", 11 bytes, for c e
+        ack c
+        ack e
+        ack b already saved
+                  scheduled   immediate
+        wakeups           1           2
+        writes            1           2
+        bytes            11          11
+        """,
     )
     expect read_file("data/log") == "one\ntwo\nthree\nfour\n"
 
@@ -101,15 +91,15 @@ test "the ticket's runs, one after another in one folder" with scenarios {
         `{"id":"d1","file":"draft","replace":"Ho","wait_ms":5000}`,
         `{"id":"f","file":"log","append":"five\n","wait_ms":5000}`,
       ],
-      1,
-      [
-        "ack e already saved",
-        "          scheduled   immediate",
-        "wakeups           0           0",
-        "writes            0           0",
-        "bytes             0           0",
-      ],
-      "differs",
+      """
+        ack e already saved
+                  scheduled   immediate
+        wakeups           0           0
+        writes            0           0
+        bytes             0           0
+        """,
+      exit_code: 1,
+      error: "differs",
     )
 
     expect_run(
@@ -119,44 +109,52 @@ test "the ticket's runs, one after another in one folder" with scenarios {
         `{"id":"f","file":"log","append":"five\n","wait_ms":5000}`,
         `{"id":"a","file":"log","append":"one\n","wait_ms":5000}`,
       ],
-      1,
-      [
-        "ack a already saved",
-        "burst at 0s: 1 request in 1 write",
-        `  stage 1: append "log", 5 bytes, for f`,
-        "ack f",
-        "          scheduled   immediate",
-        "wakeups           1           1",
-        "writes            1           1",
-        "bytes             5           5",
-      ],
-      "line 3",
+      """
+        ack a already saved
+        burst at 0s: 1 request in 1 write
+          stage 1: append "log", 5 bytes, for f
+        ack f
+                  scheduled   immediate
+        wakeups           1           1
+        writes            1           1
+        bytes             5           5
+        """,
+      exit_code: 1,
+      error: "line 3",
     )
 
     expect_run(
       "replay data",
       [`{"id":"a","file":"log","append":"one\n","wait_ms":5000}`],
-      2,
-      [],
-      "--resume",
+      "",
+      exit_code: 2,
+      error: "--resume",
     )
 
-    expect_run("forget data", [], 0, ["forgot 8 requests"])
+    expect_run("forget data", [], "forgot 8 requests")
 
-    expect_run("replay data", [`{"id":"a","file":"log","append":"one\n","wait_ms":5000}`], 0, [
-      "burst at 0s: 1 request in 1 write",
-      `  stage 1: append "log", 4 bytes, for a`,
-      "ack a",
-      "          scheduled   immediate",
-      "wakeups           1           1",
-      "writes            1           1",
-      "bytes             4           4",
-    ])
+    expect_run("replay data", [`{"id":"a","file":"log","append":"one\n","wait_ms":5000}`], """
+      burst at 0s: 1 request in 1 write
+        stage 1: append "log", 4 bytes, for a
+      ack a
+                scheduled   immediate
+      wakeups           1           1
+      writes            1           1
+      bytes             4           4
+      """)
   })
 }
 
 test "a plan can't be resumed" with scenarios {
-  with_tool(() => expect_run(each("--resume plan", "plan --resume"), [], 2, [], "--resume"))
+  with_tool(
+    () => expect_run(
+      each("--resume plan", "plan --resume"),
+      [],
+      "",
+      exit_code: 2,
+      error: "--resume",
+    )
+  )
 }
 
 test "repeats change nothing else that a replay prints, and nor does remembering" (seed: u64)
@@ -234,7 +232,7 @@ test "storage is left alone before, between and after the bursts" with scenarios
 }
 
 test "a signal during settling doesn't lose what was sent before it" with scenarios {
-  trace = model.trace_of([samples.request("+l1"), samples.request("+l2")])
+  trace = samples.trace(["+l1", "+l2"])
   with_tool(() => {
     expect run_command("--resume run data", input: trace.lines()[0]).exit_code == 0
     set_disk_fault(:slow(1s))
@@ -246,30 +244,28 @@ test "a signal during settling doesn't lose what was sent before it" with scenar
   })
 }
 
-fn files_in_folder() -> List<Text> { main_host().edit_disk(disk => disk.files.keys()).sorted() }
-
 test "forget needs a folder that no run has, but no record" with scenarios {
   with_tool(() => {
-    expect_run("forget missing", [], 2, [], "no such file or folder")
+    expect_run("forget missing", [], "", exit_code: 2, error: "no such file or folder")
     process = start_command("--resume run data")
-    process.type_text(model.trace_of([samples.request("a1")]))
+    process.type_text(samples.trace(["a1"]))
     wait(1s)
-    expect_run("forget data", [], 2, [], "busy")
+    expect_run("forget data", [], "", exit_code: 2, error: "busy")
     process.signal(:kill)
     expect process.wait_for_exit(1s) == 137
-    expect_run("forget data", [], 0, ["forgot 1 request"])
-    expect_run("forget data", [], 0, ["forgot 0 requests"])
-    expect files_in_folder() == ["data/a"]
+    expect_run("forget data", [], "forgot 1 request")
+    expect_run("forget data", [], "forgot 0 requests")
+    expect files_on_disk() == ["data/a"]
   })
 }
 
 // Saves l1 and m1, and is then killed with l2 appended but not synced, and m2 not begun.
 fn kill_in_second_stage() {
-  first = model.trace_of([samples.request("+l1"), samples.request("+m1")])
+  first = samples.trace(["+l1", "+m1"])
   expect run_command("--resume replay data", input: first).exit_code == 0
   set_disk_fault(:slow(1s))
   process = start_command("--resume replay data")
-  process.type_text(model.trace_of([samples.request("+l2"), samples.request("+m2")]))
+  process.type_text(samples.trace(["+l2", "+m2"]))
   process.close_input()
   while read_file("data/l") != "l1l2" { wait(100ms) }
   process.signal(:kill)
@@ -281,16 +277,16 @@ test "forget settles what it can judge, and leaves what it can't" with scenarios
   with_tool(() => {
     kill_in_second_stage()
     write_file("data/m", "changed")
-    expect_run("--resume replay data", [], 2, [], "data/m")
+    expect_run("--resume replay data", [], "", exit_code: 2, error: "data/m")
     expect read_file("data/l") == "l1l2"
-    expect_run("forget data", [], 0, ["forgot 2 requests"], "data/m")
+    expect_run("forget data", [], "forgot 2 requests", error: "data/m")
     expect read_file("data/l") == "l1" and read_file("data/m") == "changed"
-    expect files_in_folder() == ["data/l", "data/m"]
+    expect files_on_disk() == ["data/l", "data/m"]
   })
 }
 
 test "forget counts what it can read of a damaged record" with scenarios {
-  trace = model.trace_of(["a1", "b1 a1", "c1 b1"].map(shorthand => samples.request(shorthand)))
+  trace = samples.trace(["a1", "b1 a1", "c1 b1"])
   with_tool(() => {
     expect run_command("--resume replay data", input: trace).exit_code == 0
     whole = scenarios.read_file_bytes("data/{record.name}") else panic("it has a record")
@@ -298,31 +294,31 @@ test "forget counts what it can read of a damaged record" with scenarios {
     spoiled[whole.size / 2 + 20] ^= 1
     (contents, count) = each((spoiled, 2), (copy whole[..whole.size - 1], 2), ([], 0))
     write_file("data/{record.name}", contents)
-    expect_run("--resume replay data", [], 2, [], record.name)
-    expect_run("forget data", [], 0, ["forgot {count} requests"], "damaged")
-    expect files_in_folder() == ["data/a", "data/b", "data/c"]
+    expect_run("--resume replay data", [], "", exit_code: 2, error: record.name)
+    expect_run("forget data", [], "forgot {count} requests", error: "damaged")
+    expect files_on_disk() == ["data/a", "data/b", "data/c"]
   })
 }
 
 test "forget removes a record that can't be read at all" with scenarios {
   with_tool(() => {
     write_file("data/{record.name}/inside", "")
-    expect_run("--resume replay data", [], 2, [], record.name)
-    expect_run("forget data", [], 0, ["forgot 0 requests"], record.name)
-    expect files_in_folder().is_empty()
+    expect_run("--resume replay data", [], "", exit_code: 2, error: record.name)
+    expect_run("forget data", [], "forgot 0 requests", error: record.name)
+    expect files_on_disk().is_empty()
   })
 }
 
 test "a record that can't be written is a failed write, whether it's new or not" with scenarios {
   with_tool(() => {
     if each(false, true) {
-      _ = run_command("--resume replay data", input: model.trace_of([samples.request("a1")]))
+      _ = run_command("--resume replay data", input: samples.trace(["a1"]))
       main_host().edit_disk(disk => { disk.max_file_size = 0 })
     } else {
       main_host().edit_disk(disk => { disk.max_file_size = 100 })
     }
 
-    ended = run_command("--resume replay data", input: model.trace_of([samples.request("+l1")]))
+    ended = run_command("--resume replay data", input: samples.trace(["+l1"]))
     expect ended.exit_code == 1 and ended.stderr.contains(record.name)
     expect printed.acknowledged(ended.stdout).is_empty() and read_file("data/l") is none
   })
@@ -332,29 +328,28 @@ test "a marked log is copied and appended to, and can then be kept" with scenari
   with_tool(() => {
     write_file("data/log", "old\n")
     write_file("data/.appending.125073191daf5431.saving~", "")
-    expect_run("replay data", [`{"id":"a","file":"log","append":"new\n","wait_ms":1000}`], 0, [
-      "burst at 0s: 1 request in 1 write",
-      `  stage 1: append "log", 4 bytes, for a`,
-      "ack a",
-      "          scheduled   immediate",
-      "wakeups           1           1",
-      "writes            1           1",
-      "bytes             4           4",
-    ])
+    expect_run("replay data", [`{"id":"a","file":"log","append":"new\n","wait_ms":1000}`], """
+      burst at 0s: 1 request in 1 write
+        stage 1: append "log", 4 bytes, for a
+      ack a
+                scheduled   immediate
+      wakeups           1           1
+      writes            1           1
+      bytes             4           4
+      """)
 
     expect_run(
       "--skip-same replay data",
       [`{"id":"b","file":"log","replace":"old\nnew\n","wait_ms":1000}`],
-      0,
-      [
-        "burst at 0s: 1 request in 1 write",
-        `  stage 1: keep "log", 8 bytes, for b`,
-        "ack b",
-        "          scheduled   immediate",
-        "wakeups           1           1",
-        "writes            0           1",
-        "bytes             0           8",
-      ],
+      """
+        burst at 0s: 1 request in 1 write
+          stage 1: keep "log", 8 bytes, for b
+        ack b
+                  scheduled   immediate
+        wakeups           1           1
+        writes            0           1
+        bytes             0           8
+        """,
     )
   })
 }
@@ -368,22 +363,21 @@ test "subfolders are made and used across bursts" with scenarios {
         `{"id":"b","file":"cache/img/y","append":"22","wait_ms":1000,"at_ms":2000}`,
         `{"id":"c","file":"notes","replace":"333","wait_ms":1000,"after":["b"],"at_ms":4000}`,
       ],
-      0,
-      [
-        "burst at 900ms: 1 request in 1 write",
-        `  stage 1: replace "cache/img/x", 1 byte, for a`,
-        "ack a",
-        "burst at 2.9s: 1 request in 1 write",
-        `  stage 1: append "cache/img/y", 2 bytes, for b`,
-        "ack b",
-        "burst at 4s: 1 request in 1 write",
-        `  stage 1: replace "notes", 3 bytes, for c`,
-        "ack c",
-        "          scheduled   immediate",
-        "wakeups           3           3",
-        "writes            3           3",
-        "bytes             6           6",
-      ],
+      """
+        burst at 900ms: 1 request in 1 write
+          stage 1: replace "cache/img/x", 1 byte, for a
+        ack a
+        burst at 2.9s: 1 request in 1 write
+          stage 1: append "cache/img/y", 2 bytes, for b
+        ack b
+        burst at 4s: 1 request in 1 write
+          stage 1: replace "notes", 3 bytes, for c
+        ack c
+                  scheduled   immediate
+        wakeups           3           3
+        writes            3           3
+        bytes             6           6
+        """,
     )
   })
 }
@@ -398,15 +392,15 @@ test "a file in a folder's place stops the run" with scenarios {
         `{"id":"b","file":"cache/y","replace":"2","wait_ms":1000,"at_ms":2000}`,
         `{"id":"c","file":"notes","replace":"3","wait_ms":1000,"at_ms":4000}`,
       ],
-      1,
-      [
-        "burst at 900ms: 1 request in 1 write",
-        `  stage 1: replace "notes", 1 byte, for a`,
-        "ack a",
-        "burst at 2.9s: 1 request in 1 write",
-        `  stage 1: replace "cache/y", 1 byte, for b`,
-      ],
-      "cache",
+      """
+        burst at 900ms: 1 request in 1 write
+          stage 1: replace "notes", 1 byte, for a
+        ack a
+        burst at 2.9s: 1 request in 1 write
+          stage 1: replace "cache/y", 1 byte, for b
+        """,
+      exit_code: 1,
+      error: "cache",
     )
   })
 }
@@ -420,17 +414,17 @@ test "what follows a bad line isn't remembered" with scenarios {
         "oops",
         `{"id":"b","file":"log","append":"y","wait_ms":1000}`,
       ],
-      1,
-      [
-        "burst at 0s: 1 request in 1 write",
-        `  stage 1: append "log", 1 byte, for a`,
-        "ack a",
-        "          scheduled   immediate",
-        "wakeups           1           1",
-        "writes            1           1",
-        "bytes             1           1",
-      ],
-      "line 2",
+      """
+        burst at 0s: 1 request in 1 write
+          stage 1: append "log", 1 byte, for a
+        ack a
+                  scheduled   immediate
+        wakeups           1           1
+        writes            1           1
+        bytes             1           1
+        """,
+      exit_code: 1,
+      error: "line 2",
     )
 
     expect_run(
@@ -439,17 +433,16 @@ test "what follows a bad line isn't remembered" with scenarios {
         `{"id":"a","file":"log","append":"x","wait_ms":1000}`,
         `{"id":"b","file":"log","append":"y","wait_ms":1000}`,
       ],
-      0,
-      [
-        "ack a already saved",
-        "burst at 0s: 1 request in 1 write",
-        `  stage 1: append "log", 1 byte, for b`,
-        "ack b",
-        "          scheduled   immediate",
-        "wakeups           1           1",
-        "writes            1           1",
-        "bytes             1           1",
-      ],
+      """
+        ack a already saved
+        burst at 0s: 1 request in 1 write
+          stage 1: append "log", 1 byte, for b
+        ack b
+                  scheduled   immediate
+        wakeups           1           1
+        writes            1           1
+        bytes             1           1
+        """,
     )
   })
 }

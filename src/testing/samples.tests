@@ -4,6 +4,7 @@ import ../changes { Change, Kind }
 import ../pending { Part, Pending, Ticket }
 import ../requests { Request }
 import ../stages { Stage }
+import ./model
 
 // "b1 a1" is the request b1, which comes after a1 and replaces the file b with "b1". "+b1" appends.
 pub fn request(shorthand: Str) -> Request {
@@ -39,4 +40,9 @@ pub fn write(kind: Kind, file: Str, id: Str) -> Update {
 
 pub fn stage_of(updates: [Update]) -> Stage {
   Map.of_pairs(List.filled_by(updates.size, id => (WriteId(id), updates[id])))
+}
+
+// The input that asks for these requests.
+pub fn trace(shorthands: [Str]) -> Text {
+  model.trace_of(shorthands.map(shorthand => request(shorthand)))
 }
