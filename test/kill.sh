@@ -1,22 +1,15 @@
 #!/bin/sh
 # Kills the built program partway through its bursts, and checks what it leaves on a real disk.
 set -eu
+. "$(dirname "$0")/helpers.sh"
 
-# Round n saves n in state, then in the log, and then in the index. Every fifth round also waits for
-# the previous index, which makes a cycle among the files.
-awk 'BEGIN {
-  line = "{\"id\":\"%s\",\"at_ms\":%d,\"wait_ms\":120,\"file\":\"%s\",\"%s\":\"%d\\n\",\"after\":[%s]}\n"
-  for (n = 1; n <= 100000; n++) {
-    printf line, "state" n, n, "state", "replace", n, n % 5 ? "" : "\"index" (n - 1) "\""
-    printf line, "log" n, n, "log", "append", n, "\"state" n "\""
-    printf line, "index" n, n, "sub/index", "replace", n, "\"log" n "\""
-  }
-}' > requests
+# Every fifth round makes a cycle.
+chained_trace 100000 5 > requests
 
 for attempt in $(seq 10 39); do
   rm -rf data
   "$PROGRAM" replay data requests > out &
-  timeout 20 sh -c 'until [ -e data/sub/index ]; do sleep 0.01; done' || true
+  eventually '[ -e data/sub/index ]' 0.01 || true
   sleep "0.0$attempt"
   kill -KILL $!
   wait $! 2> /dev/null || true

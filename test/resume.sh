@@ -1,16 +1,9 @@
 #!/bin/sh
 # Kills the built program again and again on a real disk, and resumes it.
 set -eu
+. "$(dirname "$0")/helpers.sh"
 
-# Round n saves n in state, then in the log, and then in the index.
-awk 'BEGIN {
-  line = "{\"id\":\"%s\",\"at_ms\":%d,\"wait_ms\":120,\"file\":\"%s\",\"%s\":\"%d\\n\",\"after\":[%s]}\n"
-  for (n = 1; n <= 10000; n++) {
-    printf line, "state" n, n, "state", "replace", n, ""
-    printf line, "log" n, n, "log", "append", n, "\"state" n "\""
-    printf line, "index" n, n, "sub/index", "replace", n, "\"log" n "\""
-  }
-}' > requests
+chained_trace 10000 > requests
 
 # Odd runs are sent everything, and even ones just what hasn't been acknowledged. A kill can cut the
 # last line of output short.
@@ -20,7 +13,7 @@ for attempt in $(seq 10 49); do
     acknowledged requests > again
   : > out
   "$PROGRAM" --resume replay data again >> out &
-  timeout 20 sh -c 'until grep -Eq "^(burst|wakeups)" out; do sleep 0.002; done'
+  eventually 'grep -Eq "^(burst|wakeups)" out' 0.002
   sleep "0.00$attempt"
   kill -KILL $! 2> /dev/null || true
   code=0
@@ -41,7 +34,7 @@ mkfifo input
 "$PROGRAM" --resume run live input > acks &
 exec 3> input
 line a >&3
-timeout 20 sh -c "until grep -q '^ack a' acks; do sleep 0.05; done"
+eventually "grep -q '^ack a' acks"
 kill -KILL $!
 wait $! 2> /dev/null || true
 exec 3>&-

@@ -1,6 +1,7 @@
 #!/bin/sh
 # Tries the built program, $PROGRAM, in an empty folder.
 set -eu
+. "$(dirname "$0")/helpers.sh"
 
 cat > requests <<'END'
 {"id":"a","at_ms":0,"wait_ms":500,"file":"state","replace":"old"}
@@ -43,7 +44,7 @@ test "$(stat -c '%a %h' replayed/logs/today)" = "664 1"
 
 # A deadline is met while the client's pipe is open and silent, or flooded.
 first='{"id":"a","wait_ms":300,"file":"state","replace":"x"}'
-{ echo "$first"; timeout 20 sh -c 'until [ -e quiet/state ]; do sleep 0.05; done' && touch seen; } |
+{ echo "$first"; eventually '[ -e quiet/state ]' && touch seen; } |
   "$PROGRAM" run quiet > out
 test -e seen
 
@@ -67,7 +68,7 @@ for signal in 1 2 15; do
   env --default-signal "$PROGRAM" run "stopped$signal" input > "out$signal" &
   exec 3> input
   echo '{"id":"ready","wait_ms":0,"file":"started","replace":"x"}' >&3
-  timeout 20 sh -c "until grep -q '^ack ready' out$signal; do sleep 0.05; done"
+  eventually "grep -q '^ack ready' out$signal"
   echo '{"id":"b","wait_ms":3600000,"file":"state","replace":"kept"}' >&3
   sleep 1
   test ! -e "stopped$signal/state"
@@ -84,5 +85,5 @@ done
 seq 50000 | sed 's/.*/{"id":"&","at_ms":0,"wait_ms":500,"file":"log","append":"x"}/' > requests
 echo '{"id":"z","at_ms":1000,"wait_ms":0,"file":"last","replace":"x"}' >> requests
 "$PROGRAM" run unread requests |
-  { timeout 20 sh -c 'until [ -e unread/last ]; do sleep 0.05; done' && cat > acks; }
+  { eventually '[ -e unread/last ]' && cat > acks; }
 test "$(grep -c '^ack' acks)" = 50001

@@ -1,11 +1,12 @@
 #!/bin/sh
 # Tries --skip-same on a real disk.
 set -eu
+. "$(dirname "$0")/helpers.sh"
 
 line() { printf '{"id":"%s","wait_ms":0,"file":"sub/prefs","replace":"dark"}\n' "$1"; }
 send() {
   line "$1" >&3
-  timeout 20 sh -c "until grep -q '^ack $1' out; do sleep 0.05; done"
+  eventually "grep -q '^ack $1' out"
 }
 
 mkfifo input

@@ -1,8 +1,8 @@
 #!/bin/sh
 # Stops runs whose client sends everything before it reads.
 set -eu
+. "$(dirname "$0")/helpers.sh"
 
-eventually() { timeout 20 sh -c "until $1; do sleep 0.05; done"; }
 appends() { seq -f "{\"id\":\"$1%g\",\"file\":\"log\",\"append\":\"$1\",\"wait_ms\":200}" "$2"; }
 appends a 10000 > first
 appends b 100000 > later
