@@ -9,7 +9,7 @@ import ./testing/model { Files, Step }
 import ./testing/samples
 import ./requests { Request }
 import ./testing/printed { compared }
-import ./testing/tool { expect_run, on_disk, with_tool }
+import ./testing/tool { expect_run, files_on_disk, on_disk, with_tool }
 
 const phone_trace: [u8] = embed "../traces/phone.jsonl"
 
@@ -679,4 +679,125 @@ test "a file is compared afresh, whatever another program does between bursts" w
       expect read_file("data/prefs") == "dark"
     }
   })
+}
+
+test "a longer lead starts each burst earlier, but not before its request arrives" with scenarios {
+  trace = [
+    `{"id":"a","file":"draft","replace":"Hi","wait_ms":5000,"at_ms":0}`,
+    "",
+    `{"id":"b","file":"outbox","append":"Hi\n","wait_ms":5000,"at_ms":100,"after":["a"]}`,
+    `{"id":"c","file":"draft","replace":"","wait_ms":5000,"at_ms":200,"after":["b"]}`,
+    `{"id":"d","file":"prefs","replace":"dark","wait_ms":300,"at_ms":6000}`,
+    `{"id":"e","file":"prefs","replace":"light","wait_ms":5000,"at_ms":7000}`,
+  ]
+
+  expected = """
+    burst at 4s: 3 requests in 3 writes
+      stage 1: replace "draft", 2 bytes, for a
+      stage 2: append "outbox", 3 bytes, for b
+      stage 3: replace "draft", 0 bytes, for c
+    burst at 6s: 1 request in 1 write
+      stage 1: replace "prefs", 4 bytes, for d
+    burst at 7s: 1 request in 1 write
+      stage 1: replace "prefs", 5 bytes, for e
+              scheduled   immediate
+    wakeups           3           5
+    writes            5           5
+    bytes            14          14
+    """
+  with_tool(() => {
+    write_file("trace", trace.join("\n") + "\n")
+    expect_run("--lead 1s plan trace", [], expected)
+  })
+}
+
+test "a path that leaves the folder is a bad line, and blank lines count toward its number"
+    with scenarios {
+  trace = [
+    `{"id":"a","file":"log","append":"é\n","wait_ms":1000}`,
+    "",
+    `{"id":"b","file":"../log","append":"x","wait_ms":1000}`,
+    `{"id":"c","file":"log","append":"y","wait_ms":1000}`,
+  ]
+
+  expected = """
+    burst at 0s: 1 request in 1 write
+      stage 1: append "log", 3 bytes, for a
+    ack a
+              scheduled   immediate
+    wakeups           1           1
+    writes            1           1
+    bytes             3           3
+    """
+  with_tool(() => {
+    expect_run("replay data", trace, expected, exit_code: 1, error: "line 3")
+    expect read_file("data/log") == "é\n" and files_on_disk() == ["data/log"]
+  })
+}
+
+test "a kept file's requests are remembered, and a resumed run's log can be kept" with scenarios {
+  first_trace = [
+    `{"id":"a","file":"app/prefs","replace":"dark","wait_ms":1000}`,
+    `{"id":"b","file":"log","append":"set\n","wait_ms":1000,"after":["a"]}`,
+  ]
+
+  first_output = """
+    burst at 0s: 2 requests in 2 writes
+      stage 1: keep "app/prefs", 4 bytes, for a
+    ack a
+      stage 2: append "log", 4 bytes, for b
+    ack b
+              scheduled   immediate
+    wakeups           1           1
+    writes            1           2
+    bytes             4           8
+    """
+
+  second_trace = [
+    `{"id":"a","file":"app/prefs","replace":"dark","wait_ms":1000}`,
+    `{"id":"c","file":"log","replace":"set\n","wait_ms":1000,"after":["b"]}`,
+  ]
+
+  second_output = """
+    ack a already saved
+    burst at 0s: 1 request in 1 write
+      stage 1: keep "log", 4 bytes, for c
+    ack c
+              scheduled   immediate
+    wakeups           1           1
+    writes            0           1
+    bytes             0           4
+    """
+  with_tool(files: [("data/app/prefs", "dark")], () => {
+    expect_run("--resume --skip-same replay data", first_trace, first_output)
+    expect_run("--resume --skip-same replay data", second_trace, second_output)
+    expect read_file("data/log") == "set\n"
+  })
+}
+
+test "a marked log is replaced though it matches, and is then kept" with scenarios {
+  trace = [
+    `{"id":"a","file":"log","replace":"old\n","wait_ms":1000,"at_ms":0}`,
+    `{"id":"b","file":"log","replace":"old\n","wait_ms":1000,"at_ms":2000}`,
+  ]
+
+  expected = """
+    burst at 900ms: 1 request in 1 write
+      stage 1: replace "log", 4 bytes, for a
+    ack a
+    burst at 2s: 1 request in 1 write
+      stage 1: keep "log", 4 bytes, for b
+    ack b
+              scheduled   immediate
+    wakeups           2           2
+    writes            1           2
+    bytes             4           8
+    """
+  with_tool(
+    files: [("data/log", "old\n"), ("data/.appending.125073191daf5431.saving~", "")],
+    () => {
+      expect_run("--skip-same replay data", trace, expected)
+      expect files_on_disk() == ["data/log"]
+    },
+  )
 }

@@ -246,7 +246,7 @@ test "a signal during settling doesn't lose what was sent before it" with scenar
 
 test "forget needs a folder that no run has, but no record" with scenarios {
   with_tool(() => {
-    expect_run("forget missing", [], "", exit_code: 2, error: "no such file or folder")
+    expect_run("forget missing", [], "", exit_code: 2, error: "missing: no such file or folder")
     process = start_command("--resume run data")
     process.type_text(samples.trace(["a1"]))
     wait(1s)
@@ -444,5 +444,14 @@ test "what follows a bad line isn't remembered" with scenarios {
         bytes             1           1
         """,
     )
+  })
+}
+
+test "a record that's junk stops a run, until forget removes it" with scenarios {
+  trace = [`{"id":"a","file":"log","append":"x","wait_ms":1000}`]
+  with_tool(files: [("data/.record.0000000000000000.saving~", "junk")], () => {
+    expect_run("--resume replay data", trace, "", exit_code: 2, error: "damaged")
+    expect_run("forget data", [], "forgot 0 requests", error: "damaged")
+    expect files_on_disk().is_empty()
   })
 }
