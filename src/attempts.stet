@@ -8,8 +8,8 @@ import xxh
 import ./bursts { Update }
 import ./changes { Kind }
 import ./logs
+import ./paths { folders_above }
 import ./requests { Digest }
-import ./storage { folders_above }
 
 // A file is recognized by this much of its end, since reading all of a long log would be too slow.
 const end_size = 64 << 10

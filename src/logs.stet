@@ -9,12 +9,10 @@
 //
 // A run that can be resumed removes each mark as soon as its append is synced, so that a kill
 // between bursts leaves none.
-import file_changes
 import file_details
 import fnv
 import io
-import system
-import unix { Metadata }
+import ./copies { has_other_names, replace_with_copy }
 import ./syncs
 
 pub type Logs {
@@ -44,12 +42,13 @@ pub fn Logs.append(edit self, root: io.Folder, file: Str, bytes: [u8]) {
 
   // No append goes to a file that was found to have other names, until it has been copied.
   claim before file_details.append_in(_, path, _, _) {
-    path == file and (last has_other_names(_, file) returned false or renew(_, file) returned _)
+    path == file
+      and (last has_other_names(_, file) returned false or replace_with_copy(_, file) returned _)
   }
 
   // A link can be made at any time, so this looks before every append.
   if has_other_names(root, file) or @doubts(root, file) {
-    renew(root, file) catch error { fail NotCopied { error } }
+    replace_with_copy(root, file) catch error { fail NotCopied { error } }
   }
 
   mark(root, file)
@@ -99,7 +98,7 @@ pub fn take_back(root: io.Folder, file: Str, earlier_size: Size?) {
       // failed, and cutting it again would change the backup's time.
       some(size) if log.links > 1 => {
         linked = root.open(file)
-        if log.size > size or is_marked(root, file) { renew(root, file, size) }
+        if log.size > size or is_marked(root, file) { replace_with_copy(root, file, size) }
         linked.sync()  // If this came first, the copy would miss a change during it.
       }
 
@@ -155,7 +154,7 @@ fn unmark(root: io.Folder, file: Str) { root.remove(mark_of(file), durable: fals
 // Makes sure that the file holds no lost bytes, so that any later mark is about later bytes.
 pub fn make_sound(root: io.Folder, file: Str) {
   if not is_marked(root, file) { return }
-  renew(root, file)
+  replace_with_copy(root, file)
   unmark(root, file)
 }
 
@@ -163,69 +162,6 @@ fn mark(root: io.Folder, file: Str) {
   _ = root.create_new(mark_of(file), none) catch e {
     if e.reason is not :exists { fail root.error(file, e.reason) }
   }
-}
-
-pub fn has_other_names(root: io.Folder, file: Str) -> Bool {
-  file_details.metadata_in(root, file) is some(found) and found.kind is :file and found.links > 1
-}
-
-// Replaces the file with a copy of what it shows. A clone wouldn't do, as it shares the lost
-// blocks. If another program changes the file meanwhile, this leaves that, and fails.
-pub fn renew(root: io.Folder, file: Str, max_bytes: Size = system.no_limit) {
-  // The copy gets its name only if the file was found unchanged, once the copy had been synced.
-  claim before file_changes.PendingFile.commit_unsynced(_) {
-    last is_unchanged(_, file, _, _) returned true
-  }
-
-  claim before is_unchanged(_, _, _, _) { Disk.sync_yielding returned :done }
-
-  original = root.open(file) catch io.Error { reason: :missing, .. } { return }
-  earlier = file_details.metadata_of(original)
-  root.with_parent(file, (folder, name) => {
-    file_changes.with_uncommitted_file_in(folder, name, file_changes.SaveOptions {}, draft => {
-      fill_and_sync(draft, original, max_bytes)
-
-      // Linux can't check and rename in one step, so nothing slow may come between the two.
-      if not is_unchanged(root, file, folder, earlier) { fail root.error(file, :changed) }
-      draft.commit_unsynced()
-    })
-
-    folder.sync()
-  })
-}
-
-fn fill_and_sync(draft: file_changes.PendingFile, original: io.File, max_bytes: Size) {
-  var at = 0
-  original.read_with(0, max_bytes, piece => {
-    draft.file.write_at_yielding(at, piece) catch reason { fail original.error(reason) }
-    at += piece.size
-  })
-
-  match Disk.sync_yielding(draft.file, true) {
-    :done => {}
-    :failed(reason) => fail original.error(reason)
-    :canceled | :timed_out => fail original.error(:canceled)
-    :malformed => fail original.error(:other)
-  }
-}
-
-// Whether the path still leads to that file, in that folder, and the file is as it was.
-fn is_unchanged(root: io.Folder, file: Str, folder: io.Folder, earlier: Metadata) -> Bool {
-  root.with_parent(file, (parent, name) => {
-    is_same_folder = file_details.metadata_of(parent).is_same_file(file_details.metadata_of(folder))
-    is_same_folder
-      and file_details.metadata_in(parent, name) is some(later)
-      and matches(earlier, later)
-  })
-}
-
-// The `changed` time shows nearly every change. But a backup moves it too, by adding or removing a
-// link, and a copy undoes neither.
-fn matches(earlier: Metadata, later: Metadata) -> Bool {
-  later.is_same_file(earlier)
-    and (later.size, later.modified) == (earlier.size, earlier.modified)
-    and (later.mode, later.user, later.group) == (earlier.mode, earlier.user, earlier.group)
-    and (later.changed == earlier.changed or later.links != earlier.links)
 }
 
 // The mark is beside the file, under a name that no request can use, and that's never too long.

@@ -8,7 +8,7 @@ import bytes { Bytes }
 import io
 import xxh
 import ./attempts { Attempt, Receipt }
-import ./logs
+import ./copies
 import ./requests { Remembered }
 
 // It has the form of an unfinished save's name, which no request can use.
@@ -206,7 +206,7 @@ pub fn Record.finish(edit self, root: io.Folder, failed: [Text], unsettled: [Att
 
 // It's opened for each change, since a backup may have linked to it meanwhile.
 fn Record.open(self, root: io.Folder) -> io.File {
-  if logs.has_other_names(root, name) { logs.renew(root, name) }
+  if copies.has_other_names(root, name) { copies.replace_with_copy(root, name) }
   file = root.open_to_write(name, create: false)
   if file.size() != @size { fail file.error(:changed) }
   file

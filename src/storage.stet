@@ -4,6 +4,7 @@ import io
 import ./bursts { Update, WriteId }
 import ./changes { applied }
 import ./logs { Logs, NotCopied }
+import ./paths { folders_above, split_path }
 import ./stages { Kept, Outcome, Stage }
 import ./syncs
 
@@ -81,19 +82,6 @@ fn Storage.already_holds(self, update: Update) -> Bool {
   (@root.read(update.file, bytes.size) == bytes and not @logs.doubts(@root, update.file)) catch _ {
     false
   }
-}
-
-// Each folder on the way to any of these files, from the root down.
-pub fn folders_above(files: [Text]) -> List<Text> {
-  var folders = Set<Text>()
-  folders.add("")
-  for file in files {
-    for at, byte in file.bytes {
-      if byte == '/' { folders.add(file[..at]) }
-    }
-  }
-
-  folders.keys()
 }
 
 // A write that fails doesn't stop the others in its stage, since none of them needs it.
@@ -278,10 +266,4 @@ fn Storage.make_folders(edit self, folder: Str) {
 
     path.push('/')
   }
-}
-
-// A file's folder, which is "" for the root, and its name.
-pub fn split_path(file: Str) -> (Str, Str) {
-  (folder, some(name)) = file.cut_last('/') else return ("", file)
-  (folder, name)
 }
