@@ -8,6 +8,7 @@ import xxh
 import ./bursts { Update }
 import ./changes { Kind }
 import ./logs
+import ./marks
 import ./paths { folders_above }
 import ./requests { Digest }
 
@@ -28,7 +29,7 @@ pub data Attempt {
 // Looks at the file that a write is about to change.
 pub fn prepare(root: io.Folder, update: Update) -> Attempt {
   change = update.change
-  if change.kind is :append { logs.make_sound(root, update.file) }
+  if change.kind is :append { logs.copy_if_marked(root, update.file) }
 
   var earlier: Fingerprint? = none
   if open(root, update.file, change.kind) is some(file) {
@@ -126,7 +127,7 @@ pub fn Attempt.judge(self, root: io.Folder) -> Verdict {
 
   has_written =
     size == start + @written.size and hash_of(file, start, @written.size) == @written.hash
-  @verdict(Findings { size, has_earlier, has_written, is_marked: logs.is_marked(root, @file) })
+  @verdict(Findings { size, has_earlier, has_written, is_marked: marks.is_marked(root, @file) })
 }
 
 pub data Judgment { attempt: Attempt, verdict: Verdict }
@@ -141,7 +142,7 @@ pub fn settle(root: io.Folder, judgments: [Judgment]) {
     attempt = judgment.attempt
     if judgment.verdict is :saved {
       // What matched a replacement may be a log that an earlier run failed to sync.
-      logs.make_sound(root, attempt.file)
+      logs.copy_if_marked(root, attempt.file)
       to_sync.add(attempt.file)
     } else if attempt.kind is :append {
       // Copying the files before it may have taken a while.

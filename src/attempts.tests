@@ -57,8 +57,7 @@ test "a long log is recognized by its last 64 KiB" {
 test "a whole append whose sync failed is taken back, with its mark" {
   put("a", "old")
   attempt = prepared(:append, "a", "new")
-  var appender = logs.Logs.new()
-  appender.append(folder(), "a", "")
+  marks.mark(folder(), "a")
   add_lost_bytes("data/a", "new")
 
   expect attempt.judge(folder()) == :torn

@@ -1,6 +1,6 @@
 // Replaces a file with a copy of itself, before it's changed in place. That parts it from its other
-// hard links, such as a backup's, and saves any lost bytes that it shows. Logs and
-// the record are both copied this way.
+// hard links, such as a backup's, and saves any lost bytes that it shows (see marks.stet).
+// Logs and the record are both copied this way.
 import file_changes
 import file_details
 import io

@@ -12,7 +12,7 @@ pub type Saver { storage: Storage, record: Record? }
 
 // If the run resumes, this settles the folder, and returns what it remembers too.
 pub fn open(path: Path, resumes: Bool, skips_same: Bool = false) -> (Saver, Remembered?) {
-  storage = Storage.open(path, keeps_marks: not resumes, skips_same: skips_same)
+  storage = Storage.open(path, if resumes { :one_append } else { :whole_run }, skips_same)
   if resumes {
     (record, remembered) = settling.resume(storage.root)
     return (Saver { storage, record }, remembered)

@@ -3,7 +3,8 @@ import file_changes
 import io
 import ./bursts { Update, WriteId }
 import ./changes { applied }
-import ./logs { Logs, NotCopied }
+import ./logs { NotCopied }
+import ./marks { Lifetime, Marks, mark }
 import ./paths { folders_above, split_path }
 import ./stages { Kept, Outcome, Stage }
 import ./syncs
@@ -13,21 +14,25 @@ pub type Storage {
   lock: io.Lock,  // A second scheduler in the folder wouldn't keep to this one's order.
   made_folders: Set<Text> = Set(),  // those whose names this run has synced
   synced_parents: Set<Text> = Set(),  // folders whose subfolders' names this burst has synced
-  logs: Logs,
+  marks: Marks,
   skips_same: Bool,
 }
 
-pub fn Storage.open(path: Path, keeps_marks: Bool = true, skips_same: Bool = false) -> Storage {
+pub fn Storage.open(
+  path: Path,
+  mark_lifetime: Lifetime = :whole_run,
+  skips_same: Bool = false,
+) -> Storage {
   root = io.Folder.open_or_create(path)
   lock = root.lock(wait: 0s)
-  Storage { root, lock, logs: Logs.new(keeps_marks), skips_same }
+  Storage { root, lock, marks: Marks.new(mark_lifetime), skips_same }
 }
 
 // Other programs may have removed, remade or swapped any subfolder since the last burst.
 pub fn Storage.start_burst(edit self) { @synced_parents.clear() }
 
 // Ends the run in good order. Leaving this out loses nothing, but makes the next run do more.
-pub fn Storage.close(edit self) { @logs.remove_marks(@root) }
+pub fn Storage.close(edit self) { @marks.remove_own(@root) }
 
 // Finds the files that already hold their replacements, and makes them durable, since whoever wrote
 // them may not have.
@@ -42,7 +47,7 @@ pub fn Storage.keep_same(edit self, stage: Stage) -> Kept {
   // A kept file has been synced, and wasn't suspected of showing bytes that a sync can't save.
   claim every id in result {
     any syncs.sync_all(_, paths) returned _ { paths.has(stage[id].file) }
-      and any Logs.doubts(_, _, file) returned false { file == stage[id].file }
+      and any Marks.has_leftover(_, _, file) returned false { file == stage[id].file }
   }
 
   claim if not old @skips_same { result.is_empty() }
@@ -56,7 +61,7 @@ pub fn Storage.keep_same(edit self, stage: Stage) -> Kept {
         and any io.Folder.read(_, path, _) returned held {
           path == stage[found].file and held == stage[found].change.bytes
         }
-        and any Logs.doubts(_, _, file) returned false { file == stage[found].file }
+        and any Marks.has_leftover(_, _, file) returned false { file == stage[found].file }
     }
 
     if @already_holds(update) { same.push(id) }
@@ -67,7 +72,11 @@ pub fn Storage.keep_same(edit self, stage: Stage) -> Kept {
   files = same.map(id => stage[id].file)
   syncs.sync_all(@root, files + folders_above(files)) catch _ {
     // A second sync would succeed without saving what this one lost, so they have to be replaced.
-    for file in files { @logs.cast_doubt(@root, file) }
+    for file in files {
+      @marks.disown(file)
+      mark(@root, file) catch _ {}
+    }
+
     return Set()
   }
 
@@ -79,7 +88,8 @@ fn Storage.already_holds(self, update: Update) -> Bool {
   if update.change.kind is :append { return false }
 
   bytes = update.change.bytes
-  (@root.read(update.file, bytes.size) == bytes and not @logs.doubts(@root, update.file)) catch _ {
+  (@root.read(update.file, bytes.size) == bytes
+      and not @marks.has_leftover(@root, update.file)) catch _ {
     false
   }
 }
@@ -191,7 +201,7 @@ fn Storage.attempt(edit self, stage: Stage, batch: [WriteId], kept: Kept) -> Fai
   claim if result is none {
     match stage[batch[0]].change.kind {
       :replace => replace_files(_, _, batch, kept) returned _
-      :append => Logs.append(_, _, stage[batch[0]].file, stage[batch[0]].change.bytes) returned _
+      :append => logs.append(_, _, stage[batch[0]].file, stage[batch[0]].change.bytes) returned _
     }
   }
 
@@ -205,10 +215,10 @@ fn Storage.attempt(edit self, stage: Stage, batch: [WriteId], kept: Kept) -> Fai
 
         // A mark that can't be removed only costs another replacement.
         if @skips_same {
-          @logs.clear_doubts(@root, folder, batch.map(id => stage[id].file)) catch _ {}
+          @marks.remove_leftovers(@root, folder, batch.map(id => stage[id].file)) catch _ {}
         }
       }
-      :append => @logs.append(@root, first.file, first.change.bytes)
+      :append => logs.append(@root, edit @marks, first.file, first.change.bytes)
     }
   } catch e {
     return match e {

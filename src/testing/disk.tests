@@ -1,6 +1,8 @@
 // Sets up the fake disk, for the tests that call a module directly.
 import io
 import system { FakeDisk }
+import ../logs
+import ../marks { Marks }
 
 with Fs, Disk, FileInfo, FileControl = FakeDisk.new()
 
@@ -10,4 +12,10 @@ pub fn add_lost_bytes(path: Path, bytes: [u8]) {
   file.add(bytes)
   Fs.failing_syncs = 1
   expect file.sync() fails io.Error { .. }
+}
+
+pub fn append_in_new_run(root: io.Folder, file: Str, bytes: [u8]) {
+  var marks = Marks.new()
+  logs.append(root, edit marks, file, bytes)
+  marks.remove_own(root)
 }
