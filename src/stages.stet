@@ -57,6 +57,10 @@ pub spec fn includes(counts: Counts, place: Place) -> Bool {
 // What storage is given for a stage.
 pub type Stage = Map<WriteId, Update>
 
+pub spec fn is_replacement(stage: Stage, id: WriteId) -> Bool {
+  stage.has(id) and stage[id].change.kind is :replace
+}
+
 // A stage's replacements that needn't be made, since their files durably hold those bytes already.
 pub type Kept = Set<WriteId>
 

@@ -1,13 +1,12 @@
 // Makes a stage's writes durable, in one folder that no path or link can lead out of.
 import file_changes
 import io
-import ./bursts { Update, WriteId }
-import ./changes { applied }
+import ./bursts { WriteId }
+import ./keeping
 import ./logs { NotCopied }
-import ./marks { Lifetime, Marks, mark }
-import ./paths { folders_above, split_path }
-import ./stages { Kept, Outcome, Stage }
-import ./syncs
+import ./marks { Lifetime, Marks }
+import ./paths { split_path }
+import ./stages { Kept, Outcome, Stage, is_replacement }
 
 pub type Storage {
   pub readonly root: io.Folder,
@@ -34,64 +33,17 @@ pub fn Storage.start_burst(edit self) { @synced_parents.clear() }
 // Ends the run in good order. Leaving this out loses nothing, but makes the next run do more.
 pub fn Storage.close(edit self) { @marks.remove_own(@root) }
 
-// Finds the files that already hold their replacements, and makes them durable, since whoever wrote
-// them may not have.
+// Returns the writes that needn't be made, which is none of them without `--skip-same`.
 pub fn Storage.keep_same(edit self, stage: Stage) -> Kept {
-  // Skipping a write changes nothing: it would have left its file with just what was read from it.
-  claim every id in result {
-    is_replacement(stage, id) and any io.Folder.read(_, path, _) returned held {
-      path == stage[id].file and applied(stage[id].change.value, held) == held
-    }
+  claim if old @skips_same {
+    last keeping.keep_same(_, _, compared) returned found
+      and identical(compared, stage)
+      and identical(found, result)
+  } else {
+    result.is_empty()
   }
 
-  // A kept file has been synced, and wasn't suspected of showing bytes that a sync can't save.
-  claim every id in result {
-    any syncs.sync_all(_, paths) returned _ { paths.has(stage[id].file) }
-      and any Marks.has_leftover(_, _, file) returned false { file == stage[id].file }
-  }
-
-  claim if not old @skips_same { result.is_empty() }
-
-  if not @skips_same { return Set() }
-
-  var same = List<WriteId>()
-  for id, update in stage {
-    invariant every found in same {
-      is_replacement(stage, found)
-        and any io.Folder.read(_, path, _) returned held {
-          path == stage[found].file and held == stage[found].change.bytes
-        }
-        and any Marks.has_leftover(_, _, file) returned false { file == stage[found].file }
-    }
-
-    if @already_holds(update) { same.push(id) }
-  }
-
-  if same.is_empty() { return Set() }
-
-  files = same.map(id => stage[id].file)
-  syncs.sync_all(@root, files + folders_above(files)) catch _ {
-    // A second sync would succeed without saving what this one lost, so they have to be replaced.
-    for file in files {
-      @marks.disown(file)
-      mark(@root, file) catch _ {}
-    }
-
-    return Set()
-  }
-
-  Set.of(same)
-}
-
-// A file that can't be read is left to the write, which reports whatever stops it too.
-fn Storage.already_holds(self, update: Update) -> Bool {
-  if update.change.kind is :append { return false }
-
-  bytes = update.change.bytes
-  (@root.read(update.file, bytes.size) == bytes
-      and not @marks.has_leftover(@root, update.file)) catch _ {
-    false
-  }
+  if @skips_same { keeping.keep_same(@root, edit @marks, stage) } else { Set() }
 }
 
 // A write that fails doesn't stop the others in its stage, since none of them needs it.
@@ -152,10 +104,6 @@ pub fn Storage.write_stage(edit self, stage: Stage, kept: Kept = Set()) -> Outco
   }
 
   outcome
-}
-
-spec fn is_replacement(stage: Stage, id: WriteId) -> Bool {
-  stage.has(id) and stage[id].change.kind is :replace
 }
 
 // The replacements in one folder share their syncs. Each append is a batch by itself.

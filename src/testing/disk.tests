@@ -1,8 +1,12 @@
 // Sets up the fake disk, for the tests that call a module directly.
 import io
 import system { FakeDisk }
+import ../bursts { Update }
 import ../logs
 import ../marks { Marks }
+import ../stages { Outcome }
+import ../storage { Storage }
+import ./samples { stage_of }
 
 with Fs, Disk, FileInfo, FileControl = FakeDisk.new()
 
@@ -18,4 +22,10 @@ pub fn append_in_new_run(root: io.Folder, file: Str, bytes: [u8]) {
   var marks = Marks.new()
   logs.append(root, edit marks, file, bytes)
   marks.remove_own(root)
+}
+
+// Writes a stage in a new run, which then ends as if it had been killed.
+pub fn store(updates: [Update]) -> Outcome {
+  var storage = Storage.open("data")
+  storage.write_stage(stage_of(updates))
 }
