@@ -2,6 +2,7 @@
 import file_changes
 import io
 import ./bursts { WriteId }
+import ./folders { Folders }
 import ./keeping
 import ./logs { NotCopied }
 import ./marks { Lifetime, Marks }
@@ -11,8 +12,7 @@ import ./stages { Kept, Outcome, Stage, is_replacement }
 pub type Storage {
   pub readonly root: io.Folder,
   lock: io.Lock,  // A second scheduler in the folder wouldn't keep to this one's order.
-  made_folders: Set<Text> = Set(),  // those whose names this run has synced
-  synced_parents: Set<Text> = Set(),  // folders whose subfolders' names this burst has synced
+  folders: Folders,
   marks: Marks,
   skips_same: Bool,
 }
@@ -24,11 +24,10 @@ pub fn Storage.open(
 ) -> Storage {
   root = io.Folder.open_or_create(path)
   lock = root.lock(wait: 0s)
-  Storage { root, lock, marks: Marks.new(mark_lifetime), skips_same }
+  Storage { root, lock, folders: Folders.new(), marks: Marks.new(mark_lifetime), skips_same }
 }
 
-// Other programs may have removed, remade or swapped any subfolder since the last burst.
-pub fn Storage.start_burst(edit self) { @synced_parents.clear() }
+pub fn Storage.start_burst(edit self) { @folders.start_burst() }
 
 // Ends the run in good order. Leaving this out loses nothing, but makes the next run do more.
 pub fn Storage.close(edit self) { @marks.remove_own(@root) }
@@ -156,7 +155,7 @@ fn Storage.attempt(edit self, stage: Stage, batch: [WriteId], kept: Kept) -> Fai
   first = stage[batch[0]]
   (folder, _) = split_path(first.file)
   {
-    @make_folders(folder)
+    @folders.make(@root, folder)
     match first.change.kind {
       :replace => {
         @root.with_parent(first.file, (parent, _) => replace_files(parent, stage, batch, kept))
@@ -203,25 +202,4 @@ fn replace_files(folder: io.Folder, stage: Stage, batch: [WriteId], kept: Kept) 
       saves.stage(folder, name, options, add => add(stage[id].change.bytes))
     }
   )
-}
-
-// Each level is synced once in a run, even if it exists, since a killed run may have just made it.
-// In each later burst, one sync of its parent does for it and its siblings. Its inode wouldn't tell
-// whether that's needed, since a folder that's made again often gets the same one.
-fn Storage.make_folders(edit self, folder: Str) {
-  if folder.is_empty() { return }
-
-  var path = ""
-  for name in folder.split('/') {
-    path.add(name)
-    (parent, _) = split_path(path)
-    if not (@made_folders.has(path) and @synced_parents.has(parent) and @root.exists(path)) {
-      _ = @made_folders.swap_remove(path)  // A failure may leave it made, but not synced.
-      @root.make_folders(path)
-      @made_folders.add(path)
-      @synced_parents.add(parent)
-    }
-
-    path.push('/')
-  }
 }
