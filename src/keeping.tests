@@ -1,23 +1,22 @@
 import file_details
 import system { FakeDisk }
 import ./changes { Kind }
-import ./stages { Outcome }
-import ./storage { Storage }
+import ./storage { Report, Storage }
 import ./testing/disk { add_lost_bytes, store }
 import ./testing/samples { stage_of, write }
 
 with Fs, Disk, FileInfo, FileControl = FakeDisk.new()
 
 // Stores a stage in a run with `--skip-same`.
-fn store_or_keep(updates: [Update]) -> (List<WriteId>, Outcome) {
+fn store_or_keep(updates: [Update]) -> (List<WriteId>, Report) {
   var storage = Storage.open("data", skips_same: true)
   kept = storage.keep_same(stage_of(updates))
   (kept.keys(), storage.write_stage(stage_of(updates), kept))
 }
 
 fn is_kept(update: Update) -> Bool {
-  (kept, outcome) = store_or_keep([update])
-  expect outcome == Outcome { durable: [0] }
+  (kept, report) = store_or_keep([update])
+  expect report == Report { durable: [0] }
   kept == [0]
 }
 
@@ -47,16 +46,16 @@ test "a file that can't be read is handled as it is without the option" {
   file_details.make_symlink("../outside", "data/out")
   file_details.make_symlink("../outside/a", "data/link")
   updates = [write(:replace, each("folder", "unreadable", "unreadable/a", "link", "out/a"), "1")]
-  (kept, outcome) = store_or_keep(updates)
-  expect kept.is_empty() and outcome == store(updates)
+  (kept, report) = store_or_keep(updates)
+  expect kept.is_empty() and report == store(updates)
 }
 
 test "a file is kept though it couldn't be replaced, or another in its batch can't" {
   Fs.files["data/b/inside"] = []
   io.save("data/a", "1")
   if each(false, true) { file_details.chmod("data/a", 0o444) } else { Fs.free_bytes = 0 }
-  (kept, outcome) = store_or_keep([write(:replace, "a", "1"), write(:replace, "b", "2")])
-  expect kept == [0] and outcome.durable == [0] and outcome.problems.size == 1
+  (kept, report) = store_or_keep([write(:replace, "a", "1"), write(:replace, "b", "2")])
+  expect kept == [0] and report.durable == [0] and report.failures.size == 1
 }
 
 test "a kept file survives a power cut, though its writer synced nothing" {

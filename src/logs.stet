@@ -6,9 +6,7 @@ import file_details
 import io
 import ./copies { has_other_names, replace_with_copy }
 import ./marks { Marks, is_marked, mark, unmark }
-
-// A file had to be copied before an append, and couldn't be. So the append never began.
-pub data NotCopied { error: io.Error }
+import ./stages { Failure }
 
 // The bytes are durable if this returns.
 pub fn append(root: io.Folder, edit marks: Marks, file: Str, bytes: [u8]) {
@@ -31,7 +29,9 @@ pub fn append(root: io.Folder, edit marks: Marks, file: Str, bytes: [u8]) {
 
   // A link can be made at any time, so this looks before every append.
   if has_other_names(root, file) or marks.has_leftover(root, file) {
-    replace_with_copy(root, file) catch error { fail NotCopied { error } }
+    replace_with_copy(root, file) catch e {
+      fail Failure { problem: e.unquoted(), never_began: true }
+    }
   }
 
   marks.begin_append(root, file)

@@ -6,7 +6,7 @@ import ./record as records { Record }
 import ./requests { Remembered }
 import ./settling { Refused }
 import ./stages { Kept, Outcome, Stage }
-import ./storage { Storage }
+import ./storage { Report, Storage }
 
 pub type Saver { storage: Storage, record: Record? }
 
@@ -39,7 +39,7 @@ pub fn Saver.save_stage(edit self, stage: Stage, announce: fn(Kept)) -> Outcome 
   }
 
   claim every id in result.durable {
-    any Storage.write_stage(_, _, _) returned outcome { outcome.durable.has(id) }
+    any Storage.write_stage(_, _, _) returned report { report.durable.has(id) }
   }
 
   // The files that storage is told to keep are those that it has just found for this stage.
@@ -51,7 +51,9 @@ pub fn Saver.save_stage(edit self, stage: Stage, announce: fn(Kept)) -> Outcome 
 
   // With no record, storage's report is passed on as it is.
   claim if old @record is none {
-    last Storage.write_stage(_, _, _) returned outcome and outcome == result
+    last Storage.write_stage(_, _, _) returned report
+      and result.durable == report.durable
+      and result.problems == report.problems()
   }
 
   // No write is dropped silently.
@@ -66,8 +68,12 @@ pub fn Saver.save_stage(edit self, stage: Stage, announce: fn(Kept)) -> Outcome 
 
   kept = @storage.keep_same(stage)
   announce(kept)
-  edit record = @record else return @storage.write_stage(stage, kept)
-  write_and_remember(edit @storage, edit record, stage, kept)
+  if edit @record is some(record) {
+    return write_and_remember(edit @storage, edit record, stage, kept)
+  }
+
+  report = @storage.write_stage(stage, kept)
+  Outcome { durable: report.durable, problems: report.problems() }
 }
 
 fn write_and_remember(
@@ -99,23 +105,23 @@ fn write_and_remember(
     return Outcome { problems: problems + [e.unquoted()] }
   }
 
-  outcome = storage.write_stage(ready, kept)
-  problems.extend(outcome.problems)
-  for id in outcome.durable { _ = noted.swap_remove(id) }
-  finish(edit record, storage.root, noted, outcome.untried) catch e {
+  report = storage.write_stage(ready, kept)
+  problems.extend(report.problems())
+  for id in report.durable { _ = noted.swap_remove(id) }
+  finish(edit record, storage.root, noted, report) catch e {
     return Outcome { problems: problems + [e.unquoted()] }
   }
 
-  Outcome { ..outcome, problems }
+  Outcome { durable: report.durable, problems }
 }
 
 // A failed write that left nothing is settled at once. Otherwise the next run would refuse the
 // folder if the user mended the cause, as by emptying a log that had filled the disk.
-fn finish(edit record: Record, root: io.Folder, failed: Map<WriteId, Attempt>, untried: [WriteId]) {
+fn finish(edit record: Record, root: io.Folder, failed: Map<WriteId, Attempt>, report: Report) {
   var unsettled = List<Attempt>()
   for id, attempt in failed {
     // Whatever has become of its file is another program's doing, and mustn't be taken back.
-    if untried.has(id) { continue }
+    if report.failures[id].never_began { continue }
 
     is_settled = settle_if_absent(root, attempt) catch _ { false }
     if not is_settled { unsettled.push(attempt) }

@@ -64,12 +64,14 @@ pub spec fn is_replacement(stage: Stage, id: WriteId) -> Bool {
 // A stage's replacements that needn't be made, since their files durably hold those bytes already.
 pub type Kept = Set<WriteId>
 
-// How an attempt to write a stage went.
-pub data Outcome {
-  durable: List<WriteId> = [],
-  problems: List<Text> = [],
-  untried: List<WriteId> = [],  // failed writes that are known not to have begun
+// Why a write isn't durable.
+pub data Failure {
+  problem: Text,
+  never_began: Bool = false,  // If so, its file had to be copied first, and couldn't be.
 }
+
+// How an attempt to save a stage went.
+pub data Outcome { durable: List<WriteId> = [], problems: List<Text> = [] }
 
 pub fn Stages.new(take burst: Burst) -> Stages {
   claim identical(result.burst, old burst) and result.finished.is_empty()

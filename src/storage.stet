@@ -4,10 +4,10 @@ import io
 import ./bursts { WriteId }
 import ./folders { Folders }
 import ./keeping
-import ./logs { NotCopied }
+import ./logs
 import ./marks { Lifetime, Marks }
 import ./paths { split_path }
-import ./stages { Kept, Outcome, Stage, is_replacement }
+import ./stages { Failure, Kept, Stage, is_replacement }
 
 pub type Storage {
   pub readonly root: io.Folder,
@@ -45,14 +45,23 @@ pub fn Storage.keep_same(edit self, stage: Stage) -> Kept {
   if @skips_same { keeping.keep_same(@root, edit @marks, stage) } else { Set() }
 }
 
+// What became of each of a stage's writes.
+pub data Report { durable: List<WriteId> = [], failures: Map<WriteId, Failure> = Map() }
+
+pub fn Report.problems(self) -> List<Text> {
+  claim result.size == @failures.size
+
+  @failures.values().map(failure => failure.problem)
+}
+
 // A write that fails doesn't stop the others in its stage, since none of them needs it.
-pub fn Storage.write_stage(edit self, stage: Stage, kept: Kept = Set()) -> Outcome {
+pub fn Storage.write_stage(edit self, stage: Stage, kept: Kept = Set()) -> Report {
   // A write is reported durable only if an attempt at it succeeded, and none is dropped silently.
   claim every id in result.durable {
     any Storage.attempt(_, _, batch, _) returned none { batch.has(id) }
   }
 
-  claim if result.problems.is_empty() {
+  claim if result.failures.is_empty() {
     every id, _ in stage { result.durable.has(id) }
   }
 
@@ -64,13 +73,13 @@ pub fn Storage.write_stage(edit self, stage: Stage, kept: Kept = Set()) -> Outco
     }
   }
 
-  var outcome = Outcome {}
+  var report = Report {}
   all_batches = batches(stage)
   for done, batch in all_batches {
-    // Each batch so far has landed, or has had a problem.
-    invariant if outcome.problems.is_empty() {
+    // Each batch so far has landed, or has had a failure.
+    invariant if report.failures.is_empty() {
       every earlier in all_batches[..done] {
-        every id in earlier { outcome.durable.has(id) }
+        every id in earlier { report.durable.has(id) }
       }
     }
 
@@ -81,28 +90,25 @@ pub fn Storage.write_stage(edit self, stage: Stage, kept: Kept = Set()) -> Outco
 
     // A failed batch doesn't say which files were saved. But it's harmless to replace one twice.
     if batch.size > 1 and @attempt(stage, batch, kept) is none {
-      outcome.durable.extend(batch)
+      report.durable.extend(batch)
       continue
     }
 
     for tried, id in batch {
-      invariant if outcome.problems.is_empty() {
+      invariant if report.failures.is_empty() {
         every earlier in all_batches[..done] {
-          every id in earlier { outcome.durable.has(id) }
-        } and every id in batch[..tried] { outcome.durable.has(id) }
+          every id in earlier { report.durable.has(id) }
+        } and every id in batch[..tried] { report.durable.has(id) }
       }
 
       match @attempt(stage, [id], kept) {
-        none => outcome.durable.push(id)
-        some(failure) => {
-          outcome.problems.push(failure.error.unquoted())
-          if failure.is_untried { outcome.untried.push(id) }
-        }
+        none => report.durable.push(id)
+        some(failure) => report.failures[id] = failure
       }
     }
   }
 
-  outcome
+  report
 }
 
 // The replacements in one folder share their syncs. Each append is a batch by itself.
@@ -140,8 +146,6 @@ fn batches(stage: Stage) -> List<List<WriteId>> {
   replacements.values() + appends
 }
 
-data Failure { error: io.Error, is_untried: Bool = false }
-
 // Returns none if the whole batch is durable.
 fn Storage.attempt(edit self, stage: Stage, batch: [WriteId], kept: Kept) -> Failure? {
   proved require batch.size == 1 or every id in batch { is_replacement(stage, id) }
@@ -169,8 +173,8 @@ fn Storage.attempt(edit self, stage: Stage, batch: [WriteId], kept: Kept) -> Fai
     }
   } catch e {
     return match e {
-      io.Error(error) => Failure { error }
-      NotCopied(failed) => Failure { error: failed.error, is_untried: true }
+      io.Error(error) => Failure { problem: error.unquoted() }
+      Failure(failure) => failure
     }
   }
 

@@ -3,7 +3,6 @@ import system { FakeDisk }
 import tasks
 import unix
 import ./changes { Kind }
-import ./stages { Outcome }
 import ./testing/disk { store }
 import ./testing/samples { stage_of, write }
 
@@ -11,7 +10,7 @@ with Fs, Disk, FileInfo, FileControl = FakeDisk.new()
 
 test "a finished stage survives a power cut" {
   _ = store([write(:replace, "a", "old"), write(:append, "log", "1")])
-  outcome = store([
+  report = store([
     write(:replace, "a", "new"),
     write(:replace, "b", ""),
     write(:replace, "x/y/c", "deep"),
@@ -19,7 +18,7 @@ test "a finished stage survives a power cut" {
     write(:append, "z/log", "first"),
   ])
   Disk.restart(each(0..10))
-  expect outcome == Outcome { durable: [0, 1, 2, 3, 4] }
+  expect report == Report { durable: [0, 1, 2, 3, 4] }
   expect Fs.files["data/a"] == "new" and Fs.files["data/b"] == ""
   expect Fs.files["data/x/y/c"] == "deep"
   expect Fs.files["data/log"] == "12" and Fs.files["data/z/log"] == "first"
@@ -27,9 +26,9 @@ test "a finished stage survives a power cut" {
 
 test "one file that can't be written doesn't cost the rest of its batch" {
   Fs.files["data/b/inside"] = []
-  outcome =
+  report =
     store([write(:replace, "a", "1"), write(each(Kind.all), "b", "2"), write(:replace, "c", "3")])
-  expect outcome.durable == [0, 2] and outcome.problems.size == 1
+  expect report.durable == [0, 2] and report.failures.size == 1
   expect Fs.files["data/a"] == "1" and Fs.files["data/c"] == "3"
 }
 
@@ -45,8 +44,8 @@ test "no link is followed out of the folder" {
   io.make_folders("data")
   file_details.make_symlink("../outside", "data/folder")
   file_details.make_symlink("../outside/secret", "data/file")
-  outcome = store([write(each(Kind.all), each("file", "folder/secret", "folder/new/x"), "lost")])
-  expect outcome.durable.is_empty()
+  report = store([write(each(Kind.all), each("file", "folder/secret", "folder/new/x"), "lost")])
+  expect report.durable.is_empty()
   expect Fs.files["outside/secret"] == "kept" and io.list_names("outside") == ["secret"]
 }
 
@@ -66,8 +65,8 @@ test "a reader's lock on a log holds up no save" {
   Fs.files["data/log"] = copy "1".bytes
   reader = io.open("data/log")
   reader.lock(shared: true)
-  outcome = tasks.uncanceled(1s, () => store([write(:append, "log", "2")]))
-  expect outcome == Outcome { durable: [0] } and Fs.files["data/log"] == "12"
+  report = tasks.uncanceled(1s, () => store([write(:append, "log", "2")]))
+  expect report == Report { durable: [0] } and Fs.files["data/log"] == "12"
   reader.unlock()
 }
 
@@ -86,8 +85,8 @@ test "no kind of lock on a file delays or fails any kind of write to it" {
   }
 
   (kind, contents) = each((Kind.append, "12"), (Kind.replace, "2"))
-  outcome = tasks.uncanceled(1s, () => store([write(kind, "a", "2"), write(:append, "b", "3")]))
-  expect outcome == Outcome { durable: [0, 1] }
+  report = tasks.uncanceled(1s, () => store([write(kind, "a", "2"), write(:append, "b", "3")]))
+  expect report == Report { durable: [0, 1] }
   other.close()
   Disk.restart(0)
   expect Fs.files["data/a"] == contents and Fs.files["data/b"] == "3"

@@ -4,8 +4,7 @@ import system { FakeDisk }
 import ../bursts { Update }
 import ../logs
 import ../marks { Marks }
-import ../stages { Outcome }
-import ../storage { Storage }
+import ../storage { Report, Storage }
 import ./samples { stage_of }
 
 with Fs, Disk, FileInfo, FileControl = FakeDisk.new()
@@ -25,7 +24,7 @@ pub fn append_in_new_run(root: io.Folder, file: Str, bytes: [u8]) {
 }
 
 // Writes a stage in a new run, which then ends as if it had been killed.
-pub fn store(updates: [Update]) -> Outcome {
+pub fn store(updates: [Update]) -> Report {
   var storage = Storage.open("data")
   storage.write_stage(stage_of(updates))
 }
