@@ -26,11 +26,9 @@ pub data Attempt {
   receipts: List<Receipt>,
 }
 
-// Looks at the file that a write is about to change.
-pub fn prepare(root: io.Folder, update: Update) -> Attempt {
+// Looks at the file that a write is about to change, and changes nothing.
+pub fn describe(root: io.Folder, update: Update) -> Attempt {
   change = update.change
-  if change.kind is :append { logs.copy_if_marked(root, update.file) }
-
   var earlier: Fingerprint? = none
   if open(root, update.file, change.kind) is some(file) {
     size = file.size()

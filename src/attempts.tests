@@ -11,14 +11,14 @@ fn put(file: Str, contents: Str?) {
   if contents is some(text) { folder().save(file, text) } else { folder().remove(file) }
 }
 
-fn prepared(kind: Kind, file: Str, text: Str) -> Attempt {
-  prepare(folder(), write(kind, file, text))
+fn described(kind: Kind, file: Str, text: Str) -> Attempt {
+  describe(folder(), write(kind, file, text))
 }
 
 // A write of "new" to a file that held `earlier`, and now holds `later`.
 fn interrupted(kind: Kind, earlier: Str?, later: Str?) -> Attempt {
   put("a", earlier)
-  attempt = prepared(kind, "a", "new")
+  attempt = described(kind, "a", "new")
   put("a", later)
   attempt
 }
@@ -56,7 +56,7 @@ test "a long log is recognized by its last 64 KiB" {
 
 test "a whole append whose sync failed is taken back, with its mark" {
   put("a", "old")
-  attempt = prepared(:append, "a", "new")
+  attempt = described(:append, "a", "new")
   marks.mark(folder(), "a")
   add_lost_bytes("data/a", "new")
 
@@ -89,7 +89,7 @@ test "no link is followed to judge a write" {
 test "a write that could never be made is absent" {
   long = "n".repeat(300)
   file = each("x", "x/y/z", "x/{long}", "x/{long}/z")
-  attempt = Attempt { ..prepared(each(Kind.all), "a", "new"), file }
+  attempt = Attempt { ..described(each(Kind.all), "a", "new"), file }
   folder().make_folders("x")
   put("x/y", "kept")
   expect attempt.judge(folder()) == :absent
@@ -119,7 +119,7 @@ test "a cut that a killed run left unsynced lasts, though the log has been linke
 
 test "what's taken back stays gone, wherever settling was stopped and whenever it's backed up" {
   put("a", "old")
-  attempt = prepared(:append, "a", "n".repeat(10_000))
+  attempt = described(:append, "a", "n".repeat(10_000))
   put("a", "old" + "n".repeat(each(1, 9000)))
   if each(false, true) { file_details.make_hard_link("data/a", "first") }
 

@@ -2,6 +2,11 @@
 //
 // It appends in place, since copying a long log for each burst would waste what was saved. It
 // doesn't use an io.Appender, which would wait for other programs' locks.
+//
+// A log with a leftover mark is copied before it's appended to:
+// - Without `--resume`, `append` copies it, and the mark becomes the run's own.
+// - With `--resume`, the saver calls `copy_if_marked` before it notes the stage in the record. So
+//   `append` finds a mark only if another program has just brought one, as by swapping a folder.
 import file_details
 import io
 import ./copies { has_other_names, replace_with_copy }

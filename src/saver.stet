@@ -1,7 +1,8 @@
 // Saves stages, and with `--resume` has the folder remember their requests.
 import io
 import ./attempts { Attempt, Judgment }
-import ./bursts { WriteId }
+import ./bursts { Update, WriteId }
+import ./logs
 import ./record as records { Record }
 import ./requests { Remembered }
 import ./settling { Refused }
@@ -92,7 +93,7 @@ fn write_and_remember(
       every done, _ in stage { _rest.has(done) or ready.has(done) }
     }
 
-    noted[id] = attempts.prepare(storage.root, update) catch e {
+    noted[id] = prepare(storage.root, update) catch e {
       problems.push(e.unquoted())
       continue
     }
@@ -113,6 +114,13 @@ fn write_and_remember(
   }
 
   Outcome { durable: report.durable, problems }
+}
+
+// A marked log is copied before its append is noted. Otherwise settling would take the earlier
+// run's mark for this append's, and remove it with the lost bytes still in the log.
+fn prepare(root: io.Folder, update: Update) -> Attempt {
+  if update.change.kind is :append { logs.copy_if_marked(root, update.file) }
+  attempts.describe(root, update)
 }
 
 // A failed write that left nothing is settled at once. Otherwise the next run would refuse the

@@ -22,7 +22,7 @@ fn die_before(updates: [Update]) {
   var saver = open("data", true).0
   edit record = saver.record else panic("the run resumes")
   root = saver.storage.root
-  record.begin(root, updates.map(update => attempts.prepare(root, update)))
+  record.begin(root, updates.map(update => prepare(root, update)))
 }
 
 fn refusal(resumes: Bool) -> Text {
