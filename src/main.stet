@@ -14,12 +14,12 @@ import tasks
 import ./arrivals { Arrivals }
 import ./inbox { Inbox }
 import ./printer
-import ./report
 import ./requests { Delay }
 import ./saver as savers { Saver }
 import ./session
 import ./settling { FailedWrite, Refused }
-import ./stages { Kept, Outcome, Stage }
+import ./storage { Storage }
+import ./stores { DryRun, FolderStore }
 import ./timeline { Timeline }
 
 // After a signal, the last burst gets this long before the program ends as if it had been killed.
@@ -47,16 +47,8 @@ fn plan(requests: cli.File?, lead: Delay) -> List<Text> {
   timeline: Timeline = :simulated(0s)
   var reader = io.reader_or_stdin(requests?.path())
   inbox.read_during(edit reader, timeline, () => {
-    var arrivals = Arrivals.new(timeline)
-    session.run(
-      edit arrivals,
-      lead,
-      line => Console.print(line),
-      (stage, _, announce) => {
-        announce(Set())
-        Outcome { durable: stage.keys() }
-      },
-    )
+    var arrivals = Arrivals.new(timeline), store = DryRun {}
+    session.run(edit arrivals, lead, edit store, line => Console.print(line))
   })
 }
 
@@ -84,49 +76,23 @@ fn save_arrivals(
   is_file: Bool,
   print: concurrent fn(Str),
 ) -> List<Text> {
+  // The files that storage is told to keep are those that it has just found for this stage.
+  claim before Saver.save_stage(_, stage, kept) {
+    last Storage.keep_same(_, compared) returned found
+      and identical(compared, stage)
+      and identical(found, kept)
+  }
+
   // A signal doesn't stop settling, since what was sent before it has to be saved.
-  (opened, remembered) = tasks.uncanceled(forever, () => {
+  (saver, remembered) = tasks.uncanceled(forever, () => {
     savers.open(folder.path(), options.resume, options.skip_same)
   })
 
-  var saver = opened, arrivals = Arrivals.new(timeline, is_file, remembered)
-  problems = session.run(edit arrivals, options.lead, print, (stage, number, announce) => {
-    if number == 1 { saver.start_burst() }
-    store_and_acknowledge(edit saver, stage, timeline, announce, print)
-  })
-
-  tasks.uncanceled(forever, () => saver.close())
+  var store = FolderStore { saver, timeline }
+  var arrivals = Arrivals.new(timeline, is_file, remembered)
+  problems = session.run(edit arrivals, options.lead, edit store, print)
+  tasks.uncanceled(forever, () => store.saver.close())
   problems
-}
-
-fn store_and_acknowledge(
-  edit saver: Saver,
-  stage: Stage,
-  timeline: Timeline,
-  announce: fn(Kept),
-  print: fn(Str),
-) -> Outcome {
-  // The requests that are acknowledged are just those whose writes storage has reported durable.
-  claim before report.ack_line(ticket, _) {
-    any Saver.save_stage(_, _, _) returned outcome {
-      any id in outcome.durable { stage.has(id) and stage[id].tickets.has(ticket) }
-    }
-  }
-
-  claim every id in result.durable {
-    every ticket in stage[id].tickets { report.ack_line(ticket, _) called }
-  }
-
-  claim last Saver.save_stage(_, _, _) returned outcome and outcome == result
-
-  // A signal ends the input, but what's pending is still saved.
-  outcome = tasks.uncanceled(forever, () => saver.save_stage(stage, announce))
-  now = timeline.now()
-  for id in outcome.durable {
-    for ticket in stage[id].tickets { print(report.ack_line(ticket, now)) }
-  }
-
-  outcome
 }
 
 fn forget(folder: cli.File) -> List<Text> {

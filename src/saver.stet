@@ -31,8 +31,10 @@ pub fn Saver.start_burst(edit self) { @storage.start_burst() }
 
 pub fn Saver.close(edit self) { @storage.close() }
 
-// `announce` is told which files are kept, before any of the others is written.
-pub fn Saver.save_stage(edit self, stage: Stage, announce: fn(Kept)) -> Outcome {
+pub fn Saver.keep_same(edit self, stage: Stage) -> Kept { @storage.keep_same(stage) }
+
+// `kept` is what `keep_same` has just returned for this stage.
+pub fn Saver.save_stage(edit self, stage: Stage, kept: Kept = Set()) -> Outcome {
   // Storage is given just this stage's writes, once, and has reported all that's called durable.
   claim Storage.write_stage.calls.size <= 1
   claim before Storage.write_stage(_, given, _) {
@@ -43,12 +45,8 @@ pub fn Saver.save_stage(edit self, stage: Stage, announce: fn(Kept)) -> Outcome 
     any Storage.write_stage(_, _, _) returned report { report.durable.has(id) }
   }
 
-  // The files that storage is told to keep are those that it has just found for this stage.
-  claim before Storage.write_stage(_, _, skipped) {
-    last Storage.keep_same(_, compared) returned found
-      and identical(compared, stage)
-      and identical(found, skipped)
-  }
+  // Storage is told to keep just those files.
+  claim before Storage.write_stage(_, _, skipped) { identical(skipped, kept) }
 
   // With no record, storage's report is passed on as it is.
   claim if old @record is none {
@@ -67,8 +65,6 @@ pub fn Saver.save_stage(edit self, stage: Stage, announce: fn(Kept)) -> Outcome 
   claim before Record.finish(_, _, _, _) { Storage.write_stage returned _ }
   claim old @record is none or result.durable.is_empty() or Record.finish returned _
 
-  kept = @storage.keep_same(stage)
-  announce(kept)
   if edit @record is some(record) {
     return write_and_remember(edit @storage, edit record, stage, kept)
   }

@@ -8,7 +8,7 @@ with Fs, Disk, FileInfo, FileControl = FakeDisk.new()
 
 fn save_in_new_run(updates: [Update]) -> Outcome {
   var saver = open("data", true).0
-  saver.save_stage(stage_of(updates), _ => {})
+  saver.save_stage(stage_of(updates))
 }
 
 // Starts a run, and returns the ids that it remembers.
@@ -61,7 +61,7 @@ test "nothing is written if it can't be noted first" {
   _ = save_in_new_run([write(:append, "l", "l1")])
   var saver = open("data", true).0
   Fs.failing_syncs = 1
-  outcome = saver.save_stage(stage_of([write(:append, "l", "l2")]), _ => {})
+  outcome = saver.save_stage(stage_of([write(:append, "l", "l2")]))
   expect outcome.durable.is_empty() and outcome.problems.size == 1 and io.read("data/l") == "l1"
 }
 
@@ -120,7 +120,7 @@ test "settling changes nothing if one of its files was changed, or the record is
 test "a log that an earlier run marked is copied once, and none after a kill between bursts" {
   {
     var plain = open("data", false).0
-    _ = plain.save_stage(stage_of([write(:append, "l", "0")]), _ => {})
+    _ = plain.save_stage(stage_of([write(:append, "l", "0")]))
   }
 
   var inodes: List<Int?> = [file_details.metadata("data/l", false)?.inode]

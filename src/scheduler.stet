@@ -10,6 +10,14 @@ import ./requests { Delay, Request }
 
 pub data Cost { wakeups: Int = 0, writes: Int = 0, bytes: Int = 0 }
 
+// The planned writes that weren't made, since their files were kept.
+pub data Savings { writes: Size = 0, bytes: Size = 0 }
+
+pub fn Savings.add(edit self, more: Savings) {
+  @writes += more.writes
+  @bytes += more.bytes
+}
+
 pub type Scheduler {
   pub readonly lead: Delay,                // how long before a deadline its burst starts
   pub readonly wake_at: Duration? = none,  // none while nothing is pending
@@ -138,10 +146,10 @@ pub fn Scheduler.take_burst(edit self, start: Duration) -> Burst? {
   burst
 }
 
-// Takes writes of these sizes off the cost, since their files were kept. Their wakeup still counts.
-pub fn Scheduler.discount(edit self, kept_sizes: [Size]) {
+// Takes the kept files' writes off the cost. Their wakeup still counts.
+pub fn Scheduler.discount(edit self, savings: Savings) {
   claim @cost.wakeups == old @cost.wakeups and @immediate_cost == old @immediate_cost
 
-  @cost.writes -= kept_sizes.size
-  @cost.bytes -= kept_sizes.sum()
+  @cost.writes -= savings.writes
+  @cost.bytes -= savings.bytes
 }

@@ -3,17 +3,17 @@ import ./arrivals { Arrivals }
 import ./bursts { Burst, Place, WriteId, is_saved, relies_on }
 import ./report
 import ./requests { Delay }
-import ./scheduler { Scheduler }
-import ./stages { Counts, Kept, Outcome, Stage, Stages, finishes_burst, includes, updates }
+import ./scheduler { Savings, Scheduler }
+import ./stages { Counts, Outcome, Stages, finishes_burst, includes, updates }
+import ./stores { Store }
 
 // Returns what went wrong, if anything did. However the input ends, the requests that were accepted
-// are flushed. `store` gets each stage with its number in its burst, from 1. Before it writes, it
-// tells the function that it's given what it keeps.
+// are flushed.
 pub fn run(
   edit arrivals: Arrivals,
   lead: Delay,
+  edit store: any Store,
   print: fn(Str),
-  store: fn(Stage, Int, fn(Kept)) -> Outcome,
 ) -> List<Text> {
   // Each request that arrives is submitted, as it came, and each burst that's taken is flushed.
   claim after Arrivals.next(_, _) returned :arrived(request) {
@@ -21,7 +21,7 @@ pub fn run(
   }
 
   claim after Scheduler.take_burst(_, _) returned some(burst) {
-    any flush(flushed, _, _, _) returned _ { identical(flushed, burst) }
+    any flush(given, _, _) returned _ { identical(given, burst) }
   }
 
   // A repeat is never submitted, and nothing else is said to be saved already.
@@ -43,12 +43,12 @@ pub fn run(
   claim if result.is_empty() { last Arrivals.next(_, _) returned :ended }
 
   // No burst follows one that had a problem, and the problem is reported.
-  claim before flush(_, _, _, _) {
-    every flush(_, _, _, _) returned failures { failures.is_empty() }
+  claim before flush(_, _, _) {
+    every flush(_, _, _) returned earlier { earlier.problems.is_empty() }
   }
 
   claim if result.is_empty() {
-    every flush(_, _, _, _) returned failures { failures.is_empty() }
+    every flush(_, _, _) returned earlier { earlier.problems.is_empty() }
   }
 
   var scheduler = Scheduler.new(lead), problems = List<Text>(), is_over = false
@@ -81,13 +81,13 @@ pub fn run(
     start = arrivals.start_burst()
     burst = scheduler.take_burst(start) else continue
     print(report.burst_line(start, burst))
-    var kept_sizes = List<Size>()
-    failures = flush(burst, edit kept_sizes, print, store)
-    scheduler.discount(kept_sizes)
+    store.start_burst()
+    flushed = flush(burst, edit store, print)
+    scheduler.discount(flushed.savings)
     for line in replace(edit held_lines, []) { print(line) }
 
     // The run can't go on, since each burst relies on all of the earlier ones having landed.
-    if not failures.is_empty() { return problems + failures }
+    if not flushed.problems.is_empty() { return problems + flushed.problems }
   }
 
   print(report.comparison(scheduler.cost, scheduler.immediate_cost))
@@ -98,25 +98,22 @@ spec fn saves(counts: Counts, outcome: Outcome, place: Place) -> Bool {
   includes(counts, place) and outcome.durable.has(place.write)
 }
 
-// Stores all of a burst that can be stored safely, and returns what stopped the rest.
-fn flush(
-  take burst: Burst,
-  edit kept_sizes: List<Size>,
-  print: fn(Str),
-  store: fn(Stage, Int, fn(Kept)) -> Outcome,
-) -> List<Text> {
+data Flushed { problems: List<Text>, savings: Savings }
+
+// Stores all of a burst that can be stored safely. The problems are what stopped the rest.
+fn flush(take burst: Burst, edit store: any Store, print: fn(Str)) -> Flushed {
   // The writes that are offered are this burst's, and none is offered twice.
-  claim before offer(given, counts, _, _, _, _) {
+  claim before offer(given, counts, _, _, _) {
     identical(given, old burst) and every id, _ in counts {
-      every offer(_, earlier, _, _, _, _) returned _ { not earlier.has(id) }
+      every offer(_, earlier, _, _, _) returned _ { not earlier.has(id) }
     }
   }
 
   // No part is offered until all that it needs from other writes has been reported durable.
-  claim before offer(given, counts, _, _, _, _) {
+  claim before offer(given, counts, _, _, _) {
     every own: Place, other: Place {
       if includes(counts, own) and relies_on(given, own, other) {
-        any offer(_, earlier, _, _, _, _) returned outcome { saves(earlier, outcome, other) }
+        any offer(_, earlier, _, _, _) returned offered { saves(earlier, offered.outcome, other) }
       }
     }
   }
@@ -125,35 +122,35 @@ fn flush(
   // was never reported durable.
   claim every own: Place {
     not (old burst).places.has(own)
-      or any offer(_, counts, _, _, _, _) returned _ { includes(counts, own) }
+      or any offer(_, counts, _, _, _) returned _ { includes(counts, own) }
       or any other: Place {
-        relies_on(old burst, own, other) and every offer(_, counts, _, _, _, _) returned outcome {
-          not saves(counts, outcome, other)
+        relies_on(old burst, own, other) and every offer(_, counts, _, _, _) returned offered {
+          not saves(counts, offered.outcome, other)
         }
       }
   }
 
-  claim if result.is_empty() {
-    every offer(_, _, _, _, _, _) returned outcome { outcome.problems.is_empty() }
+  claim if result.problems.is_empty() {
+    every offer(_, _, _, _, _) returned offered { offered.outcome.problems.is_empty() }
   }
 
   // For each write, how many of its parts are durable.
   var saved = List.filled(burst.writes.size, Size(0))
-  var stages = Stages.new(burst), number = 0, problems = List<Text>()
+  var stages = Stages.new(burst), number = 0, problems = List<Text>(), savings = Savings {}
   while not stages.current.is_empty() {
     invariant every id: WriteId { stages.earlier.has(id) == stages.finished.has(id) }
-    invariant every offer(_, counts, _, _, _, _) returned _ {
+    invariant every offer(_, counts, _, _, _) returned _ {
       every id, _ in counts { stages.finished.has(id) }
     }
 
     invariant every place: Place {
       is_saved(saved, place)
-        == any offer(_, counts, _, _, _, _) returned outcome { saves(counts, outcome, place) }
+        == any offer(_, counts, _, _, _) returned offered { saves(counts, offered.outcome, place) }
     }
 
     invariant every own: Place {
       if (old burst).places.has(own) and stages.finished.has(own.write) {
-        any offer(_, counts, _, _, _, _) returned _ { includes(counts, own) } or any other: Place {
+        any offer(_, counts, _, _, _) returned _ { includes(counts, own) } or any other: Place {
           relies_on(old burst, own, other)
             and not is_saved(saved, other)
             and stages.finished.has(other.write)
@@ -166,7 +163,8 @@ fn flush(
     if counts.is_empty() { continue }
 
     number += 1
-    outcome = offer(stages.burst, counts, number, edit kept_sizes, print, store)
+    offered = offer(stages.burst, counts, number, edit store, print)
+    outcome = offered.outcome
     spec earlier = saved
     for done, id in outcome.durable {
       invariant saved.size == earlier.size and every other, count in saved {
@@ -181,6 +179,7 @@ fn flush(
     }
 
     problems.extend(outcome.problems)
+    savings.add(offered.savings)
   }
 
   proof finishes_burst(stages)
@@ -188,21 +187,26 @@ fn flush(
     panic("a write that doesn't land is always reported as a problem")
   }
 
-  problems
+  Flushed { problems, savings }
 }
 
-// Prints a stage, and stores it.
+data Offered { outcome: Outcome, savings: Savings }
+
+// Prints a stage, with its number in its burst, and then stores it.
 fn offer(
   burst: Burst,
   counts: Counts,
   number: Int,
-  edit kept_sizes: List<Size>,
+  edit store: any Store,
   print: fn(Str),
-  store: fn(Stage, Int, fn(Kept)) -> Outcome,
-) -> Outcome {
+) -> Offered {
   stage = updates(burst, counts)
-  store(stage, number, kept => {
-    for id, update in stage { print(report.write_line(number, update, kept.has(id))) }
-    for id in kept { kept_sizes.push(stage[id].change.bytes.size) }
-  })
+  kept = store.keep_same(stage)
+  for id, update in stage { print(report.write_line(number, update, kept.has(id))) }
+
+  sizes = kept.map(id => stage[id].change.bytes.size)
+  Offered {
+    outcome: store.save_stage(stage, kept, print),
+    savings: Savings { writes: sizes.size, bytes: sizes.sum() },
+  }
 }
