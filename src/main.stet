@@ -5,13 +5,11 @@
 //
 // Combines timed requests to save files into a few bursts. README.md describes the requests.
 import cli
-import exec { Exec }
 import io
-import net { Net }
 import sockets
-import system
 import tasks
 import ./arrivals { Arrivals }
+import ./endings { Ending, ending_after, print_problems, print_problems_without_blocking }
 import ./inbox { Inbox }
 import ./printer
 import ./requests { Delay }
@@ -41,18 +39,21 @@ type Command =
 
 Options is cli.Cli { lead as "--lead DURATION", command as "COMMAND" }
 
-fn plan(requests: cli.File?, lead: Delay) -> List<Text> {
+fn plan(requests: cli.File?, lead: Delay) -> Ending {
   claim never uses files except [files.read]
 
   timeline: Timeline = :simulated(0s)
   var reader = io.reader_or_stdin(requests?.path())
-  inbox.read_during(edit reader, timeline, () => {
+  problems = inbox.read_during(edit reader, timeline, () => {
     var arrivals = Arrivals.new(timeline), store = DryRun {}
     session.run(edit arrivals, lead, edit store, line => Console.print(line))
   })
+
+  print_problems(problems)
+  ending_after(problems)
 }
 
-fn save(folder: cli.File, requests: cli.File?, options: Options, timeline: Timeline) -> u8 {
+fn save(folder: cli.File, requests: cli.File?, options: Options, timeline: Timeline) -> Ending {
   var reader = io.reader_or_stdin(requests?.path())
   is_file = requests is not none and reader.size() is not none
   printer.with_printer((print, finish_printing) => {
@@ -62,9 +63,10 @@ fn save(folder: cli.File, requests: cli.File?, options: Options, timeline: Timel
 
     // The folder is free by now, but the client may not read until it has sent everything.
     inbox.discard_during(edit reader, () => {
-      exit_code = tell(problems)
-      error = finish_printing() else return exit_code
-      tell(["output was lost: {error.unquoted()}"])
+      print_problems_without_blocking(problems)
+      error = finish_printing() else return ending_after(problems)
+      print_problems_without_blocking(["output was lost: {error.unquoted()}"])
+      Ending.failed
     })
   })
 }
@@ -95,60 +97,34 @@ fn save_arrivals(
   problems
 }
 
-fn forget(folder: cli.File) -> List<Text> {
+fn forget(folder: cli.File) -> Ending {
   root = io.Folder.open_to_edit(folder.path())
   _lock = root.lock(wait: 0s)
-  forgotten = settling.forget(root) catch e { return [e.unquoted()] }
-  for problem in forgotten.left {
-    complain("{problem}, so what can't be judged was left as it is")
-  }
+  forgotten = settling.forget(root) catch error { fail FailedWrite { error } }
+  print_problems(forgotten.left.map(problem => {
+    "{problem}, so what can't be judged was left as it is"
+  }))
 
   Console.print("forgot {forgotten.count.with_noun("request", "requests")}")
-  []
+  :succeeded
 }
 
-fn complaint(problem: Str) -> LogLine { "lull: {system.unquoted_line(problem)}" }
-
-fn complain(problem: Str) { Log.line(complaint(problem)) }
-
-// Tells a run's problems, and returns its exit code. Unlike `complain`, it lets other tasks run
-// while standard error is full, as it is if it shares a pipe with unread output.
-fn tell(problems: [Text]) -> u8 {
-  if problems.is_empty() { return 0 }
-
-  _ = tasks.sleep(5ms)  // So on a terminal, the problems usually come after the output.
-  opened = Exec.standard_stream(:error)
-  for problem in problems {
-    match opened {
-      :ok(stream) => _ = Net.write(stream, "{complaint(problem).unquoted()}\n")
-      :failed(_) => complain(problem)
-    }
-  }
-
-  1
-}
-
-fn run_command_line(options: Options) -> u8 {
-  problems = match options.command {
+fn run_command_line(options: Options) -> Ending {
+  match options.command {
     :plan(requests) => plan(requests, options.lead)
-    :replay(folder, requests) => return save(folder, requests, options, :simulated(0s))
-    :run(folder, requests) => return save(folder, requests, options, Timeline.start())
+    :replay(folder, requests) => save(folder, requests, options, :simulated(0s))
+    :run(folder, requests) => save(folder, requests, options, Timeline.start())
     :forget(folder) => forget(folder)
   } catch e {
-    match e {
-      io.Error(error) => complain(error.unquoted())
-      Refused(refused) => for problem in refused.problems { complain(problem) }
-      FailedWrite(failed) => {
-        complain(failed.error.unquoted())
-        return 1
-      }
+    (ending, problems) = match e {
+      io.Error(error) => (Ending.not_started, [error.unquoted()].list())
+      Refused(refused) => (Ending.not_started, refused.problems)
+      FailedWrite(failed) => (Ending.failed, [failed.error.unquoted()].list())
     }
 
-    return 2
+    print_problems(problems)
+    ending
   }
-
-  for problem in problems { complain(problem) }
-  if problems.is_empty() { 0 } else { 1 }
 }
 
 // Names the options that were given, of those that need a folder.
@@ -166,10 +142,10 @@ fn main() -> u8 {
     return cli.report(cli.invalid("lull", "plan can't take {names}, since it has no folder"))
   }
 
-  (exit_code, received) = sockets.until_signal([:int, :term, :hup], shutdown_grace, () => {
+  (ending, received) = sockets.until_signal([:int, :term, :hup], shutdown_grace, () => {
     with Inbox = inbox.Waiting.new() { run_command_line(options) }
   })
 
   if received is some(signal) { Signals.exit_with_signal(signal) }
-  exit_code
+  ending.exit_code
 }
