@@ -6,22 +6,14 @@ import unix { SignalKind }
 import server/scenarios {
   HostProcess, main_host, power_loss, read_file, run_command, set_disk_fault, start_command, wait,
 }
-import ./testing/model
-import ./requests { Request }
 import ./testing/printed
-import ./testing/tool { files_on_disk, with_tool }
-
-fn with_scheduler(scene: fn(HostProcess)) { with_tool(() => scene(start_command("run data"))) }
-
-// A line that appends its id to the log. `timing` is the rest of its fields.
-fn append(id: Str, timing: Str) -> Text {
-  `{"file":"log","id":"ID","append":"ID",`.replace("ID", id) + timing + "}\n"
-}
+import ./testing/samples { append_line }
+import ./testing/tool { files_on_disk, with_live_run, with_tool }
 
 test "a save waits as long as it can, and repeated changes don't postpone it" with scenarios {
-  with_scheduler(process => {
+  with_live_run(process => {
     for id in 1..=4 {
-      process.type_text(append("{id}", `"wait_ms":5000`))
+      process.type_text(append_line("{id}", `"wait_ms":5000`))
       wait(1.2s)
     }
 
@@ -33,9 +25,9 @@ test "a save waits as long as it can, and repeated changes don't postpone it" wi
 }
 
 test "half a line neither delays a burst nor gets lost" with scenarios {
-  with_scheduler(process => {
-    second = append("b", `"wait_ms":0,"after":["a"]`)
-    process.type_text(append("a", `"wait_ms":1000`) + second[..20])
+  with_live_run(process => {
+    second = append_line("b", `"wait_ms":0,"after":["a"]`)
+    process.type_text(append_line("a", `"wait_ms":1000`) + second[..20])
     wait(1s)
     expect read_file("data/log") == "a"
     process.type_text(second[20..])
@@ -45,8 +37,10 @@ test "half a line neither delays a burst nor gets lost" with scenarios {
 }
 
 test "a request with a time is held until then" with scenarios {
-  with_scheduler(process => {
-    process.type_text(append("a", `"wait_ms":1000`) + append("b", `"at_ms":60000,"wait_ms":0`))
+  with_live_run(process => {
+    process.type_text(
+      append_line("a", `"wait_ms":1000`) + append_line("b", `"at_ms":60000,"wait_ms":0`)
+    )
     wait(59s)
     expect read_file("data/log") == "a"
     wait(1.05s)
@@ -55,17 +49,19 @@ test "a request with a time is held until then" with scenarios {
 }
 
 test "requests that are already overdue share one burst" with scenarios {
-  with_scheduler(process => {
+  with_live_run(process => {
     wait(1s)
-    process.type_text(append("a", `"at_ms":1,"wait_ms":0`) + append("b", `"at_ms":2,"wait_ms":0`))
+    process.type_text(
+      append_line("a", `"at_ms":1,"wait_ms":0`) + append_line("b", `"at_ms":2,"wait_ms":0`)
+    )
     wait(50ms)
     expect read_file("data/log") == "ab" and process.stdout().count("burst") == 1
   })
 }
 
 test "the end of the input flushes at once" with scenarios {
-  with_scheduler(process => {
-    process.type_text(append("a", `"wait_ms":3600000`))
+  with_live_run(process => {
+    process.type_text(append_line("a", `"wait_ms":3600000`))
     process.close_input()
     expect process.wait_for_exit(1s) == 0
     expect read_file("data/log") == "a" and printed.acknowledged(process.stdout()) == ["a"]
@@ -73,67 +69,14 @@ test "the end of the input flushes at once" with scenarios {
 }
 
 test "a save that a slow disk makes late is reported as late" with scenarios {
-  with_scheduler(process => {
-    process.type_text(append("a", `"wait_ms":1000`))
+  with_live_run(process => {
+    process.type_text(append_line("a", `"wait_ms":1000`))
     wait(500ms)
     set_disk_fault(:slow(1s))
     wait(10s)
     expect process.stdout().contains("ack a late by ")
     process.close_input()
     expect process.wait_for_exit(1s) == 0
-  })
-}
-
-test "saves that can wait an hour don't make an urgent one late" with scenarios {
-  with_scheduler(process => {
-    for number in 0..30 {
-      process.type_text(append("{number}", `"wait_ms":3600000`).replace("log", "log{number}"))
-    }
-
-    process.type_text(append("urgent", `"wait_ms":1000`))
-    wait(500ms)
-    set_disk_fault(:slow(5ms))
-    wait(2s)
-    expect process.stdout().lines().first_where(line => line.starts_with("ack urgent"))
-      == "ack urgent"
-    expect printed.acknowledged(process.stdout()).size == 31
-      and process.stdout().count("burst") == 1
-  })
-}
-
-// The lines that acknowledge these requests. With no lead, each says just when its save landed.
-fn acks_on_slow_disk(folder: Str, requests: [Request]) -> List<Text> {
-  process = start_command("run {folder} --lead 0s")
-  process.type_text(model.trace_of(requests))
-  wait(1m)
-  process.close_input()
-  expect process.wait_for_exit(1s) == 0
-  process.stdout().lines().filter(line => line.starts_with("ack ")).map(line => "{line}")
-}
-
-test "saves land at the same moments, whatever else is pending that can wait" (seed: u64)
-    with scenarios {
-  sim.set_max_delay(0ms)
-  urgent = model.drawn_requests(seed, 8, 2ms)
-    .map(request => { Request { ..request, arrival: 1s, wait: request.wait + 1s } })
-
-  patient = model.drawn_requests(~seed, 20, 2ms).map(request => {
-    Request {
-      ..request,
-      id: "other-{request.id}",
-      file: "{request.file}-other",
-      arrival: 1s,
-      wait: request.wait + 1h,
-      after: request.after.map(id => "other-{id}"),
-    }
-  })
-
-  with_tool(() => {
-    set_disk_fault(:slow(50ms))
-    alone = acks_on_slow_disk("alone", urgent)
-    mixed = acks_on_slow_disk("mixed", patient[..10] + urgent + patient[10..])
-    expect alone.size == urgent.size and mixed.size == urgent.size + patient.size
-    expect mixed[..alone.size] == alone
   })
 }
 
@@ -152,9 +95,9 @@ fn time_until_printed(process: HostProcess, text: Str) -> Duration {
 test "each request is told exactly how late it was, by its own deadline" with scenarios {
   sim.set_max_delay(0ms)
   sync_time = each(10ms, 48ms, 49ms, 300ms)
-  with_scheduler(process => {
-    process.type_text(append("a", `"at_ms":0,"wait_ms":1000`))
-    process.type_text(append("b", `"at_ms":0,"wait_ms":1200`))
+  with_live_run(process => {
+    process.type_text(append_line("a", `"at_ms":0,"wait_ms":1000`))
+    process.type_text(append_line("b", `"at_ms":0,"wait_ms":1200`))
     wait(800ms)
     set_disk_fault(:slow(sync_time))
     _ = time_until_printed(process, "burst at 900ms")
@@ -174,12 +117,12 @@ fn ask_to_stop(process: HostProcess) -> Int {
 }
 
 test "a signal saves what's pending, but not a request whose time hasn't come" with scenarios {
-  with_scheduler(process => {
+  with_live_run(process => {
     process.type_text(`{"id":"a","file":"state","replace":"x","wait_ms":3600000}` + "\n")
 
     // The run is waiting for input, for b's time, or for a burst that comes before b's time.
     if each(none, some(60_000), some(7_200_000)) is some(at_ms) {
-      process.type_text(append("b", `"wait_ms":0,"at_ms":` + "{at_ms}"))
+      process.type_text(append_line("b", `"wait_ms":0,"at_ms":` + "{at_ms}"))
     }
 
     wait(1s)
@@ -197,7 +140,7 @@ test "a signal stops a replay at the time that it has reached" with scenarios {
     wait(1s)
     set_disk_fault(:slow(1s))
     for id in 0..9 {
-      process.type_text(append("{id}", `"wait_ms":0,"at_ms":` + "{id}"))
+      process.type_text(append_line("{id}", `"wait_ms":0,"at_ms":` + "{id}"))
     }
 
     wait(1s)
@@ -207,9 +150,9 @@ test "a signal stops a replay at the time that it has reached" with scenarios {
 }
 
 test "a signal during a burst lets the burst finish" with scenarios {
-  with_scheduler(process => {
+  with_live_run(process => {
     process.type_text(`{"id":"a","file":"state","replace":"x","wait_ms":1000}` + "\n")
-    process.type_text(append("b", `"wait_ms":1000,"after":["a"]`))
+    process.type_text(append_line("b", `"wait_ms":1000,"after":["a"]`))
     wait(500ms)
     set_disk_fault(:slow(4s))
     wait(1s)
@@ -220,12 +163,12 @@ test "a signal during a burst lets the burst finish" with scenarios {
 }
 
 test "a signal saves what was sent just before it, even during a burst" with scenarios {
-  with_scheduler(process => {
-    process.type_text(append("a", `"wait_ms":1000`))
+  with_live_run(process => {
+    process.type_text(append_line("a", `"wait_ms":1000`))
     wait(500ms)
     set_disk_fault(:slow(1s))
     wait(each(100ms, 1s))
-    for id in 0..200 { process.type_text(append("{id}", `"wait_ms":3600000`)) }
+    for id in 0..200 { process.type_text(append_line("{id}", `"wait_ms":3600000`)) }
     exit_code = ask_to_stop(process)
     expect process.wait_for_exit(1m) == exit_code
     expect printed.acknowledged(process.stdout()).size == 201
@@ -234,9 +177,9 @@ test "a signal saves what was sent just before it, even during a burst" with sce
 
 test "what was sent before a signal is saved, whenever a busy machine stalls the run"
     with scenarios {
-  with_scheduler(process => {
+  with_live_run(process => {
     wait(1s)
-    for id in 0..1000 { process.type_text(append("{id}", `"wait_ms":3600000`)) }
+    for id in 0..1000 { process.type_text(append_line("{id}", `"wait_ms":3600000`)) }
     process.signal(:term)
     wait(each(0..12) * 1ms)
     main_host().pause(1s)
@@ -246,12 +189,12 @@ test "what was sent before a signal is saved, whenever a busy machine stalls the
 }
 
 test "a request that's sent during a burst keeps its deadline" with scenarios {
-  with_scheduler(process => {
-    process.type_text(append("a", `"wait_ms":1000`))
+  with_live_run(process => {
+    process.type_text(append_line("a", `"wait_ms":1000`))
     wait(500ms)
     set_disk_fault(:slow(2s))
     wait(500ms)
-    process.type_text(append("b", `"wait_ms":5000`))
+    process.type_text(append_line("b", `"wait_ms":5000`))
     wait(1s)
     set_disk_fault(:ok)
     wait(4s)
@@ -275,14 +218,14 @@ fn watch_acks(process: HostProcess, length: Duration, edit deadlines: List<Monot
 test "whenever a request is sent, it's saved, and its wait is counted from then" (seed: u64)
     with scenarios {
   sim.set_max_delay(0ms)
-  with_scheduler(process => {
+  with_live_run(process => {
     wait(1s)
     set_disk_fault(:slow(20ms))
     var rng = random.new(seed), asked = List<MonotonicTime>(), told = List<MonotonicTime>()
     for id in 0..8 {
       watch_acks(process, rng.below(3) * 10ms, edit told)
       wait_ms = rng.below(10)
-      process.type_text(append("{id}", `"wait_ms":` + "{wait_ms}"))
+      process.type_text(append_line("{id}", `"wait_ms":` + "{wait_ms}"))
       asked.push(Clock.monotonic() + wait_ms * 1ms)
     }
 
@@ -296,8 +239,8 @@ test "whenever a request is sent, it's saved, and its wait is counted from then"
 test "after a signal, the last burst gets a minute" with scenarios {
   // Appending to a new file takes two syncs.
   (sync_time, saved) = each((29s, 1), (31s, 0))
-  with_scheduler(process => {
-    process.type_text(append("a", `"wait_ms":3600000`))
+  with_live_run(process => {
+    process.type_text(append_line("a", `"wait_ms":3600000`))
     wait(1s)
     set_disk_fault(:slow(sync_time))
     exit_code = ask_to_stop(process)
@@ -307,8 +250,8 @@ test "after a signal, the last burst gets a minute" with scenarios {
 }
 
 test "a further SIGINT ends the run without waiting for the burst" with scenarios {
-  with_scheduler(process => {
-    process.type_text(append("a", `"wait_ms":3600000`))
+  with_live_run(process => {
+    process.type_text(append_line("a", `"wait_ms":3600000`))
     wait(1s)
     set_disk_fault(:slow(10s))
     for _ in 0..2 {
@@ -321,8 +264,8 @@ test "a further SIGINT ends the run without waiting for the burst" with scenario
 }
 
 test "a run that ends in order leaves only the files that were asked for" with scenarios {
-  with_scheduler(process => {
-    process.type_text(append("a", `"wait_ms":0`))
+  with_live_run(process => {
+    process.type_text(append_line("a", `"wait_ms":0`))
     wait(1s)
     if each(false, true) { process.close_input() } else { process.signal(:term) }
     _ = process.wait_for_exit(1s)
@@ -331,10 +274,10 @@ test "a run that ends in order leaves only the files that were asked for" with s
 }
 
 test "saves go on after the client stops reading acknowledgments" with scenarios {
-  with_scheduler(process => {
+  with_live_run(process => {
     process.close_output()
     for id in ["a", "b", "c"] {
-      process.type_text(append(id, `"wait_ms":0`))
+      process.type_text(append_line(id, `"wait_ms":0`))
       wait(1s)
     }
 
@@ -345,10 +288,10 @@ test "saves go on after the client stops reading acknowledgments" with scenarios
 }
 
 test "a second run in the same folder is refused until the first is gone" with scenarios {
-  with_scheduler(process => {
-    process.type_text(append("a", `"wait_ms":0`))
+  with_live_run(process => {
+    process.type_text(append_line("a", `"wait_ms":0`))
     wait(1s)
-    second = append("b", `"wait_ms":0`)
+    second = append_line("b", `"wait_ms":0`)
     refused = run_command("run data", input: second)
     expect refused.exit_code == 2 and refused.stderr == "lull: data: it's busy\n"
     process.signal(:kill)

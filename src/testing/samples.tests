@@ -46,3 +46,8 @@ pub fn stage_of(updates: [Update]) -> Stage {
 pub fn trace(shorthands: [Str]) -> Text {
   model.trace_of(shorthands.map(shorthand => request(shorthand)))
 }
+
+// A line that appends its id to the log. `timing` is the rest of its fields.
+pub fn append_line(id: Str, timing: Str) -> Text {
+  `{"file":"log","id":"ID","append":"ID",`.replace("ID", id) + timing + "}\n"
+}

@@ -1,5 +1,5 @@
 // Runs the real main on a simulated machine. Its folder is always `data`.
-import server/scenarios { main_host, read_file_bytes, run_command }
+import server/scenarios { HostProcess, main_host, read_file_bytes, run_command, start_command }
 import ../main as program
 import ../requests { Request }
 import ./model { Files }
@@ -30,3 +30,6 @@ pub fn on_disk(requests: [Request]) -> Files {
 }
 
 pub fn files_on_disk() -> List<Text> { main_host().edit_disk(disk => disk.files.keys()).sorted() }
+
+// Starts `run data`, with a client that keeps its pipe open.
+pub fn with_live_run(scene: fn(HostProcess)) { with_tool(() => scene(start_command("run data"))) }
