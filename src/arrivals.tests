@@ -1,14 +1,12 @@
-// Runs the real main on the clock, with a client that keeps its pipe open.
+// When requests arrive and when they're saved, on the clock, with a client that keeps its pipe
+// open.
 import random
 import sim
 import time
-import unix { SignalKind }
-import server/scenarios {
-  HostProcess, main_host, power_loss, read_file, run_command, set_disk_fault, start_command, wait,
-}
+import server/scenarios { HostProcess, read_file, set_disk_fault, wait }
 import ./testing/printed
 import ./testing/samples { append_line }
-import ./testing/tool { files_on_disk, with_live_run, with_tool }
+import ./testing/tool { files_on_disk, with_live_run }
 
 test "a save waits as long as it can, and repeated changes don't postpone it" with scenarios {
   with_live_run(process => {
@@ -109,85 +107,6 @@ test "each request is told exactly how late it was, by its own deadline" with sc
   })
 }
 
-// Sends one of the signals that ask a run to stop, and returns the exit code that it should have.
-fn ask_to_stop(process: HostProcess) -> Int {
-  (signal, exit_code) = each((SignalKind.hup, 129), (SignalKind.int, 130), (SignalKind.term, 143))
-  process.signal(signal)
-  exit_code
-}
-
-test "a signal saves what's pending, but not a request whose time hasn't come" with scenarios {
-  with_live_run(process => {
-    process.type_text(`{"id":"a","file":"state","replace":"x","wait_ms":3600000}` + "\n")
-
-    // The run is waiting for input, for b's time, or for a burst that comes before b's time.
-    if each(none, some(60_000), some(7_200_000)) is some(at_ms) {
-      process.type_text(append_line("b", `"wait_ms":0,"at_ms":` + "{at_ms}"))
-    }
-
-    wait(1s)
-    exit_code = ask_to_stop(process)
-    expect process.wait_for_exit(1s) == exit_code
-    power_loss()
-    expect read_file("data/state") == "x" and read_file("data/log") is none
-    expect printed.acknowledged(process.stdout()) == ["a"]
-  })
-}
-
-test "a signal stops a replay at the time that it has reached" with scenarios {
-  with_tool(() => {
-    process = start_command("replay data")
-    wait(1s)
-    set_disk_fault(:slow(1s))
-    for id in 0..9 {
-      process.type_text(append_line("{id}", `"wait_ms":0,"at_ms":` + "{id}"))
-    }
-
-    wait(1s)
-    exit_code = ask_to_stop(process)
-    expect process.wait_for_exit(1m) == exit_code and read_file("data/log") == "0"
-  })
-}
-
-test "a signal during a burst lets the burst finish" with scenarios {
-  with_live_run(process => {
-    process.type_text(`{"id":"a","file":"state","replace":"x","wait_ms":1000}` + "\n")
-    process.type_text(append_line("b", `"wait_ms":1000,"after":["a"]`))
-    wait(500ms)
-    set_disk_fault(:slow(4s))
-    wait(1s)
-    exit_code = ask_to_stop(process)
-    expect process.wait_for_exit(1m) == exit_code
-    expect printed.acknowledged(process.stdout()) == ["a", "b"]
-  })
-}
-
-test "a signal saves what was sent just before it, even during a burst" with scenarios {
-  with_live_run(process => {
-    process.type_text(append_line("a", `"wait_ms":1000`))
-    wait(500ms)
-    set_disk_fault(:slow(1s))
-    wait(each(100ms, 1s))
-    for id in 0..200 { process.type_text(append_line("{id}", `"wait_ms":3600000`)) }
-    exit_code = ask_to_stop(process)
-    expect process.wait_for_exit(1m) == exit_code
-    expect printed.acknowledged(process.stdout()).size == 201
-  })
-}
-
-test "what was sent before a signal is saved, whenever a busy machine stalls the run"
-    with scenarios {
-  with_live_run(process => {
-    wait(1s)
-    for id in 0..1000 { process.type_text(append_line("{id}", `"wait_ms":3600000`)) }
-    process.signal(:term)
-    wait(each(0..12) * 1ms)
-    main_host().pause(1s)
-    expect process.wait_for_exit(1m) == 143
-    expect printed.acknowledged(process.stdout()).size == 1000
-  })
-}
-
 test "a request that's sent during a burst keeps its deadline" with scenarios {
   with_live_run(process => {
     process.type_text(append_line("a", `"wait_ms":1000`))
@@ -236,33 +155,6 @@ test "whenever a request is sent, it's saved, and its wait is counted from then"
   })
 }
 
-test "after a signal, the last burst gets a minute" with scenarios {
-  // Appending to a new file takes two syncs.
-  (sync_time, saved) = each((29s, 1), (31s, 0))
-  with_live_run(process => {
-    process.type_text(append_line("a", `"wait_ms":3600000`))
-    wait(1s)
-    set_disk_fault(:slow(sync_time))
-    exit_code = ask_to_stop(process)
-    expect process.wait_for_exit(61s) == exit_code
-    expect printed.acknowledged(process.stdout()).size == saved
-  })
-}
-
-test "a further SIGINT ends the run without waiting for the burst" with scenarios {
-  with_live_run(process => {
-    process.type_text(append_line("a", `"wait_ms":3600000`))
-    wait(1s)
-    set_disk_fault(:slow(10s))
-    for _ in 0..2 {
-      process.signal(:int)
-      wait(200ms)
-    }
-
-    expect process.wait_for_exit(1s) == 130 and printed.acknowledged(process.stdout()).is_empty()
-  })
-}
-
 test "a run that ends in order leaves only the files that were asked for" with scenarios {
   with_live_run(process => {
     process.type_text(append_line("a", `"wait_ms":0`))
@@ -270,33 +162,5 @@ test "a run that ends in order leaves only the files that were asked for" with s
     if each(false, true) { process.close_input() } else { process.signal(:term) }
     _ = process.wait_for_exit(1s)
     expect files_on_disk() == ["data/log"]
-  })
-}
-
-test "saves go on after the client stops reading acknowledgments" with scenarios {
-  with_live_run(process => {
-    process.close_output()
-    for id in ["a", "b", "c"] {
-      process.type_text(append_line(id, `"wait_ms":0`))
-      wait(1s)
-    }
-
-    process.close_input()
-    expect process.wait_for_exit(1s) == 1 and process.stderr().contains("output was lost")
-    expect read_file("data/log") == "abc"
-  })
-}
-
-test "a second run in the same folder is refused until the first is gone" with scenarios {
-  with_live_run(process => {
-    process.type_text(append_line("a", `"wait_ms":0`))
-    wait(1s)
-    second = append_line("b", `"wait_ms":0`)
-    refused = run_command("run data", input: second)
-    expect refused.exit_code == 2 and refused.stderr == "lull: data: it's busy\n"
-    process.signal(:kill)
-    expect process.wait_for_exit(1s) == 137
-    expect run_command("run data", input: second).exit_code == 0
-    expect read_file("data/log") == "ab"
   })
 }

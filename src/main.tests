@@ -1,11 +1,11 @@
-// These tests run the real main on a simulated machine.
+// The commands as a whole: what they refuse, what they leave, and how they end.
 import random
-import server/scenarios { CommandResult, power_loss, read_file, run_command, write_file }
+import server/scenarios { CommandResult, power_loss, read_file, run_command, wait, write_file }
 import ./requests { Request }
 import ./testing/model { Files, Step }
 import ./testing/printed { compared }
-import ./testing/samples
-import ./testing/tool { expect_run, files_on_disk, on_disk, with_tool }
+import ./testing/samples { append_line }
+import ./testing/tool { expect_run, files_on_disk, on_disk, with_live_run, with_tool }
 
 const phone_trace: [u8] = embed "../traces/phone.jsonl"
 
@@ -49,15 +49,6 @@ test "a replay matches saving immediately, and acknowledges each request once" (
     expect on_disk(requests) == model.saved_immediately(requests)
     expect printed.acknowledged(replay.stdout).sorted()
       == requests.map(request => request.id).sorted()
-  })
-}
-
-test "a bad line ends the input, and what came before it is saved" with scenarios {
-  with_tool(() => {
-    replay = run_command("replay data", input: "\n" + samples.trace(["+a1", "+a2 x", "+a3"]))
-    expect replay.exit_code == 1
-    expect replay.stderr == "lull: line 3: no earlier request has the id \"x\"\n"
-    expect printed.acknowledged(replay.stdout) == ["a1"] and read_file("data/a") == "a1"
   })
 }
 
@@ -269,14 +260,6 @@ test "without --skip-same, a file that hasn't changed is replaced" with scenario
   with_tool(() => expect_run("replay data", trace, expected))
 }
 
-test "a plan refuses --skip-same" with scenarios {
-  with_tool(() => {
-    command = each("--skip-same plan", "plan --resume --skip-same")
-    plan = run_command(command, input: samples.trace(["a1"]))
-    expect plan.exit_code == 2 and plan.stdout == "" and plan.stderr.contains("--skip-same")
-  })
-}
-
 test "--skip-same keeps just the files that match, and changes nothing else" (seed: u64)
     with scenarios {
   options = each("--lead 2ms", "--lead 2ms --resume")
@@ -330,30 +313,6 @@ test "a file is compared afresh, whatever another program does between bursts" w
       expect process.stdout().ends_with("{action} \"prefs\", 4 bytes, for {minute}\nack {minute}\n")
       expect read_file("data/prefs") == "dark"
     }
-  })
-}
-
-test "a path that leaves the folder is a bad line, and blank lines count toward its number"
-    with scenarios {
-  trace = [
-    `{"id":"a","file":"log","append":"é\n","wait_ms":1000}`,
-    "",
-    `{"id":"b","file":"../log","append":"x","wait_ms":1000}`,
-    `{"id":"c","file":"log","append":"y","wait_ms":1000}`,
-  ]
-
-  expected = """
-    burst at 0s: 1 request in 1 write
-      stage 1: append "log", 3 bytes, for a
-    ack a
-              scheduled   immediate
-    wakeups           1           1
-    writes            1           1
-    bytes             3           3
-    """
-  with_tool(() => {
-    expect_run("replay data", trace, expected, exit_code: 1, error: "line 3")
-    expect read_file("data/log") == "é\n" and files_on_disk() == ["data/log"]
   })
 }
 
@@ -422,4 +381,52 @@ test "a marked log is replaced though it matches, and is then kept" with scenari
       expect files_on_disk() == ["data/log"]
     },
   )
+}
+
+test "a plan can't be resumed" with scenarios {
+  with_tool(
+    () => expect_run(
+      each("--resume plan", "plan --resume"),
+      [],
+      "",
+      exit_code: 2,
+      error: "--resume",
+    )
+  )
+}
+
+test "a plan refuses --skip-same" with scenarios {
+  with_tool(() => {
+    command = each("--skip-same plan", "plan --resume --skip-same")
+    plan = run_command(command, input: samples.trace(["a1"]))
+    expect plan.exit_code == 2 and plan.stdout == "" and plan.stderr.contains("--skip-same")
+  })
+}
+
+test "a second run in the same folder is refused until the first is gone" with scenarios {
+  with_live_run(process => {
+    process.type_text(append_line("a", `"wait_ms":0`))
+    wait(1s)
+    second = append_line("b", `"wait_ms":0`)
+    refused = run_command("run data", input: second)
+    expect refused.exit_code == 2 and refused.stderr == "lull: data: it's busy\n"
+    process.signal(:kill)
+    expect process.wait_for_exit(1s) == 137
+    expect run_command("run data", input: second).exit_code == 0
+    expect read_file("data/log") == "ab"
+  })
+}
+
+test "saves go on after the client stops reading acknowledgments" with scenarios {
+  with_live_run(process => {
+    process.close_output()
+    for id in ["a", "b", "c"] {
+      process.type_text(append_line(id, `"wait_ms":0`))
+      wait(1s)
+    }
+
+    process.close_input()
+    expect process.wait_for_exit(1s) == 1 and process.stderr().contains("output was lost")
+    expect read_file("data/log") == "abc"
+  })
 }

@@ -1,3 +1,10 @@
+// How a request is read, which lines are bad, and what a run does at a bad one.
+import server/scenarios { read_file, run_command }
+import ./changes { Change }
+import ./testing/printed
+import ./testing/samples
+import ./testing/tool { expect_run, files_on_disk, with_tool }
+
 const first = `{"id":"a","file":"f","replace":"x","at_ms":10,"wait_ms":5}`
 
 // Parses the line that follows `first`.
@@ -98,3 +105,78 @@ test "a repeat's times and needs are checked as usual" {
 }
 
 expect resumed(full).after == ["a"]
+
+test "a bad line ends the input, and what came before it is saved" with scenarios {
+  with_tool(() => {
+    replay = run_command("replay data", input: "\n" + samples.trace(["+a1", "+a2 x", "+a3"]))
+    expect replay.exit_code == 1
+    expect replay.stderr == "lull: line 3: no earlier request has the id \"x\"\n"
+    expect printed.acknowledged(replay.stdout) == ["a1"] and read_file("data/a") == "a1"
+  })
+}
+
+test "a path that leaves the folder is a bad line, and blank lines count toward its number"
+    with scenarios {
+  trace = [
+    `{"id":"a","file":"log","append":"é\n","wait_ms":1000}`,
+    "",
+    `{"id":"b","file":"../log","append":"x","wait_ms":1000}`,
+    `{"id":"c","file":"log","append":"y","wait_ms":1000}`,
+  ]
+
+  expected = """
+    burst at 0s: 1 request in 1 write
+      stage 1: append "log", 3 bytes, for a
+    ack a
+              scheduled   immediate
+    wakeups           1           1
+    writes            1           1
+    bytes             3           3
+    """
+  with_tool(() => {
+    expect_run("replay data", trace, expected, exit_code: 1, error: "line 3")
+    expect read_file("data/log") == "é\n" and files_on_disk() == ["data/log"]
+  })
+}
+
+test "what follows a bad line isn't remembered" with scenarios {
+  with_tool(() => {
+    expect_run(
+      "--resume replay data",
+      [
+        `{"id":"a","file":"log","append":"x","wait_ms":1000}`,
+        "oops",
+        `{"id":"b","file":"log","append":"y","wait_ms":1000}`,
+      ],
+      """
+        burst at 0s: 1 request in 1 write
+          stage 1: append "log", 1 byte, for a
+        ack a
+                  scheduled   immediate
+        wakeups           1           1
+        writes            1           1
+        bytes             1           1
+        """,
+      exit_code: 1,
+      error: "line 2",
+    )
+
+    expect_run(
+      "--resume replay data",
+      [
+        `{"id":"a","file":"log","append":"x","wait_ms":1000}`,
+        `{"id":"b","file":"log","append":"y","wait_ms":1000}`,
+      ],
+      """
+        ack a already saved
+        burst at 0s: 1 request in 1 write
+          stage 1: append "log", 1 byte, for b
+        ack b
+                  scheduled   immediate
+        wakeups           1           1
+        writes            1           1
+        bytes             1           1
+        """,
+    )
+  })
+}

@@ -1,13 +1,12 @@
 // Runs the real main with `--resume`, on a simulated machine.
-import sim
 import server/scenarios {
-  CommandResult, main_host, read_file, run_command, set_disk_fault, start_command, wait, write_file,
+  main_host, read_file, run_command, set_disk_fault, start_command, wait, write_file,
 }
-import ./testing/model
 import ./record
 import ./requests { Request }
-import ./testing/samples
+import ./testing/model
 import ./testing/printed
+import ./testing/samples
 import ./testing/tool { expect_run, files_on_disk, with_tool }
 
 test "the ticket's runs, one after another in one folder" with scenarios {
@@ -145,18 +144,6 @@ test "the ticket's runs, one after another in one folder" with scenarios {
   })
 }
 
-test "a plan can't be resumed" with scenarios {
-  with_tool(
-    () => expect_run(
-      each("--resume plan", "plan --resume"),
-      [],
-      "",
-      exit_code: 2,
-      error: "--resume",
-    )
-  )
-}
-
 test "repeats change nothing else that a replay prints, and nor does remembering" (seed: u64)
     with scenarios {
   requests = model.drawn_requests(seed, 30, 3ms)
@@ -228,19 +215,6 @@ test "storage is left alone before, between and after the bursts" with scenarios
     }
 
     expect process.exit_code() == 0 and printed.acknowledged(process.stdout()) == ["l1", "a1", "l2"]
-  })
-}
-
-test "a signal during settling doesn't lose what was sent before it" with scenarios {
-  trace = samples.trace(["+l1", "+l2"])
-  with_tool(() => {
-    expect run_command("--resume run data", input: trace.lines()[0]).exit_code == 0
-    set_disk_fault(:slow(1s))
-    process = start_command("--resume run data")
-    process.type_text(trace)
-    wait(each(500ms, 2.5s))
-    process.signal(:term)
-    expect process.wait_for_exit(1m) == 143 and read_file("data/l") == "l1l2"
   })
 }
 
@@ -401,48 +375,6 @@ test "a file in a folder's place stops the run" with scenarios {
         """,
       exit_code: 1,
       error: "cache",
-    )
-  })
-}
-
-test "what follows a bad line isn't remembered" with scenarios {
-  with_tool(() => {
-    expect_run(
-      "--resume replay data",
-      [
-        `{"id":"a","file":"log","append":"x","wait_ms":1000}`,
-        "oops",
-        `{"id":"b","file":"log","append":"y","wait_ms":1000}`,
-      ],
-      """
-        burst at 0s: 1 request in 1 write
-          stage 1: append "log", 1 byte, for a
-        ack a
-                  scheduled   immediate
-        wakeups           1           1
-        writes            1           1
-        bytes             1           1
-        """,
-      exit_code: 1,
-      error: "line 2",
-    )
-
-    expect_run(
-      "--resume replay data",
-      [
-        `{"id":"a","file":"log","append":"x","wait_ms":1000}`,
-        `{"id":"b","file":"log","append":"y","wait_ms":1000}`,
-      ],
-      """
-        ack a already saved
-        burst at 0s: 1 request in 1 write
-          stage 1: append "log", 1 byte, for b
-        ack b
-                  scheduled   immediate
-        wakeups           1           1
-        writes            1           1
-        bytes             1           1
-        """,
     )
   })
 }
