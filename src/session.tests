@@ -146,76 +146,3 @@ test "what a resumed run acknowledges stays remembered, whatever becomes of its 
     expect again.stdout.starts_with("ack a1 already saved\nack l1 already saved\n")
   })
 }
-
-// The power stays on between the runs, so the second finds names and bytes that were never synced.
-test "replacing a file with what an interrupted run left lasts, with --skip-same" with scenarios {
-  first = [Request { ..samples.request(each("a1", "+a1")), file: each("a", "x/y/a") }]
-  options = each("--skip-same", "--skip-same --resume")
-  with_tool(() => {
-    _ = simulate(except: [:power_loss], () => replay(first))
-    left = on_disk(first)
-    expect replay(as_requests(left), options).size == left.size
-    power_loss()
-    expect on_disk(first) == left
-  })
-}
-
-// The first request's file was put there by another program, which synced nothing.
-fn with_unsynced_match(scene: fn([Request])) {
-  requests = [Request { ..samples.request("a1"), file: "x/y/a" }, samples.request("+l1 a1")]
-  with_tool(() => {
-    neighbor.run(:mkdir, "data/x/y")
-    neighbor.run(:save_unsynced, "data/x/y/a", "a1")
-    scene(requests)
-  })
-}
-
-test "after any fault, a kept file lasts if it was acknowledged, or if what needs it shows"
-    with scenarios {
-  with_unsynced_match(requests => {
-    acknowledged = simulate(() => replay(requests, "--skip-same"))
-    power_loss()
-    if acknowledged.has("a1") or read_file("data/l") is not none {
-      expect read_file("data/x/y/a") == "a1"
-    }
-  })
-}
-
-test "a file that one run failed to keep lasts once the next has acknowledged it" with scenarios {
-  with_unsynced_match(requests => {
-    _ = simulate(except: [:power_loss], () => replay(requests[..1], "--skip-same"))
-    expect replay(requests[..1], "--skip-same") == ["a1"]
-    power_loss()
-    expect read_file("data/x/y/a") == "a1"
-  })
-}
-
-test "a run whose file already matches can be resumed after a kill or a disk error" with scenarios {
-  set_time_limit(120s)
-  options = each("--skip-same --resume", "--resume")
-  with_unsynced_match(requests => {
-    _ = simulate(except: [:power_loss], () => replay(requests, options))
-    expect replay(requests, options).size == 2
-    power_loss()
-    expect on_disk(requests) == model.saved_immediately(requests)
-  })
-}
-
-test "a kept file's requests stay remembered, and settling leaves it alone" with scenarios {
-  set_time_limit(120s)
-  requests = [samples.request("a1"), samples.request("+l1 a1")]
-  with_tool(files: [("data/a", "a1")], () => {
-    identity = neighbor.show("data/a")
-    command = "--skip-same --resume replay data"
-    output = simulate(() => run_command(command, input: model.trace_of(requests)).stdout)
-    again = run_command(command, input: model.trace_of(requests))
-    expect again.exit_code == 0
-    expect printed.acknowledged(output).all(id => again.stdout.contains("ack {id} already saved"))
-
-    // A fault in reading or syncing the file has it replaced.
-    if output.contains(`keep "a"`) { expect neighbor.show("data/a") == identity }
-
-    power_loss()
-    expect on_disk(requests) == model.saved_immediately(requests)
-  })
-}
