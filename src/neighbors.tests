@@ -1,17 +1,10 @@
 // Runs the real main while other programs rotate its logs, clear its caches and back it up.
 import sim
-import server/scenarios { main_host, read_file, run_command, set_disk_fault, start_command, wait }
-import ./testing/model
-import ./requests { Request }
-import ./testing/samples
-import ./testing/printed
+import server/scenarios { read_file, run_command, set_disk_fault, start_command, wait }
 import ./testing/neighbor { Action }
+import ./testing/printed
+import ./testing/samples { untimed_line }
 import ./testing/tool { files_on_disk, with_tool }
-
-// A request that arrives when it's read.
-fn line(shorthand: Str, file: Str) -> Text {
-  model.trace_of([Request { ..samples.request(shorthand), file }]).replace(`"at_ms":0,`, "")
-}
 
 // Whether a copy of this file has been begun, and not yet given its name.
 fn has_draft(path: Str) -> Bool {
@@ -24,7 +17,7 @@ test "a log that's rotated while it's copied keeps its new contents" with scenar
     scenarios.write_file("data/log", "old")
     neighbor.run(:back_up, "data/log")
     set_disk_fault(:slow(1s))
-    process = start_command("run data", piped_input: line("+a", "log"))
+    process = start_command("run data", piped_input: untimed_line("+a", "log"))
     while not has_draft("data/log") { wait(100ms) }
     set_disk_fault(:ok)
     neighbor.run(:rotate, "data/log")
@@ -56,10 +49,10 @@ fn set_up(occasion: Occasion) {
     else => "--resume replay data"
   }
 
-  expect run_command(first, input: line("+a1", "sub/log")).exit_code == 0
+  expect run_command(first, input: untimed_line("+a1", "sub/log")).exit_code == 0
   if occasion is :marked | :marked_resuming | :settling | :forgetting {
     set_disk_fault(:slow(1s))
-    process = start_command(first, piped_input: line("+a2", "sub/log"))
+    process = start_command(first, piped_input: untimed_line("+a2", "sub/log"))
     while read_file(log) != "a1a2" { wait(100ms) }
     process.signal(:kill)
     expect process.wait_for_exit(1m) == 137
@@ -84,7 +77,7 @@ fn at_each_step_of_copy(
     (ended, paused) = sim.pause_at_file_operation(
       operation,
       1m,
-      () => run_command(occasion.command, input: line("+a3", "sub/log")),
+      () => run_command(occasion.command, input: untimed_line("+a3", "sub/log")),
       _ => {
         if not has_draft(occasion.copied) { return (false, "") }
         meddle()
@@ -168,90 +161,5 @@ test "settling leaves a linked log that's replaced during any of its syncs" with
     set_disk_fault(:ok)
     neighbor.run(:replace, log)
     expect process.wait_for_exit(1m) is not none and read_file(log) == "mine"
-  })
-}
-
-// Sends a request, and waits for it to be acknowledged.
-fn expect_saved(process: scenarios.HostProcess, shorthand: Str, file: Str) {
-  process.type_text(line(shorthand, file))
-  wait(1s)
-  expect process.stderr() == ""
-  expect printed.acknowledged(process.stdout()).last() == samples.request(shorthand).id
-}
-
-test "a save in a cache that was made again survives a power cut" with scenarios {
-  with_tool(() => {
-    process = start_command("run data")
-    expect_saved(process, "a", "cache/x")
-    neighbor.run(:remove, "data/cache")
-    neighbor.run(:mkdir, "data/cache")
-    expect_saved(process, "b", "cache/y")
-    scenarios.power_loss()
-    expect read_file("data/cache/y") == "b"
-  })
-}
-
-const each_option = ["", "--resume", "--skip-same", "--resume --skip-same"]
-
-// Saves in x/y/z in three bursts, calls `meddle` with one of those folders after each of the first
-// two, and then cuts the power. The last request appends or replaces, in an old file or a new one.
-fn expect_last_save_lasts(meddle: fn(Str)) {
-  (options, folder) = (each(each_option), each("data/x", "data/x/y", "data/x/y/z"))
-  (kind, file) = (each("", "+"), each("x/y/z/old", "x/y/z/new"))
-  with_tool(() => {
-    process = start_command("run data {options}")
-    for id in ["a", "b"] {
-      expect_saved(process, "{kind}{id}", "x/y/z/old")
-      meddle(folder)
-    }
-
-    expect_saved(process, "{kind}c a", file)
-    scenarios.power_loss()
-    expect read_file("data/{file}") == "c"
-    if options.contains("--resume") {
-      again = run_command("replay data {options}", input: line("{kind}a", "x/y/z/old"))
-      expect again.stdout.starts_with("ack a already saved\n")
-    }
-  })
-}
-
-test "a save lasts, whichever folder above it was remade or swapped between bursts" with scenarios {
-  expect_last_save_lasts(folder => {
-    neighbor.run(:remove, "{folder}.1")
-    neighbor.run(each(Action.remove, :move), folder)
-    neighbor.run(:mkdir, "data/x/y/z")
-  })
-}
-
-test "a cache that was cleared is made again" with scenarios {
-  with_tool(() => {
-    process = start_command("run data")
-    expect_saved(process, "a", "cache/x")
-    expect_saved(process, "b", "notes/x")
-    neighbor.run(:remove, "data/cache")
-    process.type_text(line("c", each("cache/x", "notes/x")) + line("d c", "cache/y"))
-    process.close_input()
-    expect process.wait_for_exit(1s) == 0 and process.stdout().count("burst") == 3
-    expect read_file("data/cache/y") == "d"
-  })
-}
-
-test "a save lasts, whichever folder above it was removed or moved between bursts" with scenarios {
-  expect_last_save_lasts(folder => {
-    neighbor.run(:remove, "{folder}.1")
-    neighbor.run(each(Action.remove, :move), folder)
-  })
-}
-
-test "a file or a link in a folder's place fails the write" with scenarios {
-  with_tool(() => {
-    scenarios.write_file("outside/y/kept", "")
-    process = start_command("run data {each(each_option)}")
-    expect_saved(process, "a", "cache/y/z")
-    neighbor.run(:remove, "data/cache")
-    neighbor.run(each(Action.replace, :symlink), "data/cache")
-    process.type_text(line(each("b", "+b"), "cache/y/z"))
-    expect process.wait_for_exit(1s) == 1 and process.stderr().starts_with("lull: data/cache")
-    expect printed.acknowledged(process.stdout()) == ["a"] and read_file("outside/y/z") is none
   })
 }

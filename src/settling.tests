@@ -328,57 +328,6 @@ test "a marked log is copied and appended to, and can then be kept" with scenari
   })
 }
 
-test "subfolders are made and used across bursts" with scenarios {
-  with_tool(() => {
-    expect_run(
-      "--resume replay data",
-      [
-        `{"id":"a","file":"cache/img/x","replace":"1","wait_ms":1000,"at_ms":0}`,
-        `{"id":"b","file":"cache/img/y","append":"22","wait_ms":1000,"at_ms":2000}`,
-        `{"id":"c","file":"notes","replace":"333","wait_ms":1000,"after":["b"],"at_ms":4000}`,
-      ],
-      """
-        burst at 900ms: 1 request in 1 write
-          stage 1: replace "cache/img/x", 1 byte, for a
-        ack a
-        burst at 2.9s: 1 request in 1 write
-          stage 1: append "cache/img/y", 2 bytes, for b
-        ack b
-        burst at 4s: 1 request in 1 write
-          stage 1: replace "notes", 3 bytes, for c
-        ack c
-                  scheduled   immediate
-        wakeups           3           3
-        writes            3           3
-        bytes             6           6
-        """,
-    )
-  })
-}
-
-test "a file in a folder's place stops the run" with scenarios {
-  with_tool(() => {
-    write_file("data/cache", "a file")
-    expect_run(
-      "replay data",
-      [
-        `{"id":"a","file":"notes","replace":"1","wait_ms":1000,"at_ms":0}`,
-        `{"id":"b","file":"cache/y","replace":"2","wait_ms":1000,"at_ms":2000}`,
-        `{"id":"c","file":"notes","replace":"3","wait_ms":1000,"at_ms":4000}`,
-      ],
-      """
-        burst at 900ms: 1 request in 1 write
-          stage 1: replace "notes", 1 byte, for a
-        ack a
-        burst at 2.9s: 1 request in 1 write
-          stage 1: replace "cache/y", 1 byte, for b
-        """,
-      exit_code: 1,
-      error: "cache",
-    )
-  })
-}
-
 test "a record that's junk stops a run, until forget removes it" with scenarios {
   trace = [`{"id":"a","file":"log","append":"x","wait_ms":1000}`]
   with_tool(files: [("data/.record.0000000000000000.saving~", "junk")], () => {

@@ -51,3 +51,8 @@ pub fn trace(shorthands: [Str]) -> Text {
 pub fn append_line(id: Str, timing: Str) -> Text {
   `{"file":"log","id":"ID","append":"ID",`.replace("ID", id) + timing + "}\n"
 }
+
+// A request that arrives when it's read.
+pub fn untimed_line(shorthand: Str, file: Str) -> Text {
+  model.trace_of([Request { ..request(shorthand), file }]).replace(`"at_ms":0,`, "")
+}
