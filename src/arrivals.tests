@@ -6,7 +6,7 @@ import time
 import server/scenarios { HostProcess, read_file, set_disk_fault, wait }
 import ./testing/printed
 import ./testing/samples { append_line }
-import ./testing/tool { files_on_disk, with_live_run }
+import ./testing/tool { with_live_run }
 
 test "a save waits as long as it can, and repeated changes don't postpone it" with scenarios {
   with_live_run(process => {
@@ -152,15 +152,5 @@ test "whenever a request is sent, it's saved, and its wait is counted from then"
     watch_acks(process, 200ms, edit told)
     expect read_file("data/log") == "01234567" and process.exit_code() is not none
     expect told == asked
-  })
-}
-
-test "a run that ends in order leaves only the files that were asked for" with scenarios {
-  with_live_run(process => {
-    process.type_text(append_line("a", `"wait_ms":0`))
-    wait(1s)
-    if each(false, true) { process.close_input() } else { process.signal(:term) }
-    _ = process.wait_for_exit(1s)
-    expect files_on_disk() == ["data/log"]
   })
 }

@@ -3,7 +3,7 @@ import server/scenarios { CommandResult, power_loss, read_file, run_command, wai
 import ./testing/model { Step }
 import ./testing/printed
 import ./testing/samples { append_line }
-import ./testing/tool { expect_run, on_disk, with_live_run, with_tool }
+import ./testing/tool { expect_run, files_on_disk, on_disk, with_live_run, with_tool }
 
 const phone_trace: [u8] = embed "../traces/phone.jsonl"
 
@@ -95,5 +95,15 @@ test "saves go on after the client stops reading acknowledgments" with scenarios
     process.close_input()
     expect process.wait_for_exit(1s) == 1 and process.stderr().contains("output was lost")
     expect read_file("data/log") == "abc"
+  })
+}
+
+test "a run that ends in order leaves only the files that were asked for" with scenarios {
+  with_live_run(process => {
+    process.type_text(append_line("a", `"wait_ms":0`))
+    wait(1s)
+    if each(false, true) { process.close_input() } else { process.signal(:term) }
+    _ = process.wait_for_exit(1s)
+    expect files_on_disk() == ["data/log"]
   })
 }

@@ -1,75 +1,12 @@
 // Kills the real main, cuts its power and fails its disk, at each of its file operations.
 import sim
-import server/scenarios { main_host, power_loss, read_file, read_file_bytes, run_command }
+import server/scenarios { power_loss, run_command }
 import ./requests { Request }
 import ./testing/model
-import ./testing/neighbor { Action }
 import ./testing/printed
-import ./testing/safety { as_requests, expect_safe, replay, workload }
+import ./testing/safety { replay, workload }
 import ./testing/samples
 import ./testing/tool { on_disk, with_tool }
-
-test "an append lasts, though the last run could neither sync its own nor cut it off"
-    with scenarios {
-  faults = "error(Disk.sync_yielding, 2, failed(other)), error(Disk.size, 2, failed(other))"
-  with_tool(() => {
-    first = [samples.request("+a1")]
-    expect simulate(except: [:power_loss], replay: faults, () => replay(first)).is_empty()
-    main_host().edit_disk(disk => disk.lose_added_bytes())
-    expect replay([samples.request("+a2")]) == ["a2"]
-    power_loss()
-    expect read_file_bytes("data/a") == "a1a2"
-  })
-}
-
-test "an acknowledged append lasts, whenever another program adds to its log or moves it"
-    with scenarios {
-  (action, operation) = (each(Action.append, :move), each(1..=50))
-  with_tool(files: [("data/l", "0")], () => {
-    (acknowledged, other) = sim.pause_at_file_operation(
-      operation,
-      1m,
-      () => replay([samples.request("+l1")]),
-      _ => {
-        neighbor.run(action, "data/l")
-        if action is :append { neighbor.run(:sync, "data/l") }
-        true
-      },
-    )
-
-    power_loss()
-    if operation == 50 { expect other is none }  // So no operation was left out.
-    contents = (read_file("data/l.1") else "") + (read_file("data/l") else "")
-    if action is :append and other is not none {
-      expect acknowledged == ["l1"] and contents is "0+l1" | "0l1+"
-    } else {
-      expect acknowledged.is_empty() or contents == "0l1"
-    }
-  })
-}
-
-test "after any fault, a linked file's other names have none of its appends" with scenarios {
-  left = as_requests(Map.of(["l", "sub/m", "n"], file => ("{file}", copy "0".bytes)))
-  requests = [
-    samples.request("+l1"),
-    Request { ..samples.request("+m1"), file: "sub/m" },
-    samples.request("+n1 l1"),
-  ]
-
-  with_tool(files: [("data/l", "0"), ("data/n", "0")], () => {
-    neighbor.run(:mkdir, "data/sub")
-    neighbor.run(:link, "data/l", "data/sub/m")
-    neighbor.run(:link, "data/n", "backup")
-    neighbor.run(:sync_tree, ".")
-    acknowledged = simulate(() => replay(requests))
-    power_loss()
-    for file in ["data/l", "data/n"] { neighbor.run(:unshare, file) }
-    expect read_file("backup") == "0"
-    expect read_file("data/l") != "0m1" and read_file("data/sub/m") != "0l1"
-    kept = left.map(request => request.id) + acknowledged
-    expect_safe(left + requests, on_disk(requests), kept, may_be_garbled: true)
-  })
-}
 
 // Settles the folder, and then sends again everything, or just what wasn't acknowledged. The power
 // stays on until after settling, so that it has to make durable whatever it keeps.

@@ -298,36 +298,6 @@ test "a record that can't be written is a failed write, whether it's new or not"
   })
 }
 
-test "a marked log is copied and appended to, and can then be kept" with scenarios {
-  with_tool(() => {
-    write_file("data/log", "old\n")
-    write_file("data/.appending.125073191daf5431.saving~", "")
-    expect_run("replay data", [`{"id":"a","file":"log","append":"new\n","wait_ms":1000}`], """
-      burst at 0s: 1 request in 1 write
-        stage 1: append "log", 4 bytes, for a
-      ack a
-                scheduled   immediate
-      wakeups           1           1
-      writes            1           1
-      bytes             4           4
-      """)
-
-    expect_run(
-      "--skip-same replay data",
-      [`{"id":"b","file":"log","replace":"old\nnew\n","wait_ms":1000}`],
-      """
-        burst at 0s: 1 request in 1 write
-          stage 1: keep "log", 8 bytes, for b
-        ack b
-                  scheduled   immediate
-        wakeups           1           1
-        writes            0           1
-        bytes             0           8
-        """,
-    )
-  })
-}
-
 test "a record that's junk stops a run, until forget removes it" with scenarios {
   trace = [`{"id":"a","file":"log","append":"x","wait_ms":1000}`]
   with_tool(files: [("data/.record.0000000000000000.saving~", "junk")], () => {

@@ -1,10 +1,143 @@
-// Runs the real main while other programs rotate its logs, clear its caches and back it up.
+// A file is copied to spare its other hard links, or because it's marked. No copy may undo what
+// another program does to the file meanwhile.
+import file_details
+import io
 import sim
-import server/scenarios { read_file, run_command, set_disk_fault, start_command, wait }
+import system { FakeDisk }
+import unix
+import server/scenarios {
+  power_loss, read_file, run_command, set_disk_fault, start_command, wait, write_file,
+}
+import ./changes { Kind }
+import ./logs
+import ./marks { Marks }
+import ./requests { Request }
+import ./storage { Storage }
+import ./testing/disk { append_in_new_run }
 import ./testing/neighbor { Action }
 import ./testing/printed
-import ./testing/samples { untimed_line }
-import ./testing/tool { files_on_disk, with_tool }
+import ./testing/safety { as_requests, expect_safe, replay }
+import ./testing/samples { stage_of, untimed_line, write }
+import ./testing/tool { expect_run, files_on_disk, on_disk, with_tool }
+
+test "an append doesn't show in a backup that was made by a hard link"
+    with Fs, Disk, FileInfo, FileControl = FakeDisk.new() {
+  root = io.Folder.open_or_create("data")
+  io.save("data/log", "0")
+  file_details.make_hard_link("data/log", "backup")
+  append_in_new_run(root, "log", "1")
+  expect io.read("data/log") == "01" and io.read("backup") == "0"
+}
+
+test "two linked names each get just their own appends"
+    with Fs, Disk, FileInfo, FileControl = FakeDisk.new() {
+  root = io.Folder.open_or_create("data")
+  io.save("data/log", "")
+  file_details.make_hard_link("data/log", "data/other")
+  var marks = Marks.new()
+  for (file, bytes) in [("log", "1"), ("other", "2"), ("log", "3")] {
+    logs.append(root, edit marks, file, bytes)
+  }
+
+  expect io.read("data/log") == "13" and io.read("data/other") == "2"
+}
+
+type Name = a | b | c
+type LinkStep = save(Name, Kind) | back_up(Name) | link(from: Name, to: Name) | start_new_run
+
+fn metadata_of(name: Name) -> unix.Metadata {
+  file_details.metadata("data/{name.name}", false) else panic("each file exists")
+}
+
+test "a write changes only its own path, whatever is linked to it and whenever" (
+  steps: List<LinkStep>,
+) with Fs, Disk, FileInfo, FileControl = FakeDisk.new() {
+  var storage = Storage.open("data"), expected = Map<Name, Text>(), backups = List<Text>()
+  for name in Name.all {
+    io.save("data/{name.name}", name.name)
+    file_details.chmod("data/{name.name}", 0o762)
+    expected[name] = name.name
+  }
+
+  for number, step in steps {
+    match step {
+      :save(name, kind) => {
+        earlier = metadata_of(name)
+        expect storage.write_stage(stage_of([write(kind, name.name, "<{number}>")])).durable == [0]
+        expected[name] = (if kind is :append { expected[name] } else { "" }) + "<{number}>"
+        is_in_place = metadata_of(name).inode == earlier.inode
+        expect is_in_place == (kind is :append and earlier.links == 1)
+        expect metadata_of(name).mode == 0o762
+      }
+      :back_up(name) => {
+        file_details.make_hard_link("data/{name.name}", "./backup{backups.size}")
+        backups.push(expected[name])
+      }
+      :link(from, to) => if from != to {
+        io.remove("data/{to.name}")
+        file_details.make_hard_link("data/{from.name}", "data/{to.name}")
+        expected[to] = expected[from]
+      }
+      :start_new_run => storage.close()
+    }
+
+    for name, contents in expected { expect io.read_text("data/{name.name}") == contents }
+    for at, contents in backups { expect io.read_text("./backup{at}") == contents }
+  }
+}
+
+test "after any fault, a linked file's other names have none of its appends" with scenarios {
+  left = as_requests(Map.of(["l", "sub/m", "n"], file => ("{file}", copy "0".bytes)))
+  requests = [
+    samples.request("+l1"),
+    Request { ..samples.request("+m1"), file: "sub/m" },
+    samples.request("+n1 l1"),
+  ]
+
+  with_tool(files: [("data/l", "0"), ("data/n", "0")], () => {
+    neighbor.run(:mkdir, "data/sub")
+    neighbor.run(:link, "data/l", "data/sub/m")
+    neighbor.run(:link, "data/n", "backup")
+    neighbor.run(:sync_tree, ".")
+    acknowledged = simulate(() => replay(requests))
+    power_loss()
+    for file in ["data/l", "data/n"] { neighbor.run(:unshare, file) }
+    expect read_file("backup") == "0"
+    expect read_file("data/l") != "0m1" and read_file("data/sub/m") != "0l1"
+    kept = left.map(request => request.id) + acknowledged
+    expect_safe(left + requests, on_disk(requests), kept, may_be_garbled: true)
+  })
+}
+
+test "a marked log is copied and appended to, and can then be kept" with scenarios {
+  with_tool(() => {
+    write_file("data/log", "old\n")
+    write_file("data/.appending.125073191daf5431.saving~", "")
+    expect_run("replay data", [`{"id":"a","file":"log","append":"new\n","wait_ms":1000}`], """
+      burst at 0s: 1 request in 1 write
+        stage 1: append "log", 4 bytes, for a
+      ack a
+                scheduled   immediate
+      wakeups           1           1
+      writes            1           1
+      bytes             4           4
+      """)
+
+    expect_run(
+      "--skip-same replay data",
+      [`{"id":"b","file":"log","replace":"old\nnew\n","wait_ms":1000}`],
+      """
+        burst at 0s: 1 request in 1 write
+          stage 1: keep "log", 8 bytes, for b
+        ack b
+                  scheduled   immediate
+        wakeups           1           1
+        writes            0           1
+        bytes             0           8
+        """,
+    )
+  })
+}
 
 // Whether a copy of this file has been begun, and not yet given its name.
 fn has_draft(path: Str) -> Bool {
