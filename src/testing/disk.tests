@@ -28,3 +28,15 @@ pub fn store(updates: [Update]) -> Report {
   var storage = Storage.open("data")
   storage.write_stage(stage_of(updates))
 }
+
+// A kill, a power cut or an error, at one of the changes to the disk that `work` makes.
+pub fn interrupt(at: Size, work: fn()) -> Bool {
+  start = Fs.changes_tried
+  is_error = each(true, false)
+  if is_error { Fs.failing_changes = [at] } else { Disk.power_loss_after = at }
+  work()
+  was_reached = Fs.changes_tried > start + at
+  (Fs.failing_changes, Disk.power_loss_after) = ([], -1)
+  if not is_error { Disk.restart(each(0..3)) }
+  was_reached
+}
