@@ -6,7 +6,8 @@ import sim
 import system { FakeDisk }
 import unix
 import server/scenarios {
-  power_loss, read_file, run_command, set_disk_fault, start_command, wait, write_file,
+  CommandResult, power_loss, read_file, run_command, set_disk_fault, start_command, wait,
+  write_file,
 }
 import ./changes { Kind }
 import ./logs
@@ -147,7 +148,7 @@ fn has_draft(path: Str) -> Bool {
 
 test "a log that's rotated while it's copied keeps its new contents" with scenarios {
   with_tool(() => {
-    scenarios.write_file("data/log", "old")
+    write_file("data/log", "old")
     neighbor.run(:back_up, "data/log")
     set_disk_fault(:slow(1s))
     process = start_command("run data", piped_input: untimed_line("+a", "log"))
@@ -201,7 +202,7 @@ fn set_up(occasion: Occasion) {
 fn at_each_step_of_copy(
   occasion: Occasion,
   meddle: concurrent fn(),
-  judge: fn(scenarios.CommandResult, Str) -> Bool,
+  judge: fn(CommandResult, Str) -> Bool,
 ) -> List<Bool> {
   var verdicts = List<Bool>(), operation = 0
   loop {

@@ -77,7 +77,7 @@ test "files that can't be written cost only the requests that need them" (seed: 
   }
 
   with_tool(() => {
-    for file in ["a", last_blocked] { scenarios.write_file("data/{file}/in the way", "") }
+    for file in ["a", last_blocked] { write_file("data/{file}/in the way", "") }
     expect replay(requests).sorted() == savable.map(request => request.id).sorted()
     power_loss()
     expect on_disk(requests) == model.saved_immediately(savable)

@@ -1,7 +1,9 @@
 // Subfolders are made and last, whatever other programs do to them between bursts.
 import io
 import system { FakeDisk }
-import server/scenarios { read_file, run_command, start_command, wait, write_file }
+import server/scenarios {
+  HostProcess, power_loss, read_file, run_command, start_command, wait, write_file,
+}
 import ./changes { Kind }
 import ./storage { Storage }
 import ./testing/neighbor { Action }
@@ -125,7 +127,7 @@ test "a file in a folder's place stops the run" with scenarios {
 }
 
 // Sends a request, and waits for it to be acknowledged.
-fn expect_saved(process: scenarios.HostProcess, shorthand: Str, file: Str) {
+fn expect_saved(process: HostProcess, shorthand: Str, file: Str) {
   process.type_text(untimed_line(shorthand, file))
   wait(1s)
   expect process.stderr() == ""
@@ -154,7 +156,7 @@ test "a save in a cache that was made again survives a power cut" with scenarios
     neighbor.run(:remove, "data/cache")
     neighbor.run(:mkdir, "data/cache")
     expect_saved(process, "b", "cache/y")
-    scenarios.power_loss()
+    power_loss()
     expect read_file("data/cache/y") == "b"
   })
 }
@@ -174,7 +176,7 @@ fn expect_last_save_lasts(meddle: fn(Str)) {
     }
 
     expect_saved(process, "{kind}c a", file)
-    scenarios.power_loss()
+    power_loss()
     expect read_file("data/{file}") == "c"
     if options.contains("--resume") {
       again = run_command("replay data {options}", input: untimed_line("{kind}a", "x/y/z/old"))
@@ -200,7 +202,7 @@ test "a save lasts, whichever folder above it was remade or swapped between burs
 
 test "a file or a link in a folder's place fails the write" with scenarios {
   with_tool(() => {
-    scenarios.write_file("outside/y/kept", "")
+    write_file("outside/y/kept", "")
     process = start_command("run data {each(each_option)}")
     expect_saved(process, "a", "cache/y/z")
     neighbor.run(:remove, "data/cache")

@@ -3,7 +3,7 @@ import file_details
 import io
 import random
 import system { FakeDisk }
-import server/scenarios { power_loss, read_file, run_command, write_file }
+import server/scenarios { power_loss, read_file, run_command, start_command, wait, write_file }
 import ./bursts { Update }
 import ./changes { Kind }
 import ./requests { Request }
@@ -305,11 +305,11 @@ test "--skip-same keeps just the files that match, and changes nothing else" (se
 
 test "a file is compared afresh, whatever another program does between bursts" with scenarios {
   with_tool(() => {
-    process = scenarios.start_command("--skip-same run data")
+    process = start_command("--skip-same run data")
     for minute, held in ["dark", "darn", "dark", "dar", "darks", ""] {
       write_file("data/prefs", held)
       process.type_text(`{"file":"prefs","replace":"dark","wait_ms":1000,"id":` + "\"{minute}\"}\n")
-      scenarios.wait(1m)
+      wait(1m)
       action = if held == "dark" { "keep" } else { "replace" }
       expect process.stdout().ends_with("{action} \"prefs\", 4 bytes, for {minute}\nack {minute}\n")
       expect read_file("data/prefs") == "dark"

@@ -51,15 +51,8 @@ test "a replay matches saving immediately, and acknowledges each request once" (
 }
 
 test "a plan can't be resumed" with scenarios {
-  with_tool(
-    () => expect_run(
-      each("--resume plan", "plan --resume"),
-      [],
-      "",
-      exit_code: 2,
-      error: "--resume",
-    )
-  )
+  command = each("--resume plan", "plan --resume")
+  with_tool(() => expect_run(command, [], "", exit_code: 2, error: "--resume"))
 }
 
 test "a plan refuses --skip-same" with scenarios {

@@ -313,7 +313,7 @@ test "what a resumed run acknowledges stays remembered, whatever becomes of its 
     expect replay(requests, "--resume").size == 2
     power_loss()
     expect on_disk(requests) == model.saved_immediately(requests)
-    for file in ["a", "l"] { scenarios.write_file("data/{file}", "something else") }
+    for file in ["a", "l"] { write_file("data/{file}", "something else") }
     again = run_command("--resume replay data", input: model.trace_of(requests))
     expect again.stdout.starts_with("ack a1 already saved\nack l1 already saved\n")
   })

@@ -2,13 +2,15 @@
 import file_details
 import io
 import system { FakeDisk }
-import server/scenarios { read_file, run_command, set_disk_fault, start_command, wait, write_file }
+import server/scenarios {
+  read_file, read_file_bytes, run_command, set_disk_fault, start_command, wait, write_file,
+}
+import ./bursts { WriteId }
 import ./changes { Kind }
 import ./saver { die_before, refusal, resumed_ids, save_in_new_run }
 import ./testing/disk { interrupt }
 import ./testing/samples { write }
 import ./testing/tool { expect_run, files_on_disk, with_tool }
-import ./bursts
 
 test "settling keeps whole writes, and takes back torn ones"
     with Fs, Disk, FileInfo, FileControl = FakeDisk.new() {
@@ -57,7 +59,7 @@ test "settling can be interrupted too, and the files still show just what's reme
   _ = save_in_new_run([write(:append, "l", "l1"), write(:replace, "a", "a1")])
   updates = [write(:append, "l", "l2"), write(:replace, "a", "a2"), write(:append, "x/m", "m1")]
 
-  var durable = List<bursts.WriteId>()
+  var durable = List<WriteId>()
   (first, second) = (each(0..=36), each(0..=32))
   reached_first = interrupt(first, () => {
     durable = save_in_new_run(updates).durable catch _ { [] }
@@ -124,7 +126,7 @@ test "forget counts what it can read of a damaged record" with scenarios {
   trace = samples.trace(["a1", "b1 a1", "c1 b1"])
   with_tool(() => {
     expect run_command("--resume replay data", input: trace).exit_code == 0
-    whole = scenarios.read_file_bytes("data/{records.name}") else panic("it has a record")
+    whole = read_file_bytes("data/{records.name}") else panic("it has a record")
     var spoiled = copy whole
     spoiled[whole.size / 2 + 20] ^= 1
     (contents, count) = each((spoiled, 2), (copy whole[..whole.size - 1], 2), ([], 0))

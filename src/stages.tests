@@ -1,5 +1,5 @@
-import ./testing/model { Files, Step }
 import ./requests { Request }
+import ./testing/model { Files, Step }
 import ./testing/samples { burst_of }
 
 fn stages_of(requests: [Request]) -> Stages {
