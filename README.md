@@ -1,13 +1,18 @@
 # lull
 
-A save scheduler for Linux. It reads timed requests to replace or append to files, drops superseded contents, and writes the rest in a few bursts, within their deadlines and in an order that's safe to kill. It acknowledges each request once it's durable, and compares its cost with saving everything immediately.
+lull saves an app's files in a few bursts, so that a phone's storage can sleep for longer. It's a command for Linux.
 
-    stet build                                   # writes tmp/main
-    tmp/main plan traces/phone.jsonl             # shows the bursts, without waiting or writing
-    tmp/main replay tmp/fast traces/phone.jsonl  # writes them to a folder, without waiting
-    tmp/main run tmp/live traces/phone.jsonl     # writes them in real time
+Storage uses little power while it sleeps, but each save wakes it, and it stays awake for a while afterward. So many small saves, spread over time, cost far more battery than the same saves made together. Most of them can wait a few seconds, and some are out of date by then.
 
-The plan is:
+An app sends lull requests to replace a file or append to one. Each says how long it can wait, and which earlier saves must land first. lull waits as long as it can, drops contents that have been superseded, and writes the rest in an order that's safe to kill. It acknowledges each request once that's *durable*, which means that it would survive a power cut. At the end, it compares its cost with saving everything immediately.
+
+## Try it
+Build it, and ask for the plan of a sample *trace*, which is a file of requests. A plan waits for nothing and writes nothing.
+
+    stet build
+    tmp/main plan traces/phone.jsonl
+
+That prints:
 
     burst at 4.9s: 6 requests in 4 writes
       stage 1: replace "draft.txt", 6 bytes, for draft1 draft2
@@ -23,12 +28,30 @@ The plan is:
     writes            7           9
     bytes            53          55
 
-`replay` and `run` also print `ack ID` as each request becomes durable, or `ack ID late by 3ms` if that was after its deadline.
+The nine requests wake storage twice, in place of nine times. Each wakeup is a *burst*, which is written in *stages*. A stage is a group of writes that don't need each other, and it's made durable before the next one begins. Each line names the requests that its write is for.
 
-## Requests
-Each request is a line of JSON. With no file they come from standard input, so an app can keep a pipe open to `run`.
+To save for real, give `run` a folder. It reads standard input, so an app can keep a pipe open to it.
 
     echo '{"id":"a","file":"notes.txt","append":"hello","wait_ms":5000}' | tmp/main run tmp/live
+    cat tmp/live/notes.txt
+
+The input ends there, so the request is saved at once, and the file holds `hello`. Besides the lines of a plan, `run` prints `ack a` when the request is durable, or `ack a late by 3ms` if that was after its deadline.
+
+`run` can also take a trace, and follow it in real time. `replay` writes the same files without waiting.
+
+    tmp/main run tmp/live traces/phone.jsonl
+    tmp/main replay tmp/fast traces/phone.jsonl
+
+| Option | What it does |
+|-|-|
+| `--lead 1s` | It starts each burst this long before the earliest deadline, in place of 100 ms. Use it for a slower disk, or if many saves are due together. |
+| `--skip-same` | It leaves alone the [files that haven't changed](#files-that-havent-changed). |
+| `--resume` | It lets an app [send its requests again](#resuming) after an interruption. |
+
+The exit code is 1 after a bad request, a failed write or lost output, and 2 if the run couldn't start. Before you rely on lull, read its [limits](#limits), and [what's proved and what's only tested](#whats-proved).
+
+## Requests
+Each request is a line of JSON, with these fields.
 
 | Field | Meaning |
 |-|-|
@@ -40,32 +63,38 @@ Each request is a line of JSON. With no file they come from standard input, so a
 | `at_ms` | Optional. When it arrives, counted from the start of the run, and not before the previous request. Without it, it arrives when `run` reads it, which it does during a burst too, or in `plan` and `replay`, with the previous request |
 | `base64` | Optional. `true` if the contents are in base64 |
 
+A bad line ends the input, since skipping it could leave a hole in a file. What came before it is saved.
+
 ## How it works
-Storage is left alone until 100 ms before the earliest deadline, and then all that's pending is saved. A burst goes in rounds: the most urgent request, those with up to twice as long left, and all that they need, including their files' earlier requests, and then the rest likewise. For a slower disk, or if many saves are due together, start earlier, as with `--lead 1s`. The end of the input, SIGTERM, SIGINT or SIGHUP saves what's pending at once.
+**Bursts.** Storage is left alone until the lead before the earliest deadline, and then all that's pending is saved. The end of the input, SIGTERM, SIGINT or SIGHUP saves what's pending at once.
 
-A later request shares an earlier one's write only if it needs nothing from a later round. Otherwise the file is written again, later in the burst. Within a round, a file's requests become one write, unless files depend on each other in a cycle. Above, the outbox has to follow `draft3`, and clearing the draft has to follow the outbox, so the draft is written twice. Each stage is synced before the next begins, so the order needs no journal. A replacement is renamed into place, whole. An append is made in place, so a kill can leave the first part of an unacknowledged one, and a power cut can garble that part. After a kill or a failed sync in a run without `--resume`, the next run copies each of that run's logs before it appends to it, since Linux may still be showing bytes that never reached the disk.
+**Rounds.** A burst saves its urgent requests first, in *rounds* of one or more stages. The first round has the most urgent request, those with up to twice as long left, and all that they need, including their files' earlier requests. The rest follow in the same way.
 
-Before any append to a file that has other hard links, its path gets a copy of its own, with the same permissions. The other names keep the old contents, and the copy isn't in the counts. If another program moves, replaces, removes or changes a file while it's being copied, for this or any other reason, the copy is dropped and the write fails.
+**Combining.** Within a round, a file's requests become one write, unless files depend on each other in a cycle. In the plan above, the outbox has to follow `draft3`, and clearing the draft has to follow the outbox, so the draft is written twice. A later request shares an earlier one's write only if it needs nothing from a later round. Otherwise the file is written again, later in the burst.
 
-Each burst syncs the folders above the files that it writes, so a subfolder can be cleared, remade or swapped between bursts.
+**Writing.** Each stage is synced before the next begins, so the order needs no journal. A replacement is renamed into place, whole. An append is made in place, so a kill can leave the first part of an unacknowledged one, and a power cut can garble that part. Each burst syncs the folders above the files that it writes, so a subfolder can be cleared, remade or swapped between bursts.
 
-When a write fails, its requests are unsaved, as is each one that depends on an unsaved request or follows one in its file. The rest of the burst is saved and acknowledged, even what had been superseded, and then the run stops.
+**Marks.** After a failed sync, Linux can go on showing bytes that never reached the disk, and no later sync saves them. So before a run appends to a file, which this page calls a *log*, it puts a *mark* beside it. That's an empty hidden file, `.appending.HASH.saving~`. The run removes it when it ends, or with `--resume`, as soon as the append is synced. A kill, a power cut or a failed sync can leave the mark there. The next run then copies that log before it first appends to it, unless it takes the unfinished append back (see [Resuming](#resuming)).
 
-Once its last burst is over, `run` or `replay` frees the folder and tells any problem on standard error, even if its output is unread. It throws later input away, and exits when its output has been delivered.
+**Copies.** A log is also copied before any append if it has other hard links, such as a backup's. Its path gets the copy, with the same permissions, and the other names keep the old contents. No copy is in the counts. If another program moves, replaces, removes or changes a file while it's being copied, for any reason, the copy is dropped and the write fails.
 
-The exit code is 1 after a bad request, a failed write or lost output, and 2 if the run couldn't start.
+**Failed writes.** When a write fails, its requests are unsaved, as is each one that depends on an unsaved request or follows one in its file. The rest of the burst is saved and acknowledged, even what had been superseded, and then the run stops.
+
+**Stopping.** Once its last burst is over, `run` or `replay` frees the folder and tells any problem on standard error, even if its output is unread. It throws later input away, and exits when its output has been delivered.
 
 ## Files that haven't changed
-With `--skip-same`, `replay` and `run` leave a file alone if it already holds exactly its replacement, including any appends that joined that. It keeps its inode and modification time, and its requests are acknowledged as usual. `plan` refuses the option.
+With `--skip-same`, `replay` and `run` leave a file alone if it already holds exactly its replacement, including any appends that joined that. The file is *kept*, with its inode and modification time. Its requests are acknowledged as usual, and with `--resume` they're remembered. `plan` refuses the option.
 
-    tmp/main --skip-same replay tmp/fast traces/phone.jsonl  # stage 2: keep "photos/1.jpg", 4 bytes, for photo
+    tmp/main --skip-same replay tmp/fast traces/phone.jsonl
+
+After the replay above, that prints `stage 2: keep "photos/1.jpg", 4 bytes, for photo` among its lines.
 
 The file is read when its stage comes, so it doesn't matter who wrote it. One that's missing or can't be read is handled as it is without the option, and an append is never skipped. A kept file adds nothing to the scheduled writes or bytes, but its burst is still a wakeup.
 
-An acknowledgment still means durable, so a kept file is synced, with the folders above it. That has nothing to write unless someone left them unsynced. If a stage has more than 32 such files and folders, their whole disk is synced instead. Should the sync fail, the files are replaced after all. So, once, is a log that would be copied after a kill or a failed sync, as above.
+An acknowledgment still means durable, so a kept file is synced, with the folders above it. That has nothing to write unless someone left them unsynced. If a stage has more than 32 such files and folders, their whole disk is synced instead. Should the sync fail, the stage's matching files are marked, and replaced after all. A file with a mark that an earlier run or a failed sync left is replaced too, even if it matches. With this option that removes the mark, so it happens once.
 
 ## Resuming
-An app can't tell whether a request that wasn't acknowledged has landed. With `--resume`, it needn't know: it can send again, in order, everything or just what wasn't acknowledged, and the files end up as after one run.
+An app can't tell whether a request that wasn't acknowledged has landed, and an append that it sends again in a new run is added again. With `--resume`, it needn't know. It can send again, in order, everything or just what wasn't acknowledged, and the files end up as after one run.
 
     tmp/main --resume replay tmp/kept traces/phone.jsonl  # saves them
     tmp/main --resume replay tmp/kept traces/phone.jsonl  # ack draft1 already saved, and so on
@@ -93,7 +122,7 @@ An app can't tell whether a request that wasn't acknowledged has landed. With `-
   - A file that was put back just as it was before the write counts as never written. So does a new one that was removed.
   - If a power cut undoes an earlier change that another program hadn't synced, that counts as a change.
   - It finds a record that's spoiled or cut short, but not one that was removed, or swapped for an older one, so an append that's then sent again is doubled. Damage to one of the header's two seals, or to the last entry just after a power cut, looks like an interrupted write, and is settled as one.
-- **What keeping can tell.** After a failed sync, Linux can show bytes that aren't on the disk, and no later sync says so. `--skip-same` knows of that only by a mark that a run left under the file's name. So it can keep such a file if the sync was another program's, or if a run's sync of a matching file failed and it then neither marked nor replaced the file, as when it's killed at that moment.
+- **What keeping can tell.** `--skip-same` knows that a file may show bytes that aren't on the disk only by a mark that a run left under the file's name. So it can keep such a file if the sync was another program's, or if a run's sync of a matching file failed and it then neither marked nor replaced the file, as when it's killed at that moment.
 - **Sleep.** A deadline doesn't wake a sleeping phone, and nothing is saved just before a sleep. What came due is saved on waking, and reported as late. A battery that dies first loses what's pending.
 - **Locks.** Appends and replacements ignore other programs' locks on a file, so a reader that holds one can still see part of an append. A folder has one run at a time.
 - **Pipes.** If the trace is an ordinary file that's named on the command line, every request whose `at_ms` has come by a burst's time gets into that burst, whatever its size. From a pipe or standard input, a burst that's due doesn't wait for unread input, so `run` can wake more often than its plan. `plan` itself stops reading while its output is unread.
@@ -106,11 +135,12 @@ An app can't tell whether a request that wasn't acknowledged has landed. With `-
 - **Traces.** A change to a trace file during its run usually isn't noticed. `run` can refuse one that `plan` accepts, if it has large requests and only some have `at_ms`.
 - **Repeats.** A repeat's new `after` is ignored, even by the requests that depend on it.
 - **Memory.** Every superseded version of a file can stay in memory until its burst, if they depend on different saves.
-- **Two kinds of log.** One that's append-only (`chattr +a`) can't be appended to. One that's named `appending` can lose its protection against a failed sync, if replacing or copying it fails.
+- **Two kinds of log.** One that's append-only (`chattr +a`) can't be appended to. One that's named `appending` can lose its mark, and so its protection against a failed sync, if replacing or copying it fails.
 - **A false warning.** If a folder's sync fails for several replacements at once, they're saved again one by one. Standard error may still say that a file's "last writes may be lost", though what's acknowledged is durable.
 
-## What's proved, and what isn't
-Proved, for every input, of what the scheduler decides and what it tells storage (the code that writes the files) to do:
+## What's proved
+The proofs are about what the scheduler decides, and what it tells *storage*, the code that writes the files, to do. They hold for every input. What really ends up on the disk is [only tested](#whats-only-tested).
+
 - **Requests.** An accepted request has an id that's new in its run, depends only on earlier or remembered requests, and doesn't arrive before the previous one. That every good line is accepted, read rightly and passed to the scheduler is only tested.
 - **Combining.** Each request that reaches the scheduler, unless it's a repeat, is put in just one write of its burst, with its id and deadline. A combined write has the same effect as its requests one after the other, even if a failure leaves out the later ones.
 - **Order.** A request is planned after its dependencies and its file's previous request: later in the same write, or in a write that waits for theirs. Writes never wait for each other in a cycle.
@@ -121,25 +151,32 @@ Proved, for every input, of what the scheduler decides and what it tells storage
 - **Deadlines.** No request postpones the next burst. It's set for the lead before the earliest pending deadline, or for that request's arrival if that's later. A save is called late just when the clock's reading is after its deadline. Reading the clock and waking on time are only tested, and nothing is proved about when a save lands.
 - **Cost.** The counts of wakeups and writes never exceed those for saving immediately, where the first request after each burst is always charged a new wakeup. No schedule with the same lead has fewer wakeups, provided that each burst takes every request that has arrived by its time. That it does is only tested, and from a pipe or standard input it may not (see Limits).
 - **Repeats.** `already saved` is said only of a request whose id is remembered, and such a request joins no burst. A remembered id is accepted only with the hash that it was saved with. What goes into that hash, and reading the record, are only tested.
-- **Remembering.** With `--resume`, no write is tried until the step that notes its stage in the record has succeeded, and none is acknowledged until the step that marks the stage finished has. That those steps write the right things, and that it's the record that they sync, are only tested.
+- **Remembering.** With `--resume`, no write is tried until the step that notes its stage in the record has succeeded, and none is acknowledged until the step that notes the stage's end has. That those steps write the right things, and that it's the record that they sync, are only tested.
 - **Settling.** A run that refuses a folder settles none of it. A write is judged saved only if it was found whole. A log is judged safe to cut only if its earlier end was found in place, with no more after it than the append's length. Examining the files, and then refusing, cutting or remembering as was judged, are only tested.
 - **Keeping.** `--skip-same` chooses to keep a file only if its write is a replacement, and in that stage the file was read as exactly those bytes, and it or a whole disk was synced. That it's the right disk, that every such file is kept, that no other is skipped, and that the folders above it are synced, are only tested.
 - **Copying.** A copy takes its file's place only if it was synced, and a check after that found the file unchanged. What that check notices is only tested.
-- `plan` changes no file.
+- **Plans.** `plan` changes no file.
 
 It isn't proved that a replacement which is reported durable was made, with the right bytes and in the right folder. Nor are the few lines that pass on the options, print the output, and hand each stage to storage once. Those are only tested. The proofs stop at the calls to the file library, and don't say that a call ends or never panics.
 
-Checked at run time: no path leads out of the folder that the run opened, and in a burst with no problem, every request was reported durable.
+Two more things are checked as the program runs. No path leads out of the folder that the run opened, and in a burst with no problem, every request was reported durable.
 
-Only tested:
-- **What the disk holds,** and so that replacements are durable, and that the order and acknowledged saves survive. A simulation tries kills, power cuts and disk errors on one fixed workload and on generated ones. It follows them with a second run and a power cut, and interrupts a second run too. A script kills the real program, and runs it again.
-- **That resuming leaves the files as one run would, and that what's remembered is durable with all that it depends on.** The simulation tries the same faults with `--resume`, then settles, cuts the power and sends again. It interrupts settling at each change to the disk too. A script kills the real program up to 40 times in one folder. Also tested are that storage is left alone between bursts, that linked backups don't change, that damage is found, and `forget`.
-- **That the files end up as saving immediately would leave them,** against a plain model, on generated traces.
-- **That `--skip-same` leaves the same files, and changes only `keep` and the counts in the output,** against a plain model and a run without it, on generated traces. That another program's change is seen, and a kept file's inode and time stay, in the simulation and in the real program. That a kept file survives a power cut though its writer synced nothing or was interrupted, in the simulation, with `--resume` and without.
-- **Timing.** That `plan` and `run` start each burst on the millisecond and have the fewest wakeups, and that a late save is told how late it was. That a burst's urgent saves go first, and that a wait counts from when the request was sent, through a slow sync or the machine's sleep. Limits and NOTES.md have the exceptions, and what can still make a save late.
-- **That SIGTERM, SIGINT and SIGHUP save what's pending, and what was sent just before,** in the simulation and in the real program.
-- **That a write leaves a file's other hard links alone, and ignores locks,** in the simulation and in the real program. Links are looked for just before each append, so one that's made during it can still show that append.
-- **That a copy leaves another program's change alone,** at each step of each kind of copy in the simulation, and in the real program.
-- **That a save lasts in a subfolder that was removed, remade or swapped,** and that what settling takes back stays gone, linked or not, in the simulation.
-- **That a run that has stopped blocks neither its sender nor a new run,** and that one which recovers from a kept file's failed sync says nothing, in the real program.
-- That paths and symbolic links that lead out of the folder are refused, that files with no cycle among them are written once in a small round, and the figures that the comparison prints.
+## What's only tested
+Most tests run the whole program on a simulated machine, which can kill it, cut its power and fail its disk. Scripts run the built program on a real disk. Power cuts are tried only in the simulation.
+
+- **Durability.** Replacements are durable, and the order and the acknowledged saves survive an interruption. The simulation tries kills, power cuts and disk errors on one fixed workload and on generated ones. It follows them with a second run and a power cut, and interrupts a second run too. A script kills the real program, and runs it again.
+- **Contents.** The files end up as saving immediately would leave them. That's compared with a plain model, on generated traces.
+- **Resuming.** Resuming leaves the files as one run would, and what's remembered is durable with all that it depends on. The simulation tries the same faults with `--resume`, then settles, cuts the power and sends again. It interrupts settling at each change to the disk too. A script kills the real program up to 40 times in one folder. Other tests check that storage is left alone between bursts, that linked backups don't change, that damage is found, and that `forget` works as described.
+- **Keeping.** `--skip-same` leaves the same files, and changes only `keep` and the counts in the output. That's compared with a plain model and with a run without the option, on generated traces. The simulation and a script check that another program's change is seen, and that a kept file's inode and time stay. In the simulation, with `--resume` and without, a kept file survives a power cut though its writer synced nothing or was interrupted.
+- **Timing.** `plan` and `run` start each burst on the millisecond and have the fewest wakeups, and a late save is told how late it was. A burst's urgent saves go first, and a wait counts from when the request was sent, through a slow sync or the machine's sleep. Limits and NOTES.md have the exceptions, and what can still make a save late.
+- **Signals.** SIGTERM, SIGINT and SIGHUP save what's pending, and what was sent just before. The simulation and a script both check that.
+- **Hard links and locks.** A write leaves a file's other hard links alone, and ignores locks. The simulation and a script both check that. Links are looked for just before each append, so one that's made during it can still show that append.
+- **Copies.** A copy leaves another program's change alone. The simulation tries that at each step of each kind of copy, and a script tries it on the real program.
+- **Subfolders and settling.** In the simulation, a save lasts in a subfolder that was removed, remade or swapped. What settling takes back stays gone, whether or not the log is linked.
+- **Stopping.** Scripts check that a run that has stopped blocks neither its sender nor a new run, and that one which recovers from a kept file's failed sync says nothing.
+- **The rest.** Paths and symbolic links that lead out of the folder are refused. Files with no cycle among them are written once in a small round. The comparison prints the right figures.
+
+## Working on it
+`stet prove --thorough` checks the proofs, and `stet test --thorough --scripts` runs all the tests. NOTES.md has the rules that must always hold, and the finer points that this page leaves out.
+
+A test file in src/ is named for its module, or for a feature that spans several: rounds, signals, failed_writes, crashes and resuming. The tests' shared helpers and their slow model are in src/testing/, and the scripts are in test/.
